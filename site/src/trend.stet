@@ -1,0 +1,124 @@
+// Least-squares trends, worked out in whole numbers so that rounding can never decide a sign.
+import ./grid { Grid, Index, Who, all_spots, cell_count, most_per_group }
+
+const most_in_a_cell = 4 * most_per_group
+
+// Some people who have the same two measures.
+pub data Point { x: Index, y: Index, people: Int } where 0 <= people <= most_in_a_cell
+
+pub fn points_of(grid: Grid, who: Who) -> List<Point> {
+  claim result.size == cell_count
+
+  all_spots.map(spot => Point { x: spot.column, y: spot.row, people: grid.count(spot, who) })
+}
+
+// All that a trend needs to know about its people. Each field is added up over them.
+pub data Sums { people: Int = 0, x: Int = 0, y: Int = 0, xx: Int = 0, xy: Int = 0, yy: Int = 0 }
+
+pub fn Sums.of(points: [Point]) -> Sums {
+  Sums {
+    people: points.sum(p => p.people),
+    x: points.sum(p => p.people * p.x),
+    y: points.sum(p => p.people * p.y),
+    xx: points.sum(p => p.people * p.x * p.x),
+    xy: points.sum(p => p.people * p.x * p.y),
+    yy: points.sum(p => p.people * p.y * p.y),
+  }
+}
+
+// The line climbs `rise` rows in every `run` columns, and goes through the average person.
+pub type Trend { pub readonly rise: Int, pub readonly run: Int, sums: Sums } where run > 0
+
+// There's no trend unless the people differ in the first measure.
+pub fn Sums.trend(self) -> Trend? {
+  run = @people * @xx - @x * @x
+  if run <= 0 { return none }
+  Trend { rise: @people * @xy - @x * @y, run, sums: self }
+}
+
+pub fn fit(points: [Point]) -> Trend? {
+  claim (result is not none) == has_variation(points)
+  claim if result is some(trend) {
+    trend.rise == rise_of(points) and trend.run == run_of(points)
+  }
+
+  proof sums_match_pairs(points)
+  proof run_needs_variation(points)
+  Sums.of(points).trend()
+}
+
+pub type Direction = rising | falling | flat
+
+pub fn Trend.direction(self) -> Direction {
+  if @rise > 0 { :rising } else if @rise < 0 { :falling } else { :flat }
+}
+
+// In rows per column.
+pub fn Trend.slope(self) -> F64 { F64(@rise) / F64(@run) }
+
+// The row that the line has reached at this column.
+pub fn Trend.row_at(self, column: F64) -> F64 {
+  people = F64(@sums.people)
+  F64(@sums.y) / people + @slope() * (column - F64(@sums.x) / people)
+}
+
+// Whether the correlation is under 0.1 either way, which a reader would hardly see.
+pub fn Trend.is_faint(self) -> Bool {
+  spread_of_rows = @sums.people * @sums.yy - @sums.y * @sums.y
+  100 * i128(@rise) * @rise < i128(@run) * spread_of_rows
+}
+
+// The rest of this file says what a slope is without the shortcut of `Sums`, and proves that the
+// two agree. Take every pair of people, and multiply how far apart they are in the first measure by
+// how far apart they are in the second. The slope has the sign of the total.
+
+pub spec fn has_variation(points: [Point]) -> Bool {
+  any a in points {
+    any b in points { a.people > 0 and b.people > 0 and a.x != b.x }
+  }
+}
+
+pub spec fn rise_of(points: [Point]) -> Int {
+  last = points.last() else return 0
+  others = points[..points.size - 1]
+  rise_of(others) + last.people * others.sum(p => p.people * (p.x - last.x) * (p.y - last.y))
+}
+
+pub spec fn run_of(points: [Point]) -> Int {
+  last = points.last() else return 0
+  others = points[..points.size - 1]
+  run_of(others) + last.people * others.sum(p => p.people * (p.x - last.x) * (p.x - last.x))
+}
+
+proof fn sums_match_pairs(points: [Point]) {
+  spec people = points.sum(p => p.people)
+  spec x = points.sum(p => p.people * p.x)
+  spec y = points.sum(p => p.people * p.y)
+
+  claim rise_of(points) == people * points.sum(p => p.people * p.x * p.y) - x * y
+  claim run_of(points) == people * points.sum(p => p.people * p.x * p.x) - x * x
+
+  last = points.last() else return
+  others = points[..points.size - 1]
+  sums_match_pairs(others)
+  pairs_with(others, last.x, last.y)
+}
+
+// Multiplies out the pairs that one more person at (x, y) would make.
+proof fn pairs_with(points: [Point], x: Index, y: Index) {
+  spec people = points.sum(p => p.people)
+  spec sum_x = points.sum(p => p.people * p.x)
+  spec sum_y = points.sum(p => p.people * p.y)
+
+  claim points.sum(p => p.people * (p.x - x) * (p.y - y))
+    == points.sum(p => p.people * p.x * p.y) - x * sum_y - y * sum_x + x * y * people
+  claim points.sum(p => p.people * (p.x - x) * (p.x - x))
+    == points.sum(p => p.people * p.x * p.x) - 2 * x * sum_x + x * x * people
+
+  if points.size > 0 { pairs_with(points[..points.size - 1], x, y) }
+}
+
+pub proof fn run_needs_variation(points: [Point]) {
+  claim if has_variation(points) { run_of(points) > 0 } else { run_of(points) == 0 }
+  claim if not has_variation(points) { rise_of(points) == 0 }
+}
