@@ -1,0 +1,112 @@
+// Compares everyone's trend with the trends of some of them, and says whether one is reversed.
+import ./grid { Grid, Who, all_spots }
+import ./trend { Trend, fit, has_variation, points_of, rise_of, run_needs_variation }
+
+// The two ways in which a part of the population can tell a different story from the whole.
+pub table Lens | label: Str {
+  grouping     | "Grouping"
+  selection    | "Selection"
+}
+
+pub fn Lens.parts(self) -> List<Who> {
+  match self {
+    :grouping => [:group(:first), :group(:second), :group(:third), :group(:fourth)]
+    :selection => [:surveyed]
+  }
+}
+
+pub data Summary { who: Who, people: Int, trend: Trend? }
+
+pub spec fn Summary.describes(self, grid: Grid) -> Bool {
+  points = points_of(grid, @who)
+  @people == grid.total(@who)
+    and (@trend is not none) == has_variation(points)
+    and (@trend?.rise else 0) == rise_of(points)
+}
+
+pub fn summarize(grid: Grid, who: Who) -> Summary {
+  claim result.who == who and result.describes(grid)
+
+  points = points_of(grid, who)
+  proof run_needs_variation(points)
+  Summary { who, people: grid.total(who), trend: fit(points) }
+}
+
+// A flat trend is the opposite of nothing, and so is a missing one.
+pub fn are_opposite(one: Trend?, other: Trend?) -> Bool {
+  (some(a), some(b)) = (one, other) else return false
+  (a.direction(), b.direction()) is (:rising, :falling) | (:falling, :rising)
+}
+
+// What a reversal really is: one slope is above zero, and the other is below it.
+pub spec fn is_reversed(grid: Grid, who: Who) -> Bool {
+  whole = rise_of(points_of(grid, :everyone))
+  part = rise_of(points_of(grid, who))
+  (whole > 0 and part < 0) or (whole < 0 and part > 0)
+}
+
+// `parts` leaves out those that have nobody in them.
+pub data Comparison { lens: Lens, overall: Summary, parts: List<Summary> }
+
+pub fn compare(grid: Grid, lens: Lens) -> Comparison {
+  claim result.overall.describes(grid) and result.overall.who == :everyone
+  claim every part in result.parts { part.describes(grid) and lens.parts().has(part.who) }
+  claim every who in lens.parts() {
+    grid.total(who) == 0 or result.parts.any(part => part.who == who)
+  }
+
+  parts = lens.parts().filter(who => grid.total(who) != 0).map(who => summarize(grid, who))
+  Comparison { lens, overall: summarize(grid, :everyone), parts }
+}
+
+pub fn Comparison.reverses(self, part: Summary) -> Bool { are_opposite(@overall.trend, part.trend) }
+
+pub fn Comparison.reversed_parts(self) -> List<Summary> { @parts.filter(part => @reverses(part)) }
+
+pub table Verdict    | label: Str           | is_reversal: Bool {
+  reversed           | "Reversed"           | true
+  partly_reversed    | "Partly reversed"    | true
+  not_reversed       | "No reversal"        | false
+  nothing_to_compare | "Nothing to compare" | false
+}
+
+pub fn Comparison.verdict(self) -> Verdict {
+  if @overall.trend is none or @parts.all(part => part.trend is none) { return :nothing_to_compare }
+  if @parts.all(part => @reverses(part)) { return :reversed }
+  if @parts.any(part => @reverses(part)) { :partly_reversed } else { :not_reversed }
+}
+
+pub proof fn reversals_are_real(grid: Grid, lens: Lens) {
+  spec found = compare(grid, lens)
+
+  claim found.verdict().is_reversal == lens.parts().any(who => is_reversed(grid, who))
+  claim every part in found.reversed_parts() { is_reversed(grid, part.who) }
+
+  // It isn't called a full reversal while anyone's group goes another way.
+  claim if found.verdict() == :reversed {
+    every who in lens.parts() { grid.total(who) == 0 or is_reversed(grid, who) }
+  }
+
+  prove every who in lens.parts() {
+    grid.total(who) != 0 or rise_of(points_of(grid, who)) == 0
+  } by {
+    nobody_has_no_slope(grid, who)
+  }
+}
+
+proof fn nobody_has_no_slope(grid: Grid, who: Who) {
+  claim if grid.total(who) == 0 { rise_of(points_of(grid, who)) == 0 }
+
+  if grid.total(who) != 0 { return }
+  prove every i in 0..all_spots.size { grid.count(all_spots[i], who) == 0 } by {
+    sum_without(all_spots, i, spot => grid.count(spot, who))
+  }
+
+  run_needs_variation(points_of(grid, who))
+}
+
+// The harm would be to accuse an honest survey.
+pub proof fn a_census_is_never_accused(grid: Grid) {
+  require every cell in grid.cells { cell.reach == :all }
+  claim not compare(grid, :selection).verdict().is_reversal
+}

@@ -1,0 +1,29 @@
+import ./grid { Grid, Group, Index, Reach, Spot }
+
+// One person from a group, and how much of their cell the survey reaches.
+pub data Person { column: Index, row: Index, group: Group = :first, reach: Reach = :nobody }
+
+pub fn person(column: Index, row: Index, group: Group = :first, reach: Reach = :nobody) -> Person {
+  Person { column, row, group, reach }
+}
+
+pub fn grid_of(people: [Person]) -> Grid {
+  var grid = Grid.empty()
+  for each in people {
+    spot = Spot { column: each.column, row: each.row }
+    grid.add_person(spot, each.group)
+    grid.set_reach(spot, each.reach)
+  }
+
+  grid
+}
+
+// Each group climbs a row per column, but everyone together falls by 15 rows in 17 columns.
+pub fn two_rising_groups() -> List<Person> {
+  [person(1, 8), person(2, 9), person(5, 4, group: :second), person(6, 5, group: :second)]
+}
+
+// Everyone climbs 60 rows in 61 columns, but the two who are surveyed fall by a row per column.
+pub fn misleading_survey() -> List<Person> {
+  [person(0, 0), person(5, 6, reach: :all), person(6, 5, reach: :all), person(11, 11)]
+}
