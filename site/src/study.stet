@@ -1,0 +1,35 @@
+// A study is a painted grid, with the words and scales that say what it's about.
+import ./grid { Grid, Group, Who }
+
+pub type Amount = Decimal(2)
+pub type Start = Amount where -1_000_000 <= it <= 1_000_000, "Enter a number up to a million."
+
+// A step is positive, so a slope has the same sign in the measures' units as it has in cells.
+pub type Step = Amount where 0 < it <= 1_000_000, "Enter a number above 0, up to a million."
+
+pub const longest_name = 32
+
+pub type Name = Text
+  where not it.is_blank() and it.char_count() <= longest_name, "Enter a name of up to 32 letters."
+
+// The first cell begins at `start`, and each cell is `step` wide.
+pub data Measure { name: Name, start: Start, step: Step }
+
+// The value at the lower edge of a column or a row.
+pub fn Measure.edge(self, index: Int) -> Amount { @start + @step * index }
+
+// The names are written as they would be in the middle of a sentence.
+pub data Labels { people: Name, across: Measure, up: Measure, slope_unit: Name, groups: [Name; 4] }
+
+pub fn Labels.group(self, group: Group) -> Text { @groups[Int(group)] }
+
+pub fn Labels.name_of(self, who: Who) -> Text {
+  match who {
+    :everyone => "Everyone"
+    :group(group) => @group(group)
+    :surveyed => "Surveyed"
+    :missed => "Missed"
+  }
+}
+
+pub data Study { labels: Labels, grid: Grid }
