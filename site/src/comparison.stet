@@ -107,6 +107,6 @@ proof fn nobody_has_no_slope(grid: Grid, who: Who) {
 
 // The harm would be to accuse an honest survey.
 pub proof fn a_census_is_never_accused(grid: Grid) {
-  require every cell in grid.cells { cell.reach == :all }
+  require every cell in grid.cells { cell.reach == :full }
   claim not compare(grid, :selection).verdict().is_reversal
 }

@@ -17,9 +17,9 @@ test "a group that agrees with everyone, or has no trend, makes a reversal parti
 }
 
 test "a flat trend isn't a reversal, on either side" {
-  flat_survey = [person(0, 0), person(5, 5, reach: :all), person(6, 5, reach: :all)]
+  flat_survey = [person(0, 0), person(5, 5, reach: :full), person(6, 5, reach: :full)]
   expect verdict_on(flat_survey, :selection) == :not_reversed
-  flat_overall = [person(0, 0, reach: :all), person(1, 7, reach: :all), person(2, 0)]
+  flat_overall = [person(0, 0, reach: :full), person(1, 7, reach: :full), person(2, 0)]
   expect verdict_on(flat_overall, :selection) == :not_reversed
 }
 
@@ -29,7 +29,7 @@ test "groups that each stand in one column have nothing to compare" {
 }
 
 test "a survey of no cell or of all cells misleads nobody" (people: List<Person>) {
-  census = people.map(each => Person { ..each, reach: :all })
+  census = people.map(each => Person { ..each, reach: :full })
   expect not verdict_on(census, :selection).is_reversal
   silence = people.map(each => Person { ..each, reach: :nobody })
   expect verdict_on(silence, :selection) == :nothing_to_compare

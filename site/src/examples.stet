@@ -43,7 +43,7 @@ fn grades() -> Study {
 table willingness_to_answer(row: Index) -> Reach {
   0..=3 => :nobody
   4..=5 => :half
-  else  => :all
+  else  => :full
 }
 
 // Only those whose two scores add up to enough are hired, and only staff are surveyed.
@@ -79,7 +79,7 @@ fn hiring() -> Study {
 
   Study {
     labels,
-    grid: painted(clouds, spot => if spot.column + spot.row >= 14 { :all } else { :nobody }),
+    grid: painted(clouds, spot => if spot.column + spot.row >= 14 { :full } else { :nobody }),
   }
 }
 

@@ -24,7 +24,7 @@ pub type Group = first | second | third | fourth
 pub type Who = everyone | group(Group) | surveyed | missed
 
 pub table Reach  | quarters: Int | label: Str {
-  all            | 4             | "Everyone"
+  full           | 4             | "Everyone"
   three_quarters | 3             | "Three in four"
   half           | 2             | "Half"
   quarter        | 1             | "One in four"
@@ -87,7 +87,7 @@ pub proof fn nobody_is_lost_or_counted_twice(cell: Cell, spot: Spot, group: Grou
 
   // The survey reaches the share that was painted, to within less than one person.
   claim (4 * surveyed - cell.reach.quarters * everyone).abs() < 4
-  claim if cell.reach == :all { surveyed == everyone }
+  claim if cell.reach == :full { surveyed == everyone }
   claim if cell.reach == :nobody { surveyed == 0 }
 }
 

@@ -25,5 +25,5 @@ pub fn two_rising_groups() -> List<Person> {
 
 // Everyone climbs 60 rows in 61 columns, but the two who are surveyed fall by a row per column.
 pub fn misleading_survey() -> List<Person> {
-  [person(0, 0), person(5, 6, reach: :all), person(6, 5, reach: :all), person(11, 11)]
+  [person(0, 0), person(5, 6, reach: :full), person(6, 5, reach: :full), person(11, 11)]
 }

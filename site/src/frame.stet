@@ -1,0 +1,77 @@
+// Where a chart's grid lies in a picture, and its ruling and axes.
+import ./grid { Index, Spot, side }
+import ./shapes { Area, Label, Picture, Shape, point }
+import ./study { Labels }
+import ./wording { amount_text, capitalized }
+
+// The room that the axes need, to the left of the grid and below it.
+pub const left_margin = 68.0
+pub const bottom_margin = 50.0
+
+// `cell` is the length of a cell's side.
+pub data Frame { left: F64, top: F64, cell: F64 }
+
+pub fn Frame.length(self) -> F64 { @cell * F64(side) }
+
+pub fn Frame.area(self) -> Area {
+  Area { x: @left, y: @top, width: @length(), height: @length() }
+}
+
+// A whole column or row is at the middle of its cells.
+pub fn Frame.x_of(self, column: F64) -> F64 { @left + (column + 0.5) * @cell }
+pub fn Frame.y_of(self, row: F64) -> F64 { @top + @length() - (row + 0.5) * @cell }
+
+pub fn Frame.area_of(self, spot: Spot) -> Area {
+  (x, y) = (@x_of(F64(spot.column) - 0.5), @y_of(F64(spot.row) + 0.5))
+  Area { x, y, width: @cell, height: @cell }
+}
+
+pub fn Frame.spot_at(self, x: F64, y: F64) -> Spot? {
+  column = try ((x - @left) / @cell).floor().to_int()
+  row = try ((@top + @length() - y) / @cell).floor().to_int()
+  Spot { column: try Index.of(column), row: try Index.of(row) }
+}
+
+pub fn Frame.axes(self, labels: Labels) -> Picture {
+  var picture = Picture { shapes: [@ruling()] }
+  (middle_x, middle_y) = (@left + @length() / 2.0, @top + @length() / 2.0)
+  bottom = @top + @length()
+  for edge in 0..=side by 2 {
+    place = F64(edge) - 0.5
+    across = Label {
+      text: amount_text(labels.across.edge(edge)),
+      x: @x_of(place),
+      y: bottom + 19.0,
+    }
+
+    up = Label {
+      text: amount_text(labels.up.edge(edge)),
+      x: @left - 7.0,
+      y: @y_of(place) + 4.0,
+      anchor: :end,
+    }
+
+    picture.labels.extend([across.fitted(40.0), up.fitted(40.0)])
+  }
+
+  across_title = axis_title(labels.across.name, middle_x, bottom + 42.0)
+  up_title = Label { ..axis_title(labels.up.name, @left - 53.0, middle_y), is_sideways: true }
+  picture.labels.extend([across_title.fitted(@length()), up_title.fitted(@length())])
+  picture
+}
+
+fn axis_title(name: Str, x: F64, y: F64) -> Label {
+  Label { text: capitalized(name), x, y, size: 15.0, color: :ink, face: :bold }
+}
+
+fn Frame.ruling(self) -> Shape {
+  var outline = ""
+  for edge in 0..=side {
+    along = @cell * F64(edge)
+    outline.add(
+      "M{point(@left + along, @top)}v{@length()}M{point(@left, @top + along)}h{@length()}"
+    )
+  }
+
+  Shape { name: "ruling", outline, stroke: :rule }
+}
