@@ -1,4 +1,5 @@
 import ./grid { Grid, Group, Index, Reach, Spot }
+import ./study { Labels, Measure, Study }
 
 // One person from a group, and how much of their cell the survey reaches.
 pub data Person { column: Index, row: Index, group: Group = :first, reach: Reach = :nobody }
@@ -26,4 +27,17 @@ pub fn two_rising_groups() -> List<Person> {
 // Everyone climbs 60 rows in 61 columns, but the two who are surveyed fall by a row per column.
 pub fn misleading_survey() -> List<Person> {
   [person(0, 0), person(5, 6, reach: :full), person(6, 5, reach: :full), person(11, 11)]
+}
+
+// A row per column is 2.5 points per hour.
+pub fn study_of(people: [Person]) -> Study {
+  labels = Labels {
+    people: "pupils",
+    across: Measure { name: "study hours", start: 0, step: 2 },
+    up: Measure { name: "grades", start: 40, step: 5 },
+    slope_unit: "points per hour",
+    groups: ["Art", "Biology", "Civics", "Drama"],
+  }
+
+  Study { labels, grid: grid_of(people) }
 }

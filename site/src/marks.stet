@@ -76,4 +76,4 @@ fn mark(frame: Frame, spot: Spot, group: Group, number: Int) -> Text {
 }
 
 // How far a mark is from the middle of its cell. It stays clear of the cell's edges.
-fn offset(distance: F64) -> F64 { 0.8 * (distance - distance.floor() - 0.5) }
+fn offset(distance: F64) -> F64 { 0.88 * (distance - distance.floor() - 0.5) }

@@ -1,0 +1,87 @@
+// Draws trend lines, each with a tag that names it.
+import ./comparison { Summary }
+import ./frame { Frame }
+import ./grid { Grid, Who, all_spots, side }
+import ./marks
+import ./shapes { Area, Color, Label, Picture, Shape, point, text_width }
+import ./study { Study }
+import ./trend { Trend }
+
+const tag_height = 19.0
+const tag_text_size = 12.0
+
+pub fn color_of(who: Who) -> Color {
+  match who {
+    :everyone => :ink
+    :group(group) => marks.color_of(group)
+    :surveyed => :bronze
+    :missed => :gray
+  }
+}
+
+// A summary that has no trend gets neither a line nor a tag.
+pub fn trend_lines(study: Study, summaries: [Summary], frame: Frame) -> Picture {
+  var picture = Picture {}, tags = Picture {}, taken = List<Area>()
+  for summary in summaries {
+    trend = summary.trend else continue
+    (who, name) = (summary.who, study.labels.name_of(summary.who))
+    (from, to) = span(trend, study.grid, who)
+    (x, y) = (frame.x_of(to), frame.y_of(trend.row_at(to)))
+    outline = "M{point(frame.x_of(from), frame.y_of(trend.row_at(from)))}L{point(x, y)}"
+    picture.shapes.extend([
+      Shape { name: "halo", outline, stroke: :paper, width: 7.0, opacity: 0.8 },
+      Shape {
+        name: "trend {name}",
+        outline,
+        stroke: color_of(who),
+        width: 3.5,
+        is_dashed: who == :surveyed,
+      },
+    ])
+
+    area = place_tag(name, x, y, frame.area(), taken)
+    tags.add(tag(name, area, color_of(who)))
+    taken.push(area)
+  }
+
+  picture.add(tags)
+  picture
+}
+
+// The columns between which a line is drawn. It goes no further than its people do, and stops at
+// the top or the bottom of the grid.
+fn span(trend: Trend, grid: Grid, who: Who) -> (F64, F64) {
+  columns = all_spots.filter(spot => grid.count(spot, who) > 0).map(spot => F64(spot.column))
+  (some(first), some(last)) = (columns.min(), columns.max()) else panic("a trend has no people")
+  if trend.direction() == :flat { return (first - 0.4, last + 0.4) }
+
+  at_bottom = (-0.5 - trend.row_at(0.0)) / trend.slope()
+  at_top = (F64(side) - 0.5 - trend.row_at(0.0)) / trend.slope()
+  (max(first - 0.4, min(at_bottom, at_top)), min(last + 0.4, max(at_bottom, at_top)))
+}
+
+// Finds room for a tag at the end of its line, inside the grid and clear of the other tags.
+fn place_tag(name: Str, x: F64, y: F64, bounds: Area, taken: [Area]) -> Area {
+  width = min(text_width(name, tag_text_size, face: :bold).ceil() + 14.0, bounds.width)
+  left = (x - 6.0).clamp(bounds.x, bounds.x + bounds.width - width)
+  choices = [0.0, -1.0, 1.0, -2.0, 2.0, -3.0, 3.0, -4.0, 4.0, -5.0, 5.0, -6.0, 6.0].map(steps => {
+    top = y - tag_height / 2.0 + steps * (tag_height + 2.0)
+    Area {
+      x: left,
+      y: top.clamp(bounds.y, bounds.y + bounds.height - tag_height),
+      width,
+      height: tag_height,
+    }
+  })
+
+  choices.first_where(area => not taken.any(other => other.overlaps(area))) else choices[0]
+}
+
+fn tag(name: Str, area: Area, color: Color) -> Picture {
+  (x, y) = (area.x + area.width / 2.0, area.y + 13.7)
+  label = Label { text: name, x, y, size: tag_text_size, color: :paper, face: :bold }
+  Picture {
+    shapes: [Shape { name: "tag", outline: area.pill(), fill: color, stroke: :paper }],
+    labels: [label.fitted(area.width - 14.0)],
+  }
+}
