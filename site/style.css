@@ -7,7 +7,7 @@
   --newsprint: #f6f3ec;
 }
 
-body { background: var(--newsprint) }
+html, body { background: var(--newsprint) }
 
 .page {
   display: grid;
@@ -37,4 +37,12 @@ body { background: var(--newsprint) }
   background: white;
 }
 
-#board { display: block; width: 100%; max-width: 640px }
+.workbench {
+  display: grid;
+  grid-template-columns: 12.5rem minmax(0, 1fr) 24rem;
+  align-items: start;
+  gap: 1rem;
+}
+
+.swatch { flex: none; width: 1rem; height: 1rem }
+.swatch.framed { border: 1px solid #b9b2a2; border-radius: 2px; background: white }

@@ -1,22 +1,57 @@
 // The big grid, on which the population and the survey are painted.
 import ./comparison { compare }
 import ./drawing { Drawing, Shapes }
+import ./editor
 import ./frame { Frame, bottom_margin, left_margin }
+import ./grid { Spot }
 import ./lines { trend_lines }
 import ./marks
-import ./study { Study }
 
 const board = Frame { left: left_margin, top: 12.0, cell: 46.0 }
-const board_width = board.left + board.length() + 20.0
+const board_width = board.left + board.length() + 22.0
 const board_height = board.top + board.length() + bottom_margin
 
-pub view Board(study: Study) {
-  live found = compare(study.grid, :grouping)
+// The cell that the pointer is on.
+var cursor: Spot? = none
 
-  <svg id="board" viewBox="0 0 {board_width} {board_height}" role="img" aria-label="The population">
-    <Shapes shapes={marks.survey_paint(study.grid, board)}/>
-    <Drawing picture={board.axes(study.labels)}/>
-    <Shapes shapes={marks.counted_and_missed(study.grid, board)}/>
-    <Drawing picture={trend_lines(study, [@found.overall] + @found.parts, board)}/>
+fn press(event: PointerEvent) {
+  if event.button != 0 { return }
+  editor.begin_stroke(event.id)
+  follow(event)
+}
+
+fn follow(event: PointerEvent) {
+  scale = board_width / event.width
+  (x, y) = (event.x * scale, event.y * scale)
+  @cursor = board.spot_at(x, y)
+  match @cursor {
+    some(spot) => editor.paint_to(event.id, spot)
+    none => editor.paint_off_edge(event.id, board.nearest_spot(x, y))
+  }
+}
+
+pub view Board() {
+  live grid = editor.shown.grid
+  live found = compare(@grid, :grouping)
+
+  <svg
+    id="board"
+    viewBox="0 0 {board_width} {board_height}"
+    role="img"
+    aria-label="The population"
+    on.pointerdown={press(event)}
+    on.pointermove={follow(event)}
+    on.pointerup={editor.end_stroke(event.id)}
+    on.pointercancel={editor.drop_stroke()}
+    on.pointerleave={if not event.touch { @cursor = none }}
+  >
+    <Shapes shapes={marks.survey_paint(@grid, board)}/>
+    <Drawing picture={board.axes(editor.shown.labels)}/>
+    <Shapes shapes={marks.counted_and_missed(@grid, board)}/>
+    <Drawing picture={trend_lines(editor.shown, [@found.overall] + @found.parts, board)}/>
+    if @cursor is some(spot) {
+      <path class="footprint" d={board.outline_of(editor.chosen_brush.covers(spot))}/>
+      <path class="cursor" d={board.outline_of([spot])}/>
+    }
   </svg>
 }

@@ -1,5 +1,5 @@
 // Where a chart's grid lies in a picture, and its ruling and axes.
-import ./grid { Index, Spot, side }
+import ./grid { Spot, side }
 import ./shapes { Area, Label, Picture, Shape, point }
 import ./study { Labels }
 import ./wording { amount_text, capitalized }
@@ -26,10 +26,20 @@ pub fn Frame.area_of(self, spot: Spot) -> Area {
   Area { x, y, width: @cell, height: @cell }
 }
 
+pub fn Frame.outline_of(self, spots: [Spot]) -> Text {
+  spots.map(spot => @area_of(spot).outline()).join("")
+}
+
+pub fn Frame.nearest_spot(self, x: F64, y: F64) -> Spot {
+  Spot {
+    column: ((x - @left) / @cell).floor().to_int_clamped(0, side - 1),
+    row: ((@top + @length() - y) / @cell).floor().to_int_clamped(0, side - 1),
+  }
+}
+
 pub fn Frame.spot_at(self, x: F64, y: F64) -> Spot? {
-  column = try ((x - @left) / @cell).floor().to_int()
-  row = try ((@top + @length() - y) / @cell).floor().to_int()
-  Spot { column: try Index.of(column), row: try Index.of(row) }
+  is_inside = @left <= x <= @left + @length() and @top <= y <= @top + @length()
+  if is_inside { @nearest_spot(x, y) } else { none }
 }
 
 pub fn Frame.axes(self, labels: Labels) -> Picture {

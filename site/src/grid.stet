@@ -24,11 +24,11 @@ pub type Group = first | second | third | fourth
 pub type Who = everyone | group(Group) | surveyed | missed
 
 pub table Reach  | quarters: Int | label: Str {
-  full           | 4             | "Everyone"
+  full           | 4             | "All of them"
   three_quarters | 3             | "Three in four"
   half           | 2             | "Half"
   quarter        | 1             | "One in four"
-  nobody         | 0             | "Nobody"
+  nobody         | 0             | "None of them"
 }
 
 pub data Cell { people: [Count; 4] = [0; 4], reach: Reach = :nobody }

@@ -3,6 +3,8 @@ import ./frame { Frame }
 import ./grid { Grid, Group, Reach, Spot, all_spots }
 import ./shapes { Color, Shape, point }
 
+pub const survey_color = Color.highlighter
+
 pub table color_of(group: Group) -> Color {
   :first  => :blue
   :second => :orange
@@ -21,9 +23,8 @@ pub table symbol_of(group: Group) -> Str {
 
 pub fn survey_paint(grid: Grid, frame: Frame) -> List<Shape> {
   Reach.all.filter(reach => reach != :nobody).map(reach => {
-    spots = all_spots.filter(spot => grid.at(spot).reach == reach)
-    outline = spots.map(spot => frame.area_of(spot).outline()).join("")
-    Shape { name: "reach {reach.name}", outline, fill: :highlighter, opacity: paint_opacity(reach) }
+    outline = frame.outline_of(all_spots.filter(spot => grid.at(spot).reach == reach))
+    Shape { name: "reach {reach.name}", outline, fill: survey_color, opacity: paint_opacity(reach) }
   })
 }
 

@@ -1,0 +1,13 @@
+#board {
+  display: block;
+  width: 100%;
+  cursor: crosshair;
+  touch-action: none;
+  user-select: none;
+}
+
+/* Shapes come and go under the pointer, so only the board itself hears it. */
+#board :global(*) { pointer-events: none }
+
+.footprint { fill: var(--foreground); opacity: 0.08 }
+.cursor { fill: none; stroke: var(--foreground); stroke-width: 1.5 }

@@ -1,0 +1,105 @@
+// The study that's open, and the stroke that's being painted on it.
+import random
+import extra/undo
+import ./brush { Brush, Tool, Width, route }
+import ./examples { Example }
+import ./grid { Grid, Spot }
+import ./study { Study }
+
+const first_study = Example.grades.study()
+
+// A stroke is painted on a copy of the grid, so that it's kept or dropped as a whole. `spot` is
+// none while the pointer is off the grid.
+data Stroke { pointer: Int, brush: Brush, grid: Grid, spot: Spot? = none }
+
+var finished = first_study
+var history = undo.History<Study>.new(max_steps: 200)
+var stroke: Stroke? = none
+var rng = random.new(Random.below(1_000_000_000))
+
+pub var chosen_brush = Brush { tool: :spray(:first), width: :medium }
+
+pub live shown = if @stroke is some(stroke) {
+  Study { ..@finished, grid: stroke.grid }
+} else {
+  @finished
+}
+
+pub live is_painting = @stroke is not none
+pub live can_undo = @history.can_undo()
+pub live can_redo = @history.can_redo()
+
+pub fn choose_tool(tool: Tool) { @chosen_brush.tool = tool }
+
+pub fn choose_width(width: Width) { @chosen_brush.width = width }
+
+// Every change to the study is made here, as one step of Undo.
+pub fn replace_study(next: Study) {
+  drop_stroke()
+  if next == @finished { return }
+  @history.record(@finished)
+  @finished = next
+}
+
+pub fn replace_grid(grid: Grid) { replace_study(Study { ..@finished, grid }) }
+
+// In the middle of a stroke, this takes back just the stroke.
+pub fn undo_step() {
+  if @is_painting { return drop_stroke() }
+  @history.undo(edit @finished)
+}
+
+pub fn redo_step() {
+  if not @is_painting { @history.redo(edit @finished) }
+}
+
+// A second finger is ignored until the first has lifted.
+pub fn begin_stroke(pointer: Int) {
+  if @is_painting { return }
+  @stroke = Stroke { pointer, brush: @chosen_brush, grid: @finished.grid }
+}
+
+pub fn paint_to(pointer: Int, to: Spot) {
+  if edit @stroke is some(stroke) and stroke.pointer == pointer {
+    spots = if stroke.spot is some(from) { route(from, to) } else { [to] }
+    for spot in spots { stroke.brush.dab(edit stroke.grid, spot, edit @rng) }
+
+    stroke.spot = to
+  }
+}
+
+// Paints as far as the edge at which the pointer left the grid, and then lifts the brush.
+pub fn paint_off_edge(pointer: Int, edge: Spot) {
+  if @stroke?.pointer != pointer or @stroke?.spot is none { return }
+  paint_to(pointer, edge)
+  if edit @stroke is some(stroke) { stroke.spot = none }
+}
+
+pub fn end_stroke(pointer: Int) {
+  if @stroke is some(stroke) and stroke.pointer == pointer { replace_grid(stroke.grid) }
+}
+
+pub fn drop_stroke() { @stroke = none }
+
+// A spray that's held still goes on spraying. The first wait keeps a click to one dab.
+task keep_spraying {
+  run while @stroke?.brush.tool is some(:spray(_))
+  restart on @stroke?.spot
+
+  await sleep(300ms)
+  loop {
+    if edit @stroke is some(stroke) and stroke.spot is some(spot) {
+      stroke.brush.dab(edit stroke.grid, spot, edit @rng)
+    }
+
+    await sleep(100ms)
+  }
+}
+
+// A button that's let go in another window is never reported.
+task end_stroke_on_leaving {
+  loop {
+    await Window.wait_for(["blur"])
+    if @stroke is some(stroke) { end_stroke(stroke.pointer) }
+  }
+}

@@ -1,0 +1,32 @@
+import test_tabs { BrowserTab, css }
+
+pub const board = css("#board")
+
+// Moves the pointer to the middle of a cell, which may be off the grid.
+pub fn point_at_cell(tab: BrowserTab, column: Int, row: Int) {
+  tab.point_at(board, 91.0 + 46.0 * F64(column), 541.0 - 46.0 * F64(row))
+}
+
+pub fn dab(tab: BrowserTab, column: Int, row: Int) { drag(tab, [(column, row)]) }
+
+pub fn drag(tab: BrowserTab, cells: [(Int, Int)]) {
+  for i, (column, row) in cells {
+    point_at_cell(tab, column, row)
+    if i == 0 { tab.pointer_down() }
+  }
+
+  tab.pointer_up()
+}
+
+pub fn outline(tab: BrowserTab, name: Str) -> Text {
+  tab.attribute(css("#board [data-shape='{name}']"), "d") else ""
+}
+
+// How many marks or cells a shape on the board is made of.
+pub fn pieces(tab: BrowserTab, name: Str) -> Int {
+  outline(tab, name).bytes.count(letter => letter == 'M')
+}
+
+pub fn marks_of(tab: BrowserTab, group: Str) -> Int {
+  pieces(tab, "surveyed {group}") + pieces(tab, "missed {group}")
+}

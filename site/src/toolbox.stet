@@ -1,0 +1,56 @@
+// The buttons that choose a brush.
+import icons { Icon }
+import ./brush { Tool, Width }
+import ./editor
+import ./grid { Group, Reach }
+import ./swatches { GroupSwatch, ReachSwatch }
+
+pub view Toolbox() {
+  <aside class="toolbox" aria-label="Brushes">
+    <section>
+      <h2>"Spray people"</h2>
+      <div class="tools">
+        for group in Group.all {
+          <ToolButton tool={:spray(group)} label={editor.shown.labels.group(group)}>
+            <GroupSwatch group={group}/>
+          </ToolButton>
+        }
+        <ToolButton tool={:erase} label="Erase people"><Icon name={icons.eraser}/></ToolButton>
+      </div>
+    </section>
+    <section>
+      <h2>"Paint who is surveyed"</h2>
+      <div class="tools">
+        for reach in Reach.all {
+          <ToolButton tool={:survey(reach)} label={reach.label}>
+            <ReachSwatch reach={reach}/>
+          </ToolButton>
+        }
+      </div>
+    </section>
+    <section>
+      <h2>"Brush size"</h2>
+      <div class="segmented" role="group" aria-label="Brush size">
+        for width in Width.all {
+          <button
+            aria-pressed={editor.chosen_brush.width == width}
+            on.click={editor.choose_width(width)}
+          >
+            {width.label}
+          </button>
+        }
+      </div>
+    </section>
+  </aside>
+}
+
+view ToolButton(tool: Tool, label: Str, children: view()) {
+  <button
+    class="tool"
+    aria-pressed={editor.chosen_brush.tool == tool}
+    on.click={editor.choose_tool(tool)}
+  >
+    children()
+    <span>{label}</span>
+  </button>
+}
