@@ -1,6 +1,7 @@
 // How the page writes its names and numbers.
 import unicode
-import ./study { Amount }
+import ./study { Amount, Labels }
+import ./trend { Trend }
 
 pub fn capitalized(text: Str) -> Text {
   for first in text.chars { return "{unicode.title_char(first)}{text["{first}".size..]}" }
@@ -19,4 +20,38 @@ pub fn amount_text(amount: Amount) -> Text {
   }
 
   "{sign}{(hundredths / 100).with_commas()}{fraction}"
+}
+
+// A slope in the measures' own units, such as "+2.5" or "−0.031". It keeps two significant digits
+// however small it is, so only a trend that's exactly flat is written as 0.
+pub fn slope_text(trend: Trend, labels: Labels) -> Text {
+  sign = match trend.direction() {
+    :rising => "+"
+    :falling => "−"
+    :flat => return "0"
+  }
+
+  size = trend.slope().abs() * F64(labels.up.step.units) / F64(labels.across.step.units)
+  if size >= 9.95 {
+    return "{sign}{size.round().to_int_clamped(0, Int.max_value()).with_commas()}"
+  }
+
+  var places = 1, scaled = size
+  while scaled < 0.995 {
+    places += 1
+    scaled *= 10.0
+  }
+
+  "{sign}{size.to_fixed(places)}"
+}
+
+// Such as "450 students". The study's own word is a plural, so it won't do for one.
+pub fn people_text(count: Int, labels: Labels) -> Text {
+  if count == 1 { "1 person" } else { "{count.with_commas()} {labels.people}" }
+}
+
+// Such as "a, b and c".
+pub fn list_text(items: [Text]) -> Text {
+  if items.size < 2 { return items.join("") }
+  "{items[..items.size - 1].join(", ")} and {items[items.size - 1]}"
 }

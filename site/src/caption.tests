@@ -1,0 +1,89 @@
+import ./comparison { Lens, compare }
+import ./helpers { Person, misleading_survey, person, study_of, two_rising_groups }
+
+fn told(people: [Person], lens: Lens) -> (Text, Text) {
+  study = study_of(people)
+  found = compare(study.grid, lens)
+  (headline(found), caption(found, study.labels))
+}
+
+test "a reversal by grouping" {
+  expect told(two_rising_groups(), :grouping)
+    == (
+      "Every group runs against the overall trend",
+      "Among all 4 pupils, those with higher study hours tend to have lower grades (−2.2 points per hour). "
+        + "Yet the trend rises within Art (+2.5) and Biology (+2.5). "
+        + "Both are true. The overall trend comes from the differences between the groups.",
+    )
+}
+
+test "a reversal by selection" {
+  expect told(misleading_survey(), :selection)
+    == (
+      "The survey gets the trend backwards",
+      "Among all 4 pupils, those with higher study hours tend to have higher grades (+2.5 points per hour). "
+        + "The survey reached 2 of them and missed 2. "
+        + "Yet among the surveyed, those with higher study hours tend to have lower grades (−2.5 points per hour). "
+        + "Both are true. The difference is who got counted.",
+    )
+}
+
+test "a partial reversal accounts for every group" {
+  others = [
+    person(0, 11, group: :third),
+    person(11, 0, group: :third),
+    person(3, 3, group: :fourth),
+  ]
+  (title, text) = told(two_rising_groups() + others, :grouping)
+  expect title == "2 of the 4 groups run against the overall trend"
+  expect text.ends_with(
+    "Yet the trend rises within Art (+2.5) and Biology (+2.5). The trend falls within Civics (−2.5). "
+      + "There is too little variation within Drama to fit a trend."
+  )
+}
+
+test "a missing trend is explained" {
+  expect told([], :selection)
+    == ("There are no trends to compare", "There is nobody on the grid yet.")
+  expect told([person(1, 1)], :grouping).1 == "One person is too few to fit a trend."
+  expect told([person(1, 1), person(1, 9)], :grouping).1
+    == "The 2 pupils differ too little in study hours to fit a trend."
+  expect told(two_rising_groups(), :selection).1.ends_with("The survey reached none of them.")
+  expect told(two_rising_groups() + [person(0, 0, reach: :full)], :selection).1.ends_with(
+    "The survey reached 1 of them and missed 4. There is too little variation among the surveyed to fit a trend."
+  )
+}
+
+test "a flat or faint trend is called that" {
+  expect told([person(0, 4, reach: :full), person(9, 4, reach: :full)], :selection).1
+    == "Among all 2 pupils, the trend between study hours and grades is flat. "
+      + "The survey reached all of them, so it shows the same."
+  corners = [person(0, 0), person(0, 11), person(11, 1), person(11, 11)]
+  expect told(corners, :grouping).1.contains("very slightly higher grades (+0.11 points per hour)")
+}
+
+// This works out each slope again from the people themselves, and shares no code with the page.
+fn plain_sign(people: [Person]) -> Int {
+  people.sum(a => people.sum(b => (Int(a.column) - b.column) * (Int(a.row) - b.row))).sign()
+}
+
+test "the words announce a reversal just when the signs are opposite" (crowd: List<Person>) {
+  // With few people, and cells that are surveyed wholly or not at all, nobody is capped or rounded.
+  people = crowd[..min(crowd.size, 25)].map(each => Person {
+    ..each,
+    reach: if (each.column + each.row) % 2 == 0 { :full } else { :nobody },
+  })
+
+  overall = plain_sign(people)
+
+  is_survey_reversed = overall * plain_sign(people.filter(each => each.reach == :full)) < 0
+  (survey_title, survey_text) = told(people, :selection)
+  expect survey_title.contains("backwards") == is_survey_reversed
+  expect survey_text.contains("Yet") == is_survey_reversed
+
+  is_a_group_reversed =
+    people.any(one => overall * plain_sign(people.filter(each => each.group == one.group)) < 0)
+  (group_title, group_text) = told(people, :grouping)
+  expect group_title.contains("against") == is_a_group_reversed
+  expect group_text.contains("Yet") == is_a_group_reversed
+}
