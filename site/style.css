@@ -5,6 +5,7 @@
 :root {
   --font-heading: Georgia, "Times New Roman", serif;
   --newsprint: #f6f3ec;
+  --alarm: #c8102e;
 }
 
 html, body { background: var(--newsprint) }

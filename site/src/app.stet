@@ -2,6 +2,7 @@
 import icons { Icon }
 import ./board { Board }
 import ./editor
+import ./findings { Findings }
 import ./toolbox { Toolbox }
 
 view Page() {
@@ -25,6 +26,7 @@ view Page() {
     <div class="workbench">
       <Toolbox/>
       <section class="sheet easel"><Board/></section>
+      <Findings/>
     </div>
   </main>
 }

@@ -1,5 +1,4 @@
 // The big grid, on which the population and the survey are painted.
-import ./comparison { compare }
 import ./drawing { Drawing, Shapes }
 import ./editor
 import ./frame { Frame, bottom_margin, left_margin }
@@ -32,7 +31,6 @@ fn follow(event: PointerEvent) {
 
 pub view Board() {
   live grid = editor.shown.grid
-  live found = compare(@grid, :grouping)
 
   <svg
     id="board"
@@ -48,7 +46,9 @@ pub view Board() {
     <Shapes shapes={marks.survey_paint(@grid, board)}/>
     <Drawing picture={board.axes(editor.shown.labels)}/>
     <Shapes shapes={marks.counted_and_missed(@grid, board)}/>
-    <Drawing picture={trend_lines(editor.shown, [@found.overall] + @found.parts, board)}/>
+    <Drawing
+      picture={trend_lines(editor.shown, [editor.found.overall] + editor.found.parts, board)}
+    />
     if @cursor is some(spot) {
       <path class="footprint" d={board.outline_of(editor.chosen_brush.covers(spot))}/>
       <path class="cursor" d={board.outline_of([spot])}/>

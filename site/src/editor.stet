@@ -2,6 +2,7 @@
 import random
 import extra/undo
 import ./brush { Brush, Tool, Width, route }
+import ./comparison { Lens, compare }
 import ./examples { Example }
 import ./grid { Grid, Spot }
 import ./study { Study }
@@ -18,6 +19,7 @@ var stroke: Stroke? = none
 var rng = random.new(Random.below(1_000_000_000))
 
 pub var chosen_brush = Brush { tool: :spray(:first), width: :medium }
+pub var lens = Lens.grouping
 
 pub live shown = if @stroke is some(stroke) {
   Study { ..@finished, grid: stroke.grid }
@@ -25,11 +27,19 @@ pub live shown = if @stroke is some(stroke) {
   @finished
 }
 
+pub live found = compare(@shown.grid, @lens)
 pub live is_painting = @stroke is not none
 pub live can_undo = @history.can_undo()
 pub live can_redo = @history.can_redo()
 
-pub fn choose_tool(tool: Tool) { @chosen_brush.tool = tool }
+pub fn choose_lens(choice: Lens) { @lens = choice }
+
+pub fn choose_tool(tool: Tool) {
+  @chosen_brush.tool = tool
+
+  // Whoever paints the survey needs to see its line move.
+  if tool is :survey(_) { @lens = :selection }
+}
 
 pub fn choose_width(width: Width) { @chosen_brush.width = width }
 

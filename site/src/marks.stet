@@ -28,7 +28,7 @@ pub fn survey_paint(grid: Grid, frame: Frame) -> List<Shape> {
   })
 }
 
-pub fn paint_opacity(reach: Reach) -> F64 { 0.15 * F64(reach.quarters) }
+pub fn paint_opacity(reach: Reach) -> F64 { 0.2 * F64(reach.quarters) }
 
 // The outlines of a group's marks.
 pub data Crowd { surveyed: Text = "", missed: Text = "" }

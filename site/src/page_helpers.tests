@@ -30,3 +30,23 @@ pub fn pieces(tab: BrowserTab, name: Str) -> Int {
 pub fn marks_of(tab: BrowserTab, group: Str) -> Int {
   pieces(tab, "surveyed {group}") + pieces(tab, "missed {group}")
 }
+
+// Rubs out the first example's people and survey with the broad brush, and picks up the fine one.
+pub fn wipe_board(tab: BrowserTab) {
+  tab.click("Broad")
+  for tool in ["None of them", "Erase people"] {
+    tab.click(tool)
+    drag(tab, [(0, 1), (11, 1), (11, 6), (0, 6), (0, 10), (11, 10)])
+  }
+
+  tab.click("Fine")
+}
+
+pub fn paint(tab: BrowserTab, tool: Str, cells: [(Int, Int)]) {
+  tab.click(tool)
+  for (column, row) in cells { dab(tab, column, row) }
+}
+
+pub fn text_of(tab: BrowserTab, selector: Str) -> Text { tab.texts(css(selector)).join(" | ") }
+
+pub fn trend_rows(tab: BrowserTab) -> List<Text> { tab.texts(css(".trends tbody tr")) }

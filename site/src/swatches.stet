@@ -1,5 +1,6 @@
 // Small samples of what the board draws, for buttons and keys.
-import ./grid { Group, Reach }
+import ./grid { Group, Reach, Who }
+import ./lines { color_of }
 import ./marks
 
 pub view GroupSwatch(group: Group) {
@@ -17,4 +18,18 @@ pub view ReachSwatch(reach: Reach) {
       opacity={marks.paint_opacity(reach)}
     />
   </svg>
+}
+
+pub view WhoSwatch(who: Who) {
+  if who is :group(group) {
+    <GroupSwatch group={group}/>
+  } else {
+    <svg class="swatch" viewBox="-5 -5 10 10" aria-hidden="true">
+      match who {
+        :everyone => <path d="M-5 0h10" stroke={color_of(who).hex} stroke-width="2"/>
+        :surveyed => <path d="M-5 0h4m2 0h4" stroke={color_of(who).hex} stroke-width="2"/>
+        else => <circle r="2.8" fill="none" stroke={color_of(who).hex}/>
+      }
+    </svg>
+  }
 }

@@ -21,7 +21,7 @@ h2 {
 
 .tool span { overflow: hidden; text-overflow: ellipsis; white-space: nowrap }
 .tool:hover { background: rgb(255 255 255 / 60%) }
-.tool[aria-pressed="true"] { border-color: var(--foreground); background: white; color: inherit; font-weight: 600 }
+.tool[aria-pressed="true"] { box-shadow: inset 0 0 0 1.5px var(--foreground); background: white; color: inherit; font-weight: 600 }
 
 .segmented { display: flex }
 .segmented button { flex: 1; padding-inline: 0.4rem }

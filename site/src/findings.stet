@@ -1,0 +1,36 @@
+// What the page has found in the open study, beside the board.
+import widgets/tabs
+import ./caption { caption, headline }
+import ./comparison { Lens, compare }
+import ./editor
+import ./trend_table { TrendTable }
+
+pub view Findings() {
+  <section class="sheet findings" aria-label="Findings">
+    <tabs.Tabs
+      id="lens"
+      aria-label="What to compare"
+      items={Lens.all}
+      selected={editor.lens}
+      on.select={editor.choose_lens(value)}
+    >
+      view label(lens) { <LensLabel lens={lens}/> }
+    </tabs.Tabs>
+    <tabs.Panel id="lens">
+      <h2 id="headline" aria-live="polite">{headline(editor.found)}</h2>
+      <p id="caption">{caption(editor.found, editor.shown.labels)}</p>
+      <TrendTable study={editor.shown}/>
+    </tabs.Panel>
+  </section>
+}
+
+// Each tab has its own verdict, so that a reversal isn't missed for being on the other one.
+view LensLabel(lens: Lens) {
+  live verdict = compare(editor.shown.grid, lens).verdict()
+
+  <span class="lens" data-lens={lens.name}>
+    <strong>{lens.label}</strong>
+    " "
+    <span class="verdict" class.reversal={@verdict.is_reversal}>{@verdict.label}</span>
+  </span>
+}

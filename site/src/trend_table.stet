@@ -1,0 +1,78 @@
+// The count and the slope for everyone, for each group, and for those surveyed and missed.
+import fields
+import icons { Icon }
+import extra/data_table
+import ./comparison { are_opposite, summarize }
+import ./grid { Who }
+import ./study { Study }
+import ./swatches { WhoSwatch }
+import ./trend { Direction }
+import ./wording { slope_text }
+
+// `place` is the row's index in `everybody`.
+data Row {
+  place: Int,
+  name: Text,
+  people: Int,
+  slope: Text,
+  direction: Direction?,
+  is_reversed: Bool,
+}
+
+Row is fields.Fields
+
+const everybody: List<Who> = [
+  :everyone, :group(:first), :group(:second), :group(:third), :group(:fourth), :surveyed, :missed,
+]
+
+fn rows_of(study: Study) -> List<Row> {
+  overall = summarize(study.grid, :everyone)
+  var rows = List<Row>()
+  for place, who in everybody {
+    summary = summarize(study.grid, who)
+    if who is :group(_) and summary.people == 0 { continue }
+    rows.push(Row {
+      place,
+      name: study.labels.name_of(who),
+      people: summary.people,
+      slope: summary.trend.map(trend => slope_text(trend, study.labels)) else "No trend",
+      direction: summary.trend?.direction(),
+      is_reversed: who != :missed and are_opposite(overall.trend, summary.trend),
+    })
+  }
+
+  rows
+}
+
+pub view TrendTable(study: Study) {
+  live columns = [
+    data_table.column("name", "Who", sortable: false),
+    data_table.column("people", "People", sortable: false, numeric: true),
+    data_table.column("slope", "Slope", sortable: false, numeric: true),
+  ]
+  live table = data_table.table(rows_of(study), row => "{row.place}", @columns)
+
+  <data_table.Table table={@table} label="Trends" cards={false} class="trends">
+    view cell(row, field) {
+      match field {
+        "name" => <span class="who"><WhoSwatch who={everybody[row.place]}/>{row.name}</span>
+        "people" => "{row.people.with_commas()}"
+        else => <Slope row={row}/>
+      }
+    }
+  </data_table.Table>
+  <p class="unit">"Slopes are in {study.labels.slope_unit}."</p>
+}
+
+view Slope(row: Row) {
+  <span class="slope" class.reversed={row.is_reversed} class.muted={row.direction is none}>
+    if row.is_reversed { <small>"reversed "</small> }
+    {row.slope}
+    match row.direction {
+      some(:rising) => <Icon name={icons.arrow_up_right}/>
+      some(:falling) => <Icon name={icons.arrow_down_right}/>
+      some(:flat) => <Icon name={icons.arrow_right}/>
+      none => {}
+    }
+  </span>
+}
