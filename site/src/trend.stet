@@ -1,5 +1,5 @@
 // Least-squares trends, worked out in whole numbers so that rounding can never decide a sign.
-import ./grid { Grid, Index, Who, all_spots, cell_count, most_per_group }
+import ./grid { Grid, Index, Spot, Who, all_spots, cell_count, most_per_group }
 
 const most_in_a_cell = 4 * most_per_group
 
@@ -60,6 +60,21 @@ pub fn Trend.slope(self) -> F64 { F64(@rise) / F64(@run) }
 pub fn Trend.row_at(self, column: F64) -> F64 {
   people = F64(@sums.people)
   F64(@sums.y) / people + @slope() * (column - F64(@sums.x) / people)
+}
+
+// The trend with this many more people in a cell, or fewer if the number is negative.
+pub fn Trend.adding(self, people: Int, spot: Spot) -> Trend? {
+  (x, y) = (spot.column, spot.row)
+  sums = Sums {
+    people: @sums.people + people,
+    x: @sums.x + people * x,
+    y: @sums.y + people * y,
+    xx: @sums.xx + people * x * x,
+    xy: @sums.xy + people * x * y,
+    yy: @sums.yy + people * y * y,
+  }
+
+  sums.trend()
 }
 
 // Whether the correlation is under 0.1 either way, which a reader would hardly see.

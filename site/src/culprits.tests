@@ -1,0 +1,66 @@
+import ./comparison { summarize }
+import ./examples { Example }
+import ./grid { Who }
+import ./helpers { Person, grid_of, person, two_rising_groups }
+
+fn blamed(people: [Person], lens: Lens) -> List<(Int, Int, Int)> {
+  blame(grid_of(people), lens).culprits.map(each => (each.spot.column, each.spot.row, each.people))
+}
+
+expect blamed([], :grouping) == []
+expect blamed(two_rising_groups(), :selection) == []
+
+test "the missed cell that would turn the survey around is blamed, and not the most crowded" {
+  surveyed = [person(5, 6, reach: :full), person(6, 5, reach: :full)]
+  crowded = List.filled(9, person(5, 5))
+  expect blamed(surveyed + crowded + [person(11, 11), person(11, 11)], :selection) == [(11, 11, 2)]
+}
+
+test "the outlier that drags everyone's line down is blamed" {
+  art = [person(0, 4), person(1, 5), person(2, 6), person(3, 7)]
+  far_off = List.filled(3, person(11, 0, group: :second))
+  expect blamed(art + far_off, :grouping) == [(11, 0, 3)]
+}
+
+// The slow way: correct the cell, and fit every trend again from the start.
+fn gap_without(grid: Grid, spot: Spot, lens: Lens) -> F64 {
+  var changed = copy grid
+  if lens == :selection { changed.set_reach(spot, :full) } else { changed.remove_people(spot) }
+  var gap = 0.0
+  for who in lens.parts() {
+    if slope(grid, who) * slope(grid, :everyone) >= 0.0 { continue }
+    difference = slope(changed, :everyone) - slope(changed, who)
+    gap += if slope(grid, :everyone) > 0.0 { difference } else { -difference }
+  }
+
+  gap
+}
+
+fn slope(grid: Grid, who: Who) -> F64 { summarize(grid, who).trend?.slope() else 0.0 }
+
+fn check_each_step(grid: Grid, lens: Lens) {
+  var left = copy grid
+  for culprit in blame(grid, lens).culprits {
+    expect compare(left, lens).verdict().is_reversal and culprit.people > 0
+    gap = gap_without(left, culprit.spot, lens)
+    for other in all_spots.filter(spot => people_at_stake(left, spot, lens) > 0) {
+      expect gap <= gap_without(left, other, lens) + 1e-9
+    }
+
+    left.put(culprit.spot, correct(left.at(culprit.spot), lens))
+    expect culprit.after == compare(left, lens)
+  }
+}
+
+test "each culprit narrows the gap at least as much as any other cell would" (
+  people: List<Person>,
+  lens: Lens,
+) {
+  check_each_step(grid_of(people), lens)
+}
+
+test "the same holds in the examples" {
+  set_time_limit(2m)
+  check_each_step(Example.grades.study().grid, :grouping)
+  check_each_step(Example.hiring.study().grid, :selection)
+}
