@@ -47,3 +47,5 @@ html, body { background: var(--newsprint) }
 
 .swatch { flex: none; width: 1rem; height: 1rem }
 .swatch.framed { border: 1px solid #b9b2a2; border-radius: 2px; background: white }
+
+.compact :is(th, td) { background: white; height: auto; padding: 0.18rem 0.4rem; font-size: 0.82rem }

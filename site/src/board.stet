@@ -1,4 +1,5 @@
 // The big grid, on which the population and the survey are painted.
+import ./culprit_list { CulpritMarks }
 import ./drawing { Drawing, Shapes }
 import ./editor
 import ./frame { Frame, bottom_margin, left_margin }
@@ -49,6 +50,7 @@ pub view Board() {
     <Drawing
       picture={trend_lines(editor.shown, [editor.found.overall] + editor.found.parts, board)}
     />
+    if editor.blamed is some(blame) { <CulpritMarks blame={blame} frame={board}/> }
     if @cursor is some(spot) {
       <path class="footprint" d={board.outline_of(editor.chosen_brush.covers(spot))}/>
       <path class="cursor" d={board.outline_of([spot])}/>

@@ -3,6 +3,7 @@ import random
 import extra/undo
 import ./brush { Brush, Tool, Width, route }
 import ./comparison { Lens, compare }
+import ./culprits { Blame, blame }
 import ./examples { Example }
 import ./grid { Grid, Spot }
 import ./study { Study }
@@ -31,6 +32,13 @@ pub live found = compare(@shown.grid, @lens)
 pub live is_painting = @stroke is not none
 pub live can_undo = @history.can_undo()
 pub live can_redo = @history.can_redo()
+
+// The search waits for the end of a stroke, as its answer would jump about under the brush.
+pub live blamed: Blame? = if @is_painting or not @found.verdict().is_reversal {
+  none
+} else {
+  blame(@finished.grid, @lens)
+}
 
 pub fn choose_lens(choice: Lens) { @lens = choice }
 

@@ -1,4 +1,4 @@
-.findings { --background: white; padding: 0 1rem 1rem }
+.findings { padding: 0 1rem 1rem }
 
 .findings :global([role="tablist"]) { gap: 0; margin: 0 -1rem }
 .findings :global([role="tab"]) { flex: 1; justify-content: center; height: auto; padding: 0.6rem 0.5rem }

@@ -2,6 +2,7 @@
 import widgets/tabs
 import ./caption { caption, headline }
 import ./comparison { Lens, compare }
+import ./culprit_list { CulpritList }
 import ./editor
 import ./trend_table { TrendTable }
 
@@ -20,6 +21,9 @@ pub view Findings() {
       <h2 id="headline" aria-live="polite">{headline(editor.found)}</h2>
       <p id="caption">{caption(editor.found, editor.shown.labels)}</p>
       <TrendTable study={editor.shown}/>
+      if editor.blamed is some(blame) {
+        <CulpritList blame={blame} lens={editor.lens} labels={editor.shown.labels}/>
+      }
     </tabs.Panel>
   </section>
 }

@@ -1,5 +1,3 @@
-.trends :global(th), .trends :global(td) { height: auto; padding: 0.22rem 0.4rem }
-
 .who, .slope { display: inline-flex; align-items: center; gap: 0.4rem; vertical-align: top }
 .who { white-space: normal; overflow-wrap: anywhere }
 .reversed { color: var(--alarm); font-weight: 600 }

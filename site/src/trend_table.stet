@@ -52,7 +52,7 @@ pub view TrendTable(study: Study) {
   ]
   live table = data_table.table(rows_of(study), row => "{row.place}", @columns)
 
-  <data_table.Table table={@table} label="Trends" cards={false} class="trends">
+  <data_table.Table table={@table} label="Trends" cards={false} class="trends compact">
     view cell(row, field) {
       match field {
         "name" => <span class="who"><WhoSwatch who={everybody[row.place]}/>{row.name}</span>

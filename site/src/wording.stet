@@ -1,6 +1,6 @@
 // How the page writes its names and numbers.
 import unicode
-import ./study { Amount, Labels }
+import ./study { Amount, Labels, Measure }
 import ./trend { Trend }
 
 pub fn capitalized(text: Str) -> Text {
@@ -20,6 +20,11 @@ pub fn amount_text(amount: Amount) -> Text {
   }
 
   "{sign}{(hundredths / 100).with_commas()}{fraction}"
+}
+
+// The values that a column or a row stands for, such as "40 to 45".
+pub fn band_text(measure: Measure, index: Int) -> Text {
+  "{amount_text(measure.edge(index))} to {amount_text(measure.edge(index + 1))}"
 }
 
 // A slope in the measures' own units, such as "+2.5" or "−0.031". It keeps two significant digits

@@ -1,0 +1,41 @@
+import test_tabs { css, open_tab }
+import ./page_helpers { paint, point_at_cell, text_of, trend_rows, wipe_board }
+
+with test_tabs
+
+test "the cell that the survey missed is listed and marked, and surveying it ends the reversal" {
+  tab = open_tab("/")
+  wipe_board(tab)
+  paint(tab, "Easy course", [(5, 6), (6, 5), (5, 5), (10, 11), (10, 11)])
+  paint(tab, "All of them", [(5, 6), (6, 5)])
+
+  // With that cell, the surveyed slope is (4 * 280 - 31 * 33) / (4 * 261 - 31 * 31) rows.
+  expect tab.texts(css(".culprits tbody tr")) == ["1 10 to 11 95 to 100 2 +5.8"]
+  expect tab.attribute(css("#board .blamed"), "d") == "M528.0 12.0h46v46h-46z"
+
+  tab.click("Survey this cell")
+  expect text_of(tab, ".verdict") == "No reversal | No reversal"
+  expect trend_rows(tab)[2] == "Surveyed 4 +5.8"
+  expect tab.count(css(".culprits, .blamed")) == 0
+  tab.click("Undo")
+  expect tab.count(css(".culprits, .blamed")) == 2
+}
+
+test "five cells are listed, and leaving them all out ends a reversal by grouping" {
+  tab = open_tab("/")
+  rows = tab.texts(css(".culprits tbody tr"))
+  expect rows.size == 5 and rows[0] == "1 8 to 9 45 to 50 10 −2.7"
+  expect tab.texts(css("#board .number")) == ["1", "2", "3", "4", "5"]
+  expect text_of(tab, "#remedy") == "With 32 more after these, the reversal ends."
+  tab.click("Leave out all 37 cells")
+  expect text_of(tab, "#headline") == "No group reverses the trend"
+}
+
+test "no cell is blamed in the middle of a stroke" {
+  tab = open_tab("/")
+  point_at_cell(tab, 0, 0)
+  tab.pointer_down()
+  expect tab.count(css(".culprits, .blamed")) == 0
+  tab.pointer_up()
+  expect tab.count(css(".culprits, .blamed")) == 2
+}
