@@ -3,15 +3,16 @@ import ./culprit_list { CulpritMarks }
 import ./drawing { Drawing, Shapes }
 import ./editor
 import ./frame { Frame, bottom_margin, left_margin }
-import ./grid { Spot }
+import ./grid { Spot, side }
 import ./lines { trend_lines }
 import ./marks
+import ./readout { Readout }
 
 const board = Frame { left: left_margin, top: 12.0, cell: 46.0 }
 const board_width = board.left + board.length() + 22.0
 const board_height = board.top + board.length() + bottom_margin
 
-// The cell that the pointer is on.
+// The cell that the pointer is on, or that the arrow keys have reached.
 var cursor: Spot? = none
 
 fn press(event: PointerEvent) {
@@ -30,14 +31,41 @@ fn follow(event: PointerEvent) {
   }
 }
 
+fn take_key(event: KeyEvent) {
+  if event.ctrl or event.meta or event.alt { return }
+  match event.key {
+    "ArrowLeft" => move_cursor(-1, 0)
+    "ArrowRight" => move_cursor(1, 0)
+    "ArrowUp" => move_cursor(0, 1)
+    "ArrowDown" => move_cursor(0, -1)
+    "Enter" | " " => if @cursor is some(spot) { editor.dab(spot) } else { move_cursor(0, 0) }
+    else => return
+  }
+
+  event.prevent_default()
+}
+
+// The first key only shows the cursor, in the middle of the grid.
+fn move_cursor(across: Int, up: Int) {
+  @cursor = match @cursor {
+    some(Spot { column, row }) => Spot {
+      column: (column + across).clamp(0, side - 1),
+      row: (row + up).clamp(0, side - 1),
+    }
+    none => Spot { column: side / 2, row: side / 2 }
+  }
+}
+
 pub view Board() {
   live grid = editor.shown.grid
 
   <svg
     id="board"
     viewBox="0 0 {board_width} {board_height}"
-    role="img"
-    aria-label="The population"
+    role="application"
+    aria-label="The grid. The arrow keys move the brush, and Enter paints."
+    tabindex="0"
+    on.keydown={take_key(event)}
     on.pointerdown={press(event)}
     on.pointermove={follow(event)}
     on.pointerup={editor.end_stroke(event.id)}
@@ -56,4 +84,5 @@ pub view Board() {
       <path class="cursor" d={board.outline_of([spot])}/>
     }
   </svg>
+  <Readout study={editor.shown} spot={@cursor}/>
 }

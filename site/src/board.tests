@@ -1,5 +1,5 @@
-import test_tabs { BrowserTab, open_tab, wait }
-import ./page_helpers { dab, drag, marks_of, pieces, point_at_cell }
+import test_tabs { BrowserTab, css, open_tab, wait }
+import ./page_helpers { dab, drag, marks_of, pieces, point_at_cell, text_of }
 
 with test_tabs
 
@@ -70,4 +70,42 @@ test "a second finger paints nothing, and an interrupted touch is dropped" {
   tab.cancel_touch()
   wait(1s)
   expect marks_of(tab, "fourth") == 0 and tab.is_disabled("Undo")
+}
+
+test "the keyboard moves the brush, stops at the edge and paints" {
+  tab = open_with_fine_spray()
+  tab.press_in(page_helpers.board, "enter")
+  expect marks_of(tab, "fourth") == 0
+  for _ in 0..8 { tab.press("left") }
+
+  for key in ["down", "down", "down", "down", "up", "right", "enter", "space"] { tab.press(key) }
+
+  expect text_of(tab, "#readout p")
+    == "Study hours 1 to 2, grades 55 to 60: 2 students = 0 surveyed + 2 missed"
+  tab.click("Undo")
+  expect marks_of(tab, "fourth") == 1
+}
+
+test "a cell's readout adds up, for the cell and for each group in it" {
+  tab = open_with_fine_spray()
+  for _ in 0..8 { dab(tab, 0, 1) }
+
+  tab.click("Easy course")
+  for _ in 0..4 { dab(tab, 0, 1) }
+
+  tab.click("Three in four")
+  dab(tab, 0, 1)
+  expect text_of(tab, "#readout strong") == "12 students = 9 surveyed + 3 missed"
+  expect tab.texts(css("#readout li")) == ["Easy course: 4 = 3 + 1", "Evening course: 8 = 6 + 2"]
+  expect (pieces(tab, "surveyed fourth"), pieces(tab, "missed fourth")) == (6, 2)
+}
+
+test "a finger can count a cell without painting it" {
+  tab = open_tab("/")
+  tab.click("Just look")
+  tab.finger_down(page_helpers.board, 459.0, 495.0)
+  tab.finger_up()
+  expect text_of(tab, "#readout p")
+    == "Study hours 8 to 9, grades 45 to 50: 10 students = 0 surveyed + 10 missed"
+  expect tab.is_disabled("Undo")
 }

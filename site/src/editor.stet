@@ -71,6 +71,14 @@ pub fn redo_step() {
   if not @is_painting { @history.redo(edit @finished) }
 }
 
+// One touch of the brush, as from the keyboard.
+pub fn dab(spot: Spot) {
+  if @is_painting { return }
+  var grid = copy @finished.grid
+  @chosen_brush.dab(edit grid, spot, edit @rng)
+  replace_grid(grid)
+}
+
 // A second finger is ignored until the first has lifted.
 pub fn begin_stroke(pointer: Int) {
   if @is_painting { return }

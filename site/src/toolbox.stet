@@ -41,6 +41,9 @@ pub view Toolbox() {
         }
       </div>
     </section>
+    <div class="tools">
+      <ToolButton tool={:inspect} label="Just look"><Icon name={icons.search}/></ToolButton>
+    </div>
   </aside>
 }
 
