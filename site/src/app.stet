@@ -1,8 +1,7 @@
 // Who Got Counted: paint a population and a survey, and see how a true statistic can mislead.
-import icons { Icon }
 import ./board { Board }
-import ./editor
 import ./findings { Findings }
+import ./menu_bar { MenuBar }
 import ./toolbox { Toolbox }
 
 view Page() {
@@ -14,14 +13,7 @@ view Page() {
           "Spray a population, paint who the survey reached, and watch a true trend turn around."
         </p>
       </hgroup>
-      <div class="row">
-        <button class="ghost" disabled={not editor.can_undo} on.click={editor.undo_step()}>
-          <Icon name={icons.undo_2}/>"Undo"
-        </button>
-        <button class="ghost" disabled={not editor.can_redo} on.click={editor.redo_step()}>
-          <Icon name={icons.redo_2}/>"Redo"
-        </button>
-      </div>
+      <MenuBar/>
     </header>
     <div class="workbench">
       <Toolbox/>

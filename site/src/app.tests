@@ -1,5 +1,5 @@
 import test_tabs { css, open_tab }
-import ./page_helpers { marks_of }
+import ./page_helpers { dab, marks_of, open_example, point_at_cell, text_of, trend_rows }
 
 with test_tabs
 
@@ -8,4 +8,63 @@ test "the first example has a mark for each of its students" {
   expect ["first", "second", "third", "fourth"].map(group => marks_of(tab, group))
     == [150, 150, 150, 0]
   expect tab.texts(css("#board text"))[..4] == ["0", "40", "2", "50"]
+}
+
+test "an example opens on the reversal that it shows, and Undo brings back what was there" {
+  tab = open_tab("/")
+  open_example(tab, "Are good coders bad talkers?")
+  expect text_of(tab, "#headline") == "The survey gets the trend backwards"
+  expect tab.is_visible("Self-taught")
+  tab.click("Undo")
+  expect trend_rows(tab)[0] == "Everyone 450 −2.8" and tab.is_visible("Easy course")
+}
+
+test "filling every cell surveys everyone, or nobody" {
+  tab = open_tab("/")
+  expect tab.is_disabled("Fill every cell")
+  tab.click("All of them")
+  tab.click("Fill every cell")
+  expect trend_rows(tab)[4..] == ["Surveyed 450 −2.8", "Missed 0 No trend"]
+  tab.click("None of them")
+  tab.click("Fill every cell")
+  expect trend_rows(tab)[4..] == ["Surveyed 0 No trend", "Missed 450 −2.8"]
+}
+
+test "the study is still there after a reload, and so is an Undo" {
+  tab = open_tab("/")
+  open_example(tab, "Are good coders bad talkers?")
+  tab.click("Clear grid")
+  tab.click("Undo")
+  tab.reload()
+  expect text_of(tab, "#headline") == "The survey gets the trend backwards"
+}
+
+test "a saved study that's damaged gives way to the first example" {
+  tab = open_tab("/")
+  tab.click("Clear grid")
+  saved = tab.stored(:local, "study") else panic("nothing was saved")
+  tab.store(:local, "study", saved.replace("[0,0,0,0]", "[0,-1,0,0]"))
+  tab.reload()
+  expect trend_rows(tab)[0] == "Everyone 450 −2.8"
+}
+
+test "painting goes on when the browser has no room to save it" {
+  tab = open_tab("/")
+  tab.set_storage_full(true)
+  dab(tab, 0, 0)
+  dab(tab, 0, 0)
+  expect marks_of(tab, "first") == 160
+}
+
+test "neither Undo nor a stroke under way overwrites another tab's work" {
+  tab = open_tab("/")
+  dab(tab, 0, 0)
+  tab.click("Erase people")
+  point_at_cell(tab, 2, 8)
+  tab.pointer_down()
+  other = open_tab("/")
+  open_example(other, "Are good coders bad talkers?")
+  tab.pointer_up()
+  expect marks_of(tab, "first") == 330 and marks_of(other, "first") == 330
+  expect tab.is_disabled("Undo")
 }

@@ -76,6 +76,11 @@ pub fn Comparison.verdict(self) -> Verdict {
   if @parts.any(part => @reverses(part)) { :partly_reversed } else { :not_reversed }
 }
 
+// The lens to look through first, which is one that shows a reversal if either does.
+pub fn telling_lens(grid: Grid) -> Lens {
+  Lens.all.first_where(lens => compare(grid, lens).verdict().is_reversal) else :grouping
+}
+
 pub proof fn reversals_are_real(grid: Grid, lens: Lens) {
   spec found = compare(grid, lens)
 

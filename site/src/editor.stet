@@ -1,11 +1,12 @@
 // The study that's open, and the stroke that's being painted on it.
 import random
+import storage
 import extra/undo
 import ./brush { Brush, Tool, Width, route }
-import ./comparison { Lens, compare }
+import ./comparison { Lens, compare, telling_lens }
 import ./culprits { Blame, blame }
 import ./examples { Example }
-import ./grid { Grid, Spot }
+import ./grid { Cell, Grid, Reach, Spot }
 import ./study { Study }
 
 const first_study = Example.grades.study()
@@ -14,13 +15,15 @@ const first_study = Example.grades.study()
 // none while the pointer is off the grid.
 data Stroke { pointer: Int, brush: Brush, grid: Grid, spot: Spot? = none }
 
-var finished = first_study
+live saved = storage.slot("study", first_study, on.outside_change: forget_history())
+live finished = @saved.value
+
 var history = undo.History<Study>.new(max_steps: 200)
 var stroke: Stroke? = none
 var rng = random.new(Random.below(1_000_000_000))
 
 pub var chosen_brush = Brush { tool: :spray(:first), width: :medium }
-pub var lens = Lens.grouping
+pub var lens = telling_lens(@finished.grid)
 
 pub live shown = if @stroke is some(stroke) {
   Study { ..@finished, grid: stroke.grid }
@@ -56,19 +59,38 @@ pub fn replace_study(next: Study) {
   drop_stroke()
   if next == @finished { return }
   @history.record(@finished)
-  @finished = next
+  @saved.set(next)
+}
+
+pub fn open_study(study: Study) {
+  replace_study(study)
+  @lens = telling_lens(study.grid)
 }
 
 pub fn replace_grid(grid: Grid) { replace_study(Study { ..@finished, grid }) }
 
+pub fn survey_everywhere(reach: Reach) {
+  replace_grid(Grid { cells: @finished.grid.cells.map(cell => Cell { ..cell, reach }) })
+  @lens = :selection
+}
+
 // In the middle of a stroke, this takes back just the stroke.
 pub fn undo_step() {
   if @is_painting { return drop_stroke() }
-  @history.undo(edit @finished)
+  var study = copy @finished
+  if @history.undo(edit study) { @saved.set(study) }
 }
 
 pub fn redo_step() {
-  if not @is_painting { @history.redo(edit @finished) }
+  if @is_painting { return }
+  var study = copy @finished
+  if @history.redo(edit study) { @saved.set(study) }
+}
+
+// Another tab has changed the study. An old step or a stroke from this tab would overwrite that.
+fn forget_history() {
+  drop_stroke()
+  @history.clear()
 }
 
 // One touch of the brush, as from the keyboard.

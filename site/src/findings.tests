@@ -6,7 +6,6 @@ with test_tabs
 test "a reversal by grouping is announced as it's painted, and not before" {
   tab = open_tab("/")
   wipe_board(tab)
-  tab.click(css("[data-lens=grouping]"))
   expect text_of(tab, "#caption") == "There is nobody on the grid yet."
   expect trend_rows(tab) == ["Everyone 0 No trend", "Surveyed 0 No trend", "Missed 0 No trend"]
 
@@ -35,7 +34,6 @@ test "a reversal by grouping is announced as it's painted, and not before" {
 test "a reversal by selection comes and goes with the survey brush" {
   tab = open_tab("/")
   wipe_board(tab)
-  tab.click(css("[data-lens=grouping]"))
   paint(tab, "Easy course", [(0, 0), (5, 6), (6, 5), (11, 11), (11, 11)])
   paint(tab, "All of them", [(5, 6), (6, 5)])
   expect text_of(tab, ".verdict") == "No reversal | Reversed"

@@ -31,15 +31,15 @@ pub fn marks_of(tab: BrowserTab, group: Str) -> Int {
   pieces(tab, "surveyed {group}") + pieces(tab, "missed {group}")
 }
 
-// Rubs out the first example's people and survey with the broad brush, and picks up the fine one.
+// Clears the first example away, and picks up the fine brush.
 pub fn wipe_board(tab: BrowserTab) {
-  tab.click("Broad")
-  for tool in ["None of them", "Erase people"] {
-    tab.click(tool)
-    drag(tab, [(0, 1), (11, 1), (11, 6), (0, 6), (0, 10), (11, 10)])
-  }
-
+  tab.click("Clear grid")
   tab.click("Fine")
+}
+
+pub fn open_example(tab: BrowserTab, title: Str) {
+  tab.click("Examples")
+  tab.click(title)
 }
 
 pub fn paint(tab: BrowserTab, tool: Str, cells: [(Int, Int)]) {

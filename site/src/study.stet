@@ -1,4 +1,5 @@
 // A study is a painted grid, with the words and scales that say what it's about.
+import json { Json }
 import ./grid { Grid, Group, Who }
 
 pub type Amount = Decimal(2)
@@ -33,3 +34,4 @@ pub fn Labels.name_of(self, who: Who) -> Text {
 }
 
 pub data Study { labels: Labels, grid: Grid }
+pub Study is Json

@@ -11,6 +11,7 @@ h2 {
 .tools { display: grid; grid-template-columns: minmax(0, 1fr); gap: 2px }
 
 .tool {
+  width: 100%;
   justify-content: start;
   gap: 0.55rem;
   border-color: transparent;

@@ -27,6 +27,13 @@ pub view Toolbox() {
           </ToolButton>
         }
       </div>
+      <button
+        class="tool"
+        disabled={editor.chosen_brush.tool is not :survey(_)}
+        on.click={if editor.chosen_brush.tool is :survey(reach) { editor.survey_everywhere(reach) }}
+      >
+        <Icon name={icons.paint_bucket}/>"Fill every cell"
+      </button>
     </section>
     <section>
       <h2>"Brush size"</h2>
