@@ -1,5 +1,6 @@
 // Who Got Counted: paint a population and a survey, and see how a true statistic can mislead.
 import ./board { Board }
+import ./figure_panel { FigurePanel }
 import ./findings { Findings }
 import ./menu_bar { MenuBar }
 import ./toolbox { Toolbox }
@@ -20,5 +21,6 @@ view Page() {
       <section class="sheet easel"><Board/></section>
       <Findings/>
     </div>
+    <FigurePanel/>
   </main>
 }

@@ -16,7 +16,9 @@ const first_study = Example.grades.study()
 data Stroke { pointer: Int, brush: Brush, grid: Grid, spot: Spot? = none }
 
 live saved = storage.slot("study", first_study, on.outside_change: forget_history())
-live finished = @saved.value
+
+// The study without the stroke that's under way.
+pub live finished = @saved.value
 
 var history = undo.History<Study>.new(max_steps: 200)
 var stroke: Stroke? = none

@@ -83,5 +83,5 @@ fn Frame.ruling(self) -> Shape {
     )
   }
 
-  Shape { name: "ruling", outline, stroke: :rule }
+  Shape { name: "ruling", outline, stroke: :ink, opacity: 0.12 }
 }

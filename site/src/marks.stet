@@ -4,6 +4,7 @@ import ./grid { Grid, Group, Reach, Spot, all_spots }
 import ./shapes { Color, Shape, point }
 
 pub const survey_color = Color.highlighter
+pub const round_symbol = "m-3.3 0a3.3 3.3 0 1 0 6.6 0a3.3 3.3 0 1 0 -6.6 0z"
 
 pub table color_of(group: Group) -> Color {
   :first  => :blue
@@ -15,7 +16,7 @@ pub table color_of(group: Group) -> Color {
 // Each group has its own symbol too, for readers who can't tell the colors apart. The outline goes
 // on from the symbol's middle.
 pub table symbol_of(group: Group) -> Str {
-  :first  => "m-3.3 0a3.3 3.3 0 1 0 6.6 0a3.3 3.3 0 1 0 -6.6 0z"
+  :first  => round_symbol
   :second => "m-2.9 -2.9h5.8v5.8h-5.8z"
   :third  => "m0 -4l4 7h-8z"
   :fourth => "m0 -4l4 4l-4 4l-4 -4z"
@@ -33,14 +34,17 @@ pub fn paint_opacity(reach: Reach) -> F64 { 0.2 * F64(reach.quarters) }
 // The outlines of a group's marks.
 pub data Crowd { surveyed: Text = "", missed: Text = "" }
 
-pub fn crowd_of(grid: Grid, frame: Frame, group: Group) -> Crowd {
+pub fn crowd_of(grid: Grid, frame: Frame, group: Group, symbol: Str) -> Crowd {
   var crowd = Crowd {}
   for spot in all_spots {
     cell = grid.at(spot)
     surveyed = cell.surveyed(spot, group)
-    for number in 0..surveyed { crowd.surveyed.add(mark(frame, spot, group, number)) }
+    for number in 0..surveyed {
+      crowd.surveyed.add(move_to_mark(frame, spot, group, number) + symbol)
+    }
+
     for number in 0..cell.missed(spot, group) {
-      crowd.missed.add(mark(frame, spot, group, surveyed + number))
+      crowd.missed.add(move_to_mark(frame, spot, group, surveyed + number) + symbol)
     }
   }
 
@@ -50,7 +54,7 @@ pub fn crowd_of(grid: Grid, frame: Frame, group: Group) -> Crowd {
 // Those who were surveyed are solid, and those who were missed are hollow.
 pub fn counted_and_missed(grid: Grid, frame: Frame) -> List<Shape> {
   Group.all.flat_map(group => {
-    (crowd, color) = (crowd_of(grid, frame, group), color_of(group))
+    (crowd, color) = (crowd_of(grid, frame, group, symbol_of(group)), color_of(group))
     [
       Shape {
         name: "missed {group.name}",
@@ -69,11 +73,11 @@ pub fn counted_and_missed(grid: Grid, frame: Frame) -> List<Shape> {
 const step_across = 0.754_877_666
 const step_up = 0.569_840_291
 
-fn mark(frame: Frame, spot: Spot, group: Group, number: Int) -> Text {
+fn move_to_mark(frame: Frame, spot: Spot, group: Group, number: Int) -> Text {
   step = F64(number + 31 * Int(group) + 127 * spot.position())
   x = frame.x_of(F64(spot.column) + offset(step * step_across))
   y = frame.y_of(F64(spot.row) + offset(step * step_up))
-  "M{point(x, y)}{symbol_of(group)}"
+  "M{point(x, y)}"
 }
 
 // How far a mark is from the middle of its cell. It stays clear of the cell's edges.

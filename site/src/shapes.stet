@@ -5,7 +5,6 @@ pub table Color | hex: Literal {
   paper         | "#ffffff"
   ink           | "#1f1d2b"
   soft_ink      | "#625f6e"
-  rule          | "#e4e1da"
   gray          | "#8b8896"
   blue          | "#1668b8"
   orange        | "#cf4a16"
@@ -13,7 +12,6 @@ pub table Color | hex: Literal {
   purple        | "#a63f97"
   highlighter   | "#ffe07a"
   bronze        | "#8a5a00"
-  alarm         | "#c8102e"
 }
 
 // `outline` is in the notation of an SVG path, and `name` says what the shape stands for.
@@ -103,4 +101,18 @@ pub fn text_width(text: Str, size: F64, face: Face = :plain) -> F64 {
 pub fn Label.fitted(self, room: F64) -> Label {
   width = text_width(@text, @size, face: @face)
   if width <= room { self } else { Label { ..self, size: @size * room / width } }
+}
+
+// Breaks a paragraph between words, into lines that are no wider than `room`.
+pub fn wrapped(text: Str, size: F64, room: F64) -> List<Text> {
+  var lines = List<Text>()
+  for word in text.words() {
+    if lines.last() is some(line) and text_width("{line} {word}", size) <= room {
+      lines[lines.size - 1].add(" {word}")
+    } else {
+      lines.push(word)
+    }
+  }
+
+  lines
 }

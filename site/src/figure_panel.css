@@ -1,0 +1,15 @@
+#publish { width: 100%; max-width: 68rem; margin: 1rem auto 0 }
+
+header {
+  display: flex;
+  flex-wrap: wrap;
+  align-items: center;
+  justify-content: space-between;
+  gap: 0.75rem;
+  margin-bottom: 0.75rem;
+}
+
+h2 { margin: 0; font: 700 1.4rem/1.2 var(--font-heading) }
+p { margin: 0.2rem 0 0; color: var(--muted-foreground) }
+
+#figure { display: block; width: 100% }
