@@ -1,4 +1,5 @@
 // Who Got Counted: paint a population and a survey, and see how a true statistic can mislead.
+import widgets/toasts
 import ./board { Board }
 import ./figure_panel { FigurePanel }
 import ./findings { Findings }
@@ -22,5 +23,6 @@ view Page() {
       <Findings/>
     </div>
     <FigurePanel/>
+    <toasts.ToastList/>
   </main>
 }

@@ -25,7 +25,7 @@ pub view Shapes(shapes: [Shape]) {
       fill={shape.fill?.hex else "none"}
       stroke={shape.stroke?.hex}
       stroke-width={shape.width}
-      stroke-dasharray={shape.dashes().map(length => "{length}").join(" ")}
+      stroke-dasharray={shape.dash_text()}
       opacity={shape.opacity}
     />
   }

@@ -1,9 +1,42 @@
 // The figure as readers will get it.
+import browser
+import icons { Icon }
+import widgets/toasts
 import ./drawing { Drawing }
 import ./editor
 import ./figure { figure_of, figure_width }
+import ./png_file { png_of }
+import ./svg_file { svg_text }
 
 live current = figure_of(editor.finished, editor.lens)
+live file_name = "who-got-counted-{editor.lens.name}"
+live is_empty = editor.finished.grid.total(:everyone) == 0
+
+fn download_svg() {
+  Files.download(File([svg_text(@current)], "{@file_name}.svg", type: "image/svg+xml"))
+}
+
+action download_png() {
+  skip if running
+
+  name = "{@file_name}.png"
+  if await png_of(@current) is some(picture) {
+    Files.download(File([picture], name, type: "image/png"))
+  } else {
+    toasts.show("This browser couldn’t make a PNG. Try the SVG.", kind: :error)
+  }
+}
+
+action copy_caption() {
+  skip if running
+
+  text = "{@current.headline}. {@current.caption} (Made-up data, for illustration.)"
+  if await Clipboard.write(text) {
+    toasts.show("The caption is copied.", kind: :success)
+  } else {
+    toasts.show("This browser wouldn’t copy the caption.", kind: :error)
+  }
+}
 
 pub view FigurePanel() {
   <section id="publish" aria-labelledby="publish-title">
@@ -14,6 +47,15 @@ pub view FigurePanel() {
           "The charts and their caption follow what you paint, and the tab that you choose above."
         </p>
       </hgroup>
+      <div class="row">
+        <button disabled={@is_empty} on.click={copy_caption()}>
+          <Icon name={icons.copy_icon}/>"Copy caption"
+        </button>
+        <button disabled={@is_empty} on.click={download_svg()}>"Download SVG"</button>
+        <button class="primary" disabled={@is_empty} on.click={download_png()}>
+          <Icon name={icons.download}/>"Download PNG"
+        </button>
+      </div>
     </header>
     <div class="sheet">
       <svg

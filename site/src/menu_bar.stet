@@ -24,5 +24,6 @@ pub view MenuBar() {
     <button class="ghost" disabled={not editor.can_redo} on.click={editor.redo_step()}>
       <Icon name={icons.redo_2}/>"Redo"
     </button>
+    <a class="button" href="#publish"><Icon name={icons.arrow_down}/>"Export"</a>
   </div>
 }

@@ -57,6 +57,11 @@ pub fn Shape.dashes(self) -> List<F64> {
   if @is_dashed { [2.5 * @width, 1.5 * @width] } else { [] }
 }
 
+pub fn Shape.dash_text(self) -> Text {
+  if @is_dashed { @dashes().map(length => "{length}").join(" ") } else { "none" }
+}
+
+// In degrees, clockwise.
 pub fn Label.turn(self) -> Int {
   if @is_sideways { -90 } else { 0 }
 }

@@ -1,0 +1,44 @@
+import test_tabs { css, open_tab }
+import ./page_helpers { dab, open_example, text_of }
+
+with test_tabs
+
+test "the SVG file is the figure that's shown, for the tab that's chosen" {
+  tab = open_tab("/")
+  dab(tab, 0, 0)
+  tab.click(css("[data-lens=selection]"))
+  tab.click("Download SVG")
+  [file] = tab.downloads() else panic("there isn't just one file")
+  expect file.name == "who-got-counted-selection.svg"
+  expect file.text().contains("<desc>{text_of(tab, "#caption")}</desc>")
+  expect file.text().contains("Everyone: 455 students")
+  for name in ["everyone", "surveyed", "missed", "trend Everyone", "trend Surveyed"] {
+    outline = tab.attribute(css("#figure [data-shape='{name}']"), "d") else panic("it isn't drawn")
+    expect file.text().contains("<path d=\"{outline}\"")
+  }
+}
+
+test "the PNG file is twice the figure's size" {
+  tab = open_tab("/")
+  tab.click("Download PNG")
+  expect test_tabs.becomes_true(10s, () => tab.downloads().size == 1)
+  file = tab.downloads()[0]
+  expect file.name == "who-got-counted-grouping.png" and file.body[1..4] == "PNG".bytes
+  expect (file.body.be32(16), file.body.be32(20)) == (some(2160), some(2 * 787))
+}
+
+test "the copied caption says that the data is made up" {
+  tab = open_tab("/")
+  open_example(tab, "Are good coders bad talkers?")
+  tab.click("Copy caption")
+  expect tab.copied()
+    == "The survey gets the trend backwards. {text_of(tab, "#caption")} (Made-up data, for illustration.)"
+  expect tab.is_visible("The caption is copied.")
+}
+
+test "an empty grid can't be exported" {
+  tab = open_tab("/")
+  expect not tab.is_disabled("Download PNG")
+  tab.click("Clear grid")
+  expect ["Download PNG", "Download SVG", "Copy caption"].all(button => tab.is_disabled(button))
+}
