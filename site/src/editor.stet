@@ -7,7 +7,7 @@ import ./comparison { Lens, compare, telling_lens }
 import ./culprits { Blame, blame }
 import ./examples { Example }
 import ./grid { Cell, Grid, Reach, Spot }
-import ./study { Study }
+import ./study { Labels, Study }
 
 const first_study = Example.grades.study()
 
@@ -70,6 +70,8 @@ pub fn open_study(study: Study) {
 }
 
 pub fn replace_grid(grid: Grid) { replace_study(Study { ..@finished, grid }) }
+
+pub fn replace_labels(labels: Labels) { replace_study(Study { ..@finished, labels }) }
 
 pub fn survey_everywhere(reach: Reach) {
   replace_grid(Grid { cells: @finished.grid.cells.map(cell => Cell { ..cell, reach }) })

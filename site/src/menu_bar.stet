@@ -4,8 +4,11 @@ import widgets/menus
 import ./editor
 import ./examples { Example }
 import ./grid { Grid }
+import ./labels_dialog { LabelsDialog }
 
 pub view MenuBar() {
+  var is_naming = false
+
   <div class="menu-bar">
     <menus.Menu>
       view label() { <Icon name={icons.book_open}/>"Examples" }
@@ -15,6 +18,9 @@ pub view MenuBar() {
         </menus.MenuItem>
       }
     </menus.Menu>
+    <button class="ghost" on.click={@is_naming = true}>
+      <Icon name={icons.tag}/>"Names and scales"
+    </button>
     <button class="ghost" on.click={editor.replace_grid(Grid.empty())}>
       <Icon name={icons.square_dashed}/>"Clear grid"
     </button>
@@ -26,4 +32,5 @@ pub view MenuBar() {
     </button>
     <a class="button" href="#publish"><Icon name={icons.arrow_down}/>"Export"</a>
   </div>
+  if @is_naming { <LabelsDialog on.close={@is_naming = false}/> }
 }

@@ -20,7 +20,17 @@ pub data Measure { name: Name, start: Start, step: Step }
 pub fn Measure.edge(self, index: Int) -> Amount { @start + @step * index }
 
 // The names are written as they would be in the middle of a sentence.
-pub data Labels { people: Name, across: Measure, up: Measure, slope_unit: Name, groups: [Name; 4] }
+pub data Labels { people: Name, across: Measure, up: Measure, slope_unit: Name, groups: List<Name> }
+  where groups.size == 4
+
+pub fn Labels.trimmed(self) -> Labels {
+  var labels = self
+  (labels.people, labels.slope_unit) = (@people.trim(), @slope_unit.trim())
+  (labels.across.name, labels.up.name) = (@across.name.trim(), @up.name.trim())
+  for i, name in @groups { labels.groups[i] = name.trim() }
+
+  labels
+}
 
 pub fn Labels.group(self, group: Group) -> Text { @groups[Int(group)] }
 

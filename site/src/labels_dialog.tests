@@ -1,0 +1,61 @@
+import test_tabs { BrowserTab, css, open_tab }
+import ./page_helpers { text_of, trend_rows }
+
+with test_tabs
+
+fn open_form() -> BrowserTab {
+  tab = open_tab("/")
+  tab.click("Names and scales")
+  tab
+}
+
+test "new names and scales reach the caption, the axes and the slopes, as one step of Undo" {
+  tab = open_form()
+  tab.type("The people are", " nurses ")
+  tab.type("Slopes are in", "dollars per year")
+  tab.type("Across: measure", "years of service")
+  tab.type("Across: each cell is", "0.5")
+  tab.type("Up: measure", "wages")
+  tab.type("Up: starts at", "30000")
+  tab.type("Up: each cell is", "25")
+  tab.type("Group 2", "Night shift")
+  expect text_of(tab, ".measure legend") == "Across from 0 to 6 | Up from 30,000 to 30,300"
+  tab.click("Save")
+
+  // A row is worth 5 times as much, and a column half as much, so each slope is 10 times what it
+  // was.
+  expect text_of(tab, "#caption").starts_with(
+    "Among all 450 nurses, those with higher years of service tend to have lower wages (−28 dollars per year)."
+  )
+  expect trend_rows(tab)[2] == "Night shift 150 reversed +36"
+  expect tab.texts(css("#board text"))[..4] == ["0", "30,000", "1", "30,050"]
+  tab.click("Undo")
+  expect trend_rows(tab)[2] == "Medium course 150 reversed +3.6"
+}
+
+// A step below zero would turn an axis around, and with it the sign of every slope.
+test "a bad entry is explained, and nothing is saved" {
+  mistakes = [
+    ("Across: each cell is", "0"),
+    ("Up: each cell is", "-5"),
+    ("Up: starts at", "lots"),
+    ("Group 1", "  "),
+    ("The people are", "x".repeat(33)),
+  ]
+  for (field, entry) in mistakes {
+    tab = open_form()
+    tab.type(field, entry)
+    tab.click("Save")
+    expect tab.count(css("dialog .field-error")) == 1
+    expect tab.stored(:local, "study") is none
+  }
+}
+
+test "a form that's left half filled changes nothing, and opens afresh" {
+  tab = open_form()
+  tab.type("Group 1", "Half typ")
+  tab.click("Cancel")
+  expect tab.is_disabled("Undo")
+  tab.click("Names and scales")
+  expect tab.value("Group 1") == "Easy course"
+}
