@@ -1,5 +1,6 @@
 // Who Got Counted: paint a population and a survey, and see how a true statistic can mislead.
 import widgets/toasts
+import widgets/tooltips
 import ./board { Board }
 import ./figure_panel { FigurePanel }
 import ./findings { Findings }
@@ -24,5 +25,6 @@ view Page() {
     </div>
     <FigurePanel/>
     <toasts.ToastList/>
+    <tooltips.Tooltips/>
   </main>
 }

@@ -1,10 +1,12 @@
 // The buttons at the top of the page, which act on the study as a whole.
 import icons { Icon }
+import uploads
 import widgets/menus
 import ./editor
 import ./examples { Example }
 import ./grid { Grid }
 import ./labels_dialog { LabelsDialog }
+import ./study_file
 
 pub view MenuBar() {
   var is_naming = false
@@ -24,13 +26,34 @@ pub view MenuBar() {
     <button class="ghost" on.click={editor.replace_grid(Grid.empty())}>
       <Icon name={icons.square_dashed}/>"Clear grid"
     </button>
-    <button class="ghost" disabled={not editor.can_undo} on.click={editor.undo_step()}>
-      <Icon name={icons.undo_2}/>"Undo"
-    </button>
-    <button class="ghost" disabled={not editor.can_redo} on.click={editor.redo_step()}>
-      <Icon name={icons.redo_2}/>"Redo"
-    </button>
+    <IconButton
+      label="Undo"
+      icon={icons.undo_2}
+      disabled={not editor.can_undo}
+      on.click={editor.undo_step()}
+    />
+    <IconButton
+      label="Redo"
+      icon={icons.redo_2}
+      disabled={not editor.can_redo}
+      on.click={editor.redo_step()}
+    />
+    <IconButton label="Save to a file" icon={icons.save} on.click={study_file.save()}/>
+    <uploads.FileButton
+      class="ghost icon"
+      aria-label="Open a file"
+      data-tip="Open a file"
+      accept=".json"
+      multiple={false}
+      on.files={for file in value { study_file.open(file) }}
+    >
+      <Icon name={icons.folder_open}/>
+    </uploads.FileButton>
     <a class="button" href="#publish"><Icon name={icons.arrow_down}/>"Export"</a>
   </div>
   if @is_naming { <LabelsDialog on.close={@is_naming = false}/> }
+}
+
+view IconButton(label: Str, icon: icons.Drawing, ...button) {
+  <button class="ghost icon" aria-label={label} data-tip={label} ...><Icon name={icon}/></button>
 }
