@@ -2,13 +2,14 @@
 import widgets/toasts
 import widgets/tooltips
 import ./board { Board }
+import ./commands
 import ./figure_panel { FigurePanel }
 import ./findings { Findings }
 import ./menu_bar { MenuBar }
 import ./toolbox { Toolbox }
 
 view Page() {
-  <main class="page light">
+  <main class="page light" on.keydown={commands.take_key(event)}>
     <header class="masthead">
       <hgroup>
         <h1>"Who Got Counted"</h1>

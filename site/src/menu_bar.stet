@@ -5,11 +5,13 @@ import widgets/menus
 import ./editor
 import ./examples { Example }
 import ./grid { Grid }
+import ./help_dialog { HelpDialog }
 import ./labels_dialog { LabelsDialog }
 import ./study_file
 
 pub view MenuBar() {
   var is_naming = false
+  var is_helping = false
 
   <div class="menu-bar">
     <menus.Menu>
@@ -49,8 +51,14 @@ pub view MenuBar() {
     >
       <Icon name={icons.folder_open}/>
     </uploads.FileButton>
+    <IconButton
+      label="How it works"
+      icon={icons.circle_question_mark}
+      on.click={@is_helping = true}
+    />
     <a class="button" href="#publish"><Icon name={icons.arrow_down}/>"Export"</a>
   </div>
+  if @is_helping { <HelpDialog on.close={@is_helping = false}/> }
   if @is_naming { <LabelsDialog on.close={@is_naming = false}/> }
 }
 

@@ -1,0 +1,49 @@
+import test_tabs { css, open_tab, wait }
+import ./page_helpers { dab, marks_of, point_at_cell, text_of }
+
+with test_tabs
+
+test "keys choose the brush, and undo and redo" {
+  tab = open_tab("/")
+  for key in ["4", "b"] { tab.press(key) }
+
+  dab(tab, 0, 0)
+  expect marks_of(tab, "fourth") == 12
+  tab.press("ctrl+z")
+  expect marks_of(tab, "fourth") == 0
+  tab.press("ctrl+shift+z")
+  expect marks_of(tab, "fourth") == 12
+  tab.press("h")
+  expect text_of(tab, ".toolbox [aria-pressed=true]") == "Half | Broad"
+}
+
+test "Escape or Undo in the middle of a stroke takes back that stroke alone" {
+  tab = open_tab("/")
+  tab.press("4")
+  dab(tab, 0, 0)
+  for key in ["escape", "ctrl+z"] {
+    tab.pointer_down()
+    expect marks_of(tab, "fourth") == 10
+    tab.press(key)
+    point_at_cell(tab, 2, 2)
+    wait(1s)
+    tab.pointer_up()
+    expect marks_of(tab, "fourth") == 5
+  }
+}
+
+test "typing a name chooses no brush" {
+  tab = open_tab("/")
+  tab.click("Names and scales")
+  tab.type("Group 1", "she 3")
+  tab.click("Save")
+  expect text_of(tab, ".toolbox [aria-pressed=true]") == "she 3 | Medium"
+}
+
+test "the help lists the keys by the groups' names" {
+  tab = open_tab("/")
+  tab.click("How it works")
+  expect tab.has_text(css("dialog"), "Spray Evening course")
+  tab.click("Close")
+  expect tab.count(css("dialog")) == 0
+}
