@@ -45,6 +45,20 @@ html, body { background: var(--newsprint) }
   gap: 1rem;
 }
 
+@media (max-width: 72rem) {
+  .workbench { grid-template-columns: minmax(0, 1fr) 23rem }
+}
+
+@media (max-width: 54rem) {
+  .workbench { grid-template-columns: minmax(0, 1fr) }
+}
+
+@media (max-width: 34rem) {
+  .page { padding-inline: 0.6rem }
+  .masthead h1 { font-size: 1.5rem }
+  .sheet { padding: 0.25rem }
+}
+
 .swatch { flex: none; width: 1rem; height: 1rem }
 .swatch.framed { border: 1px solid #b9b2a2; border-radius: 2px; background: white }
 

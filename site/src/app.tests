@@ -68,3 +68,17 @@ test "neither Undo nor a stroke under way overwrites another tab's work" {
   expect marks_of(tab, "first") == 330 and marks_of(other, "first") == 330
   expect tab.is_disabled("Undo")
 }
+
+test "the page fits a phone and a tablet, and a finger paints the cell that it's on" {
+  tab = open_tab("/")
+  for width in [900, 360] {
+    tab.resize(width, 800)
+    expect not tab.overflows_horizontally(css("html"))
+  }
+
+  tab.click("Fine")
+  tab.finger_down(css("#board"), 68.0 + 30.0 * 11.5, 12.0 + 30.0 * 11.5)
+  tab.finger_up()
+  expect text_of(tab, "#readout p")
+    == "Study hours 11 to 12, grades 40 to 45: 1 person = 0 surveyed + 1 missed"
+}

@@ -1,6 +1,8 @@
 #board {
   display: block;
   width: 100%;
+  max-width: max(30rem, 100dvh - 11rem);
+  margin: 0 auto;
   cursor: crosshair;
   touch-action: none;
   user-select: none;

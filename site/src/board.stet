@@ -8,9 +8,21 @@ import ./lines { trend_lines }
 import ./marks
 import ./readout { Readout }
 
-const board = Frame { left: left_margin, top: 12.0, cell: 46.0 }
-const board_width = board.left + board.length() + 22.0
-const board_height = board.top + board.length() + bottom_margin
+const phone = "(max-width: 34rem)"
+
+var is_narrow = Window.matches_media(phone)
+
+// A phone gets smaller cells, where shrinking the whole board would leave its text unreadable.
+live board = Frame { left: left_margin, top: 12.0, cell: if @is_narrow { 30.0 } else { 46.0 } }
+live board_width = @board.left + @board.length() + 22.0
+live board_height = @board.top + @board.length() + bottom_margin
+
+task follow_window {
+  loop {
+    await Window.wait_for(["resize"])
+    @is_narrow = Window.matches_media(phone)
+  }
+}
 
 // The cell that the pointer is on, or that the arrow keys have reached.
 var cursor: Spot? = none
@@ -22,12 +34,12 @@ fn press(event: PointerEvent) {
 }
 
 fn follow(event: PointerEvent) {
-  scale = board_width / event.width
+  scale = @board_width / event.width
   (x, y) = (event.x * scale, event.y * scale)
-  @cursor = board.spot_at(x, y)
+  @cursor = @board.spot_at(x, y)
   match @cursor {
     some(spot) => editor.paint_to(event.id, spot)
-    none => editor.paint_off_edge(event.id, board.nearest_spot(x, y))
+    none => editor.paint_off_edge(event.id, @board.nearest_spot(x, y))
   }
 }
 
@@ -61,7 +73,7 @@ pub view Board() {
 
   <svg
     id="board"
-    viewBox="0 0 {board_width} {board_height}"
+    viewBox="0 0 {@board_width} {@board_height}"
     role="application"
     aria-label="The grid. The arrow keys move the brush, and Enter paints."
     tabindex="0"
@@ -72,16 +84,16 @@ pub view Board() {
     on.pointercancel={editor.drop_stroke()}
     on.pointerleave={if not event.touch { @cursor = none }}
   >
-    <Shapes shapes={marks.survey_paint(@grid, board)}/>
-    <Drawing picture={board.axes(editor.shown.labels)}/>
-    <Shapes shapes={marks.counted_and_missed(@grid, board)}/>
+    <Shapes shapes={marks.survey_paint(@grid, @board)}/>
+    <Drawing picture={@board.axes(editor.shown.labels)}/>
+    <Shapes shapes={marks.counted_and_missed(@grid, @board)}/>
     <Drawing
-      picture={trend_lines(editor.shown, [editor.found.overall] + editor.found.parts, board)}
+      picture={trend_lines(editor.shown, [editor.found.overall] + editor.found.parts, @board)}
     />
-    if editor.blamed is some(blame) { <CulpritMarks blame={blame} frame={board}/> }
+    if editor.blamed is some(blame) { <CulpritMarks blame={blame} frame={@board}/> }
     if @cursor is some(spot) {
-      <path class="footprint" d={board.outline_of(editor.chosen_brush.covers(spot))}/>
-      <path class="cursor" d={board.outline_of([spot])}/>
+      <path class="footprint" d={@board.outline_of(editor.chosen_brush.covers(spot))}/>
+      <path class="cursor" d={@board.outline_of([spot])}/>
     }
   </svg>
   <Readout study={editor.shown} spot={@cursor}/>

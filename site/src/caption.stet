@@ -83,7 +83,7 @@ fn about_groups(found: Comparison, labels: Labels) -> List<Text> {
     sentences.push("{opening} {verb_for(direction)} within {list_text(names)}.")
   }
 
-  unfitted = found.parts.filter(part => part.trend is none).map(part => labels.name_of(part.who))
+  unfitted = found.parts.filter(part => part.trend is none).map(part => quoted_name(part, labels))
   if not unfitted.is_empty() {
     sentences.push("There is too little variation within {list_text(unfitted)} to fit a trend.")
   }
@@ -98,10 +98,12 @@ fn about_groups(found: Comparison, labels: Labels) -> List<Text> {
 }
 
 fn name_and_slope(group: Summary, labels: Labels) -> Text? {
-  "{labels.name_of(group.who)} ({slope_text(try group.trend, labels)})"
+  "{quoted_name(group, labels)} ({slope_text(try group.trend, labels)})"
 }
 
-pub table verb_for(direction: Direction) -> Str {
+fn quoted_name(group: Summary, labels: Labels) -> Text { "“{labels.name_of(group.who)}”" }
+
+table verb_for(direction: Direction) -> Str {
   :rising  => "rises"
   :falling => "falls"
   :flat    => "is flat"

@@ -12,7 +12,7 @@ test "a reversal by grouping" {
     == (
       "Every group runs against the overall trend",
       "Among all 4 pupils, those with higher study hours tend to have lower grades (−2.2 points per hour). "
-        + "Yet the trend rises within Art (+2.5) and Biology (+2.5). "
+        + "Yet the trend rises within “Art” (+2.5) and “Biology” (+2.5). "
         + "Both are true. The overall trend comes from the differences between the groups.",
     )
 }
@@ -37,8 +37,8 @@ test "a partial reversal accounts for every group" {
   (title, text) = told(two_rising_groups() + others, :grouping)
   expect title == "2 of the 4 groups run against the overall trend"
   expect text.ends_with(
-    "Yet the trend rises within Art (+2.5) and Biology (+2.5). The trend falls within Civics (−2.5). "
-      + "There is too little variation within Drama to fit a trend."
+    "Yet the trend rises within “Art” (+2.5) and “Biology” (+2.5). The trend falls within “Civics” (−2.5). "
+      + "There is too little variation within “Drama” to fit a trend."
   )
 }
 

@@ -30,3 +30,8 @@ footer button { flex: none }
 .blamed { fill: none; stroke: var(--alarm); stroke-width: 2 }
 .number circle { fill: var(--alarm); stroke: white }
 .number text { fill: white; font: 700 12px Helvetica, Arial, sans-serif; text-anchor: middle }
+
+/* The measures may have long names and large values. */
+.culprits :global(:is(th, td):nth-child(2)),
+.culprits :global(:is(th, td):nth-child(3)),
+.culprits :global(th *) { white-space: normal }

@@ -6,5 +6,5 @@ section { flex: 2 1 15rem; font-size: 0.85rem }
 section :global(dl) { row-gap: 0.2rem }
 
 h2 { margin: 0 0 0.6rem; outline: none; font: 700 1.3rem/1.2 var(--font-heading) }
-p { margin: 0.6rem 0; line-height: 1.5 }
+article p { margin: 0 0 1rem; color: var(--foreground); font-size: 1.05rem; line-height: 1.55 }
 footer { display: flex; justify-content: end }

@@ -24,18 +24,18 @@ pub view LabelsDialog(on.close) {
         <p>"These go into the caption, so write them as you would in the middle of a sentence."</p>
       </hgroup>
       <div class="pair">
-        <label>"The people are" <input value={edit @draft.people}/></label>
-        <label>"Slopes are in" <input value={edit @draft.slope_unit}/></label>
+        <Field>"The people are" <input value={edit @draft.people}/></Field>
+        <Field>"Slopes are in" <input value={edit @draft.slope_unit}/></Field>
       </div>
       <MeasureFields title="Across" measure={edit @draft.across}/>
       <MeasureFields title="Up" measure={edit @draft.up}/>
       <fieldset class="pair">
         <legend>"Groups"</legend>
         for i, group in Group.all key i {
-          <label>
+          <Field>
             <span class="row"><GroupSwatch group={group}/>"Group {i + 1}"</span>
             <input value={edit @draft.groups[i]}/>
-          </label>
+          </Field>
         }
       </fieldset>
       <footer>
@@ -54,11 +54,16 @@ view MeasureFields(title: Str, edit measure: Draft<Measure>) {
         <small>" from {amount_text(valid.start)} to {amount_text(valid.edge(side))}"</small>
       }
     </legend>
-    <label>"Measure" <input aria-label="{title}: measure" value={edit @measure.name}/></label>
-    <label>"Starts at" <input aria-label="{title}: starts at" value={edit @measure.start}/></label>
-    <label>
+    <Field>"Measure" <input aria-label="{title}: measure" value={edit @measure.name}/></Field>
+    <Field>"Starts at" <input aria-label="{title}: starts at" value={edit @measure.start}/></Field>
+    <Field>
       "Each cell is"
       <input aria-label="{title}: each cell is" inputmode="decimal" value={edit @measure.step}/>
-    </label>
+    </Field>
   </fieldset>
+}
+
+// A message is put after its field's label, and the wrapper keeps it in the same column.
+view Field(children: view()) {
+  <div><label>children()</label></div>
 }

@@ -28,35 +28,37 @@ pub view MenuBar() {
     <button class="ghost" on.click={editor.replace_grid(Grid.empty())}>
       <Icon name={icons.square_dashed}/>"Clear grid"
     </button>
-    <IconButton
-      label="Undo"
-      icon={icons.undo_2}
-      disabled={not editor.can_undo}
-      on.click={editor.undo_step()}
-    />
-    <IconButton
-      label="Redo"
-      icon={icons.redo_2}
-      disabled={not editor.can_redo}
-      on.click={editor.redo_step()}
-    />
-    <IconButton label="Save to a file" icon={icons.save} on.click={study_file.save()}/>
-    <uploads.FileButton
-      class="ghost icon"
-      aria-label="Open a file"
-      data-tip="Open a file"
-      accept=".json"
-      multiple={false}
-      on.files={for file in value { study_file.open(file) }}
-    >
-      <Icon name={icons.folder_open}/>
-    </uploads.FileButton>
-    <IconButton
-      label="How it works"
-      icon={icons.circle_question_mark}
-      on.click={@is_helping = true}
-    />
-    <a class="button" href="#publish"><Icon name={icons.arrow_down}/>"Export"</a>
+    <div class="icons">
+      <IconButton
+        label="Undo"
+        icon={icons.undo_2}
+        disabled={not editor.can_undo}
+        on.click={editor.undo_step()}
+      />
+      <IconButton
+        label="Redo"
+        icon={icons.redo_2}
+        disabled={not editor.can_redo}
+        on.click={editor.redo_step()}
+      />
+      <IconButton label="Save to a file" icon={icons.save} on.click={study_file.save()}/>
+      <uploads.FileButton
+        class="ghost icon"
+        aria-label="Open a file"
+        data-tip="Open a file"
+        accept=".json"
+        multiple={false}
+        on.files={for file in value { study_file.open(file) }}
+      >
+        <Icon name={icons.folder_open}/>
+      </uploads.FileButton>
+      <IconButton
+        label="How it works"
+        icon={icons.circle_question_mark}
+        on.click={@is_helping = true}
+      />
+    </div>
+    <a class="button wide-only" href="#publish"><Icon name={icons.arrow_down}/>"Export"</a>
   </div>
   if @is_helping { <HelpDialog on.close={@is_helping = false}/> }
   if @is_naming { <LabelsDialog on.close={@is_naming = false}/> }

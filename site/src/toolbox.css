@@ -11,7 +11,6 @@ h2 {
 .tools { display: grid; grid-template-columns: minmax(0, 1fr); gap: 2px }
 
 .tool {
-  width: 100%;
   justify-content: start;
   gap: 0.55rem;
   border-color: transparent;
@@ -26,3 +25,19 @@ h2 {
 
 .segmented { display: flex }
 .segmented button { flex: 1; padding-inline: 0.4rem }
+
+/* Where there's no room beside the board, the brushes go in rows above it. */
+@media (max-width: 72rem) {
+  .toolbox { display: flex; flex-wrap: wrap; grid-column: 1 / -1; gap: 0.5rem 1.5rem }
+  section { max-width: 100% }
+  .tools { display: flex; flex-wrap: wrap; gap: 3px }
+  .tool { gap: 0.35rem; max-width: 100%; padding-inline: 0.5rem; background: rgb(255 255 255 / 60%) }
+  .tool[aria-pressed="true"] { font-weight: 400 }
+  .segmented button { padding-inline: 0.75rem }
+}
+
+@media (max-width: 34rem) {
+  section { width: 100% }
+  .tools { display: grid; grid-template-columns: repeat(3, minmax(0, 1fr)) }
+  .tool { padding-inline: 0.3rem; font-size: 0.78rem; white-space: nowrap }
+}

@@ -16,6 +16,7 @@ pub view Toolbox() {
           </ToolButton>
         }
         <ToolButton tool={:erase} label="Erase people"><Icon name={icons.eraser}/></ToolButton>
+        <ToolButton tool={:inspect} label="Just look"><Icon name={icons.search}/></ToolButton>
       </div>
     </section>
     <section>
@@ -26,14 +27,16 @@ pub view Toolbox() {
             <ReachSwatch reach={reach}/>
           </ToolButton>
         }
+        <button
+          class="tool"
+          disabled={editor.chosen_brush.tool is not :survey(_)}
+          on.click={
+            if editor.chosen_brush.tool is :survey(reach) { editor.survey_everywhere(reach) }
+          }
+        >
+          <Icon name={icons.paint_bucket}/>"Fill every cell"
+        </button>
       </div>
-      <button
-        class="tool"
-        disabled={editor.chosen_brush.tool is not :survey(_)}
-        on.click={if editor.chosen_brush.tool is :survey(reach) { editor.survey_everywhere(reach) }}
-      >
-        <Icon name={icons.paint_bucket}/>"Fill every cell"
-      </button>
     </section>
     <section>
       <h2>"Brush size"</h2>
@@ -48,9 +51,6 @@ pub view Toolbox() {
         }
       </div>
     </section>
-    <div class="tools">
-      <ToolButton tool={:inspect} label="Just look"><Icon name={icons.search}/></ToolButton>
-    </div>
   </aside>
 }
 
