@@ -1,5 +1,9 @@
+import json
 import test_tabs { css, open_tab }
-import ./page_helpers { dab, marks_of, open_example, point_at_cell, text_of, trend_rows }
+import ./grid { Cell, Grid, cell_count }
+import ./helpers { study_of }
+import ./study { Study }
+import ./page_helpers { dab, drag, marks_of, open_example, point_at_cell, text_of, trend_rows }
 
 with test_tabs
 
@@ -81,4 +85,20 @@ test "the page fits a phone and a tablet, and a finger paints the cell that it's
   tab.finger_up()
   expect text_of(tab, "#readout p")
     == "Study hours 11 to 12, grades 40 to 45: 1 person = 0 surveyed + 1 missed"
+}
+
+test "the fullest grid can be drawn and painted" {
+  set_time_limit(2m)
+  full = Grid { cells: List.filled(cell_count, Cell { people: [25; 4], reach: :full }) }
+  tab = open_tab("/")
+  tab.store(:local, "study", json.encode(Study { ..study_of([]), grid: full }))
+  expect trend_rows(tab)[0] == "Everyone 14,400 0"
+  tab.click("Half")
+  drag(tab, [(1, 1), (2, 1), (3, 1), (4, 1)])
+  expect trend_rows(tab)[6] == "Missed 900 0"
+}
+
+test "clicking and typing at random breaks nothing" {
+  set_time_limit(2m)
+  open_tab("/").run_random_steps(60)
 }

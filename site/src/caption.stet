@@ -98,7 +98,9 @@ fn about_groups(found: Comparison, labels: Labels) -> List<Text> {
 }
 
 fn name_and_slope(group: Summary, labels: Labels) -> Text? {
-  "{quoted_name(group, labels)} ({slope_text(try group.trend, labels)})"
+  trend = try group.trend
+  degree = if trend.direction() != :flat and trend.is_faint() { "very slightly, " } else { "" }
+  "{quoted_name(group, labels)} ({degree}{slope_text(trend, labels)})"
 }
 
 fn quoted_name(group: Summary, labels: Labels) -> Text { "“{labels.name_of(group.who)}”" }
