@@ -60,7 +60,8 @@ test "a flat or faint trend is called that" {
       + "The survey reached all of them, so it shows the same."
   corners = [person(0, 0), person(0, 11), person(11, 1), person(11, 11)]
   expect told(corners, :grouping).1.contains("very slightly higher grades (+0.11 points per hour)")
-  expect told(corners, :grouping).1.ends_with("The trend rises within “Art” (very slightly, +0.11).")
+  expect told(corners, :grouping).1
+    .ends_with("The trend rises within “Art” (very slightly, +0.11).")
 }
 
 // This works out each slope again from the people themselves, and shares no code with the page.

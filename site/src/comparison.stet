@@ -86,6 +86,9 @@ pub proof fn reversals_are_real(grid: Grid, lens: Lens) {
 
   claim found.verdict().is_reversal == lens.parts().any(who => is_reversed(grid, who))
   claim every part in found.reversed_parts() { is_reversed(grid, part.who) }
+  claim every who in lens.parts() {
+    if is_reversed(grid, who) { found.reversed_parts().any(part => part.who == who) }
+  }
 
   // It isn't called a full reversal while anyone's group goes another way.
   claim if found.verdict() == :reversed {

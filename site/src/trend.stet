@@ -8,6 +8,9 @@ pub data Point { x: Index, y: Index, people: Int } where 0 <= people <= most_in_
 
 pub fn points_of(grid: Grid, who: Who) -> List<Point> {
   claim result.size == cell_count
+  claim every spot: Spot {
+    result[spot.position()] == Point { x: spot.column, y: spot.row, people: grid.count(spot, who) }
+  }
 
   all_spots.map(spot => Point { x: spot.column, y: spot.row, people: grid.count(spot, who) })
 }
