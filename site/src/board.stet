@@ -69,7 +69,10 @@ fn move_cursor(across: Int, up: Int) {
 }
 
 pub view Board() {
-  live grid = editor.shown.grid
+  // These are kept apart from the markup, so that moving the cursor doesn't work them out again.
+  live paint = marks.survey_paint(editor.shown.grid, @board)
+  live people = marks.counted_and_missed(editor.shown.grid, @board)
+  live trends = trend_lines(editor.shown, [editor.found.overall] + editor.found.parts, @board)
 
   <svg
     id="board"
@@ -84,12 +87,10 @@ pub view Board() {
     on.pointercancel={editor.drop_stroke()}
     on.pointerleave={if not event.touch { @cursor = none }}
   >
-    <Shapes shapes={marks.survey_paint(@grid, @board)}/>
+    <Shapes shapes={@paint}/>
     <Drawing picture={@board.axes(editor.shown.labels)}/>
-    <Shapes shapes={marks.counted_and_missed(@grid, @board)}/>
-    <Drawing
-      picture={trend_lines(editor.shown, [editor.found.overall] + editor.found.parts, @board)}
-    />
+    <Shapes shapes={@people}/>
+    <Drawing picture={@trends}/>
     if editor.blamed is some(blame) { <CulpritMarks blame={blame} frame={@board}/> }
     if @cursor is some(spot) {
       <path class="footprint" d={@board.outline_of(editor.chosen_brush.covers(spot))}/>
