@@ -109,3 +109,19 @@ test "a finger can count a cell without painting it" {
     == "Study hours 8 to 9, grades 45 to 50: 10 students = 0 surveyed + 10 missed"
   expect tab.is_disabled("Undo")
 }
+
+test "the right button doesn't paint" {
+  tab = open_with_fine_spray()
+  tab.right_click(page_helpers.board)
+  expect marks_of(tab, "fourth") == 0
+}
+
+test "going to another window ends a stroke, and stops the spray" {
+  tab = open_with_fine_spray()
+  point_at_cell(tab, 0, 0)
+  tab.pointer_down()
+  tab.hide()
+  wait(2s)
+  tab.show()
+  expect marks_of(tab, "fourth") == 1 and tab.is_enabled("Undo")
+}

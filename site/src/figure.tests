@@ -1,4 +1,5 @@
-import ./helpers { Person, misleading_survey, person, study_of, two_rising_groups }
+import ./grid { Spot }
+import ./helpers { Person, middles_of, misleading_survey, person, study_of, two_rising_groups }
 
 fn outline_of(figure: Figure, name: Str) -> Text {
   figure.picture.shapes.filter(shape => shape.name == name).map(shape => shape.outline).join("")
@@ -45,4 +46,15 @@ test "every figure has its whole caption and says that it's made up" (
   figure = figure_of(study_of(people), lens)
   expect words_in(figure).ends_with("{figure.headline} {figure.caption} {disclaimer}")
   expect figure.picture.labels.all(label => 0.0 < label.y < figure.height)
+}
+
+test "a person is in the same cell of both charts" {
+  study = study_of([person(2, 9, reach: :full)])
+  for (lens, name) in [(Lens.grouping, "group first"), (:selection, "surveyed")] {
+    figure = figure_of(study, lens)
+    for (frame, shape) in [(left_chart, "everyone"), (right_chart, name)] {
+      spots = middles_of(outline_of(figure, shape)).filter_map(((x, y)) => frame.spot_at(x, y))
+      expect spots == [Spot { column: 2, row: 9 }]
+    }
+  }
 }

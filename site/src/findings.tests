@@ -45,3 +45,12 @@ test "a reversal by selection comes and goes with the survey brush" {
   expect text_of(tab, ".verdict") == "No reversal | No reversal"
   expect trend_rows(tab)[2..] == ["Surveyed 3 +4.8", "Missed 2 +5.0"]
 }
+
+test "those who were missed aren't called reversed, since no statistic is about them" {
+  tab = open_tab("/")
+  wipe_board(tab)
+  paint(tab, "Easy course", [(0, 0), (5, 6), (6, 5), (11, 11)])
+  paint(tab, "All of them", [(0, 0), (11, 11)])
+  expect trend_rows(tab)[2..] == ["Surveyed 2 +5.0", "Missed 2 −5.0"]
+  expect text_of(tab, ".verdict") == "No reversal | No reversal"
+}

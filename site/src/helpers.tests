@@ -41,3 +41,11 @@ pub fn study_of(people: [Person]) -> Study {
 
   Study { labels, grid: grid_of(people) }
 }
+
+// Where each mark of an outline is. A mark is written as "M12.5 30.0m…".
+pub fn middles_of(outline: Str) -> List<(F64, F64)> {
+  outline.split('M').list()[1..].map(mark => {
+    numbers = mark.cut('m').0.words().list().filter_map(word => word.to_float())
+    (numbers[0], numbers[1])
+  })
+}
