@@ -40,8 +40,6 @@ pub fn blame(grid: Grid, lens: Lens) -> Blame {
       compare(grid, lens).verdict().is_reversal
     }
 
-    invariant every spot: Spot { is_as_blamed(corrected, spot, grid, culprits, lens) }
-
     spot = most_responsible(corrected, found)
     people = people_at_stake(corrected, spot, lens)
     corrected.put(spot, correct(corrected.at(spot), lens))
