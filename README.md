@@ -39,7 +39,7 @@ The tests check only the PNG's format and size. What's in it was checked by eye.
 - The page stays light in dark mode, to match the figure that it exports.
 
 ## The code
-It's all in site/src, with each file's tests beside it.
+It's all in site/src, with the tests beside the code.
 
 | Part | Files |
 |-|-|

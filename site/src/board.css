@@ -8,6 +8,8 @@
   user-select: none;
 }
 
+#board:focus:not(:focus-visible) { outline: none }
+
 /* Shapes come and go under the pointer, so only the board itself hears it. */
 #board :global(*) { pointer-events: none }
 

@@ -1,4 +1,4 @@
-import test_tabs { css, open_tab }
+import test_tabs { becomes_true, css, open_tab }
 import ./page_helpers { dab, open_example, text_of }
 
 with test_tabs
@@ -21,7 +21,7 @@ test "the SVG file is the figure that's shown, for the tab that's chosen" {
 test "the PNG file is twice the figure's size" {
   tab = open_tab("/")
   tab.click("Download PNG")
-  expect test_tabs.becomes_true(10s, () => tab.downloads().size == 1)
+  expect becomes_true(10s, () => tab.downloads().size == 1)
   file = tab.downloads()[0]
   expect file.name == "who-got-counted-grouping.png" and file.body[1..4] == "PNG".bytes
   expect (file.body.be32(16), file.body.be32(20)) == (some(2160), some(2 * 787))
@@ -41,4 +41,13 @@ test "an empty grid can't be exported" {
   expect not tab.is_disabled("Download PNG")
   tab.click("Clear grid")
   expect ["Download PNG", "Download SVG", "Copy caption"].all(button => tab.is_disabled(button))
+}
+
+test "the Export link brings the downloads into view, and keeps Undo" {
+  tab = open_tab("/")
+  dab(tab, 0, 0)
+  expect tab.bounding_box("Download PNG").y > 800.0
+  tab.click("Export")
+  expect becomes_true(5s, () => tab.bounding_box("Download PNG").y < 400.0)
+  expect tab.is_enabled("Undo")
 }
