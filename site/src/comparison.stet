@@ -1,6 +1,6 @@
 // Compares everyone's trend with the trends of some of them, and says whether one is reversed.
 import ./grid { Grid, Who, all_spots }
-import ./trend { Trend, fit, has_variation, points_of, rise_of, run_needs_variation }
+import ./trend { Trend, fit, has_variation, points_of, rise_of, run_needs_variation, run_of }
 
 // The two ways in which a part of the population can tell a different story from the whole.
 pub table Lens | label: Str {
@@ -22,6 +22,7 @@ pub spec fn Summary.describes(self, grid: Grid) -> Bool {
   @people == grid.total(@who)
     and (@trend is not none) == has_variation(points)
     and (@trend?.rise else 0) == rise_of(points)
+    and (@trend?.run else 0) == run_of(points)
 }
 
 pub fn summarize(grid: Grid, who: Who) -> Summary {
@@ -45,11 +46,16 @@ pub spec fn is_reversed(grid: Grid, who: Who) -> Bool {
   (whole > 0 and part < 0) or (whole < 0 and part > 0)
 }
 
+// Whether these people are in at least two columns, which is what it takes to have a trend.
+pub spec fn has_trend(grid: Grid, who: Who) -> Bool { has_variation(points_of(grid, who)) }
+
 // `parts` leaves out those that have nobody in them.
 pub data Comparison { lens: Lens, overall: Summary, parts: List<Summary> }
 
 pub fn compare(grid: Grid, lens: Lens) -> Comparison {
+  claim result.lens == lens
   claim result.overall.describes(grid) and result.overall.who == :everyone
+  claim every part in result.parts { part.people != 0 }
   claim every part in result.parts { part.describes(grid) and lens.parts().has(part.who) }
   claim every who in lens.parts() {
     grid.total(who) == 0 or result.parts.any(part => part.who == who)
@@ -102,8 +108,36 @@ pub proof fn reversals_are_real(grid: Grid, lens: Lens) {
   }
 }
 
+// When each of the four verdicts is given, in terms of the grid alone.
+pub proof fn each_verdict_has_its_case(grid: Grid, lens: Lens) {
+  spec verdict = compare(grid, lens).verdict()
+  spec can_compare = has_trend(grid, :everyone) and lens.parts().any(who => has_trend(grid, who))
+  spec is_one_reversed = lens.parts().any(who => is_reversed(grid, who))
+  spec is_one_not = lens.parts().any(who => grid.total(who) != 0 and not is_reversed(grid, who))
+
+  claim (verdict == :nothing_to_compare) == not can_compare
+  claim (verdict == :not_reversed) == (can_compare and not is_one_reversed)
+  claim (verdict == :partly_reversed) == (is_one_reversed and is_one_not)
+  claim (verdict == :reversed) == (is_one_reversed and not is_one_not)
+
+  prove every who in lens.parts() {
+    grid.total(who) != 0 or (not has_trend(grid, who) and rise_of(points_of(grid, who)) == 0)
+  } by {
+    nobody_has_no_slope(grid, who)
+  }
+}
+
+// The page opens on a reversal if there's one to see.
+pub proof fn no_reversal_is_hidden_at_first(grid: Grid, lens: Lens) {
+  claim if compare(grid, lens).verdict().is_reversal {
+    compare(grid, telling_lens(grid)).verdict().is_reversal
+  }
+}
+
 proof fn nobody_has_no_slope(grid: Grid, who: Who) {
-  claim if grid.total(who) == 0 { rise_of(points_of(grid, who)) == 0 }
+  claim if grid.total(who) == 0 {
+    rise_of(points_of(grid, who)) == 0 and not has_trend(grid, who)
+  }
 
   if grid.total(who) != 0 { return }
   prove every i in 0..all_spots.size { grid.count(all_spots[i], who) == 0 } by {
