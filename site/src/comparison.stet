@@ -23,6 +23,7 @@ pub spec fn Summary.describes(self, grid: Grid) -> Bool {
     and (@trend is not none) == has_variation(points)
     and (@trend?.rise else 0) == rise_of(points)
     and (@trend?.run else 0) == run_of(points)
+    and (@trend is not some(trend) or trend.is_fitted_to(points))
 }
 
 pub fn summarize(grid: Grid, who: Who) -> Summary {
@@ -120,6 +121,9 @@ pub proof fn each_verdict_has_its_case(grid: Grid, lens: Lens) {
   claim (verdict == :partly_reversed) == (is_one_reversed and is_one_not)
   claim (verdict == :reversed) == (is_one_reversed and not is_one_not)
 
+  spec found = compare(grid, lens)
+  prove every part in found.parts { found.reverses(part) == is_reversed(grid, part.who) }
+  prove is_one_not == found.parts.any(part => not found.reverses(part))
   prove every who in lens.parts() {
     grid.total(who) != 0 or (not has_trend(grid, who) and rise_of(points_of(grid, who)) == 0)
   } by {

@@ -41,9 +41,7 @@ pub fn Sums.trend(self) -> Trend? {
 
 pub fn fit(points: [Point]) -> Trend? {
   claim (result is not none) == has_variation(points)
-  claim if result is some(trend) {
-    trend.rise == rise_of(points) and trend.run == run_of(points)
-  }
+  claim if result is some(trend) { trend.is_fitted_to(points) }
 
   proof sums_match_pairs(points)
   proof run_needs_variation(points)
@@ -96,6 +94,18 @@ pub spec fn has_variation(points: [Point]) -> Bool {
   }
 }
 
+// The slope is the points' own, and so are the totals that place the line.
+pub spec fn Trend.is_fitted_to(self, points: [Point]) -> Bool {
+  @rise == rise_of(points)
+    and @run == run_of(points)
+    and @sums.people == points.sum(p => p.people)
+    and @sums.x == points.sum(p => p.people * p.x)
+    and @sums.y == points.sum(p => p.people * p.y)
+    and @sums.xx == points.sum(p => p.people * p.x * p.x)
+    and @sums.xy == points.sum(p => p.people * p.x * p.y)
+    and @sums.yy == points.sum(p => p.people * p.y * p.y)
+}
+
 pub spec fn rise_of(points: [Point]) -> Int {
   last = points.last() else return 0
   others = points[..points.size - 1]
@@ -108,6 +118,25 @@ pub spec fn run_of(points: [Point]) -> Int {
   run_of(others) + last.people * others.sum(p => p.people * (p.x - last.x) * (p.x - last.x))
 }
 
+// What `run_of` is for the columns, this is for the rows.
+pub spec fn height_of(points: [Point]) -> Int {
+  last = points.last() else return 0
+  others = points[..points.size - 1]
+  height_of(others) + last.people * others.sum(p => p.people * (p.y - last.y) * (p.y - last.y))
+}
+
+// The correlation's square is rise² / (run * height), and that of 0.1 is 1 / 100.
+pub spec fn is_under_a_tenth(points: [Point]) -> Bool {
+  100 * rise_of(points) * rise_of(points) < run_of(points) * height_of(points)
+}
+
+pub proof fn faint_means_under_a_tenth(trend: Trend, points: [Point]) {
+  require trend.is_fitted_to(points)
+  claim trend.is_faint() == is_under_a_tenth(points)
+
+  sums_match_pairs(points)
+}
+
 proof fn sums_match_pairs(points: [Point]) {
   spec people = points.sum(p => p.people)
   spec x = points.sum(p => p.people * p.x)
@@ -115,6 +144,7 @@ proof fn sums_match_pairs(points: [Point]) {
 
   claim rise_of(points) == people * points.sum(p => p.people * p.x * p.y) - x * y
   claim run_of(points) == people * points.sum(p => p.people * p.x * p.x) - x * x
+  claim height_of(points) == people * points.sum(p => p.people * p.y * p.y) - y * y
 
   last = points.last() else return
   others = points[..points.size - 1]
@@ -132,6 +162,8 @@ proof fn pairs_with(points: [Point], x: Index, y: Index) {
     == points.sum(p => p.people * p.x * p.y) - x * sum_y - y * sum_x + x * y * people
   claim points.sum(p => p.people * (p.x - x) * (p.x - x))
     == points.sum(p => p.people * p.x * p.x) - 2 * x * sum_x + x * x * people
+  claim points.sum(p => p.people * (p.y - y) * (p.y - y))
+    == points.sum(p => p.people * p.y * p.y) - 2 * y * sum_y + y * y * people
 
   if points.size > 0 { pairs_with(points[..points.size - 1], x, y) }
 }

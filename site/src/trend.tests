@@ -19,6 +19,19 @@ expect fit([at(0, 0), at(1, 7), at(2, 0)])?.direction() == :flat
 expect fit([at(0, 4), at(9, 3)])?.direction() == :falling
 expect fit([at(0, 4), at(9, 3)])?.is_faint() == false
 
+// With `along` people at each end of one diagonal, and `against` at each end of the other, the
+// correlation is (along - against) / (along + against).
+fn is_faint_with(along: u8, against: u8) -> Bool? {
+  rising = [at(2, 3, people: along), at(9, 5, people: along)]
+  falling = [at(2, 5, people: against), at(9, 3, people: against)]
+  fit(rising[..] + falling)?.is_faint()
+}
+
+test "a correlation just under 0.1 is faint, and one of exactly 0.1 isn't, either way" {
+  expect is_faint_with(94, 77) == true and is_faint_with(77, 94) == true
+  expect is_faint_with(11, 9) == false and is_faint_with(9, 11) == false
+}
+
 test "one person decides the direction of the fullest grid, though only faintly" {
   var grid = Grid { cells: List.filled(cell_count, Cell { people: [25; 4] }) }
   expect fit(points_of(grid, :everyone))?.direction() == :flat
