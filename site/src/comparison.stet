@@ -28,6 +28,8 @@ pub spec fn Summary.describes(self, grid: Grid) -> Bool {
 
 pub fn summarize(grid: Grid, who: Who) -> Summary {
   claim result.who == who and result.describes(grid)
+  claim never panics
+  claim terminates
 
   points = points_of(grid, who)
   proof run_needs_variation(points)
@@ -61,6 +63,9 @@ pub fn compare(grid: Grid, lens: Lens) -> Comparison {
   claim every who in lens.parts() {
     grid.total(who) == 0 or result.parts.any(part => part.who == who)
   }
+
+  claim never panics
+  claim terminates
 
   parts = lens.parts().filter(who => grid.total(who) != 0).map(who => summarize(grid, who))
   Comparison { lens, overall: summarize(grid, :everyone), parts }

@@ -1,6 +1,5 @@
 import ./comparison { summarize }
 import ./examples { Example }
-import ./grid { Who }
 import ./helpers { Person, grid_of, person, two_rising_groups }
 
 fn blamed(people: [Person], lens: Lens) -> List<(Int, Int, Int)> {

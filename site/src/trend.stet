@@ -1,5 +1,5 @@
 // Least-squares trends, worked out in whole numbers so that rounding can never decide a sign.
-import ./grid { Grid, Index, Spot, Who, all_spots, cell_count, most_per_group }
+import ./grid { Grid, Index, Spot, Who, all_spots, cell_count, most_per_group, side }
 
 const most_in_a_cell = 4 * most_per_group
 
@@ -18,7 +18,22 @@ pub fn points_of(grid: Grid, who: Who) -> List<Point> {
 // All that a trend needs to know about its people. Each field is added up over them.
 pub data Sums { people: Int = 0, x: Int = 0, y: Int = 0, xx: Int = 0, xy: Int = 0, yy: Int = 0 }
 
+// No total over a grid is larger than this, which leaves ample room to multiply two of them.
+const largest_sum = cell_count * most_in_a_cell * side * side
+const largest_product = largest_sum * largest_sum
+
+spec fn Sums.fit_a_grid(self) -> Bool {
+  0 <= @people <= largest_sum
+    and 0 <= @x <= largest_sum
+    and 0 <= @y <= largest_sum
+    and 0 <= @xx <= largest_sum
+    and 0 <= @xy <= largest_sum
+    and 0 <= @yy <= largest_sum
+}
+
 pub fn Sums.of(points: [Point]) -> Sums {
+  claim if points.size <= cell_count { result.fit_a_grid() }
+
   Sums {
     people: points.sum(p => p.people),
     x: points.sum(p => p.people * p.x),
@@ -32,8 +47,14 @@ pub fn Sums.of(points: [Point]) -> Sums {
 // The line climbs `rise` rows in every `run` columns, and goes through the average person.
 pub type Trend { pub readonly rise: Int, pub readonly run: Int, sums: Sums } where run > 0
 
+pub spec fn Trend.fits_a_grid(self) -> Bool {
+  @sums.fit_a_grid() and -largest_product <= @rise <= largest_product and @run <= largest_product
+}
+
 // There's no trend unless the people differ in the first measure.
 pub fn Sums.trend(self) -> Trend? {
+  claim if @fit_a_grid() and result is some(trend) { trend.fits_a_grid() }
+
   run = @people * @xx - @x * @x
   if run <= 0 { return none }
   Trend { rise: @people * @xy - @x * @y, run, sums: self }
@@ -65,6 +86,9 @@ pub fn Trend.row_at(self, column: F64) -> F64 {
 
 // The trend with this many more people in a cell, or fewer if the number is negative.
 pub fn Trend.adding(self, people: Int, spot: Spot) -> Trend? {
+  proved require @fits_a_grid() and -most_in_a_cell <= people <= most_in_a_cell
+  claim never panics
+
   (x, y) = (spot.column, spot.row)
   sums = Sums {
     people: @sums.people + people,
@@ -104,6 +128,7 @@ pub spec fn Trend.is_fitted_to(self, points: [Point]) -> Bool {
     and @sums.xx == points.sum(p => p.people * p.x * p.x)
     and @sums.xy == points.sum(p => p.people * p.x * p.y)
     and @sums.yy == points.sum(p => p.people * p.y * p.y)
+    and (points.size > cell_count or @fits_a_grid())
 }
 
 pub spec fn rise_of(points: [Point]) -> Int {
@@ -133,6 +158,9 @@ pub spec fn is_under_a_tenth(points: [Point]) -> Bool {
 pub proof fn faint_means_under_a_tenth(trend: Trend, points: [Point]) {
   require trend.is_fitted_to(points)
   claim trend.is_faint() == is_under_a_tenth(points)
+
+  // With no more points than a grid has, it can't overflow.
+  claim if points.size <= cell_count { trend.is_faint() returns _ }
 
   sums_match_pairs(points)
 }
