@@ -35,7 +35,7 @@ The tests check only the PNG's format and size. What's in it was checked by eye.
 - A trend is a least-squares line, with each person at the middle of their cell. Two people in different columns are enough. The page doesn't test for significance, but the caption says "very slightly" of a correlation under 0.1.
 - A flat trend reverses nothing. If only some groups run against everyone, the verdict is "Partly reversed". The trend of those who were missed is listed, but is never called a reversal.
 - A cell is responsible if correcting it brings the slopes closer. For selection that means surveying everyone in it, and for grouping, leaving its people out. The cells are chosen one at a time, so a smaller set may exist.
-- The grid is 12 by 12, and a cell holds up to 25 people from each group. A share that isn't whole is rounded up in some cells and down in others, so that it evens out.
+- The grid is 12 by 12, and a cell holds up to 25 people from each group. A share that isn't whole is rounded up or down, by where the cell is. Four cells side by side in a row, with the same people and the same share, come out exact together. Elsewhere the errors can pile up, by less than one person per cell: with one person in every cell of the first, third and fifth columns, "One in four" reaches none of the 36. The counts, trends and captions are always those of the people who were reached.
 - The page stays light in dark mode, to match the figure that it exports.
 
 ## The code

@@ -57,7 +57,7 @@ pub fn Cell.missed(self, spot: Spot, group: Group) -> Count {
   @size_of(group) - @surveyed(spot, group)
 }
 
-// A share that isn't whole is rounded up in some cells and down in their neighbors. If it always
+// A share that isn't whole is rounded up in some cells and down in others. If it always
 // went one way, a survey of "half" would reach every person who is alone in a cell, or none.
 fn Reach.share_of(self, people: Int, spot: Spot) -> Int {
   nudge = (spot.column + 2 * spot.row) % 4
@@ -91,6 +91,18 @@ pub proof fn nobody_is_lost_or_counted_twice(cell: Cell, spot: Spot, group: Grou
   claim if cell.reach == :nobody { surveyed == 0 }
 }
 
+// This is as far as the rounding evens out. It doesn't for cells that differ or lie apart.
+pub proof fn four_alike_in_a_row_are_exact(cell: Cell, column: Index, row: Index) {
+  require column + 3 < side
+
+  spec surveyed = cell.count(Spot { column, row }, :surveyed)
+    + cell.count(Spot { column: column + 1, row }, :surveyed)
+    + cell.count(Spot { column: column + 2, row }, :surveyed)
+    + cell.count(Spot { column: column + 3, row }, :surveyed)
+
+  claim surveyed == cell.reach.quarters * cell.size()
+}
+
 pub data Grid { cells: List<Cell> } where cells.size == cell_count
 
 pub fn Grid.empty() -> Grid { Grid { cells: List.filled(cell_count, Cell {}) } }
@@ -100,6 +112,24 @@ pub fn Grid.at(self, spot: Spot) -> Cell { @cells[spot.position()] }
 pub fn Grid.count(self, spot: Spot, who: Who) -> Int { @at(spot).count(spot, who) }
 
 pub fn Grid.total(self, who: Who) -> Int { all_spots.sum(spot => @count(spot, who)) }
+
+// The table's totals add up, as each cell does.
+pub proof fn totals_add_up(grid: Grid) {
+  claim grid.total(:surveyed) + grid.total(:missed) == grid.total(:everyone)
+  claim grid.total(:everyone)
+    == grid.total(:group(:first))
+      + grid.total(:group(:second))
+      + grid.total(:group(:third))
+      + grid.total(:group(:fourth))
+}
+
+// Whatever adds up `all_spots` meets each cell just once.
+pub proof fn each_spot_has_one_cell(spot: Spot, position: Int) {
+  claim all_spots.size == cell_count and all_spots[spot.position()] == spot
+  claim if 0 <= position < cell_count { all_spots[position].position() == position }
+
+  prove all_spots[spot.position()].position() == spot.position()
+}
 
 pub fn Grid.put(edit self, spot: Spot, cell: Cell) {
   claim every other: Spot {

@@ -12,10 +12,22 @@ test "a share that comes out whole is exact in every cell" (spot: Spot) {
   expect (cell.count(spot, :surveyed), cell.count(spot, :missed)) == (18, 6)
 }
 
-test "rounding evens out over people who are alone in their cells" {
+test "a grid with one person in every cell has just the share that was painted" {
   for (reach, expected) in [(Reach.quarter, 36), (:half, 72), (:three_quarters, 108)] {
     grid = Grid { cells: List.filled(cell_count, Cell { people: [0, 1, 0, 0], reach }) }
     expect (grid.total(:surveyed), grid.total(:missed)) == (expected, 144 - expected)
+  }
+}
+
+// This is why README.md doesn't promise that the rounding evens out.
+test "in every other column, the rounding can miss everyone, or reach twice the share" {
+  for (columns, expected) in [([0, 2, 4], 0), ([1, 3, 5], 18)] {
+    var grid = Grid.empty()
+    for spot in all_spots.filter(spot => columns.has(spot.column)) {
+      grid.put(spot, Cell { people: [1, 0, 0, 0], reach: :quarter })
+    }
+
+    expect (grid.total(:everyone), grid.total(:surveyed)) == (36, expected)
   }
 }
 
