@@ -1,10 +1,19 @@
 // Says in plain words what a comparison found.
-import ./comparison { Comparison, Summary }
+import ./comparison {
+  Comparison, Lens, Summary, compare, each_verdict_has_its_case, is_reversed,
+  missing_nobody_reverses_nothing,
+}
+import ./grid { Grid }
 import ./study { Labels }
 import ./trend { Direction, Trend }
 import ./wording { list_text, people_text, slope_text }
 
 pub fn headline(found: Comparison) -> Text {
+  claim headlines_a_reversal(result) == found.verdict().is_reversal
+  claim result.starts_with("Every group")
+    == (found.lens == :grouping and found.verdict() == :reversed)
+  claim result.ends_with("no trends to compare") == (found.verdict() == :nothing_to_compare)
+
   match (found.verdict(), found.lens) {
     (:nothing_to_compare, _) => "There are no trends to compare"
     (:not_reversed, :grouping) => "No group reverses the trend"
@@ -20,17 +29,34 @@ pub fn headline(found: Comparison) -> Text {
 }
 
 pub fn caption(found: Comparison, labels: Labels) -> Text {
-  trend = found.overall.trend else return why_no_trend(found.overall.people, labels)
+  // This repeats the code, so that the claims on the sentences go on covering the whole caption.
+  claim result == sentences_of(found, labels).join(" ")
+
+  sentences_of(found, labels).join(" ")
+}
+
+fn sentences_of(found: Comparison, labels: Labels) -> List<Text> {
+  claim if found.lens == :grouping {
+    says_yet(result) == found.verdict().is_reversal
+      and says_both_are_true(result) == (found.verdict() == :reversed)
+  } else {
+    says_yet(result) == is_survey_reversed(found)
+      and says_both_are_true(result) == is_survey_reversed(found)
+  }
+
+  trend = found.overall.trend else return [why_no_trend(found.overall.people, labels)]
   everyone = people_text(found.overall.people, labels)
   rest = match found.lens {
     :grouping => about_groups(found, labels)
     :selection => about_survey(found, labels)
   }
 
-  "Among all {everyone}, {tendency(trend, labels)}. {rest.join(" ")}"
+  ["Among all {everyone}, {tendency(trend, labels)}."] + rest
 }
 
 fn why_no_trend(people: Int, labels: Labels) -> Text {
+  claim not says_yet([result]) and not says_both_are_true([result])
+
   match people {
     0 => "There is nobody on the grid yet."
     1 => "One person is too few to fit a trend."
@@ -40,6 +66,11 @@ fn why_no_trend(people: Int, labels: Labels) -> Text {
 }
 
 fn tendency(trend: Trend, labels: Labels) -> Text {
+  spec ending = "{labels.up.name} ({slope_text(trend, labels)} {labels.slope_unit})"
+  claim if trend.rise > 0 { result.ends_with(" higher {ending}") }
+  claim if trend.rise < 0 { result.ends_with(" lower {ending}") }
+  claim if trend.rise == 0 { result.ends_with(" is flat") }
+
   (across, up) = (labels.across.name, labels.up.name)
   way = match trend.direction() {
     :rising => "higher"
@@ -52,6 +83,9 @@ fn tendency(trend: Trend, labels: Labels) -> Text {
 }
 
 fn about_survey(found: Comparison, labels: Labels) -> List<Text> {
+  claim says_yet(result) == is_survey_reversed(found)
+  claim says_both_are_true(result) == is_survey_reversed(found)
+
   surveyed = found.parts.first() else return ["The survey reached none of them."]
   missed = found.overall.people - surveyed.people
   if missed == 0 {
@@ -74,13 +108,12 @@ fn about_survey(found: Comparison, labels: Labels) -> List<Text> {
 }
 
 fn about_groups(found: Comparison, labels: Labels) -> List<Text> {
+  claim says_yet(result) == found.parts.any(part => found.reverses(part))
+  claim says_both_are_true(result) == (found.verdict() == :reversed)
+
   var sentences = List<Text>()
   for direction in Direction.all {
-    groups = found.parts.filter(part => part.trend?.direction() == direction)
-    first = groups.first() else continue
-    opening = if found.reverses(first) { "Yet the trend" } else { "The trend" }
-    names = groups.filter_map(group => name_and_slope(group, labels))
-    sentences.push("{opening} {verb_for(direction)} within {list_text(names)}.")
+    if about_direction(found, direction, labels) is some(sentence) { sentences.push(sentence) }
   }
 
   unfitted = found.parts.filter(part => part.trend is none).map(part => quoted_name(part, labels))
@@ -97,6 +130,32 @@ fn about_groups(found: Comparison, labels: Labels) -> List<Text> {
   sentences
 }
 
+// Lists the groups whose trends go this way, if there are any.
+fn about_direction(found: Comparison, direction: Direction, labels: Labels) -> Text? {
+  spec overall = found.overall.trend?.rise else 0
+  spec is_against =
+    (overall > 0 and direction == :falling) or (overall < 0 and direction == :rising)
+
+  claim (result is not none) == found.parts.any(part => part.trend?.direction() == direction)
+  claim if result is some(sentence) {
+    sentence.starts_with(
+      if not is_against {
+        "The trend"
+      } else if overall > 0 {
+        "Yet the trend falls"
+      } else {
+        "Yet the trend rises"
+      }
+    )
+  }
+
+  groups = found.parts.filter(part => part.trend?.direction() == direction)
+  first = try groups.first()
+  opening = if found.reverses(first) { "Yet the trend" } else { "The trend" }
+  names = groups.filter_map(group => name_and_slope(group, labels))
+  "{opening} {verb_for(direction)} within {list_text(names)}."
+}
+
 fn name_and_slope(group: Summary, labels: Labels) -> Text? {
   trend = try group.trend
   degree = if trend.direction() != :flat and trend.is_faint() { "very slightly, " } else { "" }
@@ -109,4 +168,44 @@ table verb_for(direction: Direction) -> Str {
   :rising  => "rises"
   :falling => "falls"
   :flat    => "is flat"
+}
+
+// The words by which a reader learns of a reversal. A caption's are looked for where its sentences
+// begin, since a name in the middle of one could be anything.
+
+spec fn headlines_a_reversal(title: Str) -> Bool {
+  title.ends_with("against the overall trend") or title.ends_with("backwards")
+}
+
+spec fn says_yet(sentences: [Text]) -> Bool {
+  any sentence in sentences { sentence.starts_with("Yet") }
+}
+
+spec fn says_both_are_true(sentences: [Text]) -> Bool {
+  any sentence in sentences { sentence.starts_with("Both are true") }
+}
+
+spec fn is_survey_reversed(found: Comparison) -> Bool {
+  found.parts.first() is some(part) and part.people != found.overall.people and found.reverses(part)
+}
+
+pub proof fn words_announce_only_real_reversals(grid: Grid, lens: Lens, labels: Labels) {
+  spec found = compare(grid, lens)
+  spec is_one_reversed = lens.parts().any(who => is_reversed(grid, who))
+  spec is_one_not = lens.parts().any(who => grid.total(who) != 0 and not is_reversed(grid, who))
+
+  claim headlines_a_reversal(headline(found)) == is_one_reversed
+  claim if sentences_of(found, labels) returns sentences {
+    says_yet(sentences) == is_one_reversed
+      and says_both_are_true(sentences) == (is_one_reversed and not is_one_not)
+  }
+
+  each_verdict_has_its_case(grid, lens)
+  missing_nobody_reverses_nothing(grid)
+  prove every part in found.parts { found.reverses(part) == is_reversed(grid, part.who) }
+  prove is_one_reversed == found.parts.any(part => found.reverses(part))
+  prove (found.verdict() == :reversed) == (is_one_reversed and not is_one_not)
+  prove if lens == :selection {
+    is_survey_reversed(found) == is_one_reversed and not (is_one_reversed and is_one_not)
+  }
 }

@@ -1,4 +1,4 @@
-import ./comparison { Lens, compare }
+import ./grid { Group }
 import ./helpers { Person, misleading_survey, person, study_of, two_rising_groups }
 
 fn told(people: [Person], lens: Lens) -> (Text, Text) {
@@ -88,4 +88,41 @@ test "the words announce a reversal just when the signs are opposite" (crowd: Li
   (group_title, group_text) = told(people, :grouping)
   expect group_title.contains("against") == is_a_group_reversed
   expect group_text.contains("Yet") == is_a_group_reversed
+}
+
+test "each group is named once, in the sentence that says which way it goes" (crowd: List<Person>) {
+  people = crowd[..min(crowd.size, 25)]
+  if Set.of(people.map(each => each.column)).size < 2 { return }
+  study = study_of(people)
+  sentences = sentences_of(compare(study.grid, :grouping), study.labels)
+  for group in Group.all {
+    members = people.filter(each => each.group == group)
+    sign = plain_sign(members)
+    opening = if sign * plain_sign(people) < 0 { "Yet the" } else { "The" }
+    expected = match Set.of(members.map(each => each.column)).size {
+      0 => ""
+      1 => "There is too little variation"
+      else => "{opening} trend {["falls", "is flat", "rises"][sign + 1]}"
+    }
+
+    naming = sentences.filter(sentence => sentence.contains("“{study.labels.group(group)}”"))
+    expect naming.map(sentence => sentence.cut_text(" within ").0.text()).join(" | ") == expected
+  }
+}
+
+test "one reversed group of two is spoken of in the singular" {
+  art = [person(0, 4), person(1, 5)]
+  biology = [person(5, 3, group: :second), person(9, 0, group: :second)]
+  expect told(art[..] + biology, :grouping).0 == "1 of the 2 groups runs against the overall trend"
+}
+
+test "a survey that agrees with everyone is reported without a “yet”" {
+  people = [person(0, 0, reach: :full), person(2, 1, reach: :full), person(4, 8)]
+  expect told(people, :selection)
+    == (
+      "The survey doesn’t reverse the trend",
+      "Among all 3 pupils, those with higher study hours tend to have higher grades (+5.0 points per hour). "
+        + "The survey reached 2 of them and missed 1. "
+        + "Among the surveyed, those with higher study hours tend to have higher grades (+1.3 points per hour).",
+    )
 }

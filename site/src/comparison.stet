@@ -1,5 +1,5 @@
 // Compares everyone's trend with the trends of some of them, and says whether one is reversed.
-import ./grid { Grid, Who, all_spots }
+import ./grid { Grid, Who, nobody_is_anywhere, totals_add_up }
 import ./trend { Trend, fit, has_variation, points_of, rise_of, run_needs_variation, run_of }
 
 // The two ways in which a part of the population can tell a different story from the whole.
@@ -149,10 +149,7 @@ proof fn nobody_has_no_slope(grid: Grid, who: Who) {
   }
 
   if grid.total(who) != 0 { return }
-  prove every i in 0..all_spots.size { grid.count(all_spots[i], who) == 0 } by {
-    sum_without(all_spots, i, spot => grid.count(spot, who))
-  }
-
+  nobody_is_anywhere(grid, who)
   run_needs_variation(points_of(grid, who))
 }
 
@@ -160,4 +157,26 @@ proof fn nobody_has_no_slope(grid: Grid, who: Who) {
 pub proof fn a_census_is_never_accused(grid: Grid) {
   require every cell in grid.cells { cell.reach == :full }
   claim not compare(grid, :selection).verdict().is_reversal
+}
+
+// Nor is one that happens to miss nobody, whatever was painted.
+pub proof fn missing_nobody_reverses_nothing(grid: Grid) {
+  claim if grid.total(:surveyed) == grid.total(:everyone) { not is_reversed(grid, :surveyed) }
+
+  if grid.total(:surveyed) != grid.total(:everyone) { return }
+  totals_add_up(grid)
+  nobody_is_anywhere(grid, :missed)
+  prove points_of(grid, :surveyed) == points_of(grid, :everyone)
+}
+
+// The headline's "2 of the 4 groups" counts these.
+pub proof fn parts_are_counted_once(grid: Grid, lens: Lens) {
+  spec found = compare(grid, lens)
+
+  claim found.parts.size == lens.parts().count(who => grid.total(who) != 0)
+  claim found.reversed_parts().size == lens.parts().count(who => is_reversed(grid, who))
+
+  prove every who in lens.parts() { grid.total(who) != 0 or not is_reversed(grid, who) } by {
+    nobody_has_no_slope(grid, who)
+  }
 }

@@ -123,6 +123,15 @@ pub proof fn totals_add_up(grid: Grid) {
       + grid.total(:group(:fourth))
 }
 
+pub proof fn nobody_is_anywhere(grid: Grid, who: Who) {
+  require grid.total(who) == 0
+  claim every i in 0..all_spots.size { grid.count(all_spots[i], who) == 0 }
+
+  prove every i in 0..all_spots.size { grid.count(all_spots[i], who) == 0 } by {
+    sum_without(all_spots, i, spot => grid.count(spot, who))
+  }
+}
+
 // Whatever adds up `all_spots` meets each cell just once.
 pub proof fn each_spot_has_one_cell(spot: Spot, position: Int) {
   claim all_spots.size == cell_count and all_spots[spot.position()] == spot

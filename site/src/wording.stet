@@ -30,6 +30,10 @@ pub fn band_text(measure: Measure, index: Int) -> Text {
 // A slope in the measures' own units, such as "+2.5" or "−0.031". It keeps two significant digits
 // however small it is, so only a trend that's exactly flat is written as 0.
 pub fn slope_text(trend: Trend, labels: Labels) -> Text {
+  claim result.starts_with("+") == (trend.rise > 0)
+  claim result.starts_with("−") == (trend.rise < 0)
+  claim (result == "0") == (trend.rise == 0)
+
   sign = match trend.direction() {
     :rising => "+"
     :falling => "−"
