@@ -1,48 +1,9 @@
 // The count and the slope for everyone, for each group, and for those surveyed and missed.
-import fields
 import icons { Icon }
 import extra/data_table
-import ./comparison { are_opposite, summarize }
-import ./grid { Who }
 import ./study { Study }
 import ./swatches { WhoSwatch }
-import ./trend { Direction }
-import ./wording { slope_text }
-
-// `place` is the row's index in `everybody`.
-data Row {
-  place: Int,
-  name: Text,
-  people: Int,
-  slope: Text,
-  direction: Direction?,
-  is_reversed: Bool,
-}
-
-Row is fields.Fields
-
-const everybody: List<Who> = [
-  :everyone, :group(:first), :group(:second), :group(:third), :group(:fourth), :surveyed, :missed,
-]
-
-fn rows_of(study: Study) -> List<Row> {
-  overall = summarize(study.grid, :everyone)
-  var rows = List<Row>()
-  for place, who in everybody {
-    summary = summarize(study.grid, who)
-    if who is :group(_) and summary.people == 0 { continue }
-    rows.push(Row {
-      place,
-      name: study.labels.name_of(who),
-      people: summary.people,
-      slope: summary.trend.map(trend => slope_text(trend, study.labels)) else "No trend",
-      direction: summary.trend?.direction(),
-      is_reversed: who != :missed and are_opposite(overall.trend, summary.trend),
-    })
-  }
-
-  rows
-}
+import ./table_rows { Row, everybody, rows_of }
 
 pub view TrendTable(study: Study) {
   live columns = [
