@@ -36,6 +36,10 @@ pub fn summarize(grid: Grid, who: Who) -> Summary {
   Summary { who, people: grid.total(who), trend: fit(points) }
 }
 
+pub spec fn trend_count(summaries: [Summary]) -> Int {
+  summaries.count(summary => summary.trend is not none)
+}
+
 // A flat trend is the opposite of nothing, and so is a missing one.
 pub fn are_opposite(one: Trend?, other: Trend?) -> Bool {
   (some(a), some(b)) = (one, other) else return false
@@ -169,14 +173,17 @@ pub proof fn missing_nobody_reverses_nothing(grid: Grid) {
   prove points_of(grid, :surveyed) == points_of(grid, :everyone)
 }
 
-// The headline's "2 of the 4 groups" counts these.
+// The headline's "2 of the 4 groups" counts these, and so do the lines that are drawn.
 pub proof fn parts_are_counted_once(grid: Grid, lens: Lens) {
   spec found = compare(grid, lens)
 
   claim found.parts.size == lens.parts().count(who => grid.total(who) != 0)
   claim found.reversed_parts().size == lens.parts().count(who => is_reversed(grid, who))
+  claim trend_count(found.parts) == lens.parts().count(who => has_trend(grid, who))
 
-  prove every who in lens.parts() { grid.total(who) != 0 or not is_reversed(grid, who) } by {
+  prove every who in lens.parts() {
+    grid.total(who) != 0 or not (is_reversed(grid, who) or has_trend(grid, who))
+  } by {
     nobody_has_no_slope(grid, who)
   }
 }

@@ -1,10 +1,10 @@
 // Lays out the figure for readers: a headline, everyone's chart beside the chart of the groups or
 // the survey, and a caption.
 import ./caption { caption, headline }
-import ./comparison { Comparison, Lens, compare }
+import ./comparison { Comparison, Lens, compare, has_trend, parts_are_counted_once, trend_count }
 import ./frame { Frame, bottom_margin, left_margin }
 import ./grid { Group }
-import ./lines { trend_lines }
+import ./lines { line_count, trend_lines }
 import ./marks { color_of, crowd_of, round_symbol, survey_paint, symbol_of }
 import ./shapes { Area, Label, Picture, Shape, point, text_width, wrapped }
 import ./study { Study }
@@ -27,7 +27,15 @@ pub const disclaimer =
 pub data Figure { headline: Text, caption: Text, height: F64, picture: Picture }
 
 pub fn figure_of(study: Study, lens: Lens) -> Figure {
+  // There's a line for each trend that the grid has, and no other.
+  claim line_count(result.picture)
+    == (if has_trend(study.grid, :everyone) { 1 } else { 0 })
+      + lens.parts().count(who => has_trend(study.grid, who))
+  claim result.headline == headline(compare(study.grid, lens))
+  claim result.caption == caption(compare(study.grid, lens), study.labels)
+
   found = compare(study.grid, lens)
+  proof parts_are_counted_once(study.grid, lens)
   (title, text) = (headline(found), caption(found, study.labels))
   var words = [
     Label {
@@ -63,6 +71,8 @@ pub fn figure_of(study: Study, lens: Lens) -> Figure {
 
 // This is what a reader would see who knew nothing of the groups or the survey.
 fn chart_of_everyone(study: Study, found: Comparison) -> Picture {
+  claim line_count(result) == if found.overall.trend is none { 0 } else { 1 }
+
   crowds = Group.all.map(group => crowd_of(study.grid, left_chart, group, round_symbol))
   outline = crowds.map(crowd => crowd.surveyed + crowd.missed).join("")
   var picture =
@@ -73,9 +83,13 @@ fn chart_of_everyone(study: Study, found: Comparison) -> Picture {
 }
 
 fn chart_of_groups(study: Study, found: Comparison) -> Picture {
+  claim line_count(result) == trend_count(found.parts)
+
   var picture = titled_axes(study, right_chart, "The same people, by group")
   var entries = List<(Text, Shape)>()
   for group in Group.all {
+    invariant line_count(picture) == 0
+
     if study.grid.total(:group(group)) == 0 { continue }
     crowd = crowd_of(study.grid, right_chart, group, symbol_of(group))
     sample = Shape {
@@ -95,6 +109,8 @@ fn chart_of_groups(study: Study, found: Comparison) -> Picture {
 }
 
 fn chart_of_survey(study: Study, found: Comparison) -> Picture {
+  claim line_count(result) == trend_count(found.parts)
+
   crowds = Group.all.map(group => crowd_of(study.grid, right_chart, group, round_symbol))
   surveyed = Shape { name: "surveyed", outline: round_symbol, fill: :bronze, opacity: 0.75 }
   missed = Shape { name: "missed", outline: round_symbol, stroke: :gray, opacity: 0.6 }
@@ -134,6 +150,8 @@ fn titled_axes(study: Study, frame: Frame, title: Str) -> Picture {
 
 // A row of symbols and their names, which ends at the right margin.
 fn key(entries: [(Text, Shape)]) -> Picture {
+  claim line_count(result) == 0
+
   var picture = Picture {}, x = figure_width - margin
   for (name, sample) in reverse entries {
     label = Label { text: name, x: 0.0, y: key_y, size: 14.0, anchor: :start }.fitted(

@@ -49,3 +49,6 @@ pub fn middles_of(outline: Str) -> List<(F64, F64)> {
     (numbers[0], numbers[1])
   })
 }
+
+// Where a line begins and ends. It's written as "M11.0 139.0L29.0 121.0".
+pub fn ends_of(outline: Str) -> List<(F64, F64)> { middles_of(outline.replace("L", "M")) }

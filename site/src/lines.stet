@@ -1,5 +1,5 @@
 // Draws trend lines, each with a tag that names it.
-import ./comparison { Summary }
+import ./comparison { Summary, trend_count }
 import ./frame { Frame }
 import ./grid { Grid, Who, all_spots, side }
 import ./marks
@@ -19,10 +19,35 @@ pub fn color_of(who: Who) -> Color {
   }
 }
 
+pub spec fn line_count(picture: Picture) -> Int {
+  picture.shapes.count(shape => shape.name.starts_with("trend"))
+}
+
+spec fn has_line(picture: Picture, name: Str) -> Bool {
+  any shape in picture.shapes { shape.name == "trend {name}" }
+}
+
 // A summary that has no trend gets neither a line nor a tag.
 pub fn trend_lines(study: Study, summaries: [Summary], frame: Frame) -> Picture {
+  claim line_count(result) == trend_count(summaries)
+  claim every summary in summaries {
+    summary.trend is none or has_line(result, study.labels.name_of(summary.who))
+  }
+
+  // Each trend has its line, a halo and a tag, and nothing else is drawn.
+  claim result.shapes.size == 3 * trend_count(summaries)
+    and result.labels.size == trend_count(summaries)
+
   var picture = Picture {}, tags = Picture {}, taken = List<Area>()
-  for summary in summaries {
+  for at, summary in summaries {
+    invariant line_count(picture) == trend_count(summaries[..at]) and line_count(tags) == 0
+    invariant picture.shapes.size == 2 * trend_count(summaries[..at]) and picture.labels.is_empty()
+    invariant tags.shapes.size == trend_count(summaries[..at])
+      and tags.labels.size == trend_count(summaries[..at])
+    invariant every earlier in summaries[..at] {
+      earlier.trend is none or has_line(picture, study.labels.name_of(earlier.who))
+    }
+
     trend = summary.trend else continue
     (who, name) = (summary.who, study.labels.name_of(summary.who))
     (from, to) = span(trend, study.grid, who)

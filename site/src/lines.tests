@@ -1,6 +1,6 @@
 import ./comparison { summarize }
 import ./grid { Group }
-import ./helpers { Person, grid_of, person, study_of, two_rising_groups }
+import ./helpers { Person, ends_of, grid_of, person, study_of, two_rising_groups }
 
 // A cell's middle is at x = 10 * column + 5 and y = 215 - 10 * row.
 const small = Frame { left: 0.0, top: 100.0, cell: 10.0 }
@@ -21,6 +21,43 @@ test "a line is drawn just when the people are in more than one column" (people:
   columns = Set.of(people.map(each => each.column))
   picture = trend_lines(study_of(people), [summarize(grid_of(people), :everyone)], small)
   expect (picture == Picture {}) == (columns.size < 2)
+}
+
+// This fits the line again in the plain way, from the people themselves.
+test "a line lies on its people's least-squares trend, and inside the grid" (crowd: List<Person>) {
+  people = crowd[..min(crowd.size, 25)]
+  [outline] = lines_for(people, :everyone) else return
+  size = F64(people.size)
+  mean_x = F64(people.sum(each => 10 * each.column + 5)) / size
+  mean_y = F64(people.sum(each => 215 - 10 * each.row)) / size
+  var along = 0.0, across = 0.0
+  for each in people {
+    (x, y) = (F64(10 * each.column + 5) - mean_x, F64(215 - 10 * each.row) - mean_y)
+    along += x * y
+    across += x * x
+  }
+
+  slope = along / across
+  [from, to] = ends_of(outline) else panic("a line has two ends")
+  expect from.0 < mean_x < to.0
+  for (x, y) in [from, to] {
+    expect 0.0 <= x <= 120.0 and 100.0 <= y <= 220.0
+
+    // Both numbers are written to the nearest tenth.
+    expect (y - mean_y - slope * (x - mean_x)).abs() <= 0.0501 * (1.0 + slope.abs())
+  }
+}
+
+test "a line and its tag have their people's name and color, and only the survey's is dashed" {
+  study = study_of(two_rising_groups().map(each => Person { ..each, reach: :full }))
+  everybody = [Who.everyone, :group(:first), :group(:second), :group(:third), :surveyed]
+  picture = trend_lines(study, everybody.map(who => summarize(study.grid, who)), small)
+  lines = picture.shapes.filter(shape => shape.name.starts_with("trend"))
+  colors: List<Color> = [:ink, :blue, :orange, :bronze]
+  expect lines.filter_map(line => line.stroke) == colors
+  expect lines.map(line => line.is_dashed) == [false, false, false, true]
+  expect picture.shapes.filter_map(shape => shape.fill) == colors
+  expect picture.labels.map(label => label.text) == ["Everyone", "Art", "Biology", "Surveyed"]
 }
 
 test "the tags of lines that end together don't cover each other" {
