@@ -1,4 +1,4 @@
-import ./grid { Spot }
+import ./grid { Grid, Spot, Who, all_spots }
 import ./helpers { Person, middles_of, misleading_survey, person, study_of, two_rising_groups }
 
 fn outline_of(figure: Figure, name: Str) -> Text {
@@ -57,4 +57,59 @@ test "a person is in the same cell of both charts" {
       expect spots == [Spot { column: 2, row: 9 }]
     }
   }
+}
+
+// Reads the key as a reader would. Each symbol is named by the first words to its right, and stands
+// for the shapes that look like it.
+fn key_of(figure: Figure) -> List<(Text, List<Text>)> {
+  (shapes, labels) = (figure.picture.shapes, figure.picture.labels)
+  samples = shapes.filter(shape => shape.name == "key")
+  samples.sorted_by(sample => middles_of(sample.outline)[0].0).map(sample => {
+    (x, y) = middles_of(sample.outline)[0]
+    beside = labels.filter(label => (label.y - y).abs() < 8.0 and x < label.x < x + 20.0)
+    alike = shapes.filter(shape => shape.name != "key" and looks_like(shape, sample))
+    (beside.map(label => label.text).join(" "), alike.map(shape => shape.name))
+  })
+}
+
+fn looks_like(shape: Shape, sample: Shape) -> Bool {
+  symbol = sample.outline.cut('m').1 else panic("a sample has no symbol")
+  (shape.fill, shape.stroke) == (sample.fill, sample.stroke)
+    and (shape.outline.ends_with(symbol)
+      or shape.name.starts_with("reach") and not shape.outline.is_empty())
+}
+
+test "the key names the marks of the surveyed, which are solid, and of the missed" {
+  figure = figure_of(study_of(misleading_survey()), :selection)
+  expect key_of(figure) == [
+    ("Surveyed", ["surveyed"]),
+    ("Missed", ["missed"]),
+    ("Where the survey reached", ["reach full"]),
+  ]
+  marks = figure.picture.shapes.filter(shape => shape.name is "surveyed" | "missed")
+  expect marks.filter(shape => shape.fill is not none).map(shape => shape.name) == ["surveyed"]
+}
+
+test "the key names each group that has people by its own marks" {
+  people = two_rising_groups() + [person(9, 9, group: :fourth)]
+  expect key_of(figure_of(study_of(people), :grouping))
+    == [("Art", ["group first"]), ("Biology", ["group second"]), ("Drama", ["group fourth"])]
+}
+
+test "each cell of each chart has a mark for each of its people" (people: List<Person>) {
+  study = study_of(people)
+  (by_survey, by_group) = (figure_of(study, :selection), figure_of(study, :grouping))
+  expect_marks(by_survey, "everyone", left_chart, study.grid, :everyone)
+  expect_marks(by_survey, "surveyed", right_chart, study.grid, :surveyed)
+  expect_marks(by_survey, "missed", right_chart, study.grid, :missed)
+  expect_marks(by_group, "everyone", left_chart, study.grid, :everyone)
+  for group in Group.all {
+    expect_marks(by_group, "group {group.name}", right_chart, study.grid, :group(group))
+  }
+}
+
+fn expect_marks(figure: Figure, name: Str, frame: Frame, grid: Grid, who: Who) {
+  spots = middles_of(outline_of(figure, name)).map(((x, y)) => frame.spot_at(x, y))
+  expect spots.size == grid.total(who)
+  expect all_spots.all(spot => spots.count(each => each == spot) == grid.count(spot, who))
 }
