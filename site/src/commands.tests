@@ -47,3 +47,38 @@ test "the help lists the keys by the groups' names" {
   tab.click("Close")
   expect tab.count(css("dialog")) == 0
 }
+
+test "Redo and Enter do nothing in the middle of a stroke, which is kept whole" {
+  tab = open_tab("/")
+  for key in ["4", "b"] { tab.press(key) }
+
+  dab(tab, 0, 0)
+  for key in ["ctrl+z", "f"] { tab.press(key) }
+
+  tab.pointer_down()
+  tab.press("ctrl+shift+z")
+  tab.press_in(page_helpers.board, "enter")
+  point_at_cell(tab, 2, 0)
+  tab.pointer_up()
+  expect marks_of(tab, "fourth") == 3
+  tab.press("ctrl+z")
+  expect marks_of(tab, "fourth") == 0 and tab.is_disabled("Undo")
+}
+
+test "Undo goes back 200 changes" {
+  set_time_limit(2m)
+  tab = open_tab("/")
+  tab.click("Clear grid")
+  tab.press_in(page_helpers.board, "enter")
+  for key in ["4", "f", "enter"] { tab.press(key) }
+
+  for _ in 0..100 {
+    for key in ["s", "enter", "n", "enter"] { tab.press(key) }
+  }
+
+  for _ in 0..199 { tab.press("ctrl+z") }
+
+  expect tab.is_enabled("Undo")
+  tab.press("ctrl+z")
+  expect tab.is_disabled("Undo") and marks_of(tab, "fourth") == 1
+}

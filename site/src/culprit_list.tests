@@ -1,5 +1,5 @@
-import test_tabs { css, open_tab }
-import ./page_helpers { paint, point_at_cell, text_of, trend_rows, wipe_board }
+import test_tabs { BrowserTab, css, open_tab }
+import ./page_helpers { open_example, paint, point_at_cell, text_of, trend_rows, wipe_board }
 
 with test_tabs
 
@@ -38,4 +38,30 @@ test "no cell is blamed in the middle of a stroke" {
   expect tab.count(css(".culprits, .blamed")) == 0
   tab.pointer_up()
   expect tab.count(css(".culprits, .blamed")) == 2
+}
+
+fn headings(tab: BrowserTab) -> List<Text> { tab.texts(css(".culprits th")) }
+
+test "each number on the board is in the cell that its row names" {
+  tab = open_tab("/")
+  expect tab.texts(css(".culprits tbody tr"))[..2]
+    == ["1 8 to 9 45 to 50 10 −2.7", "2 3 to 4 95 to 100 6 −2.6"]
+
+  // The grid's top left corner is at (68, 12), a cell is 46 wide, and a number is 8 inside it.
+  expect tab.attribute(css("#board .number", text: "1"), "transform") == "translate(444 480)"
+  expect tab.attribute(css("#board .number", text: "2"), "transform") == "translate(214 20)"
+}
+
+test "the list says whom it counts, and whose slope it gives" {
+  tab = open_tab("/")
+  expect headings(tab) == ["Cell", "Study hours", "Grades", "People", "Slope"]
+  expect text_of(tab, ".culprits > p").contains("Each slope is everyone’s")
+  open_example(tab, "Are good coders bad talkers?")
+  expect headings(tab) == ["Cell", "Coding scores", "Interview scores", "Missed", "Slope"]
+  expect text_of(tab, ".culprits > p").contains("Each slope is the survey’s")
+}
+
+test "the listed cells are only called enough when there are no more" {
+  expect what_it_takes(5) == "That is enough to end the reversal."
+  expect what_it_takes(6) == "With 1 more after these, the reversal ends."
 }

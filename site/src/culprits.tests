@@ -1,6 +1,6 @@
 import ./comparison { summarize }
 import ./examples { Example }
-import ./helpers { Person, grid_of, person, two_rising_groups }
+import ./helpers { Person, grid_of, misleading_survey, person, two_rising_groups }
 
 fn blamed(people: [Person], lens: Lens) -> List<(Int, Int, Int)> {
   blame(grid_of(people), lens).culprits.map(each => (each.spot.column, each.spot.row, each.people))
@@ -19,6 +19,10 @@ test "the outlier that drags everyone's line down is blamed" {
   art = [person(0, 4), person(1, 5), person(2, 6), person(3, 7)]
   far_off = List.filled(3, person(11, 0, group: :second))
   expect blamed(art + far_off, :grouping) == [(11, 0, 3)]
+}
+
+test "of two cells that would do just as much, the lower is blamed" {
+  expect blamed(misleading_survey(), :selection) == [(0, 0, 1)]
 }
 
 // The slow way: correct the cell, and fit every trend again from the start.

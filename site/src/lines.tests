@@ -60,6 +60,13 @@ test "a line and its tag have their people's name and color, and only the survey
   expect picture.labels.map(label => label.text) == ["Everyone", "Art", "Biology", "Surveyed"]
 }
 
+test "a tag is at the right end of its line" {
+  study = study_of([person(1, 8), person(2, 9)])
+  picture = trend_lines(study, [summarize(study.grid, :group(:first))], small)
+  expect picture.shapes.map(shape => shape.outline)[1] == "M11.0 139.0L29.0 121.0"
+  expect 29.0 < picture.labels[0].x < 49.0 and 121.0 < picture.labels[0].y < 127.0
+}
+
 test "the tags of lines that end together don't cover each other" {
   people = Group.all.flat_map(group => [
     person(0, 0, group: group, reach: :full),
