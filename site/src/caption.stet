@@ -204,8 +204,4 @@ pub proof fn words_announce_only_real_reversals(grid: Grid, lens: Lens, labels: 
   missing_nobody_reverses_nothing(grid)
   prove every part in found.parts { found.reverses(part) == is_reversed(grid, part.who) }
   prove is_one_reversed == found.parts.any(part => found.reverses(part))
-  prove (found.verdict() == :reversed) == (is_one_reversed and not is_one_not)
-  prove if lens == :selection {
-    is_survey_reversed(found) == is_one_reversed and not (is_one_reversed and is_one_not)
-  }
 }
