@@ -9,6 +9,11 @@ pub table Lens | label: Str {
 }
 
 pub fn Lens.parts(self) -> List<Who> {
+  // The claims below range over these, so one that was left out here would be missed by them too.
+  claim every who: Who {
+    result.has(who) == if self == :grouping { who is :group(_) } else { who == :surveyed }
+  }
+
   match self {
     :grouping => [:group(:first), :group(:second), :group(:third), :group(:fourth)]
     :selection => [:surveyed]

@@ -27,7 +27,7 @@ pub const disclaimer =
 pub data Figure { headline: Text, caption: Text, height: F64, picture: Picture }
 
 pub fn figure_of(study: Study, lens: Lens) -> Figure {
-  // There's a line for each trend that the grid has, and no other.
+  // There are just as many lines as the grid has trends to show.
   claim line_count(result.picture)
     == (if has_trend(study.grid, :everyone) { 1 } else { 0 })
       + lens.parts().count(who => has_trend(study.grid, who))

@@ -57,8 +57,8 @@ pub fn Cell.missed(self, spot: Spot, group: Group) -> Count {
   @size_of(group) - @surveyed(spot, group)
 }
 
-// A share that isn't whole is rounded up in some cells and down in others. If it always
-// went one way, a survey of "half" would reach every person who is alone in a cell, or none.
+// A share that isn't whole is rounded up in some cells and down in others. If it always went one
+// way, a survey of "half" would reach every person who is alone in a cell, or none.
 fn Reach.share_of(self, people: Int, spot: Spot) -> Int {
   nudge = (spot.column + 2 * spot.row) % 4
   (people * @quarters + nudge) / 4

@@ -22,6 +22,8 @@ pub const everybody: List<Who> = [
   :everyone, :group(:first), :group(:second), :group(:third), :group(:fourth), :surveyed, :missed,
 ]
 
+pub proof fn the_table_has_a_place_for(who: Who) { claim everybody.count_of(who) == 1 }
+
 pub fn rows_of(study: Study) -> List<Row> {
   claim every row in result { row.is_true_of(study) }
 
