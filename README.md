@@ -17,25 +17,38 @@ It's written in Stet, whose pages are experimental. It has only been tried in Ch
 - The study is kept in the browser, and can be saved to a file. Undo goes back 200 changes, until the page is reloaded or another tab changes the study.
 
 ## The rules, and what's proved
-These are proved for every grid.
-- **Surveyed and missed people add up exactly** to the population in every cell, and so do each group's. The number surveyed is less than one person away from the share that was painted. (grid.stet)
-- **There's a trend just when the people are in at least two columns.** (trend.stet)
-- **A verdict is a reversal just when the slopes have opposite signs:** everyone's is above zero and a group's or the survey's is below, or the other way around. The signs are worked out in whole numbers, and match a second definition that goes through every pair of people. Every reversed group is found, a full reversal has no group that isn't reversed, and a survey that reaches everyone is never accused. (comparison.stet)
-- **Cells are blamed just when there's a reversal,** and the corrected grid differs only in those cells. The search goes on until its own check finds no reversal left, so that rule is checked on every call. That it always gets there is only tested. (culprits.stet)
+These are proved for every grid. No claim says what a view draws, so each proof stops at the numbers, words or shapes that a view is given.
+
+**Surveyed and missed people add up exactly** to the population in every cell, and so do each group's, and the totals. In each cell, the number surveyed is less than one person away from the share that was painted. Four cells side by side in a row, with the same people and share, have exactly that share between them. (grid.stet)
+
+**With too little variation, no trend is drawn.**
+- There's a trend just when the people are in at least two columns. Its slope is an exact fraction, which matches a second definition that goes through every pair of people. (trend.stet, comparison.stet)
+- Given some trends, the drawing has a line for each, and nothing for a missing one. The figure for readers has just as many lines as the grid has trends to show. Where a line lies, and which trends the board asks for, are only tested. (lines.stet, figure.stet)
+- A row of the table says "No trend" just when there's none. (table_rows.stet)
+
+**A reversal is announced just when the slopes have opposite signs:** everyone's is above zero and a group's or the survey's is below, or the other way around.
+- The verdict is "Nothing to compare" just when there's no overall trend, or no group has one (for selection, the survey has none). Otherwise it's "Reversed" when the survey, or every group that has people, is reversed, "Partly reversed" when only some groups are, and "No reversal" when none is. A survey that misses nobody is never accused. (comparison.stet)
+- The headline ends in "against the overall trend" or "backwards", and a sentence of the caption begins with "Yet", just when there's a reversal. One begins with "Both are true" just when the verdict is "Reversed". Which groups a sentence names, and the rest of the wording, are only tested. (caption.stet)
+- A row of the table is marked "reversed" just when its slope is opposite to everyone's, apart from the row for those missed, which never is. Each row has its own people's name, count and sign. The arrow is only tested. (table_rows.stet)
+- A slope is written with its true sign. A trend counts as faint just when its correlation is under 0.1, though that the caption then says "very slightly" is only tested. (wording.stet, trend.stet)
+
+**Cells are blamed just when there's a reversal,** and correcting those cells alone ends it. No cell is blamed twice, and each is listed with its true count of people, which is never zero. The search always ends, and never panics. That it picks the cells that matter most is only tested. (culprits.stet)
+
+**The sums behind a trend can't overflow,** in a comparison, in the search or in the test for faintness. The code that writes and draws the results isn't proved free of panics, so its claims are about the calls that return.
+
+These are checked at run time: a study that comes from a file or from the browser's storage has 144 cells, counts from 0 to 25, and valid names and scales, or else it's refused. The form checks names and scales in the same way.
 
 The rest is only tested:
-- that the words and the drawings follow those results, so that no line is drawn without a trend, and the caption announces a reversal only with the verdict
-- where lines and marks lie, and the slopes in the measures' own units
-- that each blamed cell narrows the gap between the slopes as much as any other would
-- the brushes, Undo, saving, the form and the exports
-
-The tests check only the PNG's format and size. What's in it was checked by eye.
+- where lines, marks and axes lie, the figure's key, and the size of a slope in the measures' own units
+- that each blamed cell narrows the gap between the slopes as much as any other would, and the slope that's listed beside it
+- that the page shows what it's given, and the brushes, Undo, saving and the form
+- the exports. The tests decode the downloaded PNG, and look for its marks, its lines, ink where each label belongs, and blank margins. They don't read its letters.
 
 ## What the brief left open
 - A trend is a least-squares line, with each person at the middle of their cell. Two people in different columns are enough. The page doesn't test for significance, but the caption says "very slightly" of a correlation under 0.1.
 - A flat trend reverses nothing. If only some groups run against everyone, the verdict is "Partly reversed". The trend of those who were missed is listed, but is never called a reversal.
 - A cell is responsible if correcting it brings the slopes closer. For selection that means surveying everyone in it, and for grouping, leaving its people out. The cells are chosen one at a time, so a smaller set may exist.
-- The grid is 12 by 12, and a cell holds up to 25 people from each group. A share that isn't whole is rounded up or down, by where the cell is. Four cells side by side in a row, with the same people and the same share, come out exact together. Elsewhere the errors can pile up, by less than one person per cell: with one person in every cell of the first, third and fifth columns, "One in four" reaches none of the 36. The counts, trends and captions are always those of the people who were reached.
+- The grid is 12 by 12, and a cell holds up to 25 people from each group. A share that isn't whole is rounded up or down, by where the cell is. Apart from four like cells in a row, nothing promises that this evens out, and the errors can pile up: with one person in every cell of the first, third and fifth columns, "One in four" reaches none of the 36. The counts, trends and captions are always those of the people who were reached.
 - The page stays light in dark mode, to match the figure that it exports.
 
 ## The code
@@ -44,7 +57,7 @@ It's all in site/src, with the tests beside the code.
 | Part | Files |
 |-|-|
 | The rules | grid, trend, comparison, culprits, brush, study, examples |
-| The words | caption, wording |
+| The words | caption, table_rows, wording |
 | Pictures, as plain data | shapes, frame, marks, lines, figure |
 | Files to download or open | svg_file, png_file, study_file |
 | The state | editor, commands |
