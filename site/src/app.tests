@@ -1,7 +1,7 @@
 import json
 import test_tabs { css, open_tab }
 import ./grid { Cell, Grid, cell_count }
-import ./helpers { study_of }
+import ./helpers { study_of, two_rising_groups }
 import ./study { Study }
 import ./page_helpers { dab, drag, marks_of, open_example, point_at_cell, text_of, trend_rows }
 
@@ -71,6 +71,15 @@ test "neither Undo nor a stroke under way overwrites another tab's work" {
   tab.pointer_up()
   expect marks_of(tab, "first") == 330 and marks_of(other, "first") == 330
   expect tab.is_disabled("Undo")
+}
+
+test "a tab that slept through another's work doesn't paint over it" {
+  tab = open_tab("/")
+  theirs = json.encode(study_of(two_rising_groups()))
+  tab.store(:local, "study", theirs, is_heard: false)
+  dab(tab, 0, 0)
+  expect trend_rows(tab)[0] == "Everyone 4 −2.2"
+  expect tab.stored(:local, "study") == theirs
 }
 
 test "the page fits a phone and a tablet, and a finger paints the cell that it's on" {
