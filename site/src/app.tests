@@ -50,6 +50,8 @@ test "a saved study that's damaged gives way to the first example" {
   tab.store(:local, "study", saved.replace("[0,0,0,0]", "[0,-1,0,0]"))
   tab.reload()
   expect trend_rows(tab)[0] == "Everyone 450 −2.8"
+  dab(tab, 0, 0)
+  expect marks_of(tab, "first") == 155
 }
 
 test "painting goes on when the browser has no room to save it" {
@@ -57,6 +59,11 @@ test "painting goes on when the browser has no room to save it" {
   tab.set_storage_full(true)
   dab(tab, 0, 0)
   dab(tab, 0, 0)
+  expect marks_of(tab, "first") == 160
+  tab.click("Undo")
+  tab.set_storage_full(false)
+  dab(tab, 0, 0)
+  tab.reload()
   expect marks_of(tab, "first") == 160
 }
 
@@ -80,6 +87,11 @@ test "a tab that slept through another's work doesn't paint over it" {
   dab(tab, 0, 0)
   expect trend_rows(tab)[0] == "Everyone 4 −2.2"
   expect tab.stored(:local, "study") == theirs
+  expect tab.is_visible("Another tab had changed the study, so your last change wasn’t made.")
+
+  // Now that it has caught up, it paints on their study.
+  dab(tab, 0, 0)
+  expect marks_of(tab, "first") == 2 + 5
 }
 
 test "the page fits a phone and a tablet, and a finger paints the cell that it's on" {

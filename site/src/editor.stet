@@ -2,6 +2,7 @@
 import random
 import storage
 import extra/undo
+import widgets/toasts
 import ./brush { Brush, Tool, Width, route }
 import ./comparison { Lens, compare, telling_lens }
 import ./culprits { Blame, blame }
@@ -56,22 +57,39 @@ pub fn choose_tool(tool: Tool) {
 
 pub fn choose_width(width: Width) { @chosen_brush.width = width }
 
-// Every change to the study is made here, as one step of Undo.
-pub fn replace_study(next: Study) {
+// Every change to the study is saved here. A tab that was asleep may have missed another's work, so
+// the change is refused unless what's saved is still what this tab shows.
+fn save(next: Study) -> ignorable Bool {
+  seen = copy @finished
+  was_current = @saved.change(it => {
+    if it != seen { return false }
+    it = copy next
+    true
+  })
+
+  if not was_current {
+    forget_history()
+    toasts.show("Another tab had changed the study, so your last change wasn’t made.", kind: :error)
+  }
+
+  was_current
+}
+
+// Makes a change as one step of Undo, and returns false if it's refused.
+fn replace_study(next: Study) -> ignorable Bool {
   drop_stroke()
-  if next == @finished { return }
+  if next == @finished { return true }
   @history.record(@finished)
-  @saved.set(next)
+  save(next)
 }
 
 pub fn open_study(study: Study) {
-  replace_study(study)
-  @lens = telling_lens(study.grid)
+  if replace_study(study) { @lens = telling_lens(study.grid) }
 }
 
 pub fn replace_grid(grid: Grid) { replace_study(Study { ..@finished, grid }) }
 
-pub fn replace_labels(labels: Labels) { replace_study(Study { ..@finished, labels }) }
+pub fn replace_labels(labels: Labels) -> Bool { replace_study(Study { ..@finished, labels }) }
 
 pub fn survey_everywhere(reach: Reach) {
   replace_grid(Grid { cells: @finished.grid.cells.map(cell => Cell { ..cell, reach }) })
@@ -82,13 +100,13 @@ pub fn survey_everywhere(reach: Reach) {
 pub fn undo_step() {
   if @is_painting { return drop_stroke() }
   var study = copy @finished
-  if @history.undo(edit study) { @saved.set(study) }
+  if @history.undo(edit study) { save(study) }
 }
 
 pub fn redo_step() {
   if @is_painting { return }
   var study = copy @finished
-  if @history.redo(edit study) { @saved.set(study) }
+  if @history.redo(edit study) { save(study) }
 }
 
 // Another tab has changed the study. An old step or a stroke from this tab would overwrite that.

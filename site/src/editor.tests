@@ -1,6 +1,6 @@
 import json
-import test_tabs { BrowserTab, css, open_tab }
-import ./helpers { misleading_survey, study_of, two_rising_groups }
+import test_tabs { BrowserTab, css, open_blank_tab }
+import ./helpers { misleading_survey, person, study_of, two_rising_groups }
 import ./page_helpers { board, drag, open_example }
 
 with test_tabs
@@ -26,14 +26,7 @@ fn make(change: Change, tab: BrowserTab) {
     :fill => for button in ["One in four", "Fill every cell"] { tab.click(button) }
     :remedy => tab.click(css(".culprits footer button"))
     :example => open_example(tab, "Can you flip this one?")
-    :file => {
-      tab.add_file(
-        "study.json",
-        "application/json",
-        json.encode(study_of(misleading_survey())).bytes,
-      )
-      tab.type(css("input[type=file]"), "study.json")
-    }
+    :file => open_file(tab, study_of(misleading_survey()))
     :names => {
       tab.click("Names and scales")
       tab.type("Group 1", "Mine")
@@ -44,13 +37,20 @@ fn make(change: Change, tab: BrowserTab) {
   }
 }
 
+fn open_file(tab: BrowserTab, study: Study) {
+  tab.add_file("study.json", "application/json", json.encode(study).bytes)
+  tab.type(css("input[type=file]"), "study.json")
+}
+
 test "whatever this tab does, another tab's work is still saved, or is one Undo away" {
   set_time_limit(2m)
   (change, is_heard) = (each(Change.all), each(true, false))
 
-  // This leaves a step to undo, and one to redo.
-  tab = open_tab("/")
-  open_example(tab, "Does exercise raise cholesterol?")
+  // This leaves a step to undo, one to redo, and a reversal to remedy.
+  tab = open_blank_tab()
+  tab.store(:local, "study", json.encode(study_of([])))
+  tab.visit("/")
+  open_file(tab, study_of(two_rising_groups() + [person(0, 7)]))
   tab.click("Clear grid")
   tab.click("Undo")
 

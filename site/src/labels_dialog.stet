@@ -13,8 +13,7 @@ pub view LabelsDialog(on.close) {
   var draft = Draft.of(editor.finished.labels)
 
   fn save(labels: calls.Edit<Labels>) {
-    editor.replace_labels(form_state.typed(labels).trimmed())
-    on.close()
+    if editor.replace_labels(form_state.typed(labels).trimmed()) { on.close() }
   }
 
   <dialog.Dialog aria-label="Names and scales" on.close={on.close()}>

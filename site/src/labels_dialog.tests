@@ -1,4 +1,6 @@
+import json
 import test_tabs { BrowserTab, css, open_tab }
+import ./helpers { study_of, two_rising_groups }
 import ./page_helpers { text_of, trend_rows }
 
 with test_tabs
@@ -58,4 +60,18 @@ test "a form that's left half filled changes nothing, and opens afresh" {
   expect tab.is_disabled("Undo")
   tab.click("Names and scales")
   expect tab.value("Group 1") == "Easy course"
+}
+
+test "what was typed outlasts another tab's change that this one slept through" {
+  tab = open_form()
+  tab.type("The people are", "nurses")
+  theirs = study_of(two_rising_groups())
+  tab.store(:local, "study", json.encode(theirs), is_heard: false)
+  tab.click("Save")
+  expect (tab.value("The people are"), tab.value("Group 1")) == ("nurses", "Art")
+
+  // Both tabs named the people, so the form asks whose name to keep.
+  for button in ["Save", "Keep mine", "Save"] { tab.click(button) }
+
+  expect text_of(tab, "#caption").starts_with("Among all 4 nurses")
 }
