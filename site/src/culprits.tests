@@ -21,6 +21,24 @@ test "the outlier that drags everyone's line down is blamed" {
   expect blamed(art + far_off, :grouping) == [(11, 0, 3)]
 }
 
+test "in the first example, putting back any blamed cell brings back the reversal" {
+  grid = Example.grades.study().grid
+  found = blame(grid, :grouping)
+  needless = found.culprits.count(culprit => {
+    var restored = copy found.corrected
+    restored.put(culprit.spot, grid.at(culprit.spot))
+    not compare(restored, :grouping).verdict().is_reversal
+  })
+
+  expect needless == 0
+}
+
+test "the one cell that would end a reversal is blamed, and not two others" {
+  art = [person(2, 1), person(3, 1), person(5, 3)]
+  biology = [person(0, 4, group: :second), person(1, 4, group: :second)]
+  expect blamed(art[..] + biology, :grouping) == [(5, 3, 1)]
+}
+
 test "of two cells that would do just as much, the lower is blamed" {
   expect blamed(misleading_survey(), :selection) == [(0, 0, 1)]
 }
