@@ -26,6 +26,24 @@ fn correct(cell: Cell, lens: Lens) -> Cell {
   }
 }
 
+fn correct_all(grid: Grid, spots: [Spot], lens: Lens) -> Grid {
+  claim every spot: Spot {
+    result.at(spot) == if spots.has(spot) { correct(grid.at(spot), lens) } else { grid.at(spot) }
+  }
+
+  var corrected = grid
+  for spot in spots { corrected.put(spot, correct(grid.at(spot), lens)) }
+
+  corrected
+}
+
+// Whether correcting these cells alone would leave no reversal.
+fn is_enough(grid: Grid, spots: [Spot], lens: Lens) -> Bool {
+  not compare(correct_all(grid, spots, lens), lens).verdict().is_reversal
+}
+
+fn without(spots: [Spot], spot: Spot) -> List<Spot> { spots.filter(other => other != spot) }
+
 fn people_at_stake(grid: Grid, spot: Spot, lens: Lens) -> Int {
   grid.count(spot, if lens == :selection { :missed } else { :everyone })
 }
@@ -40,6 +58,12 @@ pub fn blame(grid: Grid, lens: Lens) -> Blame {
 
   // A cell is blamed once at most, and only for people who are really there.
   claim are_distinct(result.culprits) and are_counted_from(grid, result.culprits, lens)
+
+  // Every blamed cell is needed, and if any one cell would do, no more than one is blamed.
+  spec spots = result.culprits.map(culprit => culprit.spot)
+  claim every spot in spots { not is_enough(grid, without(spots, spot), lens) }
+  claim if all_spots.any(spot => is_enough(grid, [spot], lens)) { spots.size <= 1 }
+
   claim never panics
   claim terminates
 
