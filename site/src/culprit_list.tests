@@ -26,8 +26,8 @@ test "five cells are listed, and leaving them all out ends a reversal by groupin
   rows = tab.texts(css(".culprits tbody tr"))
   expect rows.size == 5 and rows[0] == "1 8 to 9 45 to 50 10 −2.7"
   expect tab.texts(css("#board .number")) == ["1", "2", "3", "4", "5"]
-  expect text_of(tab, "#remedy") == "With 32 more after these, the reversal ends."
-  tab.click("Leave out all 37 cells")
+  expect text_of(tab, "#remedy") == "With 25 more after these, the reversal ends."
+  tab.click("Leave out all 30 cells")
   expect text_of(tab, "#headline") == "No group reverses the trend"
 }
 

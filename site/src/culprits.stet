@@ -1,6 +1,7 @@
 // Finds the cells that are most responsible for a reversal, by asking what would happen without
-// them. It sets aside the cell that does most to keep the slopes apart, and then the next, until
-// the reversal is gone. That's quick, but a cleverer choice might need fewer cells.
+// them. If no one cell would end it, this sets aside the cell that does most to keep the slopes
+// apart, and then the next, until the reversal is gone. Then it puts back any that weren't needed.
+// That's quick, but a cleverer choice might need fewer cells.
 import ./comparison { Comparison, Lens, Summary, compare, reversals_are_real }
 import ./grid { Cell, Grid, Spot, Who, all_spots }
 import ./trend { points_of, run_needs_variation }
@@ -42,7 +43,11 @@ fn is_enough(grid: Grid, spots: [Spot], lens: Lens) -> Bool {
   not compare(correct_all(grid, spots, lens), lens).verdict().is_reversal
 }
 
-fn without(spots: [Spot], spot: Spot) -> List<Spot> { spots.filter(other => other != spot) }
+fn without(spots: [Spot], spot: Spot) -> List<Spot> {
+  claim every other: Spot { result.has(other) == (spots.has(other) and other != spot) }
+
+  spots.filter(other => other != spot)
+}
 
 fn people_at_stake(grid: Grid, spot: Spot, lens: Lens) -> Int {
   grid.count(spot, if lens == :selection { :missed } else { :everyone })
@@ -61,35 +66,131 @@ pub fn blame(grid: Grid, lens: Lens) -> Blame {
 
   // Every blamed cell is needed, and if any one cell would do, no more than one is blamed.
   spec spots = result.culprits.map(culprit => culprit.spot)
-  claim every spot in spots { not is_enough(grid, without(spots, spot), lens) }
+  claim has_none_to_spare(grid, spots, lens)
   claim if all_spots.any(spot => is_enough(grid, [spot], lens)) { spots.size <= 1 }
 
   claim never panics
   claim terminates
 
-  var corrected = grid, culprits = List<Culprit>(), found = compare(grid, lens)
-  while found.verdict().is_reversal {
-    invariant found == compare(corrected, lens)
-    invariant if culprits.is_empty() {
-      corrected == grid
-    } else {
-      compare(grid, lens).verdict().is_reversal
-    }
+  blamed = cells_to_blame(grid, lens)
+  culprits = List.filled_by(blamed.size, i => Culprit {
+    spot: blamed[i],
+    people: people_at_stake(grid, blamed[i], lens),
+    after: compare(correct_all(grid, blamed[..=i], lens), lens),
+  })
 
-    invariant every spot: Spot { is_as_blamed(corrected, spot, grid, culprits, lens) }
-    invariant are_distinct(culprits) and are_counted_from(grid, culprits, lens)
-    decreases all_at_stake(corrected, lens)
+  Blame { culprits, corrected: correct_all(grid, blamed, lens) }
+}
 
-    spot = most_responsible(corrected, found)
-    people = people_at_stake(corrected, spot, lens)
-    spec before = corrected
-    corrected.put(spot, correct(corrected.at(spot), lens))
-    proof correcting_makes_progress(before, corrected, spot, lens)
-    found = compare(corrected, lens)
-    culprits.push(Culprit { spot, people, after: found })
+fn cells_to_blame(grid: Grid, lens: Lens) -> List<Spot> {
+  claim result.is_empty() == not compare(grid, lens).verdict().is_reversal
+  claim is_remedy(grid, result, lens) and has_none_to_spare(grid, result, lens)
+  claim if all_spots.any(spot => is_enough(grid, [spot], lens)) { result.size <= 1 }
+  claim never panics
+  claim terminates
+
+  found = compare(grid, lens)
+  proof correcting_nothing(grid, lens)
+  if not found.verdict().is_reversal { return [] }
+
+  alone = cells_enough_alone(grid, lens)
+  if not alone.is_empty() { return [most_responsible(grid, found, alone)] }
+
+  var spots = search(grid, lens)
+  while shortened(grid, spots, lens) is some(fewer) {
+    invariant is_remedy(grid, spots, lens)
+    decreases spots.size
+
+    spots = fewer
   }
 
-  Blame { culprits, corrected }
+  spots
+}
+
+fn cells_enough_alone(grid: Grid, lens: Lens) -> List<Spot> {
+  proved require compare(grid, lens).verdict().is_reversal
+  claim every spot in result {
+    people_at_stake(grid, spot, lens) > 0 and is_enough(grid, [spot], lens)
+  }
+
+  claim if result.is_empty() {
+    every spot in all_spots { not is_enough(grid, [spot], lens) }
+  }
+
+  claim never panics
+  claim terminates
+
+  var spots = List<Spot>()
+  for spot in all_spots {
+    proof correcting_nobody(grid, spot, lens)
+    if people_at_stake(grid, spot, lens) > 0 and is_enough(grid, [spot], lens) { spots.push(spot) }
+  }
+
+  spots
+}
+
+// Finds fewer cells that are still enough, by leaving out one of them or by stopping early.
+fn shortened(grid: Grid, spots: [Spot], lens: Lens) -> List<Spot>? {
+  proved require is_remedy(grid, spots, lens)
+  claim match result {
+    some(fewer) => is_remedy(grid, fewer, lens) and fewer.size < spots.size
+    none => has_none_to_spare(grid, spots, lens)
+  }
+
+  claim never panics
+  claim terminates
+
+  for spot in reverse spots {
+    others = without(spots, spot)
+    if is_enough(grid, others, lens) { return others }
+  }
+
+  for count in 0..spots.size {
+    if is_enough(grid, spots[..count], lens) { return spots[..count].list() }
+  }
+
+  none
+}
+
+// Takes the most responsible of the cells that are left, until there's no reversal.
+fn search(grid: Grid, lens: Lens) -> List<Spot> {
+  claim is_remedy(grid, result, lens)
+  claim never panics
+  claim terminates
+
+  var spots = List<Spot>()
+  loop {
+    invariant are_suspects(grid, spots, lens)
+    decreases all_at_stake(correct_all(grid, spots, lens), lens)
+
+    corrected = correct_all(grid, spots, lens)
+    found = compare(corrected, lens)
+    if not found.verdict().is_reversal { return spots }
+    proof a_reversal_has_people_at_stake(corrected, lens)
+    suspects = all_spots.filter(each => people_at_stake(corrected, each, lens) > 0)
+    spot = most_responsible(corrected, found, suspects)
+    spots.push(spot)
+    proof correcting_makes_progress(corrected, correct_all(grid, spots, lens), spot, lens)
+  }
+}
+
+// Each of these cells has people at stake, and is listed once.
+spec fn are_suspects(grid: Grid, spots: [Spot], lens: Lens) -> Bool {
+  every later in 0..spots.size {
+    people_at_stake(grid, spots[later], lens) > 0
+      and every earlier in 0..later { spots[earlier] != spots[later] }
+  }
+}
+
+spec fn is_remedy(grid: Grid, spots: [Spot], lens: Lens) -> Bool {
+  are_suspects(grid, spots, lens) and is_enough(grid, spots, lens)
+}
+
+// The reversal would be back without any one of these cells, or if the list stopped early.
+spec fn has_none_to_spare(grid: Grid, spots: [Spot], lens: Lens) -> Bool {
+  every i in 0..spots.size {
+    not is_enough(grid, without(spots, spots[i]), lens) and not is_enough(grid, spots[..i], lens)
+  }
 }
 
 spec fn is_as_blamed(
@@ -116,34 +217,27 @@ spec fn are_counted_from(grid: Grid, culprits: [Culprit], lens: Lens) -> Bool {
   }
 }
 
-// Of cells that tie, this takes the lowest, and then the one furthest left.
-fn most_responsible(grid: Grid, found: Comparison) -> Spot {
-  proved require found == compare(grid, found.lens) and found.verdict().is_reversal
-  claim people_at_stake(grid, result, found.lens) > 0
+// The suspect whose correction would bring the slopes closest. Of those that tie, it's the first.
+fn most_responsible(grid: Grid, found: Comparison, suspects: [Spot]) -> Spot {
+  proved require found == compare(grid, found.lens) and not suspects.is_empty()
+  claim suspects.has(result)
   claim never panics
   claim terminates
 
   reversed = found.reversed_parts()
   sign = if found.overall.trend?.direction() == :rising { 1.0 } else { -1.0 }
-  var best: Spot? = none, narrowest = 0.0
-  proof a_reversal_has_people_at_stake(grid, found.lens)
-  for at, spot in all_spots {
-    invariant match best {
-      some(chosen) => people_at_stake(grid, chosen, found.lens) > 0
-      none => every i in 0..at { people_at_stake(grid, all_spots[i], found.lens) == 0 }
-    }
-
-    if people_at_stake(grid, spot, found.lens) == 0 { continue }
+  var best = suspects[0], narrowest = 0.0
+  for at, spot in suspects {
     overall = slope_if_corrected(found.overall, grid, spot, found.lens)
     var gap = 0.0
     for part in reversed {
       gap += sign * (overall - slope_if_corrected(part, grid, spot, found.lens))
     }
 
-    if best is none or gap < narrowest { (best, narrowest) = (spot, gap) }
+    if at == 0 or gap < narrowest { (best, narrowest) = (spot, gap) }
   }
 
-  best else panic("a reversal has no cells behind it")
+  best
 }
 
 // A trend that would vanish counts as flat, since neither can be part of a reversal.
@@ -160,6 +254,27 @@ spec fn all_at_stake(grid: Grid, lens: Lens) -> Int {
   claim result >= 0
 
   all_spots.sum(spot => people_at_stake(grid, spot, lens))
+}
+
+proof fn correcting_nothing(grid: Grid, lens: Lens) {
+  claim correct_all(grid, [], lens) == grid
+
+  prove every i in 0..all_spots.size {
+    correct_all(grid, [], lens).at(all_spots[i]) == grid.at(all_spots[i])
+  }
+}
+
+// So the search loses nothing by passing over the cells that have nobody at stake.
+proof fn correcting_nobody(grid: Grid, spot: Spot, lens: Lens) {
+  claim if people_at_stake(grid, spot, lens) == 0 {
+    is_enough(grid, [spot], lens) == not compare(grid, lens).verdict().is_reversal
+  }
+
+  if people_at_stake(grid, spot, lens) != 0 { return }
+  spec corrected = correct_all(grid, [spot], lens)
+  prove every who: Who { points_of(corrected, who) == points_of(grid, who) }
+  reversals_are_real(grid, lens)
+  reversals_are_real(corrected, lens)
 }
 
 // The search ends, since each correction leaves fewer people at stake.
