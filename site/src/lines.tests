@@ -79,3 +79,33 @@ test "the tags of lines that end together don't cover each other" {
   expect heights.size == 6
   for i in 1..6 { expect heights[i] - heights[i - 1] >= tag_height }
 }
+
+// Whether a tag is over this point. Its outline is written as "M12.5 30.0h40a…", from where its
+// rounded end meets its top.
+fn is_under(tag: Shape, x: F64, y: F64) -> Bool {
+  numbers =
+    tag.outline[1..].cut('a').0.replace("h", " ").words().list().filter_map(word => word.to_float())
+  [left, top, straight] = numbers else panic("that isn't a tag")
+  left - tag_height / 2.0 <= x <= left + straight + tag_height / 2.0
+    and top <= y <= top + tag_height
+}
+
+fn expect_lines_to_show(study: Study, frame: Frame) {
+  everybody = [Who.everyone] + Group.all.map(group => Who.group(group))
+  shapes = trend_lines(study, everybody.map(who => summarize(study.grid, who)), frame).shapes
+  tags = shapes.filter(shape => shape.name == "tag")
+  for line in shapes.filter(shape => shape.name.starts_with("trend")) {
+    [from, to] = ends_of(line.outline) else panic("a line has two ends")
+    percent_hidden = List.filled_by(100, i => F64(i) / 99.0).count(along => {
+      (x, y) = (from.0 + along * (to.0 - from.0), from.1 + along * (to.1 - from.1))
+      tags.any(tag => is_under(tag, x, y))
+    })
+
+    expect percent_hidden < 50
+  }
+}
+
+test "a short, flat line at the right edge isn't hidden by its own tag" {
+  people = [person(10, 3, group: :second), person(11, 3, group: :second), person(1, 9)]
+  expect_lines_to_show(study_of(people), Frame { ..small, cell: 35.0 })
+}
