@@ -1,6 +1,7 @@
 import ./comparison { summarize }
-import ./grid { Group }
+import ./grid { Group, Index, Spot }
 import ./helpers { Person, ends_of, grid_of, person, study_of, two_rising_groups }
+import ./study { longest_name }
 
 // A cell's middle is at x = 10 * column + 5 and y = 215 - 10 * row.
 const small = Frame { left: 0.0, top: 100.0, cell: 10.0 }
@@ -108,4 +109,24 @@ fn expect_lines_to_show(study: Study, frame: Frame) {
 test "a short, flat line at the right edge isn't hidden by its own tag" {
   people = [person(10, 3, group: :second), person(11, 3, group: :second), person(1, 9)]
   expect_lines_to_show(study_of(people), Frame { ..small, cell: 35.0 })
+}
+
+type NameLength = Int where 1 <= it <= longest_name
+
+// A group that has the shortest of lines, from one column to the one before it.
+data SmallGroup { column: Index, row: Index, other_row: Index, name_length: NameLength }
+
+test "most of every line shows, wherever the groups are and however long their names" (
+  groups: [SmallGroup; 4],
+) {
+  var study = study_of([])
+  for i, small_group in groups {
+    SmallGroup { column, row, other_row, name_length } = small_group
+    study.grid.add_person(Spot { column, row }, Group.all[i])
+    study.grid.add_person(Spot { column: max(column - 1, 0), row: other_row }, Group.all[i])
+    study.labels.groups[i] = "n".repeat(name_length)
+  }
+
+  // These are the cells of a phone's board, the figure and a wide board.
+  for cell in [30.0, 35.0, 46.0] { expect_lines_to_show(study, Frame { ..small, cell }) }
 }
