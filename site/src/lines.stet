@@ -7,8 +7,15 @@ import ./shapes { Area, Color, Label, Picture, Shape, point, text_width }
 import ./study { Study }
 import ./trend { Trend }
 
+const line_width = 3.5
 const tag_height = 19.0
 const tag_text_size = 12.0
+
+// The places to try for a tag, nearest first: 0, -1, 1, -2, 2 and so on, over the whole grid.
+const tag_steps: List<Int> = List.filled_by(53, i => if i % 2 == 0 { i / 2 } else { -(i + 1) / 2 })
+
+// A line's ends, in the picture.
+data Line { left: F64, left_y: F64, right: F64, right_y: F64 }
 
 pub fn color_of(who: Who) -> Color {
   match who {
@@ -38,6 +45,9 @@ pub fn trend_lines(study: Study, summaries: [Summary], frame: Frame) -> Picture 
   claim result.shapes.size == 3 * trend_count(summaries)
     and result.labels.size == trend_count(summaries)
 
+  all_lines = summaries.filter_map(
+    summary => summary.trend.map(trend => line_of(trend, study.grid, summary.who, frame))
+  )
   var picture = Picture {}, tags = Picture {}, taken = List<Area>()
   for at, summary in summaries {
     invariant line_count(picture) == trend_count(summaries[..at]) and line_count(tags) == 0
@@ -50,27 +60,36 @@ pub fn trend_lines(study: Study, summaries: [Summary], frame: Frame) -> Picture 
 
     trend = summary.trend else continue
     (who, name) = (summary.who, study.labels.name_of(summary.who))
-    (from, to) = span(trend, study.grid, who)
-    (x, y) = (frame.x_of(to), frame.y_of(trend.row_at(to)))
-    outline = "M{point(frame.x_of(from), frame.y_of(trend.row_at(from)))}L{point(x, y)}"
+    line = line_of(trend, study.grid, who, frame)
+    outline = "M{point(line.left, line.left_y)}L{point(line.right, line.right_y)}"
     picture.shapes.extend([
       Shape { name: "halo", outline, stroke: :paper, width: 7.0, opacity: 0.8 },
       Shape {
         name: "trend {name}",
         outline,
         stroke: color_of(who),
-        width: 3.5,
+        width: line_width,
         is_dashed: who == :surveyed,
       },
     ])
 
-    area = place_tag(name, x, y, frame.area(), taken)
+    area = place_tag(name, line, frame.area(), taken, all_lines)
     tags.add(tag(name, area, color_of(who)))
     taken.push(area)
   }
 
   picture.add(tags)
   picture
+}
+
+fn line_of(trend: Trend, grid: Grid, who: Who, frame: Frame) -> Line {
+  (from, to) = span(trend, grid, who)
+  Line {
+    left: frame.x_of(from),
+    left_y: frame.y_of(trend.row_at(from)),
+    right: frame.x_of(to),
+    right_y: frame.y_of(trend.row_at(to)),
+  }
 }
 
 // The columns between which a line is drawn. It goes no further than its people do, and stops at
@@ -85,12 +104,13 @@ fn span(trend: Trend, grid: Grid, who: Who) -> (F64, F64) {
   (max(first - 0.4, min(at_bottom, at_top)), min(last + 0.4, max(at_bottom, at_top)))
 }
 
-// Finds room for a tag at the end of its line, inside the grid and clear of the other tags.
-fn place_tag(name: Str, x: F64, y: F64, bounds: Area, taken: [Area]) -> Area {
+// Finds room for a tag near the end of its line, inside the grid and clear of the other tags. It
+// moves up or down, by whole tags, until most of every line still shows.
+fn place_tag(name: Str, line: Line, bounds: Area, taken: [Area], all_lines: [Line]) -> Area {
   width = min(text_width(name, tag_text_size, face: :bold).ceil() + 14.0, bounds.width)
-  left = (x - 6.0).clamp(bounds.x, bounds.x + bounds.width - width)
-  choices = [0.0, -1.0, 1.0, -2.0, 2.0, -3.0, 3.0, -4.0, 4.0, -5.0, 5.0, -6.0, 6.0].map(steps => {
-    top = y - tag_height / 2.0 + steps * (tag_height + 2.0)
+  left = (line.right - 6.0).clamp(bounds.x, bounds.x + bounds.width - width)
+  choices = tag_steps.map(steps => {
+    top = line.right_y - tag_height / 2.0 + F64(steps) * (tag_height + 2.0)
     Area {
       x: left,
       y: top.clamp(bounds.y, bounds.y + bounds.height - tag_height),
@@ -99,7 +119,27 @@ fn place_tag(name: Str, x: F64, y: F64, bounds: Area, taken: [Area]) -> Area {
     }
   })
 
-  choices.first_where(area => not taken.any(other => other.overlaps(area))) else choices[0]
+  free = choices.filter(area => not taken.any(other => other.overlaps(area)))
+  free.first_where(area => all_lines.all(each => each.shows_past(taken + [area])))
+    else free.first()
+    else choices[0]
+}
+
+// Whether over half of the line is clear of these tags, with a little to spare for the sampling.
+fn Line.shows_past(self, tags: [Area]) -> Bool {
+  clear = List.filled_by(50, i => F64(i) / 49.0).count(along => {
+    (x, y) = (@left + along * (@right - @left), @left_y + along * (@right_y - @left_y))
+    ink = Area {
+      x: x - line_width / 2.0,
+      y: y - line_width / 2.0,
+      width: line_width,
+      height: line_width,
+    }
+
+    not tags.any(area => area.overlaps(ink))
+  })
+
+  clear >= 27
 }
 
 fn tag(name: Str, area: Area, color: Color) -> Picture {

@@ -91,7 +91,9 @@ fn is_under(tag: Shape, x: F64, y: F64) -> Bool {
     and top <= y <= top + tag_height
 }
 
-fn expect_lines_to_show(study: Study, frame: Frame) {
+fn expect_lines_to_show(study: Study) {
+  // These are the cells of a phone's board, the figure and a wide board.
+  frame = Frame { ..small, cell: each(30.0, 35.0, 46.0) }
   everybody = [Who.everyone] + Group.all.map(group => Who.group(group))
   shapes = trend_lines(study, everybody.map(who => summarize(study.grid, who)), frame).shapes
   tags = shapes.filter(shape => shape.name == "tag")
@@ -108,17 +110,15 @@ fn expect_lines_to_show(study: Study, frame: Frame) {
 
 test "a short, flat line at the right edge isn't hidden by its own tag" {
   people = [person(10, 3, group: :second), person(11, 3, group: :second), person(1, 9)]
-  expect_lines_to_show(study_of(people), Frame { ..small, cell: 35.0 })
+  expect_lines_to_show(study_of(people))
 }
 
 type NameLength = Int where 1 <= it <= longest_name
 
 // A group that has the shortest of lines, from one column to the one before it.
-data SmallGroup { column: Index, row: Index, other_row: Index, name_length: NameLength }
+data SmallGroup { column: Index, row: Index, other_row: Index, name_length: NameLength = 1 }
 
-test "most of every line shows, wherever the groups are and however long their names" (
-  groups: [SmallGroup; 4],
-) {
+fn study_with(groups: [SmallGroup]) -> Study {
   var study = study_of([])
   for i, small_group in groups {
     SmallGroup { column, row, other_row, name_length } = small_group
@@ -127,6 +127,20 @@ test "most of every line shows, wherever the groups are and however long their n
     study.labels.groups[i] = "n".repeat(name_length)
   }
 
-  // These are the cells of a phone's board, the figure and a wide board.
-  for cell in [30.0, 35.0, 46.0] { expect_lines_to_show(study, Frame { ..small, cell }) }
+  study
+}
+
+test "nor is a line hidden by the very edge of another's tag" {
+  expect_lines_to_show(study_with([
+    SmallGroup { column: 11, row: 2, other_row: 2 },
+    SmallGroup { column: 2, row: 1, other_row: 1 },
+    SmallGroup { column: 2, row: 1, other_row: 1 },
+    SmallGroup { column: 1, row: 10, other_row: 2 },
+  ]))
+}
+
+test "most of every line shows, wherever the groups are and however long their names" (
+  groups: [SmallGroup; 4],
+) {
+  expect_lines_to_show(study_with(groups))
 }
