@@ -75,3 +75,14 @@ test "what was typed outlasts another tab's change that this one slept through" 
 
   expect text_of(tab, "#caption").starts_with("Among all 4 nurses")
 }
+
+test "a stray click beside the form keeps what was typed, and Escape still cancels" {
+  tab = open_form()
+  tab.type("Group 1", "Half typ")
+  tab.point_at(css("dialog"), -30.0, 30.0)
+  tab.pointer_down()
+  tab.pointer_up()
+  expect tab.count(css("dialog")) == 1 and tab.value("Group 1") == "Half typ"
+  tab.press("escape")
+  expect tab.count(css("dialog")) == 0 and tab.is_disabled("Undo")
+}
