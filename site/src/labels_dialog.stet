@@ -16,7 +16,8 @@ pub view LabelsDialog(on.close) {
     if editor.replace_labels(form_state.typed(labels).trimmed()) { on.close() }
   }
 
-  <dialog.Dialog aria-label="Names and scales" on.close={on.close()}>
+  // This kind of dialog ignores a click outside, which would throw away what was typed.
+  <dialog.AlertDialog aria-label="Names and scales" on.close={on.close()}>
     <form edits={edit @draft} key="labels" on.submit={save(form)}>
       <hgroup>
         <h2>"Names and scales"</h2>
@@ -42,7 +43,7 @@ pub view LabelsDialog(on.close) {
         <button class="primary">"Save"</button>
       </footer>
     </form>
-  </dialog.Dialog>
+  </dialog.AlertDialog>
 }
 
 view MeasureFields(title: Str, edit measure: Draft<Measure>) {
