@@ -4,6 +4,12 @@ import ./trend { Point, fit }
 
 expect ["study hours", "IQ", "élan", ""].map(capitalized) == ["Study hours", "IQ", "Élan", ""]
 
+test "a name that begins with a symbol keeps its spelling" {
+  for name in ["pH levels", "eGFR", "µg of lead", "β-carotene"] { expect capitalized(name) == name }
+
+  expect capitalized("blood pH") == "Blood pH"
+}
+
 expect amount_text(12_000) == "12,000"
 expect amount_text(0.5) == "0.5"
 expect amount_text(0.05) == "0.05"
