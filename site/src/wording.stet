@@ -3,10 +3,17 @@ import unicode
 import ./study { Amount, Labels, Measure }
 import ./trend { Trend }
 
+// A capital would change what a symbol means. So a first word that has a capital of its own, such
+// as "pH", or that begins with a Greek letter, such as "µg", is left as it is.
 pub fn capitalized(text: Str) -> Text {
-  for first in text.chars { return "{unicode.title_char(first)}{text["{first}".size..]}" }
+  word = text.cut(' ').0
+  for first in word.chars {
+    capital = unicode.title_char(first)
+    if word != unicode.lower(word) or unicode.script(capital) == :greek { break }
+    return "{capital}{text["{first}".size..]}"
+  }
 
-  ""
+  text
 }
 
 // Such as "12,000", "0.5" or "−3.25".
