@@ -1,5 +1,6 @@
 import ./grid { Grid, Spot, Who, all_spots }
 import ./helpers { Person, middles_of, misleading_survey, person, study_of, two_rising_groups }
+import ./study { Labels, Measure, Name }
 
 fn outline_of(figure: Figure, name: Str) -> Text {
   figure.picture.shapes.filter(shape => shape.name == name).map(shape => shape.outline).join("")
@@ -46,6 +47,21 @@ test "every figure has its whole caption and says that it's made up" (
   figure = figure_of(study_of(people), lens)
   expect words_in(figure).ends_with("{figure.headline} {figure.caption} {disclaimer}")
   expect figure.picture.labels.all(label => 0.0 < label.y < figure.height)
+}
+
+test "a figure can be made with any names and scales that the form allows" (
+  people: List<Person>,
+  across: Measure,
+  up: Measure,
+  names: [Name; 6],
+  lens: Lens,
+) {
+  labels = Labels { people: names[0], slope_unit: names[1], across, up, groups: names[2..].list() }
+  figure = figure_of(Study { ..study_of(people), labels: labels.trimmed() }, lens)
+  expect figure.picture.shapes.all(shape => not shape.outline.contains("NaN"))
+  for label in figure.picture.labels {
+    expect 0.0 < label.x < figure_width and 0.0 < label.y < figure.height and label.size > 0.0
+  }
 }
 
 test "a person is in the same cell of both charts" {
