@@ -98,6 +98,7 @@ fn cells_to_blame(grid: Grid, lens: Lens) -> List<Spot> {
 
   var spots = search(grid, lens)
   while shortened(grid, spots, lens) is some(fewer) {
+    // However many cells are put back, those that are left still end the reversal.
     invariant is_remedy(grid, spots, lens)
     decreases spots.size
 
@@ -169,6 +170,10 @@ fn search(grid: Grid, lens: Lens) -> List<Spot> {
     proof a_reversal_has_people_at_stake(corrected, lens)
     suspects = all_spots.filter(each => people_at_stake(corrected, each, lens) > 0)
     spot = most_responsible(corrected, found, suspects)
+
+    // A cell that has been corrected has nobody left at stake, so it isn't chosen again.
+    prove people_at_stake(corrected, spot, lens) > 0
+    prove not spots.has(spot) and people_at_stake(grid, spot, lens) > 0
     spots.push(spot)
     proof correcting_makes_progress(corrected, correct_all(grid, spots, lens), spot, lens)
   }
