@@ -8,13 +8,19 @@ It's written in Stet, whose pages are experimental. It has only been tried in Ch
     stet prove
     stet release        # writes the site to site/dist
 
+## Questions for the owner
+1. **Should the page keep a study that's been replaced?** The browser keeps one study, for all its tabs. An example, a file or **Clear grid** replaces it without asking, and only that tab's Undo brings it back. So a reload, or trying an example in a second tab and then closing it, loses a study that wasn't saved to a file. The page could ask first, or keep a list of earlier studies.
+2. **Should a share be rounded some other way?** A share that isn't whole is rounded up or down by where the cell is, and the errors can pile up. "One in four" never reaches someone who's alone in the first, third or any other odd column. With few people, rounding alone can reverse a survey that's painted the same everywhere, and the page then says that it gets the trend backwards. Drawing lots for each person would remove the pattern, though not the chance, and would change the counts in saved studies.
+3. **Should "most responsible" mean the fewest cells?** Every cell that's blamed is needed, but a different, smaller set may exist. The first example blames 30 cells, where another choice needs 24. The search favors the cells of a small, steep group, and may end a reversal by leaving that group without a trend. Trying several searches would often find fewer, and take longer after each stroke.
+4. **Should the page say when the browser's saved study can't be read?** It shows the first example without a word. At the next change, the unread text is moved to the key "study.unread", which the page has no way to open.
+
 ## Using it
 - Start from one of the **Examples**, or **Clear grid**. **Names and scales** makes the study your own.
 - Choose a group and drag on the grid to spray it. Choose a share, from all to none, and drag to paint the survey. The arrow keys and Enter paint too, and **How it works** lists the other keys.
 - Point at a cell to count its people. With a finger, choose **Just look** first.
 - The **Grouping** and **Selection** tabs each have a verdict. The open one decides which lines are drawn, which cells are blamed and what's exported.
 - Under **Show your readers**, download the figure as a PNG or an SVG, or copy its caption. Each says that the data is made up.
-- The study is kept in the browser, and can be saved to a file. Undo goes back 200 changes, until the page is reloaded or another tab changes the study.
+- The study is kept in the browser, and can be saved to a file. Undo goes back 200 changes, until the page is reloaded or another tab changes the study. A tab that slept through such a change refuses its own next one, says so, and catches up.
 
 ## The rules, and what's proved
 These are proved for every grid. No claim says what a view draws, so each proof stops at the numbers, words or shapes that a view is given.
@@ -32,23 +38,28 @@ These are proved for every grid. No claim says what a view draws, so each proof 
 - A row of the table is marked "reversed" just when its slope is opposite to everyone's, apart from the row for those missed, which never is. Each row has its own people's name, count and sign. The arrow is only tested. (table_rows.stet)
 - A slope is written with its true sign. A trend counts as faint just when its correlation is under 0.1, though that the caption then says "very slightly" is only tested. (wording.stet, trend.stet)
 
-**Cells are blamed just when there's a reversal,** and correcting those cells alone ends it. No cell is blamed twice, and each is listed with its true count of people, which is never zero. The search always ends, and never panics. That it picks the cells that matter most is only tested. (culprits.stet)
+**Cells are blamed just when there's a reversal,** and correcting those cells alone ends it. (culprits.stet)
+- Each one is needed: without it, or if the list stopped early, there would still be a reversal. If any one cell would end it, just one is blamed.
+- No cell is blamed twice, and each is listed with its true count of people, which is never zero.
+- The search always ends, and never panics. That it picks the cells that matter most is only tested.
 
 **The sums behind a trend can't overflow,** in a comparison, in the search or in the test for faintness. The code that writes and draws the results isn't proved free of panics, so its claims are about the calls that return.
 
 These are checked at run time: a study that comes from a file or from the browser's storage has 144 cells, counts from 0 to 25, and valid names and scales, or else it's refused. The form checks names and scales in the same way.
 
 The rest is only tested:
-- where lines, marks and axes lie, the figure's key, and the size of a slope in the measures' own units
-- that each blamed cell narrows the gap between the slopes as much as any other would, and the slope that's listed beside it
-- that the page shows what it's given, and the brushes, Undo, saving and the form
+- where lines, marks and axes lie, that the tags leave over half of each line showing, the figure's key, and the size of a slope in the measures' own units
+- that each step of the search narrows the gap between the slopes as much as any other would, and the slope that's listed beside a cell
+- that the page shows what it's given, and the brushes, Undo, saving, the form, and that one tab doesn't overwrite another's work unseen
 - the exports. The tests decode the downloaded PNG, and look for its marks, its lines, ink where each label belongs, and blank margins. They don't read its letters.
 
 ## What the brief left open
 - A trend is a least-squares line, with each person at the middle of their cell. Two people in different columns are enough. The page doesn't test for significance, but the caption says "very slightly" of a correlation under 0.1.
 - A flat trend reverses nothing. If only some groups run against everyone, the verdict is "Partly reversed". The trend of those who were missed is listed, but is never called a reversal.
-- A cell is responsible if correcting it brings the slopes closer. For selection that means surveying everyone in it, and for grouping, leaving its people out. The cells are chosen one at a time, so a smaller set may exist.
-- The grid is 12 by 12, and a cell holds up to 25 people from each group. A share that isn't whole is rounded up or down, by where the cell is. Apart from four like cells in a row, nothing promises that this evens out, and the errors can pile up: with one person in every cell of the first, third and fifth columns, "One in four" reaches none of the 36. The counts, trends and captions are always those of the people who were reached.
+- A cell is responsible if correcting it brings the slopes closer. For selection that means surveying everyone in it, and for grouping, leaving its people out. A cell that ends the reversal by itself comes first. Otherwise the cells are chosen one at a time, and those that turn out not to be needed are put back.
+- The grid is 12 by 12, and a cell holds up to 25 people from each group. However a share is rounded (question 2), the counts, trends and captions are those of the people who were reached.
+- A measure's name gets a capital on its axis, unless its first word has one of its own or begins with a Greek letter, as "pH" and "µg" do.
+- A line's tag may cover the end of a line, and some people's marks.
 - The page stays light in dark mode, to match the figure that it exports.
 
 ## The code
