@@ -1,7 +1,9 @@
 import json
-import test_tabs { BrowserTab, css, open_blank_tab }
-import ./helpers { misleading_survey, person, study_of, two_rising_groups }
-import ./page_helpers { board, drag, open_example }
+import test_tabs { BrowserTab, css, open_blank_tab, open_tab }
+import ./helpers { misleading_survey, person, study_of, the_pair, two_rising_groups }
+import ./page_helpers {
+  board, drag, earlier_studies, open_earlier, open_example, open_file, saved_study, trend_rows,
+}
 
 with test_tabs
 
@@ -37,11 +39,6 @@ fn make(change: Change, tab: BrowserTab) {
   }
 }
 
-fn open_file(tab: BrowserTab, study: Study) {
-  tab.add_file("study.json", "application/json", json.encode(study).bytes)
-  tab.type(css("input[type=file]"), "study.json")
-}
-
 test "whatever this tab does, another tab's work is still saved, or is one Undo away" {
   set_time_limit(2m)
   (change, is_heard) = (each(Change.all), each(true, false))
@@ -59,4 +56,18 @@ test "whatever this tab does, another tab's work is still saved, or is one Undo 
   make(change, tab)
   if tab.stored(:local, "study") != theirs { tab.press("ctrl+z") }
   expect tab.stored(:local, "study") == theirs
+}
+
+test "a study that an example replaced is there after a reload, and opens as one step of Undo" {
+  tab = open_tab("/")
+  open_file(tab, the_pair())
+  open_example(tab, "Are good coders bad talkers?")
+  tab.reload()
+  expect earlier_studies(tab) == ["Study hours and grades 36 pupils"]
+
+  open_earlier(tab, 0)
+  expect saved_study(tab) == the_pair() and trend_rows(tab)[0] == "Everyone 36 −0.88"
+  expect earlier_studies(tab) == ["Study hours and grades 36 pupils"]
+  tab.click("Undo")
+  expect saved_study(tab) == Example.hiring.study() and tab.is_disabled("Undo")
 }

@@ -42,6 +42,19 @@ pub fn study_of(people: [Person]) -> Study {
   Study { labels, grid: grid_of(people) }
 }
 
+// A row per column is 1 point per hour.
+pub fn unit_study(people: [Person]) -> Study {
+  var study = study_of(people)
+  study.labels.across.step = 1
+  (study.labels.up.start, study.labels.up.step) = (0, 1)
+  study
+}
+
+// Two rising groups of 18 pupils, half of whom are surveyed.
+pub fn the_pair() -> Study {
+  unit_study(two_rising_groups().flat_map(each => List.filled(9, Person { ..each, reach: :half })))
+}
+
 // Where each mark of an outline is. A mark is written as "M12.5 30.0m…".
 pub fn middles_of(outline: Str) -> List<(F64, F64)> {
   outline.split('M').list()[1..].map(mark => {

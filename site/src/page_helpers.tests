@@ -1,4 +1,6 @@
+import json
 import test_tabs { BrowserTab, css }
+import ./study { Study }
 
 pub const board = css("#board")
 
@@ -40,6 +42,29 @@ pub fn wipe_board(tab: BrowserTab) {
 pub fn open_example(tab: BrowserTab, title: Str) {
   tab.click("Examples")
   tab.click(title)
+}
+
+pub fn open_file(tab: BrowserTab, study: Study) {
+  tab.add_file("study.json", "application/json", json.encode(study).bytes)
+  tab.type(css("input[type=file]"), "study.json")
+}
+
+pub fn saved_study(tab: BrowserTab) -> Study? {
+  json.try_decode<Study>(try tab.stored(:local, "study"))
+}
+
+// What the menu of earlier studies lists, from the top.
+pub fn earlier_studies(tab: BrowserTab) -> List<Text> {
+  tab.click("Earlier studies")
+  entries = tab.texts(css("[role=menuitem]:not(:disabled)"))
+  tab.press("escape")
+  entries
+}
+
+// The newest is at place 0.
+pub fn open_earlier(tab: BrowserTab, place: Int) {
+  tab.click("Earlier studies")
+  tab.click(css("[role=menuitem]:nth-child({place + 1})"))
 }
 
 pub fn paint(tab: BrowserTab, tool: Str, cells: [(Int, Int)]) {
