@@ -1,0 +1,1 @@
+// The menu of studies that have been replaced.
