@@ -9,7 +9,7 @@ It's written in Stet, whose pages are experimental. It has only been tried in Ch
     stet release        # writes the site to site/dist
 
 ## Questions for the owner
-1. **Should the page keep a study that's been replaced?** The browser keeps one study, for all its tabs. An example, a file or **Clear grid** replaces it without asking, and only that tab's Undo brings it back. So a reload, or trying an example in a second tab and then closing it, loses a study that wasn't saved to a file. The page could ask first, or keep a list of earlier studies.
+1. **Should the oldest of ten earlier studies stay listed when it's chosen?** If the study that it replaces is new to the list, there are eleven, and one has to go. The chosen one does, since it's open, and any other would be lost before ten had been kept after it. It's listed again when it's next replaced.
 2. **Should a share be rounded some other way?** A share that isn't whole is rounded up or down by where the cell is, and the errors can pile up. "One in four" never reaches someone who's alone in the first, third or any other odd column. With few people, rounding alone can reverse a survey that's painted the same everywhere, and the page then says that it gets the trend backwards. Drawing lots for each person would remove the pattern, though not the chance, and would change the counts in saved studies.
 3. **Should "most responsible" mean the fewest cells?** Every cell that's blamed is needed, but a different, smaller set may exist. The first example blames 30 cells, where another choice needs 24. The search favors the cells of a small, steep group, and may end a reversal by leaving that group without a trend. Trying several searches would often find fewer, and take longer after each stroke.
 4. **Should the page say when the browser's saved study can't be read?** It shows the first example without a word. At the next change, the unread text is moved to the key "study.unread", which the page has no way to open.
@@ -21,6 +21,7 @@ It's written in Stet, whose pages are experimental. It has only been tried in Ch
 - The **Grouping** and **Selection** tabs each have a verdict. The open one decides which lines are drawn, which cells are blamed and what's exported.
 - Under **Show your readers**, download the figure as a PNG or an SVG, or copy its caption. Each says that the data is made up.
 - The study is kept in the browser, and can be saved to a file. Undo goes back 200 changes, until the page is reloaded or another tab changes the study. A tab that slept through such a change refuses its own next one, says so, and catches up.
+- When an example, a file, **Clear grid** or an earlier study replaces the open one, that goes to the top of **Earlier studies**, unless nobody is on its grid or it's an untouched example. All tabs share the newest ten. If the browser has no room, the study is replaced all the same, and the page says that it couldn't be kept.
 
 ## The rules, and what's proved
 These are proved for every grid. No claim says what a view draws, so each proof stops at the numbers, words or shapes that a view is given.
@@ -42,6 +43,8 @@ These are proved for every grid. No claim says what a view draws, so each proof 
 - Each one is needed: without it, or if the list stopped early, there would still be a reversal. If any one cell would end it, just one is blamed.
 - No cell is blamed twice, and each is listed with its true count of people, which is never zero.
 - The search always ends, and never panics. That it picks the cells that matter most is only tested.
+
+**It takes ten others to push a study off the list of earlier ones.** A study that's kept goes first, and is listed once. Each of the rest falls by one place at most, and not at all if that study was above it already. Which studies are kept, and that the browser stores the list, are only tested. (earlier.stet)
 
 **The sums behind a trend can't overflow,** in a comparison, in the search or in the test for faintness. The code that writes and draws the results isn't proved free of panics, so its claims are about the calls that return.
 
@@ -67,7 +70,7 @@ It's all in site/src, with the tests beside the code.
 
 | Part | Files |
 |-|-|
-| The rules | grid, trend, comparison, culprits, brush, study, examples |
+| The rules | grid, trend, comparison, culprits, brush, study, examples, earlier |
 | The words | caption, table_rows, wording |
 | Pictures, as plain data | shapes, frame, marks, lines, figure |
 | Files to download or open | svg_file, png_file, study_file |

@@ -27,6 +27,7 @@ html, body { background: var(--newsprint) }
   gap: 0.75rem 1.5rem;
 }
 
+.masthead hgroup { flex: 1 1 22rem }
 .masthead h1 { font-size: 1.9rem; font-weight: 700; line-height: 1.1 }
 .masthead p { margin: 0.2rem 0 0; color: var(--muted-foreground) }
 
@@ -58,6 +59,9 @@ html, body { background: var(--newsprint) }
   .masthead h1 { font-size: 1.5rem }
   .sheet { padding: 0.25rem }
 }
+
+.menu-entry { display: grid; padding-block: 0.25rem; line-height: 1.3; white-space: normal; overflow-wrap: anywhere }
+.menu-entry small { color: var(--muted-foreground) }
 
 .swatch { flex: none; width: 1rem; height: 1rem }
 .swatch.framed { border: 1px solid #b9b2a2; border-radius: 2px; background: white }

@@ -1,1 +1,27 @@
 // The menu of studies that have been replaced.
+import icons { Icon }
+import widgets/menus
+import ./editor
+import ./wording { capitalized, people_text }
+
+pub view EarlierMenu() {
+  <menus.Menu class="ghost">
+    view label() { <Icon name={icons.history}/>"Earlier studies" }
+    for place, study in editor.earlier_studies key place {
+      labels = study.labels
+      <menus.MenuItem on.click={editor.open_study(study)}>
+        <span class="menu-entry">
+          "{capitalized(labels.across.name)} and {labels.up.name} "
+          <small>{people_text(study.grid.total(:everyone), labels)}</small>
+        </span>
+      </menus.MenuItem>
+    }
+    if editor.earlier_studies.is_empty() {
+      <menus.MenuItem disabled>
+        <span class="menu-entry">
+          "None yet " <small>"A study of your own is kept here when it’s replaced."</small>
+        </span>
+      </menus.MenuItem>
+    }
+  </menus.Menu>
+}

@@ -1,35 +1,21 @@
 import json
-import test_tabs { BrowserTab, open_tab }
+import random
+import test_tabs { BrowserTab, css, open_tab }
 import ./examples { Example }
-import ./helpers { person, study_of }
-import ./page_helpers { board, earlier_studies, open_earlier, open_example, open_file }
+import ./helpers { person, study_of, the_pair }
+import ./page_helpers {
+  board, dab, earlier_studies, marks_of, open_earlier, open_example, open_file, saved_study,
+  wipe_board,
+}
 import ./study { Study }
 
 with test_tabs
 
-type FewPeople = Int where 0 <= it <= 12
-type Place = Int where 0 <= it < 10
-
-type Step =
-  | example(Example)
-  | file(FewPeople)
-  | clear
-  | earlier(Place)
-  | spray
-  | rename
-  | undo
-  | reload
-  | switch_tabs
-
-type Steps = List<Step> where it.size <= 12
+type Step = example | file | clear | earlier | spray | rename | undo | reload | switch_tabs
 
 fn study_with(people: Int) -> Study { study_of(List.filled(people, person(3, 3, reach: :half))) }
 
-fn study_in(tab: BrowserTab) -> Study {
-  tab.click("Save to a file")
-  file = tab.downloads().last() else panic("nothing was downloaded")
-  json.try_decode<Study>(file.text()) else panic("that isn't a study")
-}
+fn study_in(tab: BrowserTab) -> Study { saved_study(tab) else Example.grades.study() }
 
 // The model forgets nothing. It has each study that was ever kept, in the order that they were.
 fn newest_ten(log: [Study]) -> List<Study> {
@@ -47,23 +33,28 @@ fn entry_for(study: Study) -> Text {
   "{labels.across.name} and {labels.up.name} {people}"
 }
 
-test "whatever is done in two tabs, both list the last ten studies that were replaced" (
-  files: FewPeople,
-  steps: Steps,
-) {
-  set_time_limit(5m)
+test "whatever is done in two tabs, both list the last ten studies that were replaced" {
+  set_time_limit(3m)
+
+  // A step takes a while in a browser, so these are a few long sessions. Some begin with a full
+  // list.
+  (files, seed) = (each(0, 11), each(0..3))
+  var rng = random.new(files + seed)
+  steps =
+    List.filled(files, Step.file) + List.filled_by(40, _ => Step.all[rng.below(Step.all.size)])
   examples = Example.all.map(example => example.study())
   var tab = open_tab("/"), other = open_tab("/"), log = List<Study>()
-  for step in List.filled_by(files, i => Step.file(i + 1)) + steps {
+  for step in steps {
     (before, listed) = (study_in(tab), newest_ten(log))
     match step {
-      :example(example) => open_example(tab, example.title)
-      :file(people) => open_file(tab, study_with(people))
+      :example => open_example(tab, Example.all[rng.below(Example.all.size)].title)
+      :file => open_file(tab, study_with(rng.below(26)))
       :clear => tab.click("Clear grid")
-      :earlier(_) if listed.is_empty() => {}
-      :earlier(place) => {
-        open_earlier(tab, place % listed.size)
-        expect study_in(tab) == listed[place % listed.size]
+      :earlier if listed.is_empty() => {}
+      :earlier => {
+        place = rng.below(listed.size)
+        open_earlier(tab, place)
+        expect study_in(tab) == listed[place]
       }
       :spray => for _ in 0..2 { tab.press_in(board, "enter") }
       :rename => {
@@ -76,7 +67,7 @@ test "whatever is done in two tabs, both list the last ten studies that were rep
       :switch_tabs => (tab, other) = (other, tab)
     }
 
-    is_replaced = step is :example(_) | :file(_) | :clear | :earlier(_) and study_in(tab) != before
+    is_replaced = step is :example | :file | :clear | :earlier and study_in(tab) != before
     if is_replaced and before.grid.total(:everyone) > 0 and not examples.has(before) {
       log.push(before)
     }
@@ -85,4 +76,97 @@ test "whatever is done in two tabs, both list the last ten studies that were rep
   }
 
   expect earlier_studies(other) == earlier_studies(tab)
+}
+
+fn counts_in(tab: BrowserTab) -> List<Int> {
+  earlier_studies(tab).filter_map(entry => entry.words().list().reversed()[1].to_int())
+}
+
+test "examples and empty grids aren't listed, and the newest ten of one's own studies are" {
+  set_time_limit(2m)
+  tab = open_tab("/")
+  for example in Example.all { open_example(tab, example.title) }
+
+  for _ in 0..2 { wipe_board(tab) }
+
+  expect earlier_studies(tab) == []
+  for people in 1..=11 {
+    for _ in 0..people { dab(tab, 0, 0) }
+
+    tab.click("Clear grid")
+  }
+
+  expect counts_in(tab) == [11, 10, 9, 8, 7, 6, 5, 4, 3, 2]
+  open_earlier(tab, 6)
+  expect marks_of(tab, "first") == 5
+  tab.click("Clear grid")
+  expect counts_in(tab) == [5, 11, 10, 9, 8, 7, 6, 4, 3, 2]
+}
+
+test "the oldest of ten opens, though the study that it replaces pushes it off the list" {
+  tab = open_tab("/")
+  for people in 1..=11 { open_file(tab, study_with(people)) }
+
+  open_earlier(tab, 9)
+  expect study_in(tab) == study_with(1) and counts_in(tab) == [11, 10, 9, 8, 7, 6, 5, 4, 3, 2]
+  tab.click("Clear grid")
+  expect counts_in(tab) == [1, 11, 10, 9, 8, 7, 6, 5, 4, 3]
+}
+
+test "a tab keeps what another added to the list, even if it slept through that" {
+  is_heard = each(true, false)
+  (tab, other) = (open_tab("/"), open_tab("/", browser: "elsewhere"))
+  for each in [tab, other] { open_file(each, the_pair()) }
+
+  // Only a write that the test makes can go unheard, so the second tab's are copied across.
+  open_example(other, "Are good coders bad talkers?")
+  for key in other.stored_keys(:local) {
+    tab.store(:local, key, other.stored(:local, key), is_heard: is_heard)
+  }
+
+  other.close()
+
+  // A tab that slept refuses its first change, and catches up.
+  tab.click("Fine")
+  for _ in 0..if is_heard { 1 } else { 2 } { dab(tab, 0, 0) }
+
+  tab.click("Clear grid")
+  expect counts_in(tab) == [601, 36]
+  open_earlier(tab, 1)
+  expect study_in(tab) == the_pair()
+}
+
+const not_kept =
+  "The study that was open couldn’t be kept under Earlier studies. Undo brings it back."
+
+test "a study that there's no room for isn't listed, and costs the list nothing" {
+  tab = open_tab("/")
+  for people in 1..=11 { open_file(tab, study_with(people)) }
+
+  expect not tab.is_visible(not_kept)
+  tab.set_storage_full(true)
+  tab.click("Clear grid")
+  expect tab.is_visible(not_kept) and marks_of(tab, "first") == 0
+  expect counts_in(tab) == [10, 9, 8, 7, 6, 5, 4, 3, 2, 1]
+
+  // The list still follows other tabs, and can be added to once there's room.
+  tab.set_storage_full(false)
+  tab.store(:local, "earlier", json.encode([the_pair()].list()))
+  for button in ["Undo", "Clear grid"] { tab.click(button) }
+
+  tab.reload()
+  expect counts_in(tab) == [11, 36]
+}
+
+test "the menu fits a phone, with the longest names" {
+  var study = the_pair()
+  (study.labels.across.name, study.labels.up.name) = ("W".repeat(32), "M".repeat(32))
+  tab = open_tab("/")
+  open_file(tab, study)
+  tab.click("Clear grid")
+  tab.resize(360, 800)
+  tab.click("Earlier studies")
+  menu = tab.bounding_box(css("[role=menu]"))
+  expect menu.x >= 0.0 and menu.x + menu.width <= 360.0
+  expect not tab.overflows_horizontally(css("[role=menu]"))
 }

@@ -6,6 +6,7 @@ import widgets/toasts
 import ./brush { Brush, Tool, Width, route }
 import ./comparison { Lens, compare, telling_lens }
 import ./culprits { Blame, blame }
+import ./earlier { is_worth_keeping, with_newest }
 import ./examples { Example }
 import ./grid { Cell, Grid, Reach, Spot }
 import ./study { Labels, Study }
@@ -20,6 +21,10 @@ live saved = storage.slot("study", first_study, on.outside_change: forget_histor
 
 // The study without the stroke that's under way.
 pub live finished = @saved.value
+
+// `keep` says for itself when a study doesn't fit.
+live kept = storage.slot("earlier", List<Study>(), shows_notice: false)
+pub live earlier_studies = @kept.value
 
 var history = undo.History<Study>.new(max_steps: 200)
 var stroke: Stroke? = none
@@ -83,9 +88,34 @@ fn replace_study(next: Study) -> ignorable Bool {
   save(next)
 }
 
-pub fn open_study(study: Study) {
-  if replace_study(study) { @lens = telling_lens(study.grid) }
+// Like `replace_study`, but the study that was open goes among the earlier ones.
+fn start_over(next: Study) -> ignorable Bool {
+  replaced = copy @finished
+  if not replace_study(next) { return false }
+  if replaced != next and is_worth_keeping(replaced) { keep(replaced) }
+
+  true
 }
+
+fn keep(study: Study) {
+  before = @kept.change(it => replace(edit it, with_newest(it, study)))
+  if not @kept.has_failed { return }
+
+  // A slot holds on to a change that it couldn't save. It would list a study that a reload loses,
+  // and would stop following the other tabs.
+  @kept.change(it => it = copy before)
+  toasts.show(
+    "The study that was open couldn’t be kept under Earlier studies. Undo brings it back.",
+    kind: :error,
+    duration: 0s,
+  )
+}
+
+pub fn open_study(study: Study) {
+  if start_over(study) { @lens = telling_lens(study.grid) }
+}
+
+pub fn clear_grid() { start_over(Study { ..@finished, grid: Grid.empty() }) }
 
 pub fn replace_grid(grid: Grid) { replace_study(Study { ..@finished, grid }) }
 

@@ -2,9 +2,9 @@
 import icons { Icon }
 import uploads
 import widgets/menus
+import ./earlier_menu { EarlierMenu }
 import ./editor
 import ./examples { Example }
-import ./grid { Grid }
 import ./help_dialog { HelpDialog }
 import ./labels_dialog { LabelsDialog }
 import ./study_file
@@ -18,14 +18,15 @@ pub view MenuBar() {
       view label() { <Icon name={icons.book_open}/>"Examples" }
       for example in Example.all {
         <menus.MenuItem aria-label={example.title} on.click={editor.open_study(example.study())}>
-          <span class="example">{example.title}<small>{example.hint}</small></span>
+          <span class="menu-entry">{example.title}<small>{example.hint}</small></span>
         </menus.MenuItem>
       }
     </menus.Menu>
+    <EarlierMenu/>
     <button class="ghost" on.click={@is_naming = true}>
       <Icon name={icons.tag}/>"Names and scales"
     </button>
-    <button class="ghost" on.click={editor.replace_grid(Grid.empty())}>
+    <button class="ghost" on.click={editor.clear_grid()}>
       <Icon name={icons.square_dashed}/>"Clear grid"
     </button>
     <div class="icons">
