@@ -1,4 +1,4 @@
-import ./grid { Group }
+import ./grid { Group, Reach }
 import ./helpers { Person, misleading_survey, person, study_of, two_rising_groups }
 
 fn told(people: [Person], lens: Lens) -> (Text, Text) {
@@ -124,5 +124,34 @@ test "a survey that agrees with everyone is reported without a “yet”" {
       "Among all 3 pupils, those with higher study hours tend to have higher grades (+5.0 points per hour). "
         + "The survey reached 2 of them and missed 1. "
         + "Among the surveyed, those with higher study hours tend to have higher grades (+1.3 points per hour).",
+    )
+}
+
+// Everyone rises, and the two on the right, who are the ones surveyed, fall.
+fn four_in_a_row(left: Reach, right: Reach) -> List<Person> {
+  [
+    person(0, 0, reach: left),
+    person(1, 0, reach: left),
+    person(2, 4, reach: right),
+    person(3, 2, reach: right),
+  ]
+}
+
+test "a reversal that only the rounding makes is put down to chance" {
+  facts = "Among all 4 pupils, those with higher study hours tend to have higher grades (+2.5 points per hour). "
+    + "The survey reached 2 of them and missed 2. "
+    + "Yet among the surveyed, those with higher study hours tend to have lower grades (−5.0 points per hour). "
+  for left in [Reach.half, :quarter] {
+    expect told(four_in_a_row(left, :half), :selection)
+      == (
+        "By chance, the survey gets the trend backwards",
+        facts + "Both are true, but the difference is down to chance.",
+      )
+  }
+
+  expect told(four_in_a_row(:nobody, :full), :selection)
+    == (
+      "The survey gets the trend backwards",
+      facts + "Both are true. The difference is who got counted.",
     )
 }
