@@ -1,9 +1,9 @@
 // Says in plain words what a comparison found.
 import ./comparison {
-  Comparison, Lens, Summary, compare, each_verdict_has_its_case, is_reversed,
+  Comparison, Lens, Summary, compare, each_verdict_has_its_case, is_biased, is_reversed,
   missing_nobody_reverses_nothing,
 }
-import ./grid { Grid }
+import ./grid { Grid, Reach }
 import ./study { Labels }
 import ./trend { Direction, Trend }
 import ./wording { list_text, people_text, slope_text }
@@ -204,4 +204,33 @@ pub proof fn words_announce_only_real_reversals(grid: Grid, lens: Lens, labels: 
   missing_nobody_reverses_nothing(grid)
   prove every part in found.parts { found.reverses(part) == is_reversed(grid, part.who) }
   prove is_one_reversed == found.parts.any(part => found.reverses(part))
+}
+
+spec fn blames_chance(sentences: [Text]) -> Bool {
+  sentences.has("Both are true, but the difference is down to chance.")
+}
+
+spec fn blames_who_got_counted(sentences: [Text]) -> Bool {
+  sentences.has("Both are true. The difference is who got counted.")
+}
+
+pub proof fn words_tell_chance_from_bias(grid: Grid, lens: Lens, labels: Labels) {
+  spec found = compare(grid, lens)
+  spec is_backwards = lens == :selection and is_reversed(grid, :surveyed)
+
+  claim headline(found).starts_with("By chance") == (is_backwards and not is_biased(grid))
+  claim if sentences_of(found, labels) returns sentences {
+    blames_chance(sentences) == (is_backwards and not is_biased(grid))
+      and blames_who_got_counted(sentences) == (is_backwards and is_biased(grid))
+  }
+}
+
+// The harm would be to tell readers of a bias that nobody painted. Empty cells may have any share.
+pub proof fn an_even_survey_is_never_called_biased(grid: Grid, reach: Reach, labels: Labels) {
+  require every cell in grid.cells { cell.size() == 0 or cell.reach == reach }
+
+  spec found = compare(grid, :selection)
+
+  claim headline(found) != "The survey gets the trend backwards"
+  claim if sentences_of(found, labels) returns sentences { not blames_who_got_counted(sentences) }
 }

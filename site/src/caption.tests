@@ -1,4 +1,4 @@
-import ./grid { Group, Reach }
+import ./grid { Group, Reach, Spot }
 import ./helpers { Person, misleading_survey, person, study_of, two_rising_groups }
 
 fn told(people: [Person], lens: Lens) -> (Text, Text) {
@@ -154,4 +154,26 @@ test "a reversal that only the rounding makes is put down to chance" {
       "The survey gets the trend backwards",
       facts + "Both are true. The difference is who got counted.",
     )
+}
+
+// The sign of the slope with each person weighted by their cell's share, from the people
+// themselves.
+fn exact_sign(people: [Person], grid: Grid) -> Int {
+  weighted = people.flat_map(
+    each => List.filled(grid.at(Spot { column: each.column, row: each.row }).reach.quarters, each)
+  )
+  plain_sign(weighted)
+}
+
+test "a survey's reversal is put down to chance just when the exact shares give none" (
+  crowd: List<Person>,
+) {
+  people = crowd[..min(crowd.size, 25)]
+  grid = study_of(people).grid
+  is_backwards = compare(grid, :selection).verdict() == :reversed
+  is_bias = is_backwards and plain_sign(people) * exact_sign(people, grid) < 0
+  (title, text) = told(people, :selection)
+  expect title.starts_with("By chance") == (is_backwards and not is_bias)
+  expect text.ends_with("down to chance.") == (is_backwards and not is_bias)
+  expect text.ends_with("who got counted.") == is_bias
 }

@@ -1,6 +1,6 @@
 // Compares everyone's trend with the trends of some of them, and says whether one is reversed.
 import ./grid { Grid, Who, nobody_is_anywhere, totals_add_up }
-import ./trend { Trend, fit, has_variation, points_of, rise_of, run_needs_variation, run_of }
+import ./trend { Trend, exact_shares, fit, has_variation, points_of, rise_of, run_needs_variation, run_of }
 
 // The two ways in which a part of the population can tell a different story from the whole.
 pub table Lens | label: Str {
@@ -56,6 +56,13 @@ pub spec fn is_reversed(grid: Grid, who: Who) -> Bool {
   whole = rise_of(points_of(grid, :everyone))
   part = rise_of(points_of(grid, who))
   (whole > 0 and part < 0) or (whole < 0 and part > 0)
+}
+
+// Whether the survey would be reversed if each cell counted for exactly its painted share.
+pub spec fn is_biased(grid: Grid) -> Bool {
+  whole = rise_of(points_of(grid, :everyone))
+  exact = rise_of(exact_shares(grid))
+  (whole > 0 and exact < 0) or (whole < 0 and exact > 0)
 }
 
 // Whether these people are in at least two columns, which is what it takes to have a trend.

@@ -3,8 +3,11 @@ import ./grid { Grid, Index, Spot, Who, all_spots, cell_count, most_per_group, s
 
 const most_in_a_cell = 4 * most_per_group
 
+// `exact_shares` counts quarters of a person.
+const most_at_a_point = 4 * most_in_a_cell
+
 // Some people who have the same two measures.
-pub data Point { x: Index, y: Index, people: Int } where 0 <= people <= most_in_a_cell
+pub data Point { x: Index, y: Index, people: Int } where 0 <= people <= most_at_a_point
 
 pub fn points_of(grid: Grid, who: Who) -> List<Point> {
   claim result.size == cell_count
@@ -15,11 +18,26 @@ pub fn points_of(grid: Grid, who: Who) -> List<Point> {
   all_spots.map(spot => Point { x: spot.column, y: spot.row, people: grid.count(spot, who) })
 }
 
+// Those who would be surveyed if no share were rounded. They're counted in quarters of a person,
+// which keeps the numbers whole and changes no slope.
+pub fn exact_shares(grid: Grid) -> List<Point> {
+  claim result.size == cell_count
+  claim every spot: Spot {
+    people = grid.at(spot).reach.quarters * grid.count(spot, :everyone)
+    result[spot.position()] == Point { x: spot.column, y: spot.row, people }
+  }
+
+  all_spots.map(spot => {
+    cell = grid.at(spot)
+    Point { x: spot.column, y: spot.row, people: cell.reach.quarters * cell.size() }
+  })
+}
+
 // All that a trend needs to know about its people. Each field is added up over them.
 pub data Sums { people: Int = 0, x: Int = 0, y: Int = 0, xx: Int = 0, xy: Int = 0, yy: Int = 0 }
 
 // No total over a grid is larger than this, which leaves ample room to multiply two of them.
-const largest_sum = cell_count * most_in_a_cell * side * side
+const largest_sum = cell_count * most_at_a_point * side * side
 const largest_product = largest_sum * largest_sum
 
 spec fn Sums.fit_a_grid(self) -> Bool {
