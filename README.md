@@ -10,9 +10,7 @@ It's written in Stet, whose pages are experimental. It has only been tried in Ch
 
 ## Questions for the owner
 1. **Should the oldest of ten earlier studies stay listed when it's chosen?** If the study that it replaces is new to the list, there are eleven, and one has to go. The chosen one does, since it's open, and any other would be lost before ten had been kept after it. It's listed again when it's next replaced.
-2. **Should a share be rounded some other way?** A share that isn't whole is rounded up or down by where the cell is, and the errors can pile up. "One in four" never reaches someone who's alone in the first, third or any other odd column. With few people, rounding alone can reverse a survey that's painted the same everywhere, and the page then says that it gets the trend backwards. Drawing lots for each person would remove the pattern, though not the chance, and would change the counts in saved studies.
-3. **Should "most responsible" mean the fewest cells?** Every cell that's blamed is needed, but a different, smaller set may exist. The first example blames 30 cells, where another choice needs 24. The search favors the cells of a small, steep group, and may end a reversal by leaving that group without a trend. Trying several searches would often find fewer, and take longer after each stroke.
-4. **Should the page say when the browser's saved study can't be read?** It shows the first example without a word. At the next change, the unread text is moved to the key "study.unread", which the page has no way to open.
+2. **Should the page say when the browser's saved study can't be read?** It shows the first example without a word. At the next change, the unread text is moved to the key "study.unread", which the page has no way to open.
 
 ## Using it
 - Start from one of the **Examples**, or **Clear grid**. **Names and scales** makes the study your own.
@@ -39,6 +37,10 @@ These are proved for every grid. No claim says what a view draws, so each proof 
 - A row of the table is marked "reversed" just when its slope is opposite to everyone's, apart from the row for those missed, which never is. Each row has its own people's name, count and sign. The arrow is only tested. (table_rows.stet)
 - A slope is written with its true sign. A trend counts as faint just when its correlation is under 0.1, though that the caption then says "very slightly" is only tested. (wording.stet, trend.stet)
 
+**A survey's reversal is put down to chance just when the exact shares wouldn't give one:** that is, if each cell counted for exactly its painted share, with fractions of people, the survey's trend would be flat or would agree with everyone's. (comparison.stet, caption.stet)
+- Just then does the headline begin "By chance", and the caption say "Both are true, but the difference is down to chance." It says "The difference is who got counted" of every other reversed survey, and of nothing else.
+- A survey that has the same share wherever there are people is never called biased.
+
 **Cells are blamed just when there's a reversal,** and correcting those cells alone ends it. (culprits.stet)
 - Each one is needed: without it, or if the list stopped early, there would still be a reversal. If any one cell would end it, just one is blamed.
 - No cell is blamed twice, and each is listed with its true count of people, which is never zero.
@@ -60,10 +62,14 @@ The rest is only tested:
 - A trend is a least-squares line, with each person at the middle of their cell. Two people in different columns are enough. The page doesn't test for significance, but the caption says "very slightly" of a correlation under 0.1.
 - A flat trend reverses nothing. If only some groups run against everyone, the verdict is "Partly reversed". The trend of those who were missed is listed, but is never called a reversal.
 - A cell is responsible if correcting it brings the slopes closer. For selection that means surveying everyone in it, and for grouping, leaving its people out. A cell that ends the reversal by itself comes first. Otherwise the cells are chosen one at a time, and those that turn out not to be needed are put back.
-- The grid is 12 by 12, and a cell holds up to 25 people from each group. However a share is rounded (question 2), the counts, trends and captions are those of the people who were reached.
+- The grid is 12 by 12, and a cell holds up to 25 people from each group. The verdict, counts, slopes and blamed cells are those of the people who were reached, even when a reversal is by chance.
 - A measure's name gets a capital on its axis, unless its first word has one of its own or begins with a Greek letter, as "pH" and "µg" do.
 - A line's tag may cover the end of a line, and some people's marks.
 - The page stays light in dark mode, to match the figure that it exports.
+
+## Limits
+- A share that isn't whole is rounded up or down by where the cell is, and the errors can pile up. "One in four" never reaches someone who's alone in the first, third or any other odd column. With few people, rounding alone can reverse a survey, which is what the page calls chance.
+- "Most responsible" needn't mean the fewest cells. Every cell that's blamed is needed, but a different, smaller set may exist. The first example blames 30 cells, where another choice needs 24. The search favors the cells of a small, steep group, and may end a reversal by leaving that group without a trend.
 
 ## The code
 It's all in site/src, with the tests beside the code.

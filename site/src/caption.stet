@@ -1,14 +1,16 @@
 // Says in plain words what a comparison found.
 import ./comparison {
-  Comparison, Lens, Summary, compare, each_verdict_has_its_case, is_biased, is_reversed,
-  missing_nobody_reverses_nothing,
+  Comparison, Lens, Summary, an_even_survey_is_not_biased, chance_is_any_reversal_without_bias,
+  compare, each_verdict_has_its_case, is_biased, is_reversed, missing_nobody_reverses_nothing,
 }
 import ./grid { Grid, Reach }
 import ./study { Labels }
 import ./trend { Direction, Trend }
 import ./wording { list_text, people_text, slope_text }
 
-pub fn headline(found: Comparison) -> Text {
+// `found` is a comparison of this grid.
+pub fn headline(found: Comparison, grid: Grid) -> Text {
+  claim result.starts_with("By chance") == found.is_by_chance(grid)
   claim headlines_a_reversal(result) == found.verdict().is_reversal
   claim result.starts_with("Every group")
     == (found.lens == :grouping and found.verdict() == :reversed)
@@ -18,6 +20,7 @@ pub fn headline(found: Comparison) -> Text {
     (:nothing_to_compare, _) => "There are no trends to compare"
     (:not_reversed, :grouping) => "No group reverses the trend"
     (:not_reversed, :selection) => "The survey doesn’t reverse the trend"
+    (_, :selection) if found.is_by_chance(grid) => "By chance, the survey gets the trend backwards"
     (_, :selection) => "The survey gets the trend backwards"
     (:reversed, :grouping) => "Every group runs against the overall trend"
     (:partly_reversed, :grouping) => {
@@ -28,14 +31,14 @@ pub fn headline(found: Comparison) -> Text {
   }
 }
 
-pub fn caption(found: Comparison, labels: Labels) -> Text {
+pub fn caption(found: Comparison, grid: Grid, labels: Labels) -> Text {
   // This repeats the code, so that the claims on the sentences go on covering the whole caption.
-  claim result == sentences_of(found, labels).join(" ")
+  claim result == sentences_of(found, grid, labels).join(" ")
 
-  sentences_of(found, labels).join(" ")
+  sentences_of(found, grid, labels).join(" ")
 }
 
-fn sentences_of(found: Comparison, labels: Labels) -> List<Text> {
+fn sentences_of(found: Comparison, grid: Grid, labels: Labels) -> List<Text> {
   claim if found.lens == :grouping {
     says_yet(result) == found.verdict().is_reversal
       and says_both_are_true(result) == (found.verdict() == :reversed)
@@ -44,11 +47,15 @@ fn sentences_of(found: Comparison, labels: Labels) -> List<Text> {
       and says_both_are_true(result) == is_survey_reversed(found)
   }
 
+  spec is_backwards = found.lens == :selection and is_survey_reversed(found)
+  claim blames_chance(result) == (is_backwards and found.is_by_chance(grid))
+  claim blames_who_got_counted(result) == (is_backwards and not found.is_by_chance(grid))
+
   trend = found.overall.trend else return [why_no_trend(found.overall.people, labels)]
   everyone = people_text(found.overall.people, labels)
   rest = match found.lens {
     :grouping => about_groups(found, labels)
-    :selection => about_survey(found, labels)
+    :selection => about_survey(found, found.is_by_chance(grid), labels)
   }
 
   ["Among all {everyone}, {tendency(trend, labels)}."] + rest
@@ -82,9 +89,11 @@ fn tendency(trend: Trend, labels: Labels) -> Text {
   "those with higher {across} tend to have {degree}{way} {up} ({slope_text(trend, labels)} {labels.slope_unit})"
 }
 
-fn about_survey(found: Comparison, labels: Labels) -> List<Text> {
+fn about_survey(found: Comparison, is_by_chance: Bool, labels: Labels) -> List<Text> {
   claim says_yet(result) == is_survey_reversed(found)
   claim says_both_are_true(result) == is_survey_reversed(found)
+  claim blames_chance(result) == (is_survey_reversed(found) and is_by_chance)
+  claim blames_who_got_counted(result) == (is_survey_reversed(found) and not is_by_chance)
 
   surveyed = found.parts.first() else return ["The survey reached none of them."]
   missed = found.overall.people - surveyed.people
@@ -103,13 +112,18 @@ fn about_survey(found: Comparison, labels: Labels) -> List<Text> {
   [
     reached,
     "Yet among the surveyed, {tendency(trend, labels)}.",
-    "Both are true. The difference is who got counted.",
+    if is_by_chance {
+      "Both are true, but the difference is down to chance."
+    } else {
+      "Both are true. The difference is who got counted."
+    },
   ]
 }
 
 fn about_groups(found: Comparison, labels: Labels) -> List<Text> {
   claim says_yet(result) == found.parts.any(part => found.reverses(part))
   claim says_both_are_true(result) == (found.verdict() == :reversed)
+  claim not blames_chance(result) and not blames_who_got_counted(result)
 
   var sentences = List<Text>()
   for direction in Direction.all {
@@ -194,8 +208,8 @@ pub proof fn words_announce_only_real_reversals(grid: Grid, lens: Lens, labels: 
   spec is_one_reversed = lens.parts().any(who => is_reversed(grid, who))
   spec is_one_not = lens.parts().any(who => grid.total(who) != 0 and not is_reversed(grid, who))
 
-  claim headlines_a_reversal(headline(found)) == is_one_reversed
-  claim if sentences_of(found, labels) returns sentences {
+  claim headlines_a_reversal(headline(found, grid)) == is_one_reversed
+  claim if sentences_of(found, grid, labels) returns sentences {
     says_yet(sentences) == is_one_reversed
       and says_both_are_true(sentences) == (is_one_reversed and not is_one_not)
   }
@@ -218,11 +232,14 @@ pub proof fn words_tell_chance_from_bias(grid: Grid, lens: Lens, labels: Labels)
   spec found = compare(grid, lens)
   spec is_backwards = lens == :selection and is_reversed(grid, :surveyed)
 
-  claim headline(found).starts_with("By chance") == (is_backwards and not is_biased(grid))
-  claim if sentences_of(found, labels) returns sentences {
+  claim headline(found, grid).starts_with("By chance") == (is_backwards and not is_biased(grid))
+  claim if sentences_of(found, grid, labels) returns sentences {
     blames_chance(sentences) == (is_backwards and not is_biased(grid))
       and blames_who_got_counted(sentences) == (is_backwards and is_biased(grid))
   }
+
+  chance_is_any_reversal_without_bias(grid, lens)
+  words_announce_only_real_reversals(grid, lens, labels)
 }
 
 // The harm would be to tell readers of a bias that nobody painted. Empty cells may have any share.
@@ -231,6 +248,11 @@ pub proof fn an_even_survey_is_never_called_biased(grid: Grid, reach: Reach, lab
 
   spec found = compare(grid, :selection)
 
-  claim headline(found) != "The survey gets the trend backwards"
-  claim if sentences_of(found, labels) returns sentences { not blames_who_got_counted(sentences) }
+  claim headline(found, grid) != "The survey gets the trend backwards"
+  claim if sentences_of(found, grid, labels) returns sentences {
+    not blames_who_got_counted(sentences)
+  }
+
+  an_even_survey_is_not_biased(grid, reach)
+  words_tell_chance_from_bias(grid, :selection, labels)
 }

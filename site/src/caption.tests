@@ -1,10 +1,11 @@
+import ./examples { Example }
 import ./grid { Group, Reach, Spot }
-import ./helpers { Person, misleading_survey, person, study_of, two_rising_groups }
+import ./helpers { Person, four_in_a_row, misleading_survey, person, study_of, two_rising_groups }
 
 fn told(people: [Person], lens: Lens) -> (Text, Text) {
   study = study_of(people)
   found = compare(study.grid, lens)
-  (headline(found), caption(found, study.labels))
+  (headline(found, study.grid), caption(found, study.grid, study.labels))
 }
 
 test "a reversal by grouping" {
@@ -94,7 +95,7 @@ test "each group is named once, in the sentence that says which way it goes" (cr
   people = crowd[..min(crowd.size, 25)]
   if Set.of(people.map(each => each.column)).size < 2 { return }
   study = study_of(people)
-  sentences = sentences_of(compare(study.grid, :grouping), study.labels)
+  sentences = sentences_of(compare(study.grid, :grouping), study.grid, study.labels)
   for group in Group.all {
     members = people.filter(each => each.group == group)
     sign = plain_sign(members)
@@ -125,16 +126,6 @@ test "a survey that agrees with everyone is reported without a “yet”" {
         + "The survey reached 2 of them and missed 1. "
         + "Among the surveyed, those with higher study hours tend to have higher grades (+1.3 points per hour).",
     )
-}
-
-// Everyone rises, and the two on the right, who are the ones surveyed, fall.
-fn four_in_a_row(left: Reach, right: Reach) -> List<Person> {
-  [
-    person(0, 0, reach: left),
-    person(1, 0, reach: left),
-    person(2, 4, reach: right),
-    person(3, 2, reach: right),
-  ]
 }
 
 test "a reversal that only the rounding makes is put down to chance" {
@@ -176,4 +167,24 @@ test "a survey's reversal is put down to chance just when the exact shares give 
   expect title.starts_with("By chance") == (is_backwards and not is_bias)
   expect text.ends_with("down to chance.") == (is_backwards and not is_bias)
   expect text.ends_with("who got counted.") == is_bias
+}
+
+test "it's chance too when the exact shares give a flat trend" {
+  // The first person isn't reached, which leaves two who fall. With a quarter of them, it's level.
+  people = [
+    person(0, 0, reach: :quarter),
+    person(1, 4, reach: :full),
+    person(2, 2, reach: :full),
+    person(11, 11),
+  ]
+  expect exact_sign(people, study_of(people).grid) == 0
+  expect told(people, :selection).0 == "By chance, the survey gets the trend backwards"
+}
+
+test "no example is put down to chance" {
+  (study, lens) = (each(Example.all).study(), each(Lens.all))
+  found = compare(study.grid, lens)
+  expect not (headline(found, study.grid) + caption(found, study.grid, study.labels)).contains(
+    "chance"
+  )
 }

@@ -1,6 +1,9 @@
 // Compares everyone's trend with the trends of some of them, and says whether one is reversed.
-import ./grid { Grid, Who, nobody_is_anywhere, totals_add_up }
-import ./trend { Trend, exact_shares, fit, has_variation, points_of, rise_of, run_needs_variation, run_of }
+import ./grid { Grid, Reach, Who, nobody_is_anywhere, totals_add_up }
+import ./trend {
+  Trend, exact_shares, fit, has_variation, points_of, rise_of, run_needs_variation, run_of,
+  scaling_scales_the_rise,
+}
 
 // The two ways in which a part of the population can tell a different story from the whole.
 pub table Lens | label: Str {
@@ -104,6 +107,17 @@ pub fn Comparison.verdict(self) -> Verdict {
   if @parts.any(part => @reverses(part)) { :partly_reversed } else { :not_reversed }
 }
 
+// Whether this is a survey's reversal that only the rounding of shares has made. `compare` leaves
+// it to be asked, since the search for cells makes hundreds of comparisons and never needs it.
+pub fn Comparison.is_by_chance(self, grid: Grid) -> Bool {
+  claim if result { @lens == :selection and @verdict().is_reversal }
+  claim never panics
+
+  @lens == :selection
+    and @verdict().is_reversal
+    and not are_opposite(@overall.trend, fit(exact_shares(grid)))
+}
+
 // The lens to look through first, which is one that shows a reversal if either does.
 pub fn telling_lens(grid: Grid) -> Lens {
   Lens.all.first_where(lens => compare(grid, lens).verdict().is_reversal) else :grouping
@@ -183,6 +197,21 @@ pub proof fn missing_nobody_reverses_nothing(grid: Grid) {
   totals_add_up(grid)
   nobody_is_anywhere(grid, :missed)
   prove points_of(grid, :surveyed) == points_of(grid, :everyone)
+}
+
+pub proof fn chance_is_any_reversal_without_bias(grid: Grid, lens: Lens) {
+  claim compare(grid, lens).is_by_chance(grid)
+    == (lens == :selection and is_reversed(grid, :surveyed) and not is_biased(grid))
+
+  reversals_are_real(grid, lens)
+  run_needs_variation(exact_shares(grid))
+}
+
+pub proof fn an_even_survey_is_not_biased(grid: Grid, reach: Reach) {
+  require every cell in grid.cells { cell.size() == 0 or cell.reach == reach }
+  claim not is_biased(grid)
+
+  scaling_scales_the_rise(points_of(grid, :everyone), exact_shares(grid), reach.quarters)
 }
 
 // The headline's "2 of the 4 groups" counts these, and so do the lines that are drawn.

@@ -31,12 +31,12 @@ pub fn figure_of(study: Study, lens: Lens) -> Figure {
   claim line_count(result.picture)
     == (if has_trend(study.grid, :everyone) { 1 } else { 0 })
       + lens.parts().count(who => has_trend(study.grid, who))
-  claim result.headline == headline(compare(study.grid, lens))
-  claim result.caption == caption(compare(study.grid, lens), study.labels)
+  claim result.headline == headline(compare(study.grid, lens), study.grid)
+  claim result.caption == caption(compare(study.grid, lens), study.grid, study.labels)
 
   found = compare(study.grid, lens)
   proof parts_are_counted_once(study.grid, lens)
-  (title, text) = (headline(found), caption(found, study.labels))
+  (title, text) = (headline(found, study.grid), caption(found, study.grid, study.labels))
   var words = [
     Label {
       text: title,

@@ -1,5 +1,6 @@
 import test_tabs { becomes_true, css, open_tab }
-import ./page_helpers { dab, open_example, text_of }
+import ./helpers { four_in_a_row, unit_study }
+import ./page_helpers { dab, open_example, open_file, text_of, trend_rows }
 
 with test_tabs
 
@@ -34,6 +35,26 @@ test "the copied caption says that the data is made up" {
   expect tab.copied()
     == "The survey gets the trend backwards. {text_of(tab, "#caption")} (Made-up data, for illustration.)"
   expect tab.is_visible("The caption is copied.")
+}
+
+test "a reversal by chance is called that on the page, in the figure and in the exports" {
+  tab = open_tab("/")
+  open_file(tab, unit_study(four_in_a_row(:half, :half)))
+  expect text_of(tab, "[data-lens=selection]") == "Selection Reversed"
+  expect trend_rows(tab)[0] == "Everyone 4 +1.0"
+    and trend_rows(tab)[2] == "Surveyed 2 reversed −2.0"
+  expect tab.count(css(".culprits tbody tr")) == 1
+
+  (title, text) = (text_of(tab, "#headline"), text_of(tab, "#caption"))
+  expect title == "By chance, the survey gets the trend backwards"
+  expect text.ends_with(
+    "(−2.0 points per hour). Both are true, but the difference is down to chance."
+  )
+  expect tab.texts(css("#figure text")).join(" ").contains("{title} {text}")
+  for button in ["Copy caption", "Download SVG"] { tab.click(button) }
+
+  expect tab.copied() == "{title}. {text} (Made-up data, for illustration.)"
+  expect tab.downloads()[0].text().contains("<title>{title}</title>\n<desc>{text}</desc>")
 }
 
 test "an empty grid can't be exported" {

@@ -18,8 +18,8 @@ pub view Findings() {
       view label(lens) { <LensLabel lens={lens}/> }
     </tabs.Tabs>
     <tabs.Panel id="lens">
-      <h2 id="headline" aria-live="polite">{headline(editor.found)}</h2>
-      <p id="caption">{caption(editor.found, editor.shown.labels)}</p>
+      <h2 id="headline" aria-live="polite">{headline(editor.found, editor.shown.grid)}</h2>
+      <p id="caption">{caption(editor.found, editor.shown.grid, editor.shown.labels)}</p>
       <TrendTable study={editor.shown}/>
       if editor.blamed is some(blame) {
         <CulpritList blame={blame} lens={editor.lens} labels={editor.shown.labels}/>

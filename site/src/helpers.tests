@@ -29,6 +29,16 @@ pub fn misleading_survey() -> List<Person> {
   [person(0, 0), person(5, 6, reach: :full), person(6, 5, reach: :full), person(11, 11)]
 }
 
+// Everyone rises, and the two on the right, who are the ones surveyed, fall.
+pub fn four_in_a_row(left: Reach, right: Reach) -> List<Person> {
+  [
+    person(0, 0, reach: left),
+    person(1, 0, reach: left),
+    person(2, 4, reach: right),
+    person(3, 2, reach: right),
+  ]
+}
+
 // A row per column is 2.5 points per hour.
 pub fn study_of(people: [Person]) -> Study {
   labels = Labels {

@@ -73,6 +73,10 @@ pub spec fn Trend.fits_a_grid(self) -> Bool {
 pub fn Sums.trend(self) -> Trend? {
   claim if @fit_a_grid() and result is some(trend) { trend.fits_a_grid() }
 
+  prove if @fit_a_grid() {
+    0 <= @people * @xy <= largest_product and 0 <= @x * @y <= largest_product
+  }
+
   run = @people * @xx - @x * @x
   if run <= 0 { return none }
   Trend { rise: @people * @xy - @x * @y, run, sums: self }
@@ -84,7 +88,9 @@ pub fn fit(points: [Point]) -> Trend? {
 
   proof sums_match_pairs(points)
   proof run_needs_variation(points)
-  Sums.of(points).trend()
+  sums = Sums.of(points)
+  prove if points.size <= cell_count { sums.fit_a_grid() }
+  sums.trend()
 }
 
 pub type Direction = rising | falling | flat
@@ -217,4 +223,44 @@ proof fn pairs_with(points: [Point], x: Index, y: Index) {
 pub proof fn run_needs_variation(points: [Point]) {
   claim if has_variation(points) { run_of(points) > 0 } else { run_of(points) == 0 }
   claim if not has_variation(points) { rise_of(points) == 0 }
+
+  last = points.last() else return
+  others = points[..points.size - 1]
+  run_needs_variation(others)
+  spec apart = others.sum(p => p.people * (p.x - last.x) * (p.x - last.x))
+  prove apart >= 0 and (apart > 0) == others.any(p => p.people > 0 and p.x != last.x)
+  prove has_variation(points) == (has_variation(others) or (last.people > 0 and apart > 0))
+}
+
+// The same points, with `factor` times the people at each.
+pub spec fn is_scaled(points: [Point], scaled: [Point], factor: Int) -> Bool {
+  scaled.size == points.size and every i, p in points {
+    scaled[i].x == p.x and scaled[i].y == p.y and scaled[i].people == factor * p.people
+  }
+}
+
+pub proof fn scaling_scales_the_rise(points: [Point], scaled: [Point], factor: Int) {
+  require is_scaled(points, scaled, factor)
+  claim rise_of(scaled) == factor * factor * rise_of(points)
+
+  last = points.last() else return
+  (others, scaled_others) = (points[..points.size - 1], scaled[..scaled.size - 1])
+  scaling_scales_the_rise(others, scaled_others, factor)
+  scaling_scales_the_pairs(others, scaled_others, factor, last.x, last.y)
+}
+
+proof fn scaling_scales_the_pairs(
+  points: [Point],
+  scaled: [Point],
+  factor: Int,
+  x: Index,
+  y: Index,
+) {
+  require is_scaled(points, scaled, factor)
+  claim scaled.sum(p => p.people * (p.x - x) * (p.y - y))
+    == factor * points.sum(p => p.people * (p.x - x) * (p.y - y))
+
+  if points.size > 0 {
+    scaling_scales_the_pairs(points[..points.size - 1], scaled[..scaled.size - 1], factor, x, y)
+  }
 }
