@@ -1,7 +1,7 @@
 import json
-import test_tabs { css, open_tab }
+import test_tabs { css, open_blank_tab, open_tab }
 import ./grid { Cell, Grid, cell_count }
-import ./helpers { study_of, two_rising_groups }
+import ./helpers { study_of, the_pair, two_rising_groups }
 import ./study { Study }
 import ./page_helpers { dab, drag, marks_of, open_example, point_at_cell, text_of, trend_rows }
 
@@ -122,4 +122,18 @@ test "the fullest grid can be drawn and painted" {
 test "clicking and typing at random breaks nothing" {
   set_time_limit(2m)
   open_tab("/").run_random_steps(60)
+}
+
+test "a saved study that can't be read is reported, and its text can be downloaded after painting" {
+  damaged = json.encode(the_pair()).replace("[9,0,0,0]", "[26,0,0,0]")
+  tab = open_blank_tab()
+  tab.store(:local, "study", damaged)
+  tab.visit("/")
+  expect trend_rows(tab)[0] == "Everyone 450 −2.8"
+  expect tab.is_visible("The saved study couldn’t be read.")
+
+  dab(tab, 0, 0)
+  expect marks_of(tab, "first") == 155 and tab.is_visible("The saved study couldn’t be read.")
+  tab.click("Download its text")
+  expect tab.downloads().map(file => file.body) == [damaged.bytes.list()]
 }
