@@ -1,0 +1,1 @@
+// Says that something saved couldn't be read.

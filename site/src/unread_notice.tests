@@ -1,0 +1,74 @@
+import test_tabs { BrowserTab, css, open_tab }
+import ./helpers { person, study_of, the_pair }
+import ./page_helpers { open_file }
+
+with test_tabs
+
+table Saved | key: Str  | notice: Str {
+  study     | "study"   | "The saved study couldn’t be read."
+  earlier   | "earlier" | "The earlier studies couldn’t be read."
+}
+
+type Arrival = before_loading | heard | unheard
+
+fn damaged_texts(good: Str) -> List<Text> {
+  [
+    "",
+    good[..good.size - 9].text(),
+    good.replace("[9,0,0,0]", "[26,0,0,0]"),
+    good.replace(`"step":1`, `"step":-1`),
+    "\u{FEFF} \"Größe\" 📈\r\n\t<b>\n",
+  ]
+}
+
+fn notices(tab: BrowserTab) -> List<Text> { tab.texts(css(".unread p")) }
+
+test "any saved text that can't be read is offered unchanged, until its notice is dismissed" {
+  set_time_limit(2m)
+  (saved, arrival) = (each(Saved.all), each(Arrival.all))
+  tab = open_tab("/")
+  open_file(tab, the_pair())
+  tab.click("Clear grid")
+
+  open_file(tab, the_pair())
+  for i, text in damaged_texts(tab.stored(:local, saved.key) else panic("nothing was saved")) {
+    expect notices(tab) == []
+    tab.store(:local, saved.key, text, is_heard: arrival == :heard)
+    if arrival == :before_loading { tab.reload() }
+    if arrival != :unheard { expect notices(tab) == [saved.notice] }
+
+    // This saves over both the study and the list.
+    open_file(tab, study_of([person(i, 0)]))
+    expect tab.stored(:local, saved.key) != text and notices(tab) == [saved.notice]
+    tab.reload()
+    expect notices(tab) == [saved.notice]
+    tab.click("Download its text")
+    expect tab.downloads()[i].body == text.bytes
+
+    tab.click("Dismiss")
+    expect notices(tab) == []
+    tab.reload()
+  }
+}
+
+test "a notice that's dismissed before any change stays away" {
+  tab = open_tab("/")
+  tab.store(:local, "study", "?")
+  tab.click("Dismiss")
+  tab.reload()
+  expect notices(tab) == []
+  tab.click("Clear grid")
+  tab.reload()
+  expect notices(tab) == []
+}
+
+test "with no room to save, the notice outlasts a change, and can still be dismissed" {
+  tab = open_tab("/")
+  tab.store(:local, "study", "?")
+  tab.set_storage_full(true)
+  tab.click("Clear grid")
+  tab.click("Download its text")
+  expect tab.downloads()[0].text() == "?"
+  tab.click(css(".unread button", text: "Dismiss"))
+  expect notices(tab) == []
+}
