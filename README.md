@@ -8,9 +8,8 @@ It's written in Stet, whose pages are experimental. It has only been tried in Ch
     stet prove
     stet release        # writes the site to site/dist
 
-## Questions for the owner
-1. **Should the oldest of ten earlier studies stay listed when it's chosen?** If the study that it replaces is new to the list, there are eleven, and one has to go. The chosen one does, since it's open, and any other would be lost before ten had been kept after it. It's listed again when it's next replaced.
-2. **Should the page say when the browser's saved study can't be read?** It shows the first example without a word. At the next change, the unread text is moved to the key "study.unread", which the page has no way to open.
+## A question for the owner
+**Should the oldest of ten earlier studies stay listed when it's chosen?** If the study that it replaces is new to the list, there are eleven, and one has to go. The chosen one does, since it's open, and any other would be lost before ten had been kept after it. It's listed again when it's next replaced.
 
 ## Using it
 - Start from one of the **Examples**, or **Clear grid**. **Names and scales** makes the study your own.
@@ -20,6 +19,7 @@ It's written in Stet, whose pages are experimental. It has only been tried in Ch
 - Under **Show your readers**, download the figure as a PNG or an SVG, or copy its caption. Each says that the data is made up.
 - The study is kept in the browser, and can be saved to a file. Undo goes back 200 changes, until the page is reloaded or another tab changes the study. A tab that slept through such a change refuses its own next one, says so, and catches up.
 - When an example, a file, **Clear grid** or an earlier study replaces the open one, that goes to the top of **Earlier studies**, unless nobody is on its grid or it's an untouched example. All tabs share the newest ten. If the browser has no room, the study is replaced all the same, and the page says that it couldn't be kept.
+- If the saved study can't be read, the page opens on the first example, says so, and offers the text as a download. The notice outlasts painting and reloads, until it's dismissed. A list of earlier studies that can't be read gets one too.
 
 ## The rules, and what's proved
 These are proved for every grid. No claim says what a view draws, so each proof stops at the numbers, words or shapes that a view is given.

@@ -7,6 +7,7 @@ import ./figure_panel { FigurePanel }
 import ./findings { Findings }
 import ./menu_bar { MenuBar }
 import ./toolbox { Toolbox }
+import ./unread_notice { UnreadNotices }
 
 view Page() {
   <main class="page light" on.keydown={commands.take_key(event)}>
@@ -19,6 +20,7 @@ view Page() {
       </hgroup>
       <MenuBar/>
     </header>
+    <UnreadNotices/>
     <div class="workbench">
       <Toolbox/>
       <section class="sheet easel"><Board/></section>

@@ -158,6 +158,16 @@ test "a study that there's no room for isn't listed, and costs the list nothing"
   expect counts_in(tab) == [11, 36]
 }
 
+test "a study isn't taken to be kept in a list that's been damaged meanwhile" {
+  tab = open_tab("/")
+  open_file(tab, the_pair())
+  for button in ["Clear grid", "Undo"] { tab.click(button) }
+
+  tab.store(:local, "earlier", "?")
+  tab.click("Clear grid")
+  expect tab.is_visible(not_kept)
+}
+
 test "the menu fits a phone, with the longest names" {
   var study = the_pair()
   (study.labels.across.name, study.labels.up.name) = ("W".repeat(32), "M".repeat(32))

@@ -11,20 +11,26 @@ import ./examples { Example }
 import ./grid { Cell, Grid, Reach, Spot }
 import ./study { Labels, Study }
 
+pub const study_key = "study"
+pub const earlier_key = "earlier"
+
 const first_study = Example.grades.study()
 
 // A stroke is painted on a copy of the grid, so that it's kept or dropped as a whole. `spot` is
 // none while the pointer is off the grid.
 data Stroke { pointer: Int, brush: Brush, grid: Grid, spot: Spot? = none }
 
-live saved = storage.slot("study", first_study, on.outside_change: forget_history())
+live saved = storage.slot(study_key, first_study, on.outside_change: forget_history())
 
 // The study without the stroke that's under way.
 pub live finished = @saved.value
 
 // `keep` says for itself when a study doesn't fit.
-live kept = storage.slot("earlier", List<Study>(), shows_notice: false)
+live kept = storage.slot(earlier_key, List<Study>(), shows_notice: false)
 pub live earlier_studies = @kept.value
+
+pub live is_study_unreadable = @saved.is_unreadable
+pub live is_earlier_unreadable = @kept.is_unreadable
 
 var history = undo.History<Study>.new(max_steps: 200)
 var stroke: Stroke? = none
@@ -99,7 +105,9 @@ fn start_over(next: Study) -> ignorable Bool {
 
 fn keep(study: Study) {
   before = @kept.change(it => replace(edit it, with_newest(it, study)))
-  if not @kept.has_failed { return }
+
+  // A list that's been damaged since it was read stays so, if the study was on top of it already.
+  if not @kept.has_failed and not @kept.is_unreadable { return }
 
   // A slot holds on to a change that it couldn't save. It would list a study that a reload loses,
   // and would stop following the other tabs.

@@ -15,8 +15,8 @@ fn damaged_texts(good: Str) -> List<Text> {
   [
     "",
     good[..good.size - 9].text(),
-    good.replace("[9,0,0,0]", "[26,0,0,0]"),
-    good.replace(`"step":1`, `"step":-1`),
+    good.replace("[0,0,0,0]", "[26,0,0,0]"),
+    good.replace(`"step":`, `"step":-`),
     "\u{FEFF} \"Größe\" 📈\r\n\t<b>\n",
   ]
 }
@@ -28,9 +28,7 @@ test "any saved text that can't be read is offered unchanged, until its notice i
   (saved, arrival) = (each(Saved.all), each(Arrival.all))
   tab = open_tab("/")
   open_file(tab, the_pair())
-  tab.click("Clear grid")
-
-  open_file(tab, the_pair())
+  open_file(tab, study_of([person(11, 11)]))
   for i, text in damaged_texts(tab.stored(:local, saved.key) else panic("nothing was saved")) {
     expect notices(tab) == []
     tab.store(:local, saved.key, text, is_heard: arrival == :heard)
