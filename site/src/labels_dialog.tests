@@ -1,7 +1,7 @@
 import json
 import test_tabs { BrowserTab, css, open_tab }
-import ./helpers { study_of, two_rising_groups }
-import ./page_helpers { text_of, trend_rows }
+import ./helpers { study_of, the_pair, two_rising_groups }
+import ./page_helpers { open_file, text_of, trend_rows }
 
 with test_tabs
 
@@ -85,4 +85,33 @@ test "a stray click beside the form keeps what was typed, and Escape still cance
   expect tab.count(css("dialog")) == 1 and tab.value("Group 1") == "Half typ"
   tab.press("escape")
   expect tab.count(css("dialog")) == 0 and tab.is_disabled("Undo")
+}
+
+fn messages(tab: BrowserTab) -> List<Text> { tab.texts(css("dialog .field-error")) }
+
+test "a group's name that's taken is refused, with the reason, and the typing is kept" {
+  tab = open_form()
+  tab.type("Group 1", "North")
+  tab.type("Group 2", " north ")
+  tab.click("Save")
+  expect messages(tab) == ["Group 1 has this name already."]
+  expect (tab.value("Group 1"), tab.value("Group 2")) == ("North", " north ")
+
+  tab.type("Group 2", "SURVEYED")
+  tab.click("Save")
+  expect messages(tab) == ["The page has its own “Surveyed”, so choose another name."]
+  expect tab.value("Group 2") == "SURVEYED" and tab.stored(:local, "study") is none
+
+  tab.type("Group 2", "South")
+  tab.click("Save")
+  expect text_of(tab, "#caption").contains("“North” (+3.3), “South” (+3.6)")
+}
+
+test "a study that was saved with such names still opens, from a file or from the browser" {
+  var study = the_pair()
+  study.labels.groups = ["North", "North", "Missed", "Drama"]
+  tab = open_tab("/")
+  open_file(tab, study)
+  tab.reload()
+  expect trend_rows(tab)[1..3] == ["North 18 reversed +1.0", "North 18 reversed +1.0"]
 }
