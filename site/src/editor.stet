@@ -127,7 +127,11 @@ pub fn clear_grid() { start_over(Study { ..@finished, grid: Grid.empty() }) }
 
 pub fn replace_grid(grid: Grid) { replace_study(Study { ..@finished, grid }) }
 
-pub fn replace_labels(labels: Labels) -> Bool { replace_study(Study { ..@finished, labels }) }
+pub fn replace_labels(labels: Labels) -> Bool {
+  proved require labels.tell_groups_apart()
+
+  replace_study(Study { ..@finished, labels })
+}
 
 pub fn survey_everywhere(reach: Reach) {
   replace_grid(Grid { cells: @finished.grid.cells.map(cell => Cell { ..cell, reach }) })

@@ -1,5 +1,6 @@
 // A study is a painted grid, with the words and scales that say what it's about.
 import json { Json }
+import unicode
 import ./grid { Grid, Group, Who }
 
 pub type Amount = Decimal(2)
@@ -40,6 +41,16 @@ pub fn Labels.name_of(self, who: Who) -> Text {
     :group(group) => @group(group)
     :surveyed => "Surveyed"
     :missed => "Missed"
+  }
+}
+
+// A reader can tell each group by its name, whatever its capitals and outer spaces. The type
+// doesn't ask for this, since studies have been saved without it.
+pub spec fn Labels.tell_groups_apart(self) -> Bool {
+  every group: Group {
+    every other: Who {
+      other == :group(group) or unicode.name_key(@name_of(other)) != unicode.name_key(@group(group))
+    }
   }
 }
 
