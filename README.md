@@ -48,6 +48,8 @@ These are proved for every grid. No claim says what a view draws, so each proof 
 
 **It takes ten others to push a study off the list of earlier ones.** A study that's kept goes first, and is listed once. Each of the rest falls by one place at most, and not at all if that study was above it already. Which studies are kept, and that the browser stores the list, are only tested. (earlier.stet)
 
+**The form never saves two groups with one name,** or a group named Everyone, Surveyed or Missed, whatever their capitals and outer spaces. Its check objects to no other names. Stet's `unicode.name_key` says which names are the same. A study that was saved with such names still opens, and has to be given others when its form is next saved. (study.stet, editor.stet)
+
 **The sums behind a trend can't overflow,** in a comparison, in the search or in the test for faintness. The code that writes and draws the results isn't proved free of panics, so its claims are about the calls that return.
 
 These are checked at run time: a study that comes from a file or from the browser's storage has 144 cells, counts from 0 to 25, and valid names and scales, or else it's refused. The form checks names and scales in the same way.

@@ -4,7 +4,7 @@ import editing { Draft }
 import form_state
 import widgets/dialog
 import ./editor
-import ./grid { Group, side }
+import ./grid { Group, Who, side }
 import ./study { Labels, Measure }
 import ./swatches { GroupSwatch }
 import ./wording { amount_text }
@@ -12,8 +12,13 @@ import ./wording { amount_text }
 pub view LabelsDialog(on.close) {
   var draft = Draft.of(editor.finished.labels)
 
-  fn save(labels: calls.Edit<Labels>) {
-    if editor.replace_labels(form_state.typed(labels).trimmed()) { on.close() }
+  fn save(typed: calls.Edit<Labels>) {
+    labels = form_state.typed(typed).trimmed()
+    if labels.name_clash() is some((group, other)) {
+      fail calls.invalid(why_taken(labels, other), field: "groups[{Int(group)}]")
+    }
+
+    if editor.replace_labels(labels) { on.close() }
   }
 
   // This kind of dialog ignores a click outside, which would throw away what was typed.
@@ -44,6 +49,13 @@ pub view LabelsDialog(on.close) {
       </footer>
     </form>
   </dialog.AlertDialog>
+}
+
+fn why_taken(labels: Labels, by: Who) -> Text {
+  match by {
+    :group(group) => "Group {Int(group) + 1} has this name already."
+    else => "The page has its own “{labels.name_of(by)}”, so choose another name."
+  }
 }
 
 view MeasureFields(title: Str, edit measure: Draft<Measure>) {

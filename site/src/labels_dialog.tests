@@ -115,3 +115,13 @@ test "a study that was saved with such names still opens, from a file or from th
   tab.reload()
   expect trend_rows(tab)[1..3] == ["North 18 reversed +1.0", "North 18 reversed +1.0"]
 }
+
+test "a shared name can be mended at either group" {
+  tab = open_form()
+  tab.type("Group 1", "Hard course")
+  tab.press("enter")
+  expect messages(tab) == ["Group 1 has this name already."] and tab.is_focused("Group 3")
+  tab.type("Group 1", "Soft course")
+  tab.click("Save")
+  expect tab.count(css("dialog")) == 0 and trend_rows(tab)[1].starts_with("Soft course")
+}

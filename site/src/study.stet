@@ -54,5 +54,25 @@ pub spec fn Labels.tell_groups_apart(self) -> Bool {
   }
 }
 
+// Finds a group whose name is taken, and who has it. Of two groups, it's the later that's at fault.
+pub fn Labels.name_clash(self) -> (Group, Who)? {
+  claim (result is none) == @tell_groups_apart()
+  claim if result is some((group, other)) {
+    other != :group(group) and unicode.name_key(@name_of(other)) == unicode.name_key(@group(group))
+  }
+
+  var named: List<Who> = [:everyone, :surveyed, :missed]
+  for group in Group.all {
+    key = unicode.name_key(@group(group))
+    if named.first_where(who => unicode.name_key(@name_of(who)) == key) is some(other) {
+      return (group, other)
+    }
+
+    named.push(:group(group))
+  }
+
+  none
+}
+
 pub data Study { labels: Labels, grid: Grid }
 pub Study is Json
