@@ -1,5 +1,5 @@
 import test_tabs { becomes_true, css, open_tab }
-import ./helpers { four_in_a_row, unit_study }
+import ./helpers { four_in_a_row, unit_study, wealthy_pair }
 import ./page_helpers { dab, open_example, open_file, text_of, trend_rows }
 
 with test_tabs
@@ -55,6 +55,19 @@ test "a reversal by chance is called that on the page, in the figure and in the 
 
   expect tab.copied() == "{title}. {text} (Made-up data, for illustration.)"
   expect tab.downloads()[0].text().contains("<title>{title}</title>\n<desc>{text}</desc>")
+}
+
+test "axes in the millions are shortened, on the grid and in the exports" {
+  tab = open_tab("/")
+  open_file(tab, wealthy_pair())
+
+  // The two axes' numbers are drawn in turn.
+  numbers = "0 1M 500k 3M 1M 5M 1.5M 7M 2M 9M 2.5M 11M 3M 13M"
+  expect tab.texts(css("#board text[font-size='13']"))[..14].join(" ") == numbers
+  tab.click("Download SVG")
+  lines = tab.downloads()[0].text().lines().filter(line => line.contains(`font-size="13"`))
+  words = lines.map(line => (line.cut('>').1 else "").cut('<').0.text())
+  expect words[..28].join(" ") == "{numbers} {numbers}"
 }
 
 test "an empty grid can't be exported" {

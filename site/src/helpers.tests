@@ -65,6 +65,19 @@ pub fn the_pair() -> Study {
   unit_study(two_rising_groups().flat_map(each => List.filled(9, Person { ..each, reach: :half })))
 }
 
+// The pair, with long one-word measures that run into the millions.
+pub fn wealthy_pair() -> Study {
+  var study = the_pair()
+  study.labels.across = Measure { name: "Haushaltsnettoeinkommensklasse", start: 0, step: 250_000 }
+  study.labels.up = Measure {
+    name: "Eigentumswohnungskaufpreis",
+    start: 1_000_000,
+    step: 1_000_000,
+  }
+
+  study
+}
+
 // Where each mark of an outline is. A mark is written as "M12.5 30.0m…".
 pub fn middles_of(outline: Str) -> List<(F64, F64)> {
   outline.split('M').list()[1..].map(mark => {
