@@ -72,6 +72,7 @@ The rest is only tested:
 ## Limits
 - A share that isn't whole is rounded up or down by where the cell is, and the errors can pile up. "One in four" never reaches someone who's alone in the first, third or any other odd column. With few people, rounding alone can reverse a survey, which is what the page calls chance.
 - "Most responsible" needn't mean the fewest cells. Every cell that's blamed is needed, but a different, smaller set may exist. The first example blames 30 cells, where another choice needs 24. The search favors the cells of a small, steep group, and may end a reversal by leaving that group without a trend.
+- All of an axis's numbers have one size, at which the widest fits. They're shortened, as in 50k and 1.25M, only if they're all whole thousands and one is 100,000 or more in size. Other long numbers, such as 1,000,500, still shrink and can be hard to read. So does 12.125M, though only by a quarter. Numbers elsewhere are written in full.
 
 ## The code
 It's all in site/src, with the tests beside the code.

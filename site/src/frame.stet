@@ -1,12 +1,14 @@
 // Where a chart's grid lies in a picture, and its ruling and axes.
 import ./grid { Spot, side }
-import ./shapes { Area, Label, Picture, Shape, point }
-import ./study { Labels }
-import ./wording { amount_text, capitalized }
+import ./shapes { Area, Label, Picture, Shape, point, text_width }
+import ./study { Labels, Measure }
+import ./wording { axis_texts, capitalized }
 
 // The room that the axes need, to the left of the grid and below it.
 pub const left_margin = 68.0
 pub const bottom_margin = 50.0
+
+const numbered_edges: List<Int> = List.filled_by(side / 2 + 1, i => 2 * i)
 
 // `cell` is the length of a cell's side.
 pub data Frame { left: F64, top: F64, cell: F64 }
@@ -46,28 +48,27 @@ pub fn Frame.axes(self, labels: Labels) -> Picture {
   var picture = Picture { shapes: [@ruling()] }
   (middle_x, middle_y) = (@left + @length() / 2.0, @top + @length() / 2.0)
   bottom = @top + @length()
-  for edge in 0..=side by 2 {
+  (across, up) = (numbers_of(labels.across), numbers_of(labels.up))
+  for i, edge in numbered_edges {
     place = F64(edge) - 0.5
-    across = Label {
-      text: amount_text(labels.across.edge(edge)),
-      x: @x_of(place),
-      y: bottom + 19.0,
-    }
-
-    up = Label {
-      text: amount_text(labels.up.edge(edge)),
-      x: @left - 7.0,
-      y: @y_of(place) + 4.0,
-      anchor: :end,
-    }
-
-    picture.labels.extend([across.fitted(40.0), up.fitted(40.0)])
+    picture.labels.extend([
+      Label { ..across[i], x: @x_of(place), y: bottom + 19.0 },
+      Label { ..up[i], x: @left - 7.0, y: @y_of(place) + 4.0, anchor: :end },
+    ])
   }
 
   across_title = axis_title(labels.across.name, middle_x, bottom + 42.0)
   up_title = Label { ..axis_title(labels.up.name, @left - 53.0, middle_y), is_sideways: true }
   picture.labels.extend([across_title.fitted(@length()), up_title.fitted(@length())])
   picture
+}
+
+// An axis's numbers, yet to be placed. They all have the size at which the widest fits.
+fn numbers_of(measure: Measure) -> List<Label> {
+  texts = axis_texts(numbered_edges.map(edge => measure.edge(edge)))
+  widest = texts.max_by(text => text_width(text, 1.0)) else panic("an axis has no numbers")
+  fitted = Label { text: widest, x: 0.0, y: 0.0 }.fitted(40.0)
+  texts.map(text => Label { ..fitted, text })
 }
 
 fn axis_title(name: Str, x: F64, y: F64) -> Label {

@@ -1,6 +1,5 @@
 import ./helpers { study_of }
-import ./shapes { text_width }
-import ./study { Amount, Measure, Start, Step }
+import ./study { Amount, Start, Step }
 
 const small = Frame { left: 100.0, top: 20.0, cell: 10.0 }
 

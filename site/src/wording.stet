@@ -29,6 +29,29 @@ pub fn amount_text(amount: Amount) -> Text {
   "{sign}{(hundredths / 100).with_commas()}{fraction}"
 }
 
+// The numbers along one axis. If they're all whole thousands and one is large, they're shortened.
+pub fn axis_texts(amounts: [Amount]) -> List<Text> {
+  thousand: Amount = 1_000
+  can_shorten = amounts.all(amount => amount.units % thousand.units == 0)
+    and amounts.any(amount => amount <= -100_000 or amount >= 100_000)
+  amounts.map(amount => if can_shorten { thousands_text(amount.units / thousand.units) } else { amount_text(amount) })
+}
+
+// Such as "50k" or "−1.25M". Nothing is rounded.
+fn thousands_text(thousands: Int) -> Text {
+  if thousands == 0 { return "0" }
+  (sign, size) = (if thousands < 0 { "−" } else { "" }, thousands.abs())
+  if size < 1_000 { return "{sign}{size}k" }
+  fraction = match size % 1_000 {
+    0 => ""
+    part if part % 100 == 0 => ".{part / 100}"
+    part if part % 10 == 0 => ".{(part / 10).zero_pad(2)}"
+    part => ".{part.zero_pad(3)}"
+  }
+
+  "{sign}{size / 1_000}{fraction}M"
+}
+
 // The values that a column or a row stands for, such as "40 to 45".
 pub fn band_text(measure: Measure, index: Int) -> Text {
   "{amount_text(measure.edge(index))} to {amount_text(measure.edge(index + 1))}"
