@@ -1,5 +1,8 @@
 import test_tabs { BrowserTab, css, open_tab }
-import ./page_helpers { open_example, paint, point_at_cell, text_of, trend_rows, wipe_board }
+import ./helpers { wealthy_pair }
+import ./page_helpers {
+  open_example, open_file, paint, point_at_cell, text_of, trend_rows, wipe_board,
+}
 
 with test_tabs
 
@@ -64,4 +67,32 @@ test "the list says whom it counts, and whose slope it gives" {
 test "the listed cells are only called enough when there are no more" {
   expect what_it_takes(5) == "That is enough to end the reversal."
   expect what_it_takes(6) == "With 1 more after these, the reversal ends."
+}
+
+fn expect_all_columns(tab: BrowserTab) {
+  for width in [1280, 360] {
+    tab.resize(width, 800)
+    list = tab.bounding_box(css(".culprits"))
+    expect headings(tab).size == 5 and not tab.overflows_horizontally(css("html"))
+    for cell in tab.bounding_boxes(css(".culprits :is(th, td)")) {
+      expect list.x - 0.5 <= cell.x and cell.x + cell.width <= list.x + list.width + 0.5
+    }
+
+    expect not tab.overflows_horizontally(css(".culprits :is(th, td)"))
+  }
+}
+
+test "all five columns show beside long one-word measures, and their numbers are in full" {
+  tab = open_tab("/")
+  open_file(tab, wealthy_pair())
+  expect tab.texts(css(".culprits td"))[1] == "1,250,000 to 1,500,000"
+  expect_all_columns(tab)
+}
+
+test "two cells are called both" {
+  tab = open_tab("/")
+  open_file(tab, wealthy_pair())
+  expect text_of(tab, ".culprits footer button") == "Leave out both cells"
+  expect [1, 2, 3].map(count => remedy(count, :selection))
+    == ["Survey this cell", "Survey both cells", "Survey all 3 cells"]
 }
