@@ -1,5 +1,6 @@
 import test_tabs { BrowserTab, css, open_tab }
-import ./helpers { wealthy_pair }
+import ./helpers { the_pair, wealthy_pair }
+import ./study { Measure, Start, Step }
 import ./page_helpers {
   open_example, open_file, paint, point_at_cell, text_of, trend_rows, wipe_board,
 }
@@ -95,4 +96,22 @@ test "two cells are called both" {
   expect text_of(tab, ".culprits footer button") == "Leave out both cells"
   expect [1, 2, 3].map(count => remedy(count, :selection))
     == ["Survey this cell", "Survey both cells", "Survey all 3 cells"]
+}
+
+test "all five columns show with any names and scales" {
+  set_time_limit(2m)
+  name = each("x", "W".repeat(32), "所".repeat(32), "years of full-time service")
+  tab = open_tab("/")
+
+  // These give the shortest and longest values, and the steepest and gentlest slopes.
+  scales: List<(Start, Step)> = [(0, 1), (-999_999.99, 0.01), (999_999.99, 999_999.99)]
+  for (across_start, across_step) in scales {
+    for (up_start, up_step) in scales {
+      var study = the_pair()
+      study.labels.across = Measure { name, start: across_start, step: across_step }
+      study.labels.up = Measure { name, start: up_start, step: up_step }
+      open_file(tab, study)
+      expect_all_columns(tab)
+    }
+  }
 }
