@@ -31,7 +31,15 @@ footer button { flex: none }
 .number circle { fill: var(--alarm); stroke: white }
 .number text { fill: white; font: 700 12px Helvetica, Arial, sans-serif; text-anchor: middle }
 
-/* The measures may have long names and large values. */
-.culprits :global(:is(th, td):nth-child(2)),
-.culprits :global(:is(th, td):nth-child(3)),
-.culprits :global(th *) { white-space: normal }
+/* The measures may have long names and large values, and a slope may be large too. */
+.culprits :global(:is(th, td):is(:nth-child(2), :nth-child(3))),
+.culprits :global(th:is(:nth-child(2), :nth-child(3)) *),
+.culprits :global(td:nth-child(5)) { white-space: normal; overflow-wrap: anywhere }
+
+.culprits :global(.compact :is(th, td)) { padding-inline: 0.25rem }
+
+/* Where there's room, these keep a long name from squeezing the numbers beside it until they break. */
+@media (min-width: 22.5rem) {
+  .culprits :global(td:is(:nth-child(2), :nth-child(3))) { min-width: 4.8rem }
+  .culprits :global(td:nth-child(5)) { min-width: 3.8rem }
+}

@@ -43,7 +43,12 @@ fn what_it_takes(count: Int) -> Text {
 }
 
 fn remedy(count: Int, lens: Lens) -> Text {
-  cells = if count == 1 { "this cell" } else { "all {count} cells" }
+  cells = match count {
+    1 => "this cell"
+    2 => "both cells"
+    else => "all {count} cells"
+  }
+
   if lens == :grouping { "Leave out {cells}" } else { "Survey {cells}" }
 }
 

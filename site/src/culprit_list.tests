@@ -71,7 +71,7 @@ test "the listed cells are only called enough when there are no more" {
 }
 
 fn expect_all_columns(tab: BrowserTab) {
-  for width in [1280, 360] {
+  for width in [1280, 360, 320] {
     tab.resize(width, 800)
     list = tab.bounding_box(css(".culprits"))
     expect headings(tab).size == 5 and not tab.overflows_horizontally(css("html"))
@@ -108,6 +108,7 @@ test "all five columns show with any names and scales" {
   for (across_start, across_step) in scales {
     for (up_start, up_step) in scales {
       var study = the_pair()
+      study.labels.slope_unit = name
       study.labels.across = Measure { name, start: across_start, step: across_step }
       study.labels.up = Measure { name, start: up_start, step: up_step }
       open_file(tab, study)

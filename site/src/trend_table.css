@@ -3,4 +3,4 @@
 .reversed { color: var(--alarm); font-weight: 600 }
 .reversed small { color: inherit; font-weight: 400 }
 
-.unit { margin: 0.25rem 0.4rem 0; color: var(--muted-foreground); font-size: 0.8rem; text-align: end }
+.unit { margin: 0.25rem 0.4rem 0; color: var(--muted-foreground); font-size: 0.8rem; text-align: end; overflow-wrap: anywhere }
