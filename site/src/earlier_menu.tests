@@ -4,7 +4,7 @@ import test_tabs { BrowserTab, css, open_tab }
 import ./examples { Example }
 import ./helpers { person, study_of, the_pair }
 import ./page_helpers {
-  board, dab, earlier_studies, marks_of, open_earlier, open_example, open_file, saved_study,
+  board, dab, earlier_studies, marks_of, not_kept, open_earlier, open_example, open_file, saved_study,
   wipe_board,
 }
 import ./study { Study }
@@ -135,9 +135,6 @@ test "a tab keeps what another added to the list, even if it slept through that"
   open_earlier(tab, 1)
   expect study_in(tab) == the_pair()
 }
-
-const not_kept =
-  "The study that was open couldn’t be kept under Earlier studies. Undo brings it back."
 
 test "a study that there's no room for isn't listed, and costs the list nothing" {
   tab = open_tab("/")

@@ -2,7 +2,8 @@ import json
 import test_tabs { BrowserTab, css, open_blank_tab, open_tab }
 import ./helpers { misleading_survey, person, study_of, the_pair, two_rising_groups }
 import ./page_helpers {
-  board, drag, earlier_studies, open_earlier, open_example, open_file, saved_study, trend_rows,
+  board, drag, earlier_studies, marks_of, not_kept, open_earlier, open_example, open_file,
+  saved_study, trend_rows,
 }
 
 with test_tabs
@@ -16,6 +17,7 @@ type Change =
   | remedy
   | example
   | file
+  | earlier
   | names
   | undo_button
   | redo_button
@@ -29,6 +31,7 @@ fn make(change: Change, tab: BrowserTab) {
     :remedy => tab.click(css(".culprits footer button"))
     :example => open_example(tab, "Can you flip this one?")
     :file => open_file(tab, study_of(misleading_survey()))
+    :earlier => open_earlier(tab, 1)
     :names => {
       tab.click("Names and scales")
       tab.type("Group 1", "Mine")
@@ -39,18 +42,22 @@ fn make(change: Change, tab: BrowserTab) {
   }
 }
 
-test "whatever this tab does, another tab's work is still saved, or is one Undo away" {
-  set_time_limit(2m)
-  (change, is_heard) = (each(Change.all), each(true, false))
-
-  // This leaves a step to undo, one to redo, and a reversal to remedy.
+// This leaves a step to undo, one to redo, a reversal to remedy and two earlier studies.
+fn ready_for_any_change() -> BrowserTab {
   tab = open_blank_tab()
   tab.store(:local, "study", json.encode(study_of([])))
   tab.visit("/")
+  open_file(tab, the_pair())
   open_file(tab, study_of(two_rising_groups() + [person(0, 7)]))
   tab.click("Clear grid")
   tab.click("Undo")
+  tab
+}
 
+test "whatever this tab does, another tab's work is still saved, or is one Undo away" {
+  set_time_limit(2m)
+  (change, is_heard) = (each(Change.all), each(true, false))
+  tab = ready_for_any_change()
   theirs = json.encode(study_of(two_rising_groups()))
   tab.store(:local, "study", theirs, is_heard: is_heard)
   make(change, tab)
@@ -70,4 +77,29 @@ test "a study that an example replaced is there after a reload, and opens as one
   expect earlier_studies(tab) == ["Study hours and grades 36 pupils"]
   tab.click("Undo")
   expect saved_study(tab) == Example.hiring.study() and tab.is_disabled("Undo")
+}
+
+const not_saved = "Your changes couldn't be saved on this device."
+
+test "whatever the change, the page says so if it couldn't be saved" {
+  set_time_limit(2m)
+  change = each(Change.all)
+  tab = ready_for_any_change()
+  tab.set_storage_full(true)
+  expect not tab.is_visible(not_saved)
+  make(change, tab)
+  expect tab.is_visible(not_saved)
+}
+
+test "with no room, a dab shows but isn't saved, and a cleared study isn't kept but can be undone" {
+  tab = open_tab("/")
+  tab.set_storage_full(true)
+  page_helpers.dab(tab, 0, 0)
+  expect marks_of(tab, "first") == 155 and tab.is_visible(not_saved)
+  expect not tab.is_visible(not_kept)
+
+  tab.click("Clear grid")
+  expect marks_of(tab, "first") == 0 and tab.is_visible(not_kept) and earlier_studies(tab) == []
+  tab.click("Undo")
+  expect marks_of(tab, "first") == 155
 }

@@ -4,6 +4,9 @@ import ./study { Study }
 
 pub const board = css("#board")
 
+pub const not_kept =
+  "The study that was open couldn’t be kept under Earlier studies. Undo brings it back."
+
 // Moves the pointer to the middle of a cell, which may be off the grid.
 pub fn point_at_cell(tab: BrowserTab, column: Int, row: Int) {
   tab.point_at(board, 91.0 + 46.0 * F64(column), 541.0 - 46.0 * F64(row))
