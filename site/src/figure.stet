@@ -133,6 +133,8 @@ fn chart_of_survey(study: Study, found: Comparison) -> Picture {
 }
 
 fn titled_axes(study: Study, frame: Frame, title: Str) -> Picture {
+  claim line_count(result) == 0
+
   label = Label {
     text: title,
     x: frame.left,
