@@ -4,8 +4,8 @@ import test_tabs { BrowserTab, css, open_tab }
 import ./examples { Example }
 import ./helpers { person, study_of, the_pair }
 import ./page_helpers {
-  board, dab, earlier_studies, marks_of, not_kept, open_earlier, open_example, open_file, saved_study,
-  wipe_board,
+  board, dab, earlier_studies, marks_of, not_kept, open_earlier, open_example, open_file,
+  saved_study, wipe_board,
 }
 import ./study { Study }
 

@@ -103,3 +103,15 @@ test "with no room, a dab shows but isn't saved, and a cleared study isn't kept 
   tab.click("Undo")
   expect marks_of(tab, "first") == 155
 }
+
+test "the notice that nothing was saved doesn't cover the one that a study wasn't kept" {
+  tab = ready_for_any_change()
+  tab.set_storage_full(true)
+  open_file(tab, study_of(misleading_survey()))
+  tab.click("Clear grid")
+  for width in [1280, 900, 600, 360, 320] {
+    tab.resize(width, 800)
+    notice = tab.bounding_box(css("#notices"))
+    expect tab.bounding_boxes(css(".toast")).all(toast => not toast.overlaps(notice))
+  }
+}

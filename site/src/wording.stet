@@ -34,7 +34,11 @@ pub fn axis_texts(amounts: [Amount]) -> List<Text> {
   thousand: Amount = 1_000
   can_shorten = amounts.all(amount => amount.units % thousand.units == 0)
     and amounts.any(amount => amount <= -100_000 or amount >= 100_000)
-  amounts.map(amount => if can_shorten { thousands_text(amount.units / thousand.units) } else { amount_text(amount) })
+  amounts.map(amount => if can_shorten {
+    thousands_text(amount.units / thousand.units)
+  } else {
+    amount_text(amount)
+  })
 }
 
 // Such as "50k" or "−1.25M". Nothing is rounded.
