@@ -67,3 +67,6 @@ html, body { background: var(--newsprint) }
 .swatch.framed { border: 1px solid #b9b2a2; border-radius: 2px; background: white }
 
 .compact :is(th, td) { background: white; height: auto; padding: 0.18rem 0.4rem; font-size: 0.82rem }
+
+/* Stet's own notice, as of a change that wasn't saved, would cover a toast in a narrow window. */
+:root:has(#notices > *) .toasts { --toasts-inset: auto 1rem 6rem auto }
