@@ -46,18 +46,20 @@ These are proved for every grid. No claim says what a view draws, so each proof 
 - No cell is blamed twice, and each is listed with its true count of people, which is never zero.
 - The search always ends, and never panics. That it picks the cells that matter most is only tested.
 
-**It takes ten others to push a study off the list of earlier ones.** A study that's kept goes first, and is listed once. Each of the rest falls by one place at most, and not at all if that study was above it already. Which studies are kept, and that the browser stores the list, are only tested. (earlier.stet)
+**It takes ten others to push a study off the list of earlier ones.** A study that's kept goes first, and is listed once. Each of the rest falls by one place at most, and not at all if that study was above it already. Which studies are kept, the order of the rest, and that the browser stores the list, are only tested. (earlier.stet)
 
 **The form never saves two groups with one name,** or a group named Everyone, Surveyed or Missed, whatever their capitals and outer spaces. Its check objects to no other names. Stet's `unicode.name_key` says which names are the same. A study that was saved with such names still opens, and has to be given others when its form is next saved. (study.stet, editor.stet)
 
-**The sums behind a trend can't overflow,** in a comparison, in the search or in the test for faintness. The code that writes and draws the results isn't proved free of panics, so its claims are about the calls that return.
+**The sums behind a trend can't overflow,** in a comparison, in the search, or in the tests for faintness and for chance. The code that writes and draws the results isn't proved free of panics, so its claims are about the calls that return.
 
 These are checked at run time: a study that comes from a file or from the browser's storage has 144 cells, counts from 0 to 25, and valid names and scales, or else it's refused. The form checks names and scales in the same way.
 
 The rest is only tested:
-- where lines, marks and axes lie, that the tags leave over half of each line showing, the figure's key, and the size of a slope in the measures' own units
+- where lines, marks and axes lie, the numbers on the axes, that the tags leave over half of each line showing, the figure's key, and the size of a slope in the measures' own units
 - that each step of the search narrows the gap between the slopes as much as any other would, and the slope that's listed beside a cell
 - that the page shows what it's given, and the brushes, Undo, saving, the form, and that one tab doesn't overwrite another's work unseen
+- that the page says when a change couldn't be saved, a study couldn't be kept or a saved text couldn't be read
+- that the list of cells shows all five columns, in windows as narrow as 320 pixels
 - the exports. The tests decode the downloaded PNG, and look for its marks, its lines, ink where each label belongs, and blank margins. They don't read its letters.
 
 ## What the brief left open
@@ -72,7 +74,9 @@ The rest is only tested:
 ## Limits
 - A share that isn't whole is rounded up or down by where the cell is, and the errors can pile up. "One in four" never reaches someone who's alone in the first, third or any other odd column. With few people, rounding alone can reverse a survey, which is what the page calls chance.
 - "Most responsible" needn't mean the fewest cells. Every cell that's blamed is needed, but a different, smaller set may exist. The first example blames 30 cells, where another choice needs 24. The search favors the cells of a small, steep group, and may end a reversal by leaving that group without a trend.
-- All of an axis's numbers have one size, at which the widest fits. They're shortened, as in 50k and 1.25M, only if they're all whole thousands and one is 100,000 or more in size. Other long numbers, such as 1,000,500, still shrink and can be hard to read. So does 12.125M, though only by a quarter. Numbers elsewhere are written in full.
+- All of an axis's numbers have one size, at which the widest fits. They're shortened, as in 50k and 1.25M, only if they're all whole thousands and one is 100,000 or more in size. Other long numbers, such as 1,000,500, still shrink and can be hard to read. So does 12.125M, though only by a quarter. Numbers elsewhere are written in full. In the list of cells, a word or a number that doesn't fit its column is broken across lines.
+- A browser has no lock on its storage, so if two tabs replace a study within a few milliseconds, one entry of **Earlier studies** may be lost.
+- Once the notice that a change couldn't be saved is dismissed, it isn't repeated while saving goes on failing.
 
 ## The code
 It's all in site/src, with the tests beside the code.

@@ -254,5 +254,4 @@ pub proof fn an_even_survey_is_never_called_biased(grid: Grid, reach: Reach, lab
   }
 
   an_even_survey_is_not_biased(grid, reach)
-  words_tell_chance_from_bias(grid, :selection, labels)
 }

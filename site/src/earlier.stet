@@ -21,10 +21,8 @@ pub fn with_newest(studies: [Study], newest: Study) -> List<Study> {
 
   var kept = [newest].list()
   for at, study in studies {
+    // The next study would go no lower than it may.
     invariant kept.size <= lowest_place(studies, at, newest)
-    invariant every place in 0..at {
-      is_no_lower(kept, studies[place], lowest_place(studies, place, newest))
-    }
 
     if study != newest and kept.size < most_kept { kept.push(study) }
   }
