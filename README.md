@@ -8,18 +8,33 @@ It's written in Stet, whose pages are experimental. It has only been tried in Ch
     stet prove
     stet release        # writes the site to site/dist
 
-## A question for the owner
-**Should the oldest of ten earlier studies stay listed when it's chosen?** If the study that it replaces is new to the list, there are eleven, and one has to go. The chosen one does, since it's open, and any other would be lost before ten had been kept after it. It's listed again when it's next replaced.
-
 ## Using it
 - Start from one of the **Examples**, or **Clear grid**. **Names and scales** makes the study your own.
 - Choose a group and drag on the grid to spray it. Choose a share, from all to none, and drag to paint the survey. The arrow keys and Enter paint too, and **How it works** lists the other keys.
 - Point at a cell to count its people. With a finger, choose **Just look** first.
 - The **Grouping** and **Selection** tabs each have a verdict. The open one decides which lines are drawn, which cells are blamed and what's exported.
-- Under **Show your readers**, download the figure as a PNG or an SVG, or copy its caption. Each says that the data is made up.
+- Under **Show your readers**, download the figure as a PNG or an SVG, or copy its caption. Each says that the data is made up. [The figure](#the-figure) has its rules.
 - The study is kept in the browser, and can be saved to a file. Undo goes back 200 changes, until the page is reloaded or another tab changes the study. A tab that slept through such a change refuses its own next one, says so, and catches up.
 - When an example, a file, **Clear grid** or an earlier study replaces the open one, that goes to the top of **Earlier studies**, unless nobody is on its grid or it's an untouched example. All tabs share the newest ten. If the browser has no room, the study is replaced all the same, and the page says that it couldn't be kept.
+- An earlier study that's chosen may drop off the list. That happens when it's the oldest of ten, and the study that it replaces is new to the list. It's listed again when it's next replaced.
 - If the saved study can't be read, the page opens on the first example, says so, and offers the text as a download. The notice outlasts painting and reloads, until it's dismissed. A list of earlier studies that can't be read gets one too.
+
+## The figure
+The preview, the PNG and the SVG are one picture. From the top, it has your headline, the claim, the page's own headline, the charts, the caption, the explanation, the made-up data notice and your credit. **Copy caption** has the same order. The second chart shows everyone's trend too, fainter, and the selection key has a shade for each share that's painted anywhere, apart from none.
+
+**An explanation appears in just two cases.**
+- Under Grouping, some group is reversed, and no group's trend goes everyone's way. It compares the pair of groups that pulls hardest in everyone's direction, and marks their averages. A pair's pull is both sizes, times the gap between their averages across, times the gap up. A tie goes to the pair whose first group is earlier, and then to the one whose second is. The group that's lower across is named first.
+- Under Selection, the survey is reversed, and not by chance. It compares those missed with those surveyed, outlines every blamed cell, and gives the survey's slope if everyone in those cells were reached.
+- Averages put people at their cells' middles. They have one more decimal than the measure's step needs, with halves rounded away from zero, and are never "−0.0". If unequal ones would look equal, both get more decimals until they differ. "Higher", "lower" and "the same" agree with both the exact averages and the printed ones.
+
+**Your words** are three optional lines: a headline of up to 90 characters, the claim being checked (200) and a credit (80).
+- Outer spaces are trimmed, and don't count. A character is a Unicode code point, as in a name. The form refuses a longer line, and a file that has one is refused too.
+- Blank lines take no room, and long ones wrap, even within a word. The page's headline is smaller when you have one.
+- They belong to the study, and saving them is one step of Undo. **Clear grid** keeps them, and **Earlier studies** shows the headline. Examples have none, and an example with your words is your own study. A study that was saved before there were words opens as it was, with none.
+
+**It's side by side or stacked,** with everyone's chart on top. Whatever you write, both layouts have the same people, lines and sentences.
+- The page starts stacked in a window under 600 pixels wide. The choice isn't saved, and isn't a step of Undo. A stacked file's name ends in "-stacked".
+- Shown 360 pixels wide, the stacked caption and explanation are at least 13 pixels in size, and other text at least 9, apart from long names and numbers that shrink to fit.
 
 ## The rules, and what's proved
 These are proved for every grid. No claim says what a view draws, so each proof stops at the numbers, words or shapes that a view is given.
