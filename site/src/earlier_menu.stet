@@ -8,9 +8,10 @@ pub view EarlierMenu() {
   <menus.Menu class="ghost">
     view label() { <Icon name={icons.history}/>"Earlier studies" }
     for place, study in editor.earlier_studies key place {
-      labels = study.labels
+      (labels, headline) = (study.labels, study.words.trimmed().headline)
       <menus.MenuItem on.click={editor.open_study(study)}>
         <span class="menu-entry">
+          if not headline.is_empty() { <strong>"{headline} "</strong> }
           "{capitalized(labels.across.name)} and {labels.up.name} "
           <small>{people_text(study.grid.total(:everyone), labels)}</small>
         </span>

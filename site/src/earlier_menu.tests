@@ -2,16 +2,16 @@ import json
 import random
 import test_tabs { BrowserTab, css, open_tab }
 import ./examples { Example }
-import ./helpers { person, study_of, the_pair }
+import ./helpers { longest_words, my_words, person, study_of, the_pair }
 import ./page_helpers {
   board, dab, earlier_studies, marks_of, not_kept, open_earlier, open_example, open_file,
-  saved_study, wipe_board,
+  saved_study, wipe_board, write_words,
 }
 import ./study { Study }
 
 with test_tabs
 
-type Step = example | file | clear | earlier | spray | rename | undo | reload | switch_tabs
+type Step = example | file | clear | earlier | spray | rename | write | undo | reload | switch_tabs
 
 fn study_with(people: Int) -> Study { study_of(List.filled(people, person(3, 3, reach: :half))) }
 
@@ -30,7 +30,7 @@ fn newest_ten(log: [Study]) -> List<Study> {
 fn entry_for(study: Study) -> Text {
   (labels, count) = (study.labels, study.grid.total(:everyone))
   people = if count == 1 { "1 person" } else { "{count} {labels.people}" }
-  "{labels.across.name} and {labels.up.name} {people}"
+  "{study.words.headline} {labels.across.name} and {labels.up.name} {people}".trim().lower_ascii()
 }
 
 test "whatever is done in two tabs, both list the last ten studies that were replaced" {
@@ -62,6 +62,7 @@ test "whatever is done in two tabs, both list the last ten studies that were rep
         tab.type("Up: measure", "pay")
         tab.click("Save")
       }
+      :write => write_words(tab, my_words)
       :undo => tab.press("ctrl+z")
       :reload => tab.reload()
       :switch_tabs => (tab, other) = (other, tab)
@@ -165,8 +166,8 @@ test "a study isn't taken to be kept in a list that's been damaged meanwhile" {
   expect tab.is_visible(not_kept)
 }
 
-test "the menu fits a phone, with the longest names" {
-  var study = the_pair()
+test "the menu fits a phone, with the longest names and headline" {
+  var study = Study { ..the_pair(), words: longest_words }
   (study.labels.across.name, study.labels.up.name) = ("W".repeat(32), "M".repeat(32))
   tab = open_tab("/")
   open_file(tab, study)

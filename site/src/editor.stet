@@ -10,6 +10,7 @@ import ./earlier { is_worth_keeping, with_newest }
 import ./examples { Example }
 import ./grid { Cell, Grid, Reach, Spot }
 import ./study { Labels, Study }
+import ./words { Words }
 
 pub const study_key = "study"
 pub const earlier_key = "earlier"
@@ -132,6 +133,8 @@ pub fn replace_labels(labels: Labels) -> Bool {
 
   replace_study(Study { ..@finished, labels })
 }
+
+pub fn replace_words(words: Words) -> Bool { replace_study(Study { ..@finished, words }) }
 
 pub fn survey_everywhere(reach: Reach) {
   replace_grid(Grid { cells: @finished.grid.cells.map(cell => Cell { ..cell, reach }) })

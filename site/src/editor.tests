@@ -1,9 +1,9 @@
 import json
 import test_tabs { BrowserTab, css, open_blank_tab, open_tab }
-import ./helpers { misleading_survey, person, study_of, the_pair, two_rising_groups }
+import ./helpers { misleading_survey, my_words, person, study_of, the_pair, two_rising_groups }
 import ./page_helpers {
   board, drag, earlier_studies, marks_of, not_kept, open_earlier, open_example, open_file,
-  saved_study, trend_rows,
+  saved_study, trend_rows, write_words,
 }
 
 with test_tabs
@@ -19,6 +19,7 @@ type Change =
   | file
   | earlier
   | names
+  | words
   | undo_button
   | redo_button
 
@@ -37,6 +38,7 @@ fn make(change: Change, tab: BrowserTab) {
       tab.type("Group 1", "Mine")
       tab.click("Save")
     }
+    :words => write_words(tab, my_words)
     :undo_button => tab.press("ctrl+z")
     :redo_button => tab.press("ctrl+shift+z")
   }

@@ -12,4 +12,6 @@ header {
 h2 { margin: 0; font: 700 1.4rem/1.2 var(--font-heading) }
 p { margin: 0.2rem 0 0; color: var(--muted-foreground) }
 
+.choices { margin-bottom: 0.75rem }
+
 #figure { display: block; width: 100% }

@@ -7,6 +7,7 @@ import ./editor
 import ./figure { figure_of, figure_width }
 import ./png_file { png_of }
 import ./svg_file { svg_text }
+import ./words_dialog { WordsDialog }
 
 live current = figure_of(editor.finished, editor.lens)
 live file_name = "who-got-counted-{editor.lens.name}"
@@ -39,6 +40,8 @@ action copy_caption() {
 }
 
 pub view FigurePanel() {
+  var is_writing = false
+
   <section id="publish" aria-labelledby="publish-title">
     <header>
       <hgroup>
@@ -57,6 +60,9 @@ pub view FigurePanel() {
         </button>
       </div>
     </header>
+    <div class="row choices">
+      <button on.click={@is_writing = true}><Icon name={icons.pen_line}/>"Your words"</button>
+    </div>
     <div class="sheet">
       <svg
         id="figure"
@@ -68,4 +74,5 @@ pub view FigurePanel() {
       </svg>
     </div>
   </section>
+  if @is_writing { <WordsDialog on.close={@is_writing = false}/> }
 }

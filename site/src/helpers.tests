@@ -1,5 +1,6 @@
 import ./grid { Grid, Group, Index, Reach, Spot }
 import ./study { Labels, Measure, Study }
+import ./words { Words }
 
 // One person from a group, and how much of their cell the survey reaches.
 pub data Person { column: Index, row: Index, group: Group = :first, reach: Reach = :nobody }
@@ -77,6 +78,15 @@ pub fn wealthy_pair() -> Study {
 
   study
 }
+
+pub const my_words = Words {
+  headline: "Does studying hurt?",
+  checked_claim: "More hours, worse grades",
+  credit: "R&D <desk>",
+}
+
+pub const longest_words =
+  Words { headline: "W".repeat(90), checked_claim: "W".repeat(200), credit: "W".repeat(80) }
 
 // Where each mark of an outline is. A mark is written as "M12.5 30.0m…".
 pub fn middles_of(outline: Str) -> List<(F64, F64)> {

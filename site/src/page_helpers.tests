@@ -1,6 +1,7 @@
 import json
 import test_tabs { BrowserTab, css }
 import ./study { Study }
+import ./words { Words }
 
 pub const board = css("#board")
 
@@ -68,6 +69,14 @@ pub fn earlier_studies(tab: BrowserTab) -> List<Text> {
 pub fn open_earlier(tab: BrowserTab, place: Int) {
   tab.click("Earlier studies")
   tab.click(css("[role=menuitem]:nth-child({place + 1})"))
+}
+
+pub fn write_words(tab: BrowserTab, words: Words) {
+  tab.click("Your words")
+  tab.type("Headline", words.headline)
+  tab.type("Claim being checked", words.checked_claim)
+  tab.type("Credit", words.credit)
+  tab.click("Save")
 }
 
 pub fn paint(tab: BrowserTab, tool: Str, cells: [(Int, Int)]) {

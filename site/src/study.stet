@@ -2,6 +2,7 @@
 import json { Json }
 import unicode
 import ./grid { Grid, Group, Who }
+import ./words { Words }
 
 pub type Amount = Decimal(2)
 pub type Start = Amount where -1_000_000 <= it <= 1_000_000, "Enter a number up to a million."
@@ -74,5 +75,6 @@ pub fn Labels.name_clash(self) -> (Group, Who)? {
   none
 }
 
-pub data Study { labels: Labels, grid: Grid }
+// Studies were saved before they had `words`, and those open with none.
+pub data Study { labels: Labels, grid: Grid, words: Words = Words {} }
 pub Study is Json
