@@ -1,6 +1,12 @@
 import ./grid { Grid, Spot, Who, all_spots }
-import ./helpers { Person, middles_of, misleading_survey, person, study_of, two_rising_groups }
+import ./helpers {
+  Person, middles_of, misleading_survey, my_words, person, study_of, the_pair, two_rising_groups,
+}
 import ./study { Labels, Measure, Name }
+import ./words { Words }
+
+const left_chart = frames_at(132.0).0
+const right_chart = frames_at(132.0).1
 
 fn outline_of(figure: Figure, name: Str) -> Text {
   figure.picture.shapes.filter(shape => shape.name == name).map(shape => shape.outline).join("")
@@ -45,7 +51,7 @@ test "every figure has its whole caption and says that it's made up" (
   lens: Lens,
 ) {
   figure = figure_of(study_of(people), lens)
-  expect words_in(figure).ends_with("{figure.headline} {figure.caption} {disclaimer}")
+  expect words_in(figure).ends_with("{figure.story.headline} {figure.story.caption} {disclaimer}")
   expect figure.picture.labels.all(label => 0.0 < label.y < figure.height)
 }
 
@@ -128,4 +134,35 @@ fn expect_marks(figure: Figure, name: Str, frame: Frame, grid: Grid, who: Who) {
   spots = middles_of(outline_of(figure, name)).map(((x, y)) => frame.spot_at(x, y))
   expect spots.size == grid.total(who)
   expect all_spots.all(spot => spots.count(each => each == spot) == grid.count(spot, who))
+}
+
+fn label_with(figure: Figure, start: Str) -> Label {
+  figure.picture.labels.first_where(label => label.text.starts_with(start))
+    else panic("nothing begins with {start}")
+}
+
+test "the figure reads from my headline down to my credit, and the page's headline is smaller" {
+  figure = figure_of(Study { ..the_pair(), words: my_words }, :grouping)
+  labels = [
+    "Does studying hurt?",
+    "The claim: “More hours, worse grades”",
+    "Every group runs against the overall trend",
+    "Everyone: 36 pupils",
+    "Study hours",
+    "Among all 36 pupils",
+    "Made-up data",
+    "R&D <desk>",
+  ].map(start => label_with(figure, start))
+  for i in 1..labels.size { expect labels[i].y - labels[i - 1].y > labels[i].size }
+
+  expect labels[2].size < labels[0].size and labels[7].y < figure.height
+}
+
+test "a blank line takes no room, and only my headline makes the page's smaller" {
+  plain = figure_of(the_pair(), :grouping)
+  blank = Words { headline: " ", checked_claim: "\u{A0}", credit: "\t" }
+  expect figure_of(Study { ..the_pair(), words: blank }, :grouping) == plain
+
+  figure = figure_of(Study { ..the_pair(), words: Words { ..my_words, headline: "" } }, :grouping)
+  expect label_with(figure, "Every group").size == label_with(plain, "Every group").size
 }

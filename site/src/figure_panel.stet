@@ -31,8 +31,7 @@ action download_png() {
 action copy_caption() {
   skip if running
 
-  text = "{@current.headline}. {@current.caption} (Made-up data, for illustration.)"
-  if await Clipboard.write(text) {
+  if await Clipboard.write(@current.story.to_copy()) {
     toasts.show("The caption is copied.", kind: :success)
   } else {
     toasts.show("This browser wouldn’t copy the caption.", kind: :error)
@@ -68,7 +67,7 @@ pub view FigurePanel() {
         id="figure"
         viewBox="0 0 {figure_width} {@current.height}"
         role="img"
-        aria-label="{@current.headline}. {@current.caption}"
+        aria-label="{@current.story.title()}. {@current.story.description()}"
       >
         <Drawing picture={@current.picture}/>
       </svg>

@@ -1,6 +1,7 @@
 import test_tabs { becomes_true, css, open_tab }
-import ./helpers { four_in_a_row, unit_study, wealthy_pair }
-import ./page_helpers { dab, open_example, open_file, text_of, trend_rows }
+import ./helpers { four_in_a_row, my_words, the_pair, unit_study, wealthy_pair }
+import ./page_helpers { dab, open_example, open_file, text_of, trend_rows, write_words }
+import ./words { Words }
 
 with test_tabs
 
@@ -35,6 +36,33 @@ test "the copied caption says that the data is made up" {
   expect tab.copied()
     == "The survey gets the trend backwards. {text_of(tab, "#caption")} (Made-up data, for illustration.)"
   expect tab.is_visible("The caption is copied.")
+}
+
+test "my words are copied and exported in their order, and stay when the verdict changes" {
+  tab = open_tab("/")
+  open_file(tab, the_pair())
+  write_words(tab, Words { ..my_words, headline: " Does studying hurt? " })
+  for button in ["Copy caption", "Download SVG"] { tab.click(button) }
+
+  own = "Every group runs against the overall trend. {text_of(tab, "#caption")} (Made-up data, for illustration.)"
+  expect tab.copied()
+    == "Does studying hurt?\nThe claim: “More hours, worse grades”\n{own}\nR&D <desk>"
+  expect tab.downloads()[0].text().contains(">R&amp;D &lt;desk&gt;</text>")
+  expect not tab.downloads()[0].text().contains("<desk>")
+
+  tab.click("Undo")
+  tab.click("Copy caption")
+  expect tab.copied() == own
+
+  for button in ["Redo", "Erase people", "Broad"] { tab.click(button) }
+
+  for (column, row) in [(5, 4), (6, 5)] { dab(tab, column, row) }
+
+  expect tab.texts(css("#figure text"))
+    .join("|")
+    .contains(
+      "|Does studying hurt?|The claim: “More hours, worse grades”|No group reverses the trend|"
+    )
 }
 
 test "a reversal by chance is called that on the page, in the figure and in the exports" {

@@ -107,17 +107,3 @@ pub fn Label.fitted(self, room: F64) -> Label {
   width = text_width(@text, @size, face: @face)
   if width <= room { self } else { Label { ..self, size: @size * room / width } }
 }
-
-// Breaks a paragraph between words, into lines that are no wider than `room`.
-pub fn wrapped(text: Str, size: F64, room: F64) -> List<Text> {
-  var lines = List<Text>()
-  for word in text.words() {
-    if lines.last() is some(line) and text_width("{line} {word}", size) <= room {
-      lines[lines.size - 1].add(" {word}")
-    } else {
-      lines.push(word)
-    }
-  }
-
-  lines
-}

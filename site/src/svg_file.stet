@@ -9,8 +9,8 @@ pub fn svg_text(figure: Figure) -> Text {
   (width, height) = (figure_width, figure.height)
   file: Html = """
     <svg xmlns="http://www.w3.org/2000/svg" viewBox="0 0 {width} {height}" width="{width}" height="{height}" role="img">
-    <title>{figure.headline}</title>
-    <desc>{figure.caption}</desc>
+    <title>{figure.story.title()}</title>
+    <desc>{figure.story.description()}</desc>
     {shapes}{labels}</svg>
     """
 

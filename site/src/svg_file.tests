@@ -1,6 +1,7 @@
 import ./figure { figure_of }
 import ./helpers { study_of, two_rising_groups }
 import ./shapes { Picture }
+import ./story { Story }
 
 test "the file has the figure's lines and words, with a name's markup made harmless" {
   var study = study_of(two_rising_groups())
@@ -35,13 +36,13 @@ test "a shape and a label are written with all of their looks" {
   }
 
   picture = Picture { shapes: [shape], labels: [label] }
-  expect svg_text(Figure { headline: "Title", caption: "Words.", height: 700.0, picture }).lines()
-    == [
-      `<svg xmlns="http://www.w3.org/2000/svg" viewBox="0 0 1080 700" width="1080" height="700" role="img">`,
-      `<title>Title</title>`,
-      `<desc>Words.</desc>`,
-      `<path d="M1 2L3 4" fill="#1668b8" stroke="#8a5a00" stroke-width="2" stroke-dasharray="5 3" opacity="0.5"/>`,
-      `<text transform="translate(7 9) rotate(-90)" font-family="Helvetica, Arial, sans-serif" font-weight="700" font-size="15" text-anchor="end" fill="#1f1d2b">Grades</text>`,
-      `</svg>`,
-    ]
+  story = Story { headline: "Title", caption: "Words." }
+  expect svg_text(Figure { story, height: 700.0, picture }).lines() == [
+    `<svg xmlns="http://www.w3.org/2000/svg" viewBox="0 0 1080 700" width="1080" height="700" role="img">`,
+    `<title>Title</title>`,
+    `<desc>Words.</desc>`,
+    `<path d="M1 2L3 4" fill="#1668b8" stroke="#8a5a00" stroke-width="2" stroke-dasharray="5 3" opacity="0.5"/>`,
+    `<text transform="translate(7 9) rotate(-90)" font-family="Helvetica, Arial, sans-serif" font-weight="700" font-size="15" text-anchor="end" fill="#1f1d2b">Grades</text>`,
+    `</svg>`,
+  ]
 }

@@ -1,0 +1,36 @@
+// At this size an x is 5.7 wide, and a space is 3.4.
+fn lines_of(text: Str, room: F64) -> List<Text> { wrapped(text, 10.0, :plain, room) }
+
+expect lines_of("xx xx  xx", 27.0) == ["xx xx", "xx"]
+expect lines_of("xx xx xx", 26.0) == ["xx", "xx", "xx"]
+expect lines_of("x xxxxxx x", 27.0) == ["x", "xxxx", "xx x"]
+expect lines_of(" \n", 27.0) == []
+
+// An accent stays with its letter, and a flag stays whole.
+expect lines_of("e\u{301}".repeat(3), 12.0) == ["e\u{301}e\u{301}", "e\u{301}"]
+expect lines_of("🇳🇴🇸🇪", 50.0) == ["🇳🇴", "🇸🇪"]
+
+fn without_spaces(text: Str) -> Text { text.words().list().join("") }
+
+test "wrapping loses nothing, and a line is too wide only if it's one letter" (
+  text: Text,
+  face: Face,
+  room: u8,
+) {
+  lines = wrapped(text, 10.0, face, F64(room))
+  expect without_spaces(lines.join("")) == without_spaces(text)
+  for line in lines {
+    expect not line.is_empty()
+    expect most_width(line, 10.0, face: face) < F64(room) + 0.01
+      or unicode.grapheme_count(line) == 1
+  }
+}
+
+test "each paragraph begins below the last, and a blank one takes no room" {
+  style = Style { size: 10.0, above: 20.0, leading: 12.0 }
+  var column = Column { left: 5.0, width: 27.0, baseline: 100.0 }
+  for text in ["xx xx xx", "", "x"] { column.write(text, style) }
+
+  expect column.labels.map(label => (label.text, label.x, label.y))
+    == [("xx xx", 5.0, 120.0), ("xx", 5.0, 132.0), ("x", 5.0, 152.0)]
+}

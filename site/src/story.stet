@@ -1,0 +1,40 @@
+// All that a figure says in sentences, whatever its layout.
+import ./caption { caption, headline }
+import ./comparison { Comparison }
+import ./study { Study }
+
+// These are in the order that they're read. One that there's nothing for is empty.
+pub data Story {
+  own_headline: Text = "",
+  claim_line: Text = "",
+  headline: Text,
+  caption: Text,
+  credit: Text = "",
+}
+
+// `found` is a comparison of the study's grid.
+pub fn story_of(study: Study, found: Comparison) -> Story {
+  words = study.words.trimmed()
+  Story {
+    own_headline: words.headline,
+    claim_line: if words.checked_claim.is_empty() { "" } else { "The claim: “{words.checked_claim}”" },
+    headline: headline(found, study.grid),
+    caption: caption(found, study.grid, study.labels),
+    credit: words.credit,
+  }
+}
+
+pub fn Story.to_copy(self) -> Text {
+  findings = "{@headline}. {@caption} (Made-up data, for illustration.)"
+  joined([@own_headline, @claim_line, findings, @credit], "\n")
+}
+
+// For those who can't see the figure, this is what's above the charts.
+pub fn Story.title(self) -> Text { joined([@own_headline, @claim_line, @headline], "\n") }
+
+// And this is what's below them.
+pub fn Story.description(self) -> Text { joined([@caption, @credit], "\n") }
+
+fn joined(parts: [Text], separator: Str) -> Text {
+  parts.filter(part => not part.is_empty()).join(separator)
+}
