@@ -2,23 +2,19 @@
 // the story above and below them.
 import ./caption { caption, headline }
 import ./comparison { Comparison, Lens, compare, has_trend, parts_are_counted_once, trend_count }
-import ./frame { Frame, bottom_margin, left_margin }
+import ./figure_key { Entry, key }
+import ./frame { Frame }
 import ./grid { Group }
+import ./layout { Layout }
 import ./lines { line_count, trend_lines }
 import ./marks { color_of, crowd_of, round_symbol, survey_paint, symbol_of }
 import ./paragraphs { Column, Style }
-import ./shapes { Area, Label, Picture, Shape, point, text_width }
+import ./shapes { Area, Label, Picture, Shape }
 import ./story { Story, story_of }
 import ./study { Study }
 import ./wording { people_text }
 
-pub const figure_width = 1080.0
-
-const margin = 40.0
-const text_room = figure_width - 2.0 * margin
-
-const headline_style = Style { size: 32.0, above: 46.0, leading: 40.0, face: :headline }
-const subhead_style = Style { size: 22.0, above: 40.0, leading: 28.0, face: :headline }
+const subhead_style = Style { size: 21.0, above: 40.0, leading: 28.0, face: :headline }
 const claim_style = Style { size: 19.0, above: 36.0, leading: 27.0, color: :soft_ink }
 const caption_style = Style { size: 19.0, above: 43.0, leading: 27.0 }
 const notice_style = Style { size: 13.0, above: 34.0, leading: 18.0, color: :soft_ink }
@@ -28,9 +24,9 @@ const credit_style = Style { ..notice_style, above: 24.0 }
 pub const disclaimer =
   "Made-up data, for illustration. Each mark is one person, and each line is a least-squares trend."
 
-pub data Figure { story: Story, height: F64, picture: Picture }
+pub data Figure { story: Story, width: F64, height: F64, picture: Picture }
 
-pub fn figure_of(study: Study, lens: Lens) -> Figure {
+pub fn figure_of(study: Study, lens: Lens, layout: Layout = :side_by_side) -> Figure {
   // There are just as many lines as the grid has trends to show.
   claim line_count(result.picture)
     == (if has_trend(study.grid, :everyone) { 1 } else { 0 })
@@ -41,45 +37,44 @@ pub fn figure_of(study: Study, lens: Lens) -> Figure {
   found = compare(study.grid, lens)
   proof parts_are_counted_once(study.grid, lens)
   story = story_of(study, found)
-  var column = Column { left: margin, width: text_room, baseline: 18.0 }
-  column.write(story.own_headline, headline_style)
+  var column = Column { left: layout.margin, width: layout.text_room(), baseline: 18.0 }
+  column.write(story.own_headline, headline_style(layout))
   column.write(story.claim_line, claim_style)
   column.write(
     story.headline,
-    if story.own_headline.is_empty() { headline_style } else { subhead_style },
+    if story.own_headline.is_empty() { headline_style(layout) } else { subhead_style },
   )
 
-  (first, second) = frames_at(column.baseline + 68.0)
-  column.baseline = key_baseline(second)
+  (first, second) = layout.frames_at(column.baseline + 68.0)
+  var charts = chart_of_everyone(study, found, first)
+  charts.add(
+    if lens == :grouping {
+      chart_of_groups(study, found, second, layout)
+    } else {
+      chart_of_survey(study, found, second, layout)
+    }
+  )
+
+  column.baseline = charts.labels.map(label => label.y).max() else panic("a chart has no labels")
   column.write(story.caption, caption_style)
   column.write(disclaimer, notice_style)
   column.write(story.credit, credit_style)
 
-  height = column.baseline + 30.0
-  paper = Area { x: 0.0, y: 0.0, width: figure_width, height }
+  (width, height) = (layout.width, column.baseline + 30.0)
+  paper = Area { x: 0.0, y: 0.0, width, height }
   var picture = Picture {
     shapes: [Shape { name: "paper", outline: paper.outline(), fill: :paper }],
   }
 
-  picture.add(chart_of_everyone(study, found, first))
-  picture.add(
-    if lens == :grouping {
-      chart_of_groups(study, found, second)
-    } else {
-      chart_of_survey(study, found, second)
-    }
-  )
+  picture.add(charts)
   picture.labels.extend(column.labels)
-  Figure { story, height, picture }
+  Figure { story, width, height, picture }
 }
 
-// Where the two charts' grids go.
-fn frames_at(top: F64) -> (Frame, Frame) {
-  first = Frame { left: margin + left_margin - 10.0, top, cell: 35.0 }
-  (first, Frame { ..first, left: figure_width - margin - first.length() })
+fn headline_style(layout: Layout) -> Style {
+  size = layout.headline_size
+  Style { size, above: size + 14.0, leading: size + 8.0, face: :headline }
 }
-
-fn key_baseline(frame: Frame) -> F64 { frame.top + frame.length() + bottom_margin + 24.0 }
 
 // This is what a reader would see who knew nothing of the groups or the survey.
 fn chart_of_everyone(study: Study, found: Comparison, frame: Frame) -> Picture {
@@ -94,11 +89,11 @@ fn chart_of_everyone(study: Study, found: Comparison, frame: Frame) -> Picture {
   picture
 }
 
-fn chart_of_groups(study: Study, found: Comparison, frame: Frame) -> Picture {
+fn chart_of_groups(study: Study, found: Comparison, frame: Frame, layout: Layout) -> Picture {
   claim line_count(result) == trend_count(found.parts)
 
   var picture = titled_axes(study, frame, "The same people, by group")
-  var entries = List<(Text, Shape)>()
+  var entries = List<Entry>()
   for group in Group.all {
     invariant line_count(picture) == 0
 
@@ -112,15 +107,15 @@ fn chart_of_groups(study: Study, found: Comparison, frame: Frame) -> Picture {
     }
 
     picture.shapes.push(Shape { ..sample, outline: crowd.surveyed + crowd.missed })
-    entries.push((study.labels.group(group), sample))
+    entries.push(Entry { name: study.labels.group(group), sample })
   }
 
   picture.add(trend_lines(study, found.parts, frame))
-  picture.add(key(entries, key_baseline(frame)))
+  picture.add(key(entries, frame, layout))
   picture
 }
 
-fn chart_of_survey(study: Study, found: Comparison, frame: Frame) -> Picture {
+fn chart_of_survey(study: Study, found: Comparison, frame: Frame, layout: Layout) -> Picture {
   claim line_count(result) == trend_count(found.parts)
 
   crowds = Group.all.map(group => crowd_of(study.grid, frame, group, round_symbol))
@@ -136,12 +131,12 @@ fn chart_of_survey(study: Study, found: Comparison, frame: Frame) -> Picture {
     Shape { ..surveyed, outline: crowds.map(crowd => crowd.surveyed).join("") },
   ])
   picture.add(trend_lines(study, found.parts, frame))
-  picture.add(
-    key(
-      [("Surveyed", surveyed), ("Missed", missed), ("Where the survey reached", reached)],
-      key_baseline(frame),
-    )
-  )
+  entries = [
+    Entry { name: "Surveyed", sample: surveyed },
+    Entry { name: "Missed", sample: missed },
+    Entry { name: "Where the survey reached", sample: reached },
+  ]
+  picture.add(key(entries, frame, layout))
   picture
 }
 
@@ -160,28 +155,5 @@ fn titled_axes(study: Study, frame: Frame, title: Str) -> Picture {
 
   var picture = frame.axes(study.labels)
   picture.labels.push(label.fitted(frame.length()))
-  picture
-}
-
-// A row of symbols and their names, which ends at the right margin.
-fn key(entries: [(Text, Shape)], key_y: F64) -> Picture {
-  claim line_count(result) == 0
-
-  var picture = Picture {}, x = figure_width - margin
-  for (name, sample) in reverse entries {
-    label = Label { text: name, x: 0.0, y: key_y, size: 14.0, anchor: :start }.fitted(
-      text_room / 4.0 - 36.0
-    )
-    x -= text_width(name, label.size)
-    picture.labels.push(Label { ..label, x })
-    picture.shapes.push(Shape {
-      ..sample,
-      name: "key",
-      outline: "M{point(x - 12.0, key_y - 5.0)}{sample.outline}",
-    })
-
-    x -= 36.0
-  }
-
   picture
 }

@@ -5,8 +5,8 @@ import ./helpers {
 import ./study { Labels, Measure, Name }
 import ./words { Words }
 
-const left_chart = frames_at(132.0).0
-const right_chart = frames_at(132.0).1
+const left_chart = Layout.side_by_side.frames_at(132.0).0
+const right_chart = Layout.side_by_side.frames_at(132.0).1
 
 fn outline_of(figure: Figure, name: Str) -> Text {
   figure.picture.shapes.filter(shape => shape.name == name).map(shape => shape.outline).join("")
@@ -55,18 +55,21 @@ test "every figure has its whole caption and says that it's made up" (
   expect figure.picture.labels.all(label => 0.0 < label.y < figure.height)
 }
 
-test "a figure can be made with any names and scales that the form allows" (
+test "a figure can be made with any names, scales and words that the form allows" (
   people: List<Person>,
   across: Measure,
   up: Measure,
   names: [Name; 6],
+  words: Words,
   lens: Lens,
+  layout: Layout,
 ) {
   labels = Labels { people: names[0], slope_unit: names[1], across, up, groups: names[2..].list() }
-  figure = figure_of(Study { ..study_of(people), labels: labels.trimmed() }, lens)
+  figure =
+    figure_of(Study { ..study_of(people), labels: labels.trimmed(), words }, lens, layout: layout)
   expect figure.picture.shapes.all(shape => not shape.outline.contains("NaN"))
   for label in figure.picture.labels {
-    expect 0.0 < label.x < figure_width and 0.0 < label.y < figure.height and label.size > 0.0
+    expect 0.0 < label.x < figure.width and 0.0 < label.y < figure.height and label.size > 0.0
   }
 }
 
@@ -165,4 +168,42 @@ test "a blank line takes no room, and only my headline makes the page's smaller"
 
   figure = figure_of(Study { ..the_pair(), words: Words { ..my_words, headline: "" } }, :grouping)
   expect label_with(figure, "Every group").size == label_with(plain, "Every group").size
+}
+
+fn letters_of(text: Str) -> Text { text.words().list().join("") }
+
+// The marks of each kind of person, by the cells that they're in.
+fn people_in(figure: Figure, layout: Layout) -> List<(Text, List<Spot?>)> {
+  title = figure.picture.labels.first_where(label => label.text.starts_with("Everyone: "))
+  (first, second) = layout.frames_at((title else panic("the first chart has no title")).y + 16.0)
+  names =
+    ["everyone".text(), "surveyed", "missed"].list() + Group.all.map(group => "group {group.name}")
+  names.map(name => {
+    frame = if name == "everyone" { first } else { second }
+    (name, middles_of(outline_of(figure, name)).map(((x, y)) => frame.spot_at(x, y)))
+  })
+}
+
+test "whatever I write, both layouts have the same people, lines and sentences" (
+  people: List<Person>,
+  words: Words,
+  lens: Lens,
+  layout: Layout,
+) {
+  plain = figure_of(study_of(people), lens)
+  figure = figure_of(Study { ..study_of(people), words }, lens, layout: layout)
+  expect people_in(figure, layout) == people_in(plain, :side_by_side)
+  expect line_names(figure) == line_names(plain)
+
+  mine = words.trimmed()
+  claim_line = if mine.checked_claim == "" { "" } else { "The claim: “{mine.checked_claim}”" }
+  own = "{plain.story.headline} {plain.story.caption} {disclaimer}"
+  expect letters_of(words_in(figure))
+    .ends_with(letters_of("{mine.headline}{claim_line}{own}{mine.credit}"))
+}
+
+test "stacked, everyone's chart is above the other" {
+  figure = figure_of(the_pair(), :grouping, layout: :stacked)
+  (above, below) = (label_with(figure, "Everyone: "), label_with(figure, "The same people"))
+  expect above.x == below.x and above.y < label_with(figure, "Study hours").y < below.y
 }

@@ -15,3 +15,9 @@ p { margin: 0.2rem 0 0; color: var(--muted-foreground) }
 .choices { margin-bottom: 0.75rem }
 
 #figure { display: block; width: 100% }
+#figure.stacked { max-width: 30rem; margin-inline: auto }
+
+/* On a phone the figure gets the whole width, as it would in an article. */
+@media (max-width: 34rem) {
+  .sheet { margin-inline: -0.6rem; padding: 0; border-inline: 0; border-radius: 0 }
+}

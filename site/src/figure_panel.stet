@@ -4,13 +4,20 @@ import icons { Icon }
 import widgets/toasts
 import ./drawing { Drawing }
 import ./editor
-import ./figure { figure_of, figure_width }
+import ./figure { figure_of }
+import ./layout { Layout }
 import ./png_file { png_of }
 import ./svg_file { svg_text }
 import ./words_dialog { WordsDialog }
 
-live current = figure_of(editor.finished, editor.lens)
-live file_name = "who-got-counted-{editor.lens.name}"
+var layout: Layout = if Window.matches_media("(min-width: 600px)") {
+  :side_by_side
+} else {
+  :stacked
+}
+
+live current = figure_of(editor.finished, editor.lens, layout: @layout)
+live file_name = "who-got-counted-{editor.lens.name}{@layout.file_suffix}"
 live is_empty = editor.finished.grid.total(:everyone) == 0
 
 fn download_svg() {
@@ -61,11 +68,19 @@ pub view FigurePanel() {
     </header>
     <div class="row choices">
       <button on.click={@is_writing = true}><Icon name={icons.pen_line}/>"Your words"</button>
+      <div class="segmented" role="group" aria-label="Layout">
+        for choice in Layout.all {
+          <button aria-pressed={@layout == choice} on.click={@layout = choice}>
+            {choice.label}
+          </button>
+        }
+      </div>
     </div>
     <div class="sheet">
       <svg
         id="figure"
-        viewBox="0 0 {figure_width} {@current.height}"
+        class.stacked={@layout == :stacked}
+        viewBox="0 0 {@current.width} {@current.height}"
         role="img"
         aria-label="{@current.story.title()}. {@current.story.description()}"
       >

@@ -1,7 +1,7 @@
 // Paints a figure on a canvas, to make a PNG file.
 import browser
 import math { tau }
-import ./figure { Figure, figure_width }
+import ./figure { Figure }
 import ./shapes { Label, Shape }
 
 // This keeps the picture sharp on a dense screen, and in print.
@@ -9,7 +9,7 @@ const pixels_per_unit = 2.0
 
 // Gives none if the browser can't make the picture.
 pub fn png_of(figure: Figure) -> Blob? {
-  canvas = OffscreenCanvas(figure_width * pixels_per_unit, figure.height * pixels_per_unit)
+  canvas = OffscreenCanvas(figure.width * pixels_per_unit, figure.height * pixels_per_unit)
   pen = try canvas.get_context("2d")
   pen.scale(pixels_per_unit, pixels_per_unit)
   for shape in figure.picture.shapes { paint_shape(pen, shape) }

@@ -1,12 +1,12 @@
 // Writes a figure as an SVG file.
 import markup
-import ./figure { Figure, figure_width }
+import ./figure { Figure }
 import ./shapes { Label, Shape }
 
 pub fn svg_text(figure: Figure) -> Text {
   shapes = figure.picture.shapes.filter(shape => not shape.outline.is_empty()).map(path_element)
   labels = figure.picture.labels.map(text_element)
-  (width, height) = (figure_width, figure.height)
+  (width, height) = (figure.width, figure.height)
   file: Html = """
     <svg xmlns="http://www.w3.org/2000/svg" viewBox="0 0 {width} {height}" width="{width}" height="{height}" role="img">
     <title>{figure.story.title()}</title>

@@ -37,7 +37,7 @@ test "a shape and a label are written with all of their looks" {
 
   picture = Picture { shapes: [shape], labels: [label] }
   story = Story { headline: "Title", caption: "Words." }
-  expect svg_text(Figure { story, height: 700.0, picture }).lines() == [
+  expect svg_text(Figure { story, width: 1080.0, height: 700.0, picture }).lines() == [
     `<svg xmlns="http://www.w3.org/2000/svg" viewBox="0 0 1080 700" width="1080" height="700" role="img">`,
     `<title>Title</title>`,
     `<desc>Words.</desc>`,

@@ -1,0 +1,70 @@
+// The key below the figure's second chart.
+import ./frame { Frame, bottom_margin }
+import ./layout { Layout }
+import ./lines { line_count }
+import ./paragraphs { most_width }
+import ./shapes { Label, Picture, Shape, point }
+
+const symbol_room = 20.0
+const gap = 16.0
+const row_height = 22.0
+
+// A name that's wider than this shrinks.
+const name_room = 214.0
+
+// The sample's outline goes on from its middle.
+pub data Entry { name: Text, sample: Shape }
+
+// Rows of symbols and their names. Side by side, they end under the second chart.
+pub fn key(entries: [Entry], frame: Frame, layout: Layout) -> Picture {
+  claim line_count(result) == 0
+
+  var picture = Picture {}, y = frame.top + frame.length() + bottom_margin + 24.0
+  for row in rows_of(entries, layout) {
+    invariant line_count(picture) == 0
+
+    var x = layout.margin
+    if layout == :side_by_side { x += layout.text_room() - row_width(row, layout) }
+    for entry in row {
+      invariant line_count(picture) == 0
+
+      outline = "M{point(x + 8.0, y - 5.0)}{entry.sample.outline}"
+      picture.shapes.push(Shape { ..entry.sample, name: "key", outline })
+      picture.labels.push(Label { ..entry.label(layout), x: x + symbol_room, y })
+      x += entry.width(layout) + gap
+    }
+
+    y += row_height
+  }
+
+  picture
+}
+
+fn rows_of(entries: [Entry], layout: Layout) -> List<List<Entry>> {
+  var rows = List<List<Entry>>()
+  for entry in entries {
+    if rows.last() is some(row) and row_width(row + [entry], layout) <= layout.text_room() {
+      rows[rows.size - 1].push(entry)
+    } else {
+      rows.push([entry])
+    }
+  }
+
+  rows
+}
+
+fn row_width(row: [Entry], layout: Layout) -> F64 {
+  var width = -gap
+  for entry in row { width += entry.width(layout) + gap }
+
+  width
+}
+
+fn Entry.width(self, layout: Layout) -> F64 { symbol_room + most_width(@name, @label(layout).size) }
+
+// The label is yet to be placed. However wide its letters are, it fits a row of its own.
+fn Entry.label(self, layout: Layout) -> Label {
+  label = Label { text: @name, x: 0.0, y: 0.0, size: 14.0, anchor: :start }.fitted(name_room)
+  largest = (layout.text_room() - symbol_room) / most_width(@name, 1.0)
+  Label { ..label, size: min(label.size, largest) }
+}
