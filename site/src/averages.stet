@@ -1,0 +1,66 @@
+// Averages of a measure, as exact fractions and as a reader gets them.
+import ./study { Measure }
+
+// The value is `top / bottom`, in the measure's own units.
+pub data Average { top: Int, bottom: Int } where bottom > 0
+
+// `total` adds up the people's columns or rows. Each person is at the middle of their cell.
+pub fn average_of(measure: Measure, total: Int, people: Int) -> Average {
+  require people > 0
+
+  // Amounts are in hundredths, and the middles add halves.
+  Average {
+    top: 2 * people * measure.start.units + (2 * total + people) * measure.step.units,
+    bottom: 200 * people,
+  }
+}
+
+pub table Order | word: Str {
+  higher        | "higher"
+  lower         | "lower"
+  same          | "the same"
+}
+
+pub fn Average.against(self, other: Average) -> Order {
+  (mine, theirs) = (i128(@top) * other.bottom, i128(other.top) * @bottom)
+  if mine > theirs { :higher } else if mine < theirs { :lower } else { :same }
+}
+
+// The nearest whole number to the average times `scale`, with halves going away from zero.
+fn Average.rounded(self, scale: Int) -> Int {
+  size = Int((2 * i128(@top.abs()) * scale + @bottom) / (2 * i128(@bottom)))
+  if @top < 0 { -size } else { size }
+}
+
+// Two averages as they're printed, each with `places` decimals but with no point: 2.03 is 203.
+pub data Printed { one: Int, other: Int, places: Int }
+
+pub fn printed(one: Average, other: Average, measure: Measure) -> Printed {
+  var places = places_in_step(measure) + 1
+  loop {
+    scale = 10.pow(places)
+    pair = Printed { one: one.rounded(scale), other: other.rounded(scale), places }
+    if pair.one != pair.other or one.against(other) == :same { return pair }
+    places += 1
+  }
+}
+
+fn places_in_step(measure: Measure) -> Int {
+  hundredths = measure.step.units
+  if hundredths % 100 == 0 { 0 } else if hundredths % 10 == 0 { 1 } else { 2 }
+}
+
+// Such as "higher hours (6.0 against 2.0)" or "the same hours (2.0)".
+pub fn contrast_text(one: Average, other: Average, measure: Measure) -> Text {
+  (order, pair) = (one.against(other), printed(one, other, measure))
+  (first, second) = (decimal_text(pair.one, pair.places), decimal_text(pair.other, pair.places))
+  numbers = if order == :same { first } else { "{first} against {second}" }
+  "{order.word} {measure.name} ({numbers})"
+}
+
+// The sign is the rounded number's, so there's no "−0.0".
+fn decimal_text(digits: Int, places: Int) -> Text {
+  (size, scale) = (digits.abs(), 10.pow(places))
+  sign = if digits < 0 { "−" } else { "" }
+  "{sign}{(size / scale).with_commas()}.{(size % scale).zero_pad(places)}"
+}
