@@ -79,6 +79,24 @@ pub fn wealthy_pair() -> Study {
   study
 }
 
+// The people are "people", in groups A to D, and hours and grades go from 0 in steps of 1.
+pub fn plain_study(people: [Person]) -> Study {
+  var study = unit_study(people)
+  (study.labels.people, study.labels.across.name) = ("people", "hours")
+  study.labels.groups = ["A", "B", "C", "D"]
+  study
+}
+
+pub fn nine_of_each(people: [Person]) -> List<Person> { people.flat_map(each => List.filled(9, each)) }
+
+// The survey falls in the middle, and misses the people at both ends of a rising diagonal.
+pub fn missed_corners(middle: Int, low: Int, high: Int) -> List<Person> {
+  List.filled(middle, person(1, 2, reach: :full))
+    + List.filled(middle, person(2, 1, reach: :full))
+    + List.filled(low, person(0, 0))
+    + List.filled(high, person(3, 3))
+}
+
 pub const my_words = Words {
   headline: "Does studying hurt?",
   checked_claim: "More hours, worse grades",
