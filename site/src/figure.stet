@@ -4,12 +4,15 @@ import ./caption { caption, headline }
 import ./comparison { Comparison, Lens, compare, has_trend, parts_are_counted_once, trend_count }
 import ./figure_key { Entry, key }
 import ./frame { Frame }
-import ./grid { Group }
+import ./grid { Grid, Group }
 import ./layout { Layout }
 import ./lines { line_count, trend_lines }
-import ./marks { color_of, crowd_of, round_symbol, survey_paint, symbol_of }
+import ./marks {
+  average_radius, average_symbol, color_of, crowd_of, round_symbol, survey_paint, symbol_of,
+}
 import ./paragraphs { Column, Style }
-import ./shapes { Area, Label, Picture, Shape }
+import ./reasons { Reason, reason_for, sums_of }
+import ./shapes { Area, Label, Picture, Shape, point }
 import ./story { Story, story_of }
 import ./study { Study }
 import ./wording { people_text }
@@ -17,6 +20,7 @@ import ./wording { people_text }
 const subhead_style = Style { size: 21.0, above: 40.0, leading: 28.0, face: :headline }
 const claim_style = Style { size: 19.0, above: 36.0, leading: 27.0, color: :soft_ink }
 const caption_style = Style { size: 19.0, above: 43.0, leading: 27.0 }
+const explanation_style = Style { ..caption_style, above: 39.0 }
 const notice_style = Style { size: 13.0, above: 34.0, leading: 18.0, color: :soft_ink }
 const credit_style = Style { ..notice_style, above: 24.0 }
 
@@ -36,7 +40,8 @@ pub fn figure_of(study: Study, lens: Lens, layout: Layout = :side_by_side) -> Fi
 
   found = compare(study.grid, lens)
   proof parts_are_counted_once(study.grid, lens)
-  story = story_of(study, found)
+  reason = reason_for(study.grid, lens)
+  story = story_of(study, found, reason)
   var column = Column { left: layout.margin, width: layout.text_room(), baseline: 18.0 }
   column.write(story.own_headline, headline_style(layout))
   column.write(story.claim_line, claim_style)
@@ -49,14 +54,15 @@ pub fn figure_of(study: Study, lens: Lens, layout: Layout = :side_by_side) -> Fi
   var charts = chart_of_everyone(study, found, first)
   charts.add(
     if lens == :grouping {
-      chart_of_groups(study, found, second, layout)
+      chart_of_groups(study, found, reason, second, layout)
     } else {
-      chart_of_survey(study, found, second, layout)
+      chart_of_survey(study, found, reason, second, layout)
     }
   )
 
   column.baseline = charts.labels.map(label => label.y).max() else panic("a chart has no labels")
   column.write(story.caption, caption_style)
+  column.write(story.explanation, explanation_style)
   column.write(disclaimer, notice_style)
   column.write(story.credit, credit_style)
 
@@ -89,7 +95,13 @@ fn chart_of_everyone(study: Study, found: Comparison, frame: Frame) -> Picture {
   picture
 }
 
-fn chart_of_groups(study: Study, found: Comparison, frame: Frame, layout: Layout) -> Picture {
+fn chart_of_groups(
+  study: Study,
+  found: Comparison,
+  reason: Reason?,
+  frame: Frame,
+  layout: Layout,
+) -> Picture {
   claim line_count(result) == trend_count(found.parts)
 
   var picture = titled_axes(study, frame, "The same people, by group")
@@ -110,12 +122,43 @@ fn chart_of_groups(study: Study, found: Comparison, frame: Frame, layout: Layout
     entries.push(Entry { name: study.labels.group(group), sample })
   }
 
-  picture.add(trend_lines(study, found.parts, frame))
+  compared: List<Group> = if reason is some(:groups(left, right)) { [left, right] } else { [] }
+  rings = compared.map(group => average_area(study.grid, group, frame))
+  picture.add(trend_lines(study, found.parts, frame, keep_clear: rings))
+  if not rings.is_empty() {
+    middles = rings.map(ring => point(ring.x + average_radius, ring.y + average_radius))
+    outline = middles.map(middle => "M{middle}{average_symbol}").join("")
+    picture.shapes.push(Shape { ..average_sample, outline })
+    entries.push(Entry { name: "Group average", sample: average_sample })
+  }
+
   picture.add(key(entries, frame, layout))
   picture
 }
 
-fn chart_of_survey(study: Study, found: Comparison, frame: Frame, layout: Layout) -> Picture {
+const average_sample = Shape {
+  name: "average",
+  outline: average_symbol,
+  fill: :paper,
+  stroke: :ink,
+  width: 2.0,
+}
+
+// Where the mark of a group's average goes.
+fn average_area(grid: Grid, group: Group, frame: Frame) -> Area {
+  sums = sums_of(grid, :group(group))
+  (column, row) = (F64(sums.x) / F64(sums.people), F64(sums.y) / F64(sums.people))
+  (x, y) = (frame.x_of(column) - average_radius, frame.y_of(row) - average_radius)
+  Area { x, y, width: 2.0 * average_radius, height: 2.0 * average_radius }
+}
+
+fn chart_of_survey(
+  study: Study,
+  found: Comparison,
+  reason: Reason?,
+  frame: Frame,
+  layout: Layout,
+) -> Picture {
   claim line_count(result) == trend_count(found.parts)
 
   crowds = Group.all.map(group => crowd_of(study.grid, frame, group, round_symbol))
@@ -130,6 +173,11 @@ fn chart_of_survey(study: Study, found: Comparison, frame: Frame, layout: Layout
     Shape { ..missed, outline: crowds.map(crowd => crowd.missed).join("") },
     Shape { ..surveyed, outline: crowds.map(crowd => crowd.surveyed).join("") },
   ])
+  if reason is some(:missed(blame)) {
+    outline = frame.outline_of(blame.culprits.map(culprit => culprit.spot))
+    picture.shapes.push(Shape { name: "blamed", outline, stroke: :alarm, width: 2.5 })
+  }
+
   picture.add(trend_lines(study, found.parts, frame))
   entries = [
     Entry { name: "Surveyed", sample: surveyed },

@@ -1,6 +1,8 @@
+import ./culprits { blame }
 import ./grid { Grid, Spot, Who, all_spots }
 import ./helpers {
-  Person, middles_of, misleading_survey, my_words, person, study_of, the_pair, two_rising_groups,
+  Person, four_in_a_row, middles_of, misleading_survey, missed_corners, my_words, person, study_of,
+  the_pair, two_rising_groups,
 }
 import ./study { Labels, Measure, Name }
 import ./words { Words }
@@ -51,7 +53,9 @@ test "every figure has its whole caption and says that it's made up" (
   lens: Lens,
 ) {
   figure = figure_of(study_of(people), lens)
-  expect words_in(figure).ends_with("{figure.story.headline} {figure.story.caption} {disclaimer}")
+  story = figure.story
+  parts = [story.headline, story.caption, story.explanation, disclaimer].filter(part => part != "")
+  expect words_in(figure).ends_with(parts.join(" "))
   expect figure.picture.labels.all(label => 0.0 < label.y < figure.height)
 }
 
@@ -117,8 +121,12 @@ test "the key names the marks of the surveyed, which are solid, and of the misse
 
 test "the key names each group that has people by its own marks" {
   people = two_rising_groups() + [person(9, 9, group: :fourth)]
-  expect key_of(figure_of(study_of(people), :grouping))
-    == [("Art", ["group first"]), ("Biology", ["group second"]), ("Drama", ["group fourth"])]
+  expect key_of(figure_of(study_of(people), :grouping)) == [
+    ("Art", ["group first"]),
+    ("Biology", ["group second"]),
+    ("Drama", ["group fourth"]),
+    ("Group average", ["average"]),
+  ]
 }
 
 test "each cell of each chart has a mark for each of its people" (people: List<Person>) {
@@ -153,12 +161,13 @@ test "the figure reads from my headline down to my credit, and the page's headli
     "Everyone: 36 pupils",
     "Study hours",
     "Among all 36 pupils",
+    "Compared with “Art”",
     "Made-up data",
     "R&D <desk>",
   ].map(start => label_with(figure, start))
   for i in 1..labels.size { expect labels[i].y - labels[i - 1].y > labels[i].size }
 
-  expect labels[2].size < labels[0].size and labels[7].y < figure.height
+  expect labels[2].size < labels[0].size and labels[8].y < figure.height
 }
 
 test "a blank line takes no room, and only my headline makes the page's smaller" {
@@ -197,7 +206,7 @@ test "whatever I write, both layouts have the same people, lines and sentences" 
 
   mine = words.trimmed()
   claim_line = if mine.checked_claim == "" { "" } else { "The claim: “{mine.checked_claim}”" }
-  own = "{plain.story.headline} {plain.story.caption} {disclaimer}"
+  own = "{plain.story.headline} {plain.story.caption} {plain.story.explanation} {disclaimer}"
   expect letters_of(words_in(figure))
     .ends_with(letters_of("{mine.headline}{claim_line}{own}{mine.credit}"))
 }
@@ -206,4 +215,53 @@ test "stacked, everyone's chart is above the other" {
   figure = figure_of(the_pair(), :grouping, layout: :stacked)
   (above, below) = (label_with(figure, "Everyone: "), label_with(figure, "The same people"))
   expect above.x == below.x and above.y < label_with(figure, "Study hours").y < below.y
+}
+
+fn key_names(figure: Figure) -> List<Text> { key_of(figure).map(entry => entry.0) }
+
+test "the two groups' averages are marked, with an entry in the key, just when they're compared" {
+  figure = figure_of(the_pair(), :grouping)
+
+  // These are 2 hours and 9 grades, and 6 and 5.
+  expect middles_of(outline_of(figure, "average"))
+    == [(620.0 + 70.0, 552.0 - 315.0), (620.0 + 210.0, 552.0 - 175.0)]
+  expect key_names(figure) == ["Art", "Biology", "Group average"]
+
+  falling = [person(11, 0, group: :third), person(10, 1, group: :third)]
+  unexplained = figure_of(study_of(two_rising_groups() + falling), :grouping)
+  expect marks_in(unexplained, "average") == 0 and unexplained.story.explanation == ""
+  expect key_names(unexplained) == ["Art", "Biology", "Civics"]
+}
+
+test "a tag doesn't cover a group's average, even at the edge of the grid" {
+  at_edge = [person(10, 1, group: :second)] + List.filled(9, person(11, 2, group: :second))
+  figure = figure_of(study_of([person(1, 8), person(2, 9)] + at_edge), :grouping)
+  (_, y) = middles_of(outline_of(figure, "average"))[1]
+  tag = figure.picture.labels.first_where(
+    label => label.text == "Biology" and label.color == :paper
+  )
+  expect ((tag else panic("it has no tag")).y - 4.2 - y).abs() >= 9.5 + average_radius
+}
+
+fn outlined(people: [Person]) -> Text {
+  outline_of(figure_of(study_of(people), :selection), "blamed")
+}
+
+test "the blamed cells are outlined, unless the reversal is by chance" {
+  expect outlined(four_in_a_row(:nobody, :full))
+    == right_chart.outline_of([Spot { column: 1, row: 0 }])
+  expect outlined(missed_corners(25, 24, 25))
+    == right_chart.outline_of([Spot { column: 3, row: 3 }])
+  expect outlined(four_in_a_row(:half, :half)) == ""
+}
+
+test "every blamed cell is outlined and counted, though the page lists only five" {
+  diagonal = [0, 1, 2, 3, 4, 5, 6, 7, 8, 9, 10, 11].map(at => person(at, at))
+  people = diagonal + [person(3, 8, reach: :full), person(8, 3, reach: :full)].flat_map(
+    each => List.filled(11, each)
+  )
+  spots = blame(study_of(people).grid, :selection).culprits.map(culprit => culprit.spot)
+  expect spots.size > 5 and outlined(people) == right_chart.outline_of(spots)
+  expect figure_of(study_of(people), :selection).story.explanation
+    .contains("the {spots.size} pupils missed in the {spots.size} outlined cells")
 }

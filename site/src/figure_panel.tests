@@ -26,15 +26,20 @@ test "the PNG file is twice the figure's size" {
   expect becomes_true(10s, () => tab.downloads().size == 1)
   file = tab.downloads()[0]
   expect file.name == "who-got-counted-grouping.png" and file.body[1..4] == "PNG".bytes
-  expect (file.body.be32(16), file.body.be32(20)) == (some(2160), some(2 * 787))
+  expect (file.body.be32(16), file.body.be32(20)) == (some(2160), some(2 * 853))
 }
 
-test "the copied caption says that the data is made up" {
+test "the explanation is shown and copied, and the copy says that the data is made up" {
   tab = open_tab("/")
   open_example(tab, "Are good coders bad talkers?")
+  explanation = "Compared with those surveyed, those missed average lower coding scores (66.1 against 82.1) and lower interview scores (65.8 against 82.2). Reaching the 16 applicants missed in the outlined cell would make the survey’s slope +0.28."
+  expect tab.texts(css("#figure text"))
+    .join(" ")
+    .contains("{text_of(tab, "#caption")} {explanation}")
+  expect (tab.attribute(css("#figure"), "aria-label") else "").ends_with(explanation)
   tab.click("Copy caption")
   expect tab.copied()
-    == "The survey gets the trend backwards. {text_of(tab, "#caption")} (Made-up data, for illustration.)"
+    == "The survey gets the trend backwards. {text_of(tab, "#caption")} {explanation} (Made-up data, for illustration.)"
   expect tab.is_visible("The caption is copied.")
 }
 
@@ -44,7 +49,8 @@ test "my words are copied and exported in their order, and stay when the verdict
   write_words(tab, Words { ..my_words, headline: " Does studying hurt? " })
   for button in ["Copy caption", "Download SVG"] { tab.click(button) }
 
-  own = "Every group runs against the overall trend. {text_of(tab, "#caption")} (Made-up data, for illustration.)"
+  explanation = "Compared with “Art”, “Biology” averages higher study hours (6.0 against 2.0) and lower grades (5.0 against 9.0)."
+  own = "Every group runs against the overall trend. {text_of(tab, "#caption")} {explanation} (Made-up data, for illustration.)"
   expect tab.copied()
     == "Does studying hurt?\nThe claim: “More hours, worse grades”\n{own}\nR&D <desk>"
   expect tab.downloads()[0].text().contains(">R&amp;D &lt;desk&gt;</text>")

@@ -1,7 +1,8 @@
 // These look at the figure on the page, where the browser has measured its text.
 import test_tabs { BoundingBox, BrowserTab, becomes_true, css, open_blank_tab, open_tab }
-import ./comparison { Lens }
+import ./comparison { Lens, telling_lens }
 import ./examples { Example }
+import ./figure { figure_of }
 import ./helpers { longest_words }
 import ./page_helpers { open_example, open_file, text_of }
 import ./study { Study }
@@ -52,15 +53,17 @@ fn sizes_in(tab: BrowserTab) -> List<(Text, F64)> {
   })
 }
 
-test "on a phone, the caption is at least 13 pixels in size, and the rest at least 9" {
+test "on a phone, the caption and explanation are at least 13 pixels in size, and the rest at least 9" {
   set_time_limit(2m)
   tab = open_window(360)
-  open_example(tab, each(Example.grades, Example.hiring).title)
+  example = each(Example.grades, Example.hiring)
+  open_example(tab, example.title)
   expect not tab.overflows_horizontally(css("html"))
   sizes = sizes_in(tab)
   expect sizes.filter(((_, size)) => size < 9.0) == []
   large = sizes.filter(((_, size)) => size >= 13.0).map(((text, _)) => text).join(" ")
-  expect large.contains(text_of(tab, "#caption"))
+  story = figure_of(example.study(), telling_lens(example.study().grid)).story
+  expect large.ends_with("{story.caption} {story.explanation}")
 }
 
 fn expect_nothing_cut_off_or_covered(tab: BrowserTab) {

@@ -34,8 +34,13 @@ spec fn has_line(picture: Picture, name: Str) -> Bool {
   any shape in picture.shapes { shape.name == "trend {name}" }
 }
 
-// A summary that has no trend gets neither a line nor a tag.
-pub fn trend_lines(study: Study, summaries: [Summary], frame: Frame) -> Picture {
+// A summary that has no trend gets neither a line nor a tag. The tags stay off `keep_clear`.
+pub fn trend_lines(
+  study: Study,
+  summaries: [Summary],
+  frame: Frame,
+  keep_clear: [Area] = [],
+) -> Picture {
   claim line_count(result) == trend_count(summaries)
   claim every summary in summaries {
     summary.trend is none or has_line(result, study.labels.name_of(summary.who))
@@ -73,7 +78,7 @@ pub fn trend_lines(study: Study, summaries: [Summary], frame: Frame) -> Picture 
       },
     ])
 
-    area = place_tag(name, line, frame.area(), taken, all_lines)
+    area = place_tag(name, line, frame.area(), taken, keep_clear, all_lines)
     tags.add(tag(name, area, color_of(who)))
     taken.push(area)
   }
@@ -106,7 +111,14 @@ fn span(trend: Trend, grid: Grid, who: Who) -> (F64, F64) {
 
 // Finds room for a tag near the end of its line, inside the grid and clear of the other tags. It
 // moves up or down, by whole tags, until most of every line still shows.
-fn place_tag(name: Str, line: Line, bounds: Area, taken: [Area], all_lines: [Line]) -> Area {
+fn place_tag(
+  name: Str,
+  line: Line,
+  bounds: Area,
+  taken: [Area],
+  keep_clear: [Area],
+  all_lines: [Line],
+) -> Area {
   width = min(text_width(name, tag_text_size, face: :bold).ceil() + 14.0, bounds.width)
   left = (line.right - 6.0).clamp(bounds.x, bounds.x + bounds.width - width)
   choices = tag_steps.map(steps => {
@@ -119,7 +131,7 @@ fn place_tag(name: Str, line: Line, bounds: Area, taken: [Area], all_lines: [Lin
     }
   })
 
-  free = choices.filter(area => not taken.any(other => other.overlaps(area)))
+  free = choices.filter(area => not (taken + keep_clear).any(other => other.overlaps(area)))
   free.first_where(area => all_lines.all(each => each.shows_past(taken + [area])))
     else free.first()
     else choices[0]

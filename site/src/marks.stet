@@ -6,6 +6,10 @@ import ./shapes { Color, Shape, point }
 pub const survey_color = Color.highlighter
 pub const round_symbol = "m-3.3 0a3.3 3.3 0 1 0 6.6 0a3.3 3.3 0 1 0 -6.6 0z"
 
+// A ring with a cross in it, which marks a group's average.
+pub const average_radius = 8.0
+pub const average_symbol = "m-7 0a7 7 0 1 0 14 0a7 7 0 1 0 -14 0h14m-7 -7v14"
+
 pub table color_of(group: Group) -> Color {
   :first  => :blue
   :second => :orange

@@ -12,6 +12,7 @@ pub table Color | hex: Literal {
   purple        | "#a63f97"
   highlighter   | "#ffe07a"
   bronze        | "#8a5a00"
+  alarm         | "#c8102e"
 }
 
 // `outline` is in the notation of an SVG path, and `name` says what the shape stands for.

@@ -1,6 +1,8 @@
 // All that a figure says in sentences, whatever its layout.
 import ./caption { caption, headline }
 import ./comparison { Comparison }
+import ./explanation { explanation }
+import ./reasons { Reason }
 import ./study { Study }
 
 // These are in the order that they're read. One that there's nothing for is empty.
@@ -9,23 +11,25 @@ pub data Story {
   claim_line: Text = "",
   headline: Text,
   caption: Text,
+  explanation: Text = "",
   credit: Text = "",
 }
 
-// `found` is a comparison of the study's grid.
-pub fn story_of(study: Study, found: Comparison) -> Story {
+// `found` and `reason` are about the study's grid.
+pub fn story_of(study: Study, found: Comparison, reason: Reason?) -> Story {
   words = study.words.trimmed()
   Story {
     own_headline: words.headline,
     claim_line: if words.checked_claim.is_empty() { "" } else { "The claim: “{words.checked_claim}”" },
     headline: headline(found, study.grid),
     caption: caption(found, study.grid, study.labels),
+    explanation: reason.map(it => explanation(study, it)) else "",
     credit: words.credit,
   }
 }
 
 pub fn Story.to_copy(self) -> Text {
-  findings = "{@headline}. {@caption} (Made-up data, for illustration.)"
+  findings = joined(["{@headline}.", @caption, @explanation, "(Made-up data, for illustration.)"], " ")
   joined([@own_headline, @claim_line, findings, @credit], "\n")
 }
 
@@ -33,7 +37,7 @@ pub fn Story.to_copy(self) -> Text {
 pub fn Story.title(self) -> Text { joined([@own_headline, @claim_line, @headline], "\n") }
 
 // And this is what's below them.
-pub fn Story.description(self) -> Text { joined([@caption, @credit], "\n") }
+pub fn Story.description(self) -> Text { joined([@caption, @explanation, @credit], "\n") }
 
 fn joined(parts: [Text], separator: Str) -> Text {
   parts.filter(part => not part.is_empty()).join(separator)
