@@ -4,7 +4,7 @@ import ./caption { caption, headline }
 import ./comparison { Comparison, Lens, compare, has_trend, parts_are_counted_once, trend_count }
 import ./figure_key { Entry, key }
 import ./frame { Frame }
-import ./grid { Grid, Group }
+import ./grid { Grid, Group, Reach }
 import ./layout { Layout }
 import ./lines { line_count, trend_lines }
 import ./marks {
@@ -31,9 +31,9 @@ pub const disclaimer =
 pub data Figure { story: Story, width: F64, height: F64, picture: Picture }
 
 pub fn figure_of(study: Study, lens: Lens, layout: Layout = :side_by_side) -> Figure {
-  // There are just as many lines as the grid has trends to show.
+  // There are just as many lines as the grid has trends to show, with everyone's on both charts.
   claim line_count(result.picture)
-    == (if has_trend(study.grid, :everyone) { 1 } else { 0 })
+    == (if has_trend(study.grid, :everyone) { 2 } else { 0 })
       + lens.parts().count(who => has_trend(study.grid, who))
   claim result.story.headline == headline(compare(study.grid, lens), study.grid)
   claim result.story.caption == caption(compare(study.grid, lens), study.grid, study.labels)
@@ -102,7 +102,7 @@ fn chart_of_groups(
   frame: Frame,
   layout: Layout,
 ) -> Picture {
-  claim line_count(result) == trend_count(found.parts)
+  claim line_count(result) == trend_count([found.overall] + found.parts)
 
   var picture = titled_axes(study, frame, "The same people, by group")
   var entries = List<Entry>()
@@ -124,7 +124,9 @@ fn chart_of_groups(
 
   compared: List<Group> = if reason is some(:groups(left, right)) { [left, right] } else { [] }
   rings = compared.map(group => average_area(study.grid, group, frame))
-  picture.add(trend_lines(study, found.parts, frame, keep_clear: rings))
+  picture.add(
+    trend_lines(study, [found.overall] + found.parts, frame, keep_clear: rings, faint: :everyone)
+  )
   if not rings.is_empty() {
     middles = rings.map(ring => point(ring.x + average_radius, ring.y + average_radius))
     outline = middles.map(middle => "M{middle}{average_symbol}").join("")
@@ -159,12 +161,11 @@ fn chart_of_survey(
   frame: Frame,
   layout: Layout,
 ) -> Picture {
-  claim line_count(result) == trend_count(found.parts)
+  claim line_count(result) == trend_count([found.overall] + found.parts)
 
   crowds = Group.all.map(group => crowd_of(study.grid, frame, group, round_symbol))
   surveyed = Shape { name: "surveyed", outline: round_symbol, fill: :bronze, opacity: 0.75 }
   missed = Shape { name: "missed", outline: round_symbol, stroke: :gray, opacity: 0.6 }
-  reached = Shape { name: "reached", outline: "m-6 -6h12v12h-12z", fill: marks.survey_color }
   title = "Only those surveyed: {people_text(study.grid.total(:surveyed), study.labels)}"
 
   var picture = Picture { shapes: survey_paint(study.grid, frame) }
@@ -178,14 +179,26 @@ fn chart_of_survey(
     picture.shapes.push(Shape { name: "blamed", outline, stroke: :alarm, width: 2.5 })
   }
 
-  picture.add(trend_lines(study, found.parts, frame))
-  entries = [
-    Entry { name: "Surveyed", sample: surveyed },
-    Entry { name: "Missed", sample: missed },
-    Entry { name: "Where the survey reached", sample: reached },
-  ]
-  picture.add(key(entries, frame, layout))
+  picture.add(trend_lines(study, [found.overall] + found.parts, frame, faint: :everyone))
+  entries = [Entry { name: "Surveyed", sample: surveyed }, Entry { name: "Missed", sample: missed }]
+  picture.add(key(entries + shades(study.grid), frame, layout))
   picture
+}
+
+// The key's entries for the shares that are painted, whether or not anyone is there.
+fn shades(grid: Grid) -> List<Entry> {
+  painted =
+    Reach.all.filter(reach => reach != :nobody and grid.cells.any(cell => cell.reach == reach))
+  if painted.is_empty() { return [] }
+  [Entry { name: "Where the survey reached:" }] + painted.map(reach => Entry {
+    name: reach.label,
+    sample: Shape {
+      name: "shade",
+      outline: "m-6 -6h12v12h-12z",
+      fill: marks.survey_color,
+      opacity: marks.paint_opacity(reach),
+    },
+  })
 }
 
 fn titled_axes(study: Study, frame: Frame, title: Str) -> Picture {

@@ -1,4 +1,5 @@
 import ./culprits { blame }
+import ./examples { Example }
 import ./grid { Grid, Spot, Who, all_spots }
 import ./helpers {
   Person, four_in_a_row, middles_of, misleading_survey, missed_corners, my_words, person, study_of,
@@ -28,8 +29,8 @@ test "the grouping figure has everyone on the left, and each group on the right"
   figure = figure_of(study_of(two_rising_groups()), :grouping)
   expect ["everyone", "group first", "group second"].map(name => marks_in(figure, name))
     == [4, 2, 2]
-  expect line_names(figure) == ["Everyone", "Art", "Biology"]
-  expect outline_of(figure, "trend Everyone") == "M136.5 217.4L339.5 396.6"
+  expect line_names(figure) == ["Everyone", "Everyone", "Art", "Biology"]
+  expect outline_of(figure, "trend Everyone") == "M136.5 217.4L339.5 396.6M658.5 217.4L861.5 396.6"
   expect outline_of(figure, "trend Biology") == "M798.5 408.5L861.5 345.5"
   expect words_in(figure).contains("Everyone: 4 pupils") and not words_in(figure).contains("Civics")
 }
@@ -38,7 +39,7 @@ test "the selection figure has everyone on the left, and the survey on the right
   figure = figure_of(study_of(misleading_survey() + [person(1, 1)]), :selection)
   expect ["everyone", "surveyed", "missed", "reach full"].map(name => marks_in(figure, name))
     == [5, 2, 3, 2]
-  expect line_names(figure) == ["Everyone", "Surveyed"]
+  expect line_names(figure) == ["Everyone", "Everyone", "Surveyed"]
   expect outline_of(figure, "trend Surveyed") == "M798.5 310.5L861.5 373.5"
   expect words_in(figure).contains("Only those surveyed: 2 pupils")
 }
@@ -93,7 +94,12 @@ test "a person is in the same cell of both charts" {
 fn key_of(figure: Figure) -> List<(Text, List<Text>)> {
   (shapes, labels) = (figure.picture.shapes, figure.picture.labels)
   samples = shapes.filter(shape => shape.name == "key")
-  samples.sorted_by(sample => middles_of(sample.outline)[0].0).map(sample => {
+  in_order = samples.sorted_by(sample => {
+    (x, y) = middles_of(sample.outline)[0]
+    (y, x)
+  })
+
+  in_order.map(sample => {
     (x, y) = middles_of(sample.outline)[0]
     beside = labels.filter(label => (label.y - y).abs() < 8.0 and x < label.x < x + 20.0)
     alike = shapes.filter(shape => shape.name != "key" and looks_like(shape, sample))
@@ -103,18 +109,15 @@ fn key_of(figure: Figure) -> List<(Text, List<Text>)> {
 
 fn looks_like(shape: Shape, sample: Shape) -> Bool {
   symbol = sample.outline.cut('m').1 else panic("a sample has no symbol")
-  (shape.fill, shape.stroke) == (sample.fill, sample.stroke)
+  (shape.fill, shape.stroke, shape.opacity) == (sample.fill, sample.stroke, sample.opacity)
     and (shape.outline.ends_with(symbol)
       or shape.name.starts_with("reach") and not shape.outline.is_empty())
 }
 
 test "the key names the marks of the surveyed, which are solid, and of the missed" {
   figure = figure_of(study_of(misleading_survey()), :selection)
-  expect key_of(figure) == [
-    ("Surveyed", ["surveyed"]),
-    ("Missed", ["missed"]),
-    ("Where the survey reached", ["reach full"]),
-  ]
+  expect key_of(figure)
+    == [("Surveyed", ["surveyed"]), ("Missed", ["missed"]), ("All of them", ["reach full"])]
   marks = figure.picture.shapes.filter(shape => shape.name is "surveyed" | "missed")
   expect marks.filter(shape => shape.fill is not none).map(shape => shape.name) == ["surveyed"]
 }
@@ -264,4 +267,33 @@ test "every blamed cell is outlined and counted, though the page lists only five
   expect spots.size > 5 and outlined(people) == right_chart.outline_of(spots)
   expect figure_of(study_of(people), :selection).story.explanation
     .contains("the {spots.size} pupils missed in the {spots.size} outlined cells")
+}
+
+test "everyone's line is tagged on both charts, and is the only faint one on the second" (
+  lens: Lens,
+) {
+  figure = figure_of(the_pair(), lens)
+  lines = figure.picture.shapes.filter(shape => shape.name.starts_with("trend"))
+  expect lines[1].name == "trend Everyone" and lines.size > 2
+  for i, line in lines { expect (line.opacity < 0.5) == (i == 1) }
+
+  tags = figure.picture.labels.filter(label => label.text == "Everyone")
+  expect tags.map(tag => right_chart.spot_at(tag.x, tag.y) is not none) == [false, true]
+}
+
+test "the second chart has everyone's line even if it has no other" {
+  figure = figure_of(study_of(two_rising_groups()), :selection)
+  expect line_names(figure) == ["Everyone", "Everyone"]
+}
+
+fn shades_in(study: Study) -> List<(Text, List<Text>)> { key_of(figure_of(study, :selection))[2..] }
+
+test "the key has a shade for each share that's painted, apart from none" {
+  expect shades_in(Example.grades.study())
+    == [("All of them", ["reach full"]), ("Half", ["reach half"])]
+
+  var study = study_of(two_rising_groups())
+  expect shades_in(study) == [] and not words_in(figure_of(study, :selection)).contains("Where")
+  study.grid.set_reach(Spot { column: 0, row: 0 }, :quarter)
+  expect shades_in(study) == [("One in four", ["reach quarter"])]
 }

@@ -12,8 +12,9 @@ const row_height = 22.0
 // A name that's wider than this shrinks.
 const name_room = 214.0
 
-// The sample's outline goes on from its middle.
-pub data Entry { name: Text, sample: Shape }
+// The sample's outline goes on from its middle. An entry that has none is a heading, and begins a
+// row.
+pub data Entry { name: Text, sample: Shape? = none }
 
 // Rows of symbols and their names. Side by side, they end under the second chart.
 pub fn key(entries: [Entry], frame: Frame, layout: Layout) -> Picture {
@@ -28,9 +29,12 @@ pub fn key(entries: [Entry], frame: Frame, layout: Layout) -> Picture {
     for entry in row {
       invariant line_count(picture) == 0
 
-      outline = "M{point(x + 8.0, y - 5.0)}{entry.sample.outline}"
-      picture.shapes.push(Shape { ..entry.sample, name: "key", outline })
-      picture.labels.push(Label { ..entry.label(layout), x: x + symbol_room, y })
+      if entry.sample is some(sample) {
+        outline = "M{point(x + 8.0, y - 5.0)}{sample.outline}"
+        picture.shapes.push(Shape { ..sample, name: "key", outline })
+      }
+
+      picture.labels.push(Label { ..entry.label(layout), x: x + entry.indent(), y })
       x += entry.width(layout) + gap
     }
 
@@ -43,7 +47,7 @@ pub fn key(entries: [Entry], frame: Frame, layout: Layout) -> Picture {
 fn rows_of(entries: [Entry], layout: Layout) -> List<List<Entry>> {
   var rows = List<List<Entry>>()
   for entry in entries {
-    if rows.last() is some(row) and row_width(row + [entry], layout) <= layout.text_room() {
+    if entry.sample is not none and rows.last() is some(row) and row_width(row + [entry], layout) <= layout.text_room() {
       rows[rows.size - 1].push(entry)
     } else {
       rows.push([entry])
@@ -60,7 +64,9 @@ fn row_width(row: [Entry], layout: Layout) -> F64 {
   width
 }
 
-fn Entry.width(self, layout: Layout) -> F64 { symbol_room + most_width(@name, @label(layout).size) }
+fn Entry.indent(self) -> F64 { if @sample is none { 0.0 } else { symbol_room } }
+
+fn Entry.width(self, layout: Layout) -> F64 { @indent() + most_width(@name, @label(layout).size) }
 
 // The label is yet to be placed. However wide its letters are, it fits a row of its own.
 fn Entry.label(self, layout: Layout) -> Label {

@@ -14,8 +14,10 @@ test "the SVG file is the figure that's shown, for the tab that's chosen" {
   expect file.name == "who-got-counted-selection.svg"
   expect file.text().contains("<desc>{text_of(tab, "#caption")}</desc>")
   expect file.text().contains("Everyone: 455 students")
-  for name in ["everyone", "surveyed", "missed", "trend Everyone", "trend Surveyed"] {
-    outline = tab.attribute(css("#figure [data-shape='{name}']"), "d") else panic("it isn't drawn")
+  shapes = ["everyone", "surveyed", "missed", "trend Surveyed"].map(name => "[data-shape='{name}']")
+  both_lines = ["1", "0.35"].map(opacity => "[data-shape='trend Everyone'][opacity='{opacity}']")
+  for shape in shapes + both_lines {
+    outline = tab.attribute(css("#figure {shape}"), "d") else panic("it isn't drawn")
     expect file.text().contains("<path d=\"{outline}\"")
   }
 }

@@ -3,6 +3,7 @@ import test_tabs { BoundingBox, BrowserTab, becomes_true, css, open_blank_tab, o
 import ./comparison { Lens, telling_lens }
 import ./examples { Example }
 import ./figure { figure_of }
+import ./grid { Reach, Spot }
 import ./helpers { longest_words }
 import ./page_helpers { open_example, open_file, text_of }
 import ./study { Study }
@@ -92,6 +93,8 @@ test "the longest words and names are all inside the figure, and none runs over 
   (example, letter) = (each(Example.grades, Example.hiring, Example.exercise), each("W", "n"))
   var study = Study { ..example.study(), words: longest_words }
   study.labels.groups = ["a", "b", "c", "d"].map(last => letter.repeat(31) + last)
+  for i, reach in Reach.all { study.grid.set_reach(Spot { column: i, row: 0 }, reach) }
+
   tab = open_window(360)
   open_file(tab, study)
   for layout in Layout.all {

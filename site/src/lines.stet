@@ -34,12 +34,14 @@ spec fn has_line(picture: Picture, name: Str) -> Bool {
   any shape in picture.shapes { shape.name == "trend {name}" }
 }
 
-// A summary that has no trend gets neither a line nor a tag. The tags stay off `keep_clear`.
+// A summary that has no trend gets neither a line nor a tag. The tags stay off `keep_clear`, and
+// the line of `faint` is only there to compare the others with.
 pub fn trend_lines(
   study: Study,
   summaries: [Summary],
   frame: Frame,
   keep_clear: [Area] = [],
+  faint: Who? = none,
 ) -> Picture {
   claim line_count(result) == trend_count(summaries)
   claim every summary in summaries {
@@ -74,12 +76,13 @@ pub fn trend_lines(
         outline,
         stroke: color_of(who),
         width: line_width,
+        opacity: if who == faint { 0.35 } else { 1.0 },
         is_dashed: who == :surveyed,
       },
     ])
 
     area = place_tag(name, line, frame.area(), taken, keep_clear, all_lines)
-    tags.add(tag(name, area, color_of(who)))
+    tags.add(tag(name, area, if who == faint { :soft_ink } else { color_of(who) }))
     taken.push(area)
   }
 

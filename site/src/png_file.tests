@@ -119,11 +119,14 @@ fn expect_words(png: Bitmap, figure: Figure) {
   expect missing.map(label => label.text) == []
 
   charts = [98.0, 620.0].map(left => Area { x: left - 4.0, y: 128.0, width: 428.0, height: 428.0 })
-  key = Area { x: 620.0, y: 610.0, width: 420.0, height: 22.0 }
+  samples = figure.picture.shapes.filter(shape => shape.name == "key")
+  key = samples
+    .flat_map(sample => middles_of(sample.outline))
+    .map(((x, y)) => Area { x: x - 9.0, y: y - 9.0, width: 18.0, height: 18.0 })
 
   // The headline's font differs from one machine to the next, so it gets its whole line.
   title = Area { x: 38.0, y: 32.0, width: 1002.0, height: 42.0 }
-  expect first_stray_pixel(png, labels.map(room_for) + charts + [key, title]) is none
+  expect first_stray_pixel(png, labels.map(room_for) + charts + key + [title]) is none
 }
 
 fn first_stray_pixel(png: Bitmap, allowed: [Area]) -> (Int, Int)? {
