@@ -21,13 +21,30 @@ pub table Order | word: Str {
   same          | "the same"
 }
 
+pub spec fn Average.is_above(self, other: Average) -> Bool {
+  @top * other.bottom > other.top * @bottom
+}
+
+// Whether no whole number is nearer than `digits` to the average times `scale`. Of two that are as
+// near, it has to be the one that's further from zero.
+spec fn Average.rounds_to(self, digits: Int, scale: Int) -> Bool {
+  twice_the_error = 2 * (digits * @bottom - @top * scale)
+  if @top < 0 {
+    -@bottom <= twice_the_error < @bottom
+  } else {
+    -@bottom < twice_the_error <= @bottom
+  }
+}
+
 pub fn Average.against(self, other: Average) -> Order {
   (mine, theirs) = (i128(@top) * other.bottom, i128(other.top) * @bottom)
   if mine > theirs { :higher } else if mine < theirs { :lower } else { :same }
 }
 
-// The nearest whole number to the average times `scale`, with halves going away from zero.
 fn Average.rounded(self, scale: Int) -> Int {
+  require scale > 0
+  claim @rounds_to(result, scale)
+
   size = Int((2 * i128(@top.abs()) * scale + @bottom) / (2 * i128(@bottom)))
   if @top < 0 { -size } else { size }
 }
@@ -36,6 +53,14 @@ fn Average.rounded(self, scale: Int) -> Int {
 pub data Printed { one: Int, other: Int, places: Int }
 
 pub fn printed(one: Average, other: Average, measure: Measure) -> Printed {
+  claim result.places > places_in_step(measure)
+  claim one.rounds_to(result.one, 10.pow(result.places))
+    and other.rounds_to(result.other, 10.pow(result.places))
+
+  // The harm would be a word that the numbers beside it contradict.
+  claim (result.one > result.other) == one.is_above(other)
+  claim (result.one < result.other) == other.is_above(one)
+
   var places = places_in_step(measure) + 1
   loop {
     scale = 10.pow(places)
@@ -52,6 +77,10 @@ fn places_in_step(measure: Measure) -> Int {
 
 // Such as "higher hours (6.0 against 2.0)" or "the same hours (2.0)".
 pub fn contrast_text(one: Average, other: Average, measure: Measure) -> Text {
+  claim result.starts_with("higher ") == one.is_above(other)
+  claim result.starts_with("lower ") == other.is_above(one)
+  claim result.starts_with("the same ") == not (one.is_above(other) or other.is_above(one))
+
   (order, pair) = (one.against(other), printed(one, other, measure))
   (first, second) = (decimal_text(pair.one, pair.places), decimal_text(pair.other, pair.places))
   numbers = if order == :same { first } else { "{first} against {second}" }
@@ -60,6 +89,8 @@ pub fn contrast_text(one: Average, other: Average, measure: Measure) -> Text {
 
 // The sign is the rounded number's, so there's no "−0.0".
 fn decimal_text(digits: Int, places: Int) -> Text {
+  claim result.starts_with("−") == (digits < 0)
+
   (size, scale) = (digits.abs(), 10.pow(places))
   sign = if digits < 0 { "−" } else { "" }
   "{sign}{(size / scale).with_commas()}.{(size % scale).zero_pad(places)}"

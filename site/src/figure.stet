@@ -2,6 +2,7 @@
 // the story above and below them.
 import ./caption { caption, headline }
 import ./comparison { Comparison, Lens, compare, has_trend, parts_are_counted_once, trend_count }
+import ./explanation { explanation }
 import ./figure_key { Entry, key }
 import ./frame { Frame }
 import ./grid { Grid, Group, Reach }
@@ -37,6 +38,10 @@ pub fn figure_of(study: Study, lens: Lens, layout: Layout = :side_by_side) -> Fi
       + lens.parts().count(who => has_trend(study.grid, who))
   claim result.story.headline == headline(compare(study.grid, lens), study.grid)
   claim result.story.caption == caption(compare(study.grid, lens), study.grid, study.labels)
+  claim result.story.explanation == match reason_for(study.grid, lens) {
+    some(reason) => explanation(study, reason)
+    none => ""
+  }
 
   found = compare(study.grid, lens)
   proof parts_are_counted_once(study.grid, lens)
@@ -179,6 +184,7 @@ fn chart_of_survey(
     picture.shapes.push(Shape { name: "blamed", outline, stroke: :alarm, width: 2.5 })
   }
 
+  prove line_count(picture) == 0
   picture.add(trend_lines(study, [found.overall] + found.parts, frame, faint: :everyone))
   entries = [Entry { name: "Surveyed", sample: surveyed }, Entry { name: "Missed", sample: missed }]
   picture.add(key(entries + shades(study.grid), frame, layout))

@@ -47,7 +47,9 @@ pub fn key(entries: [Entry], frame: Frame, layout: Layout) -> Picture {
 fn rows_of(entries: [Entry], layout: Layout) -> List<List<Entry>> {
   var rows = List<List<Entry>>()
   for entry in entries {
-    if entry.sample is not none and rows.last() is some(row) and row_width(row + [entry], layout) <= layout.text_room() {
+    if entry.sample is not none
+        and rows.last() is some(row)
+        and row_width(row + [entry], layout) <= layout.text_room() {
       rows[rows.size - 1].push(entry)
     } else {
       rows.push([entry])
@@ -64,7 +66,9 @@ fn row_width(row: [Entry], layout: Layout) -> F64 {
   width
 }
 
-fn Entry.indent(self) -> F64 { if @sample is none { 0.0 } else { symbol_room } }
+fn Entry.indent(self) -> F64 {
+  if @sample is none { 0.0 } else { symbol_room }
+}
 
 fn Entry.width(self, layout: Layout) -> F64 { @indent() + most_width(@name, @label(layout).size) }
 

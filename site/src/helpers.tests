@@ -87,7 +87,9 @@ pub fn plain_study(people: [Person]) -> Study {
   study
 }
 
-pub fn nine_of_each(people: [Person]) -> List<Person> { people.flat_map(each => List.filled(9, each)) }
+pub fn nine_of_each(people: [Person]) -> List<Person> {
+  people.flat_map(each => List.filled(9, each))
+}
 
 // The survey falls in the middle, and misses the people at both ends of a rising diagonal.
 pub fn missed_corners(middle: Int, low: Int, high: Int) -> List<Person> {
@@ -103,8 +105,11 @@ pub const my_words = Words {
   credit: "R&D <desk>",
 }
 
-pub const longest_words =
-  Words { headline: "W".repeat(90), checked_claim: "W".repeat(200), credit: "W".repeat(80) }
+pub const longest_words = Words {
+  headline: "W".repeat(90),
+  checked_claim: "W".repeat(200),
+  credit: "W".repeat(80),
+}
 
 // Where each mark of an outline is. A mark is written as "M12.5 30.0m…".
 pub fn middles_of(outline: Str) -> List<(F64, F64)> {

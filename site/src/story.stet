@@ -20,7 +20,11 @@ pub fn story_of(study: Study, found: Comparison, reason: Reason?) -> Story {
   words = study.words.trimmed()
   Story {
     own_headline: words.headline,
-    claim_line: if words.checked_claim.is_empty() { "" } else { "The claim: “{words.checked_claim}”" },
+    claim_line: if words.checked_claim.is_empty() {
+      ""
+    } else {
+      "The claim: “{words.checked_claim}”"
+    },
     headline: headline(found, study.grid),
     caption: caption(found, study.grid, study.labels),
     explanation: reason.map(it => explanation(study, it)) else "",
@@ -29,7 +33,8 @@ pub fn story_of(study: Study, found: Comparison, reason: Reason?) -> Story {
 }
 
 pub fn Story.to_copy(self) -> Text {
-  findings = joined(["{@headline}.", @caption, @explanation, "(Made-up data, for illustration.)"], " ")
+  findings =
+    joined(["{@headline}.", @caption, @explanation, "(Made-up data, for illustration.)"], " ")
   joined([@own_headline, @claim_line, findings, @credit], "\n")
 }
 

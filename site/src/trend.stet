@@ -189,7 +189,7 @@ pub proof fn faint_means_under_a_tenth(trend: Trend, points: [Point]) {
   sums_match_pairs(points)
 }
 
-proof fn sums_match_pairs(points: [Point]) {
+pub proof fn sums_match_pairs(points: [Point]) {
   spec people = points.sum(p => p.people)
   spec x = points.sum(p => p.people * p.x)
   spec y = points.sum(p => p.people * p.y)
