@@ -65,3 +65,26 @@ test "the examples are explained" {
   expect said_of(Example.hiring.study(), :selection)
     == "Compared with those surveyed, those missed average lower coding scores (66.1 against 82.1) and lower interview scores (65.8 against 82.2). Reaching the 16 applicants missed in the outlined cell would make the survey’s slope +0.28."
 }
+
+test "reaching the blamed cells gives the survey the people and the slope that were promised" (
+  others: List<Person>,
+) {
+  study = plain_study(missed_corners(12, 9, 9) + others[..min(others.size, 6)])
+  some(:missed(blame)) = reason_for(study.grid, :selection) else return
+  var grid = copy study.grid
+  for culprit in blame.culprits { grid.set_reach(culprit.spot, :full) }
+
+  gained = people_text(grid.total(:surveyed) - study.grid.total(:surveyed), study.labels)
+  trend = compare(grid, :selection).parts[0].trend else panic("the survey has no trend")
+  text = explanation(study, :missed(blame))
+  expect text.contains(" Reaching the {gained} missed in the ")
+  expect text.ends_with(" would make the survey’s slope {slope_text(trend, study.labels)}.")
+}
+
+test "a survey that would come out flat is said to" {
+  corners = [person(0, 10, reach: :full), person(10, 0, reach: :full), person(0, 0), person(10, 10)]
+  people = corners[..] + [person(6, 6)]
+  expect said_of(plain_study(people), :selection)
+      ?.ends_with(" 2 outlined cells would make the survey’s slope 0.")
+    == true
+}
