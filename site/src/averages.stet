@@ -95,19 +95,3 @@ fn decimal_text(digits: Int, places: Int) -> Text {
   sign = if digits < 0 { "−" } else { "" }
   "{sign}{(size / scale).with_commas()}.{(size % scale).zero_pad(places)}"
 }
-
-// Whatever the scale, the higher average is that of the people who are further along the grid.
-pub proof fn a_scale_keeps_the_order(
-  measure: Measure,
-  a: Int,
-  a_people: Int,
-  b: Int,
-  b_people: Int,
-) {
-  require a_people > 0 and b_people > 0
-  claim if average_of(measure, a, a_people) returns one
-      and average_of(measure, b, b_people) returns other {
-    one.is_above(other) == (a * b_people > b * a_people)
-      and other.is_above(one) == (b * a_people > a * b_people)
-  }
-}

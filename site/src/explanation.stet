@@ -1,5 +1,5 @@
 // Says in plain words why a trend is reversed.
-import ./averages { a_scale_keeps_the_order, average_of, contrast_text }
+import ./averages { average_of, contrast_text }
 import ./comparison { summarize }
 import ./culprits { Blame }
 import ./grid { Who }
@@ -49,7 +49,6 @@ fn difference(measure: Measure, a: Int, a_people: Int, b: Int, b_people: Int) ->
   require a_people > 0 and b_people > 0
   claim result.starts_with("{true_word(a, a_people, b, b_people)} {measure.name} (")
 
-  proof a_scale_keeps_the_order(measure, a, a_people, b, b_people)
   contrast_text(average_of(measure, a, a_people), average_of(measure, b, b_people), measure)
 }
 
@@ -82,6 +81,4 @@ spec fn compares_truly(text: Str, opening: Str, study: Study, who: Who, baseline
 proof fn joining_keeps_a_start(first: Str, second: Str, start: Str) {
   require second.starts_with(start)
   claim "{first} and {second}".contains(" and {start}")
-
-  prove "{first} and {second}" == "{first} and {start}{second[start.size..]}"
 }

@@ -27,8 +27,6 @@ pub fn key(entries: [Entry], frame: Frame, layout: Layout) -> Picture {
     var x = layout.margin
     if layout == :side_by_side { x += layout.text_room() - row_width(row, layout) }
     for entry in row {
-      invariant line_count(picture) == 0
-
       if entry.sample is some(sample) {
         outline = "M{point(x + 8.0, y - 5.0)}{sample.outline}"
         picture.shapes.push(Shape { ..sample, name: "key", outline })

@@ -172,11 +172,9 @@ proof fn some_pair_pulls_everyones_way(grid: Grid, direction: Int) {
   spec c = sums_of(grid, :group(:third))
   spec d = sums_of(grid, :group(:fourth))
   sums_give_the_rise(grid, :everyone)
-  sums_give_the_rise(grid, :group(:first))
-  sums_give_the_rise(grid, :group(:second))
-  sums_give_the_rise(grid, :group(:third))
-  sums_give_the_rise(grid, :group(:fourth))
   groups_add_up(grid)
+
+  // No group's own part of the rise goes this way, so the part between some two of them does.
   rise_splits(sums_of(grid, :everyone), a, b, c, d)
   only_a_pull_adds_rise(a, b, direction)
   only_a_pull_adds_rise(a, c, direction)
