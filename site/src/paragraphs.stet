@@ -2,6 +2,8 @@
 import unicode
 import ./shapes { Color, Face, Label }
 
+const joiner = '\u{200D}'
+
 // `above` is how far the first baseline is below the one before, and `leading` is between the rest.
 pub data Style { size: F64, above: F64, leading: F64, color: Color = :ink, face: Face = :plain }
 
@@ -18,7 +20,7 @@ pub fn Column.write(edit self, text: Str, style: Style) {
 }
 
 // Breaks a paragraph into lines that are no wider than `room`. It breaks within a word only if
-// that's too long for a line of its own, and never between a letter and its accent.
+// that's too long for a line of its own.
 fn wrapped(text: Str, size: F64, face: Face, room: F64) -> List<Text> {
   var lines = List<Text>(), used = 0.0
   for word in text.words() {
@@ -29,7 +31,7 @@ fn wrapped(text: Str, size: F64, face: Face, room: F64) -> List<Text> {
       continue
     }
 
-    for i, letter in unicode.graphemes(word) {
+    for i, letter in pieces_of(word, size, face, room) {
       width = most_width(letter, size, face: face)
       if i == 0 or used + width > room {
         lines.push("")
@@ -44,6 +46,20 @@ fn wrapped(text: Str, size: F64, face: Face, room: F64) -> List<Text> {
   lines
 }
 
+// A letter keeps its accents and an emoji its parts, unless they're chained into more than a line.
+fn pieces_of(word: Str, size: F64, face: Face, room: F64) -> List<Text> {
+  var pieces = List<Text>()
+  for whole in unicode.graphemes(word) {
+    if most_width(whole, size, face: face) <= room {
+      pieces.push(whole)
+    } else {
+      for part in whole.chars { pieces.push("{part}") }
+    }
+  }
+
+  pieces
+}
+
 // The most room that a text should need. `text_width` is a closer guess, but a line that's full of
 // wide letters would outgrow it.
 pub fn most_width(text: Str, size: F64, face: Face = :plain) -> F64 {
@@ -51,7 +67,7 @@ pub fn most_width(text: Str, size: F64, face: Face = :plain) -> F64 {
 
   // This takes "É" for an E and an accent, and "Ⅷ" for four letters.
   for letter in unicode.nfkd(text).chars {
-    if unicode.mark_category(letter) == :nonspacing_mark { continue }
+    if unicode.mark_category(letter) == :nonspacing_mark or letter == joiner { continue }
     ems += most_ems(letter) + if face == :plain or letter == ' ' { 0.0 } else { 0.2 }
   }
 

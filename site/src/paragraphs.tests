@@ -10,6 +10,9 @@ expect lines_of(" \n", 27.0) == []
 expect lines_of("e\u{301}".repeat(3), 12.0) == ["e\u{301}e\u{301}", "e\u{301}"]
 expect lines_of("🇳🇴🇸🇪", 50.0) == ["🇳🇴", "🇸🇪"]
 
+// A chain of emoji counts as one letter, however long it is.
+expect lines_of("📈\u{200D}".repeat(3), 35.0) == ["📈\u{200D}📈\u{200D}", "📈\u{200D}"]
+
 fn without_spaces(text: Str) -> Text { text.words().list().join("") }
 
 test "wrapping loses nothing, and a line is too wide only if it's one letter" (
@@ -21,8 +24,7 @@ test "wrapping loses nothing, and a line is too wide only if it's one letter" (
   expect without_spaces(lines.join("")) == without_spaces(text)
   for line in lines {
     expect not line.is_empty()
-    expect most_width(line, 10.0, face: face) < F64(room) + 0.01
-      or unicode.grapheme_count(line) == 1
+    expect most_width(line, 10.0, face: face) < F64(room) + 0.01 or line.char_count() == 1
   }
 }
 
