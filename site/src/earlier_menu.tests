@@ -170,11 +170,19 @@ test "the menu fits a phone, with the longest names and headline" {
   var study = Study { ..the_pair(), words: longest_words }
   (study.labels.across.name, study.labels.up.name) = ("W".repeat(32), "M".repeat(32))
   tab = open_tab("/")
-  open_file(tab, study)
+  for people in 1..=10 {
+    open_file(tab, Study { ..study, grid: study_with(people).grid })
+  }
+
   tab.click("Clear grid")
   tab.resize(360, 800)
   tab.click("Earlier studies")
   menu = tab.bounding_box(css("[role=menu]"))
   expect menu.x >= 0.0 and menu.x + menu.width <= 360.0
   expect not tab.overflows_horizontally(css("[role=menu]"))
+
+  // Ten such entries are taller than the window, and the last can still be reached.
+  tab.press("end")
+  last = tab.bounding_box(css("[role=menuitem]:nth-child(10)"))
+  expect last.y >= 0.0 and last.y + last.height <= 800.0
 }

@@ -95,7 +95,16 @@ fn expect_lines_to_show(study: Study) {
   // These are the cells of a phone's board, the figure and a wide board.
   frame = Frame { ..small, cell: each(30.0, 35.0, 46.0) }
   everybody = [Who.everyone] + Group.all.map(group => Who.group(group))
-  shapes = trend_lines(study, everybody.map(who => summarize(study.grid, who)), frame).shapes
+  summaries = everybody.map(who => summarize(study.grid, who))
+
+  // A figure may have the tags keep clear of two groups' averages.
+  keep_clear = summaries[1..each(1, 3)].filter_map(summary => {
+    line = line_of(try summary.trend, study.grid, summary.who, frame)
+    (x, y) = ((line.left + line.right) / 2.0, (line.left_y + line.right_y) / 2.0)
+    Area { x: x - 8.0, y: y - 8.0, width: 16.0, height: 16.0 }
+  })
+
+  shapes = trend_lines(study, summaries, frame, keep_clear: keep_clear).shapes
   tags = shapes.filter(shape => shape.name == "tag")
   for line in shapes.filter(shape => shape.name.starts_with("trend")) {
     [from, to] = ends_of(line.outline) else panic("a line has two ends")

@@ -3,14 +3,17 @@ import json
 import test_tabs { becomes_true, css, open_tab }
 import ./comparison { Lens }
 import ./figure { figure_of }
-import ./helpers { ends_of, middles_of, person, study_of }
+import ./helpers { ends_of, middles_of, my_words, person, study_of }
+import ./layout { Layout }
 import ./png_helpers { Bitmap, Pixel, read_png }
 import ./shapes { Area, Color, text_width }
+import ./study { Study }
+import ./words { Words }
 
 with test_tabs
 
 // Everyone rises, while each group and the survey fall. Nobody is under a line or a tag.
-const study = study_of([
+const reversed_study = study_of([
   person(0, 2),
   person(0, 6),
   person(3, 0),
@@ -22,9 +25,10 @@ const study = study_of([
   person(10, 9, group: :second, reach: :full),
 ])
 
-fn download(lens: Lens) -> Bitmap {
+fn download(lens: Lens, layout: Layout = :side_by_side, words: Words = Words {}) -> Bitmap {
   tab = open_tab("/")
-  tab.store(:local, "study", json.encode(study))
+  tab.store(:local, "study", json.encode(Study { ..reversed_study, words }))
+  tab.click(layout.label)
   tab.click(css("[data-lens={lens.name}]"))
   tab.click("Download PNG")
   expect becomes_true(10s, () => tab.downloads().size == 1)
@@ -33,7 +37,7 @@ fn download(lens: Lens) -> Bitmap {
 
 test "the PNG of a grouping has the figure's marks, lines and words" {
   set_time_limit(2m)
-  (png, figure) = (download(:grouping), figure_of(study, :grouping))
+  (png, figure) = (download(:grouping), figure_of(reversed_study, :grouping))
   expect_marks(png, figure, "everyone", tint(:gray, 0.7))
   expect_marks(png, figure, "group first", tint(:blue, 0.8))
   expect_marks(png, figure, "group second", tint(:orange, 0.8))
@@ -46,7 +50,7 @@ test "the PNG of a grouping has the figure's marks, lines and words" {
 
 test "the PNG of a selection has solid and hollow marks, and a dashed line" {
   set_time_limit(2m)
-  (png, figure) = (download(:selection), figure_of(study, :selection))
+  (png, figure) = (download(:selection), figure_of(reversed_study, :selection))
   expect_marks(png, figure, "surveyed", tint(:bronze, 0.75, over: tint(:highlighter, 0.8)))
   expect_marks(png, figure, "missed", white)
   for (x, y) in middles_of(outline_of(figure, "missed")) {
@@ -57,6 +61,17 @@ test "the PNG of a selection has solid and hollow marks, and a dashed line" {
   expect 0.5 < share_of_line(png, figure, "trend Surveyed", :bronze) < 0.7
   expect share_of_line(png, figure, "trend Everyone", :ink) == 1.0
   expect_words(png, figure)
+}
+
+test "a stacked PNG has my words, and the outline of the blamed cell" {
+  set_time_limit(2m)
+  png = download(:selection, layout: :stacked, words: my_words)
+  figure = figure_of(Study { ..reversed_study, words: my_words }, :selection, layout: :stacked)
+  expect (png.width, png.height) == (pixels(figure.width), pixels(figure.height))
+  [(x, y)] =
+    middles_of(outline_of(figure, "blamed").replace("h", "m")) else panic("it isn't one cell")
+  expect pixel_at(png, x, y).is_near(tint(:alarm, 1.0))
+  expect_words(png, figure, layout: :stacked)
 }
 
 const white = Pixel { red: 255, green: 255, blue: 255 }
@@ -109,7 +124,7 @@ fn share_of_line(png: Bitmap, figure: Figure, name: Str, color: Color) -> F64 {
 
 // Each label has left its own color in both halves of its place. Apart from the words, the charts
 // and the key, the picture is blank paper.
-fn expect_words(png: Bitmap, figure: Figure) {
+fn expect_words(png: Bitmap, figure: Figure, layout: Layout = :side_by_side) {
   labels = figure.picture.labels
   missing = labels.filter(label => {
     halves_of(room_for(label), label.is_sideways)
@@ -118,15 +133,23 @@ fn expect_words(png: Bitmap, figure: Figure) {
 
   expect missing.map(label => label.text) == []
 
-  charts = [98.0, 620.0].map(left => Area { x: left - 4.0, y: 128.0, width: 428.0, height: 428.0 })
+  // A chart's title is its first label after the axes'.
+  (first, second) = layout.frames_at(labels[16].y + 16.0)
+  charts = [first, second].map(frame => {
+    length = frame.length() + 8.0
+    Area { x: frame.left - 4.0, y: frame.top - 4.0, width: length, height: length }
+  })
+
   samples = figure.picture.shapes.filter(shape => shape.name == "key")
   key = samples
     .flat_map(sample => middles_of(sample.outline))
     .map(((x, y)) => Area { x: x - 9.0, y: y - 9.0, width: 18.0, height: 18.0 })
 
   // The headline's font differs from one machine to the next, so it gets its whole line.
-  title = Area { x: 38.0, y: 32.0, width: 1002.0, height: 42.0 }
-  expect first_stray_pixel(png, labels.map(room_for) + charts + key + [title]) is none
+  titles = labels
+    .filter(label => label.face == :headline)
+    .map(label => Area { ..room_for(label), width: layout.text_room() + 2.0 })
+  expect first_stray_pixel(png, labels.map(room_for) + charts + key + titles) is none
 }
 
 fn first_stray_pixel(png: Bitmap, allowed: [Area]) -> (Int, Int)? {

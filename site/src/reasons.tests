@@ -1,5 +1,5 @@
 import ./grid { Cell, all_spots }
-import ./helpers { Person, grid_of, person }
+import ./helpers { Person, grid_of, nine_of_each, person, two_rising_groups }
 
 // A group of a few people, in one cell or two that are side by side.
 type Place = Int where 1 <= it <= 10
@@ -55,6 +55,16 @@ test "the groups that are named match a model that goes through every two people
     people = people_of(huddles.map(huddle => Huddle { ..huddle, climb: climb else huddle.climb }))
     expect reason_for(grid_of(people), :grouping) == model(people)
   }
+}
+
+test "a pull is both sizes, times the gap across, times the gap up" {
+  grid = grid_of(nine_of_each(two_rising_groups()) + [person(11, 0, group: :third)])
+  weighed = [pairs[0], pairs[1], pairs[3]].map(((one, other)) => {
+    pull = pull_of(sums_of(grid, :group(one)), sums_of(grid, :group(other)), 1)
+    F64(pull.top) / F64(pull.bottom)
+  })
+
+  expect weighed == [-5_184.0, -1_453.5, -445.5]
 }
 
 test "a tie between the outer groups and the inner ones goes to the first group's pair" {
