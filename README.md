@@ -43,7 +43,7 @@ These are proved for every grid. No claim says what a view draws, so each proof 
 
 **With too little variation, no trend is drawn.**
 - There's a trend just when the people are in at least two columns. Its slope is an exact fraction, which matches a second definition that goes through every pair of people. (trend.stet, comparison.stet)
-- Given some trends, the drawing has a line for each, and nothing for a missing one. The figure for readers has just as many lines as the grid has trends to show. Where a line lies, and which trends the board asks for, are only tested. (lines.stet, figure.stet)
+- Given some trends, the drawing has a line for each, and nothing for a missing one. The figure for readers has just as many lines as the grid has trends to show, counting everyone's twice, in either layout and whatever you write. Where a line lies, and which trends the board asks for, are only tested. (lines.stet, figure.stet)
 - A row of the table says "No trend" just when there's none. (table_rows.stet)
 
 **A reversal is announced just when the slopes have opposite signs:** everyone's is above zero and a group's or the survey's is below, or the other way around.
@@ -61,20 +61,31 @@ These are proved for every grid. No claim says what a view draws, so each proof 
 - No cell is blamed twice, and each is listed with its true count of people, which is never zero.
 - The search always ends, and never panics. That it picks the cells that matter most is only tested.
 
+**An explanation appears in just its two cases, and its comparisons are true.** (reasons.stet, explanation.stet, averages.stet, figure.stet)
+- There's a reason for the figure to give just when some group is reversed and none goes everyone's way, or when the survey is reversed and its exact shares would be too. The survey's reason has the cells that the page blames.
+- The two groups both have people. The second is further across on average, and is higher if everyone's trend rises, and lower if it falls. That they're the pair that pulls hardest, and the ties, are only tested.
+- For each measure, the sentence has "higher", "lower" or "the same" as the exact averages do.
+- Two averages are rounded to the nearest, with halves away from zero, and with more decimals than the step needs. The rounded numbers are in the same order as the exact ones, and are equal only if those are. A number has a minus sign only if it's below zero once it's rounded.
+- An average's value in the measure's units, that it has no more decimals than it needs, the writing of its digits, and the sentence that begins "Reaching" are only tested.
+
+**Neither your words nor the layout changes the page's headline, caption or explanation,** as the figure is given them. That it draws them all, with your words and the made-up data notice, and that both layouts have the same people, is only tested. (figure.stet)
+
 **It takes ten others to push a study off the list of earlier ones.** A study that's kept goes first, and is listed once. Each of the rest falls by one place at most, and not at all if that study was above it already. Which studies are kept, the order of the rest, and that the browser stores the list, are only tested. (earlier.stet)
 
 **The form never saves two groups with one name,** or a group named Everyone, Surveyed or Missed, whatever their capitals and outer spaces. Its check objects to no other names. Stet's `unicode.name_key` says which names are the same. A study that was saved with such names still opens, and has to be given others when its form is next saved. (study.stet, editor.stet)
 
 **The sums behind a trend can't overflow,** in a comparison, in the search, or in the tests for faintness and for chance. The code that writes and draws the results isn't proved free of panics, so its claims are about the calls that return.
 
-These are checked at run time: a study that comes from a file or from the browser's storage has 144 cells, counts from 0 to 25, and valid names and scales, or else it's refused. The form checks names and scales in the same way.
+These are checked at run time: a study that comes from a file or from the browser's storage has 144 cells, counts from 0 to 25, and valid names, scales and words, or else it's refused. The forms check those in the same way.
 
 The rest is only tested:
-- where lines, marks and axes lie, the numbers on the axes, that the tags leave over half of each line showing, the figure's key, and the size of a slope in the measures' own units
+- where lines, marks, averages, outlines and axes lie, the numbers on the axes, that the tags leave over half of each line showing, the figure's key, and the size of a slope in the measures' own units
 - that each step of the search narrows the gap between the slopes as much as any other would, and the slope that's listed beside a cell
-- that the page shows what it's given, and the brushes, Undo, saving, the form, and that one tab doesn't overwrite another's work unseen
+- that the page shows what it's given, and the brushes, Undo, saving, the forms, and that one tab doesn't overwrite another's work unseen
 - that the page says when a change couldn't be saved, a study couldn't be kept or a saved text couldn't be read
 - that the list of cells shows all five columns, in windows as narrow as 320 pixels
+- that studies, lists and files from before there were words still open
+- the figure's order, its sizes on a phone, and that its text is neither cut off nor overlapping, as Chromium measures it
 - the exports. The tests decode the downloaded PNG, and look for its marks, its lines, ink where each label belongs, and blank margins. They don't read its letters.
 
 ## What the brief left open
@@ -84,12 +95,15 @@ The rest is only tested:
 - The grid is 12 by 12, and a cell holds up to 25 people from each group. The verdict, counts, slopes and blamed cells are those of the people who were reached, even when a reversal is by chance.
 - A measure's name gets a capital on its axis, unless its first word has one of its own or begins with a Greek letter, as "pH" and "µg" do.
 - A line's tag may cover the end of a line, and some people's marks.
+- The explanation is part of the figure and the copied caption, and isn't repeated beside the grid. If reaching the blamed cells would leave the survey flat, it gives the slope as 0.
+- A study with your words but nobody on its grid isn't kept under **Earlier studies**, like any other empty one.
 - The page stays light in dark mode, to match the figure that it exports.
 
 ## Limits
 - A share that isn't whole is rounded up or down by where the cell is, and the errors can pile up. "One in four" never reaches someone who's alone in the first, third or any other odd column. With few people, rounding alone can reverse a survey, which is what the page calls chance.
 - "Most responsible" needn't mean the fewest cells. Every cell that's blamed is needed, but a different, smaller set may exist. The first example blames 30 cells, where another choice needs 24. The search favors the cells of a small, steep group, and may end a reversal by leaving that group without a trend.
 - All of an axis's numbers have one size, at which the widest fits. They're shortened, as in 50k and 1.25M, only if they're all whole thousands and one is 100,000 or more in size. Other long numbers, such as 1,000,500, still shrink and can be hard to read. So does 12.125M, though only by a quarter. Numbers elsewhere are written in full. In the list of cells, a word or a number that doesn't fit its column is broken across lines.
+- An exported file can't measure its reader's fonts, so lines wrap by a generous estimate of each letter's width. They end early in a narrow font, and in scripts such as Arabic and Thai. A line that's full of a rare and very wide sign could still run over, and so could a tag whose name is mostly wide letters that aren't ASCII.
 - A browser has no lock on its storage, so if two tabs replace a study within a few milliseconds, one entry of **Earlier studies** may be lost.
 - Once the notice that a change couldn't be saved is dismissed, it isn't repeated while saving goes on failing.
 
@@ -98,11 +112,11 @@ It's all in site/src, with the tests beside the code.
 
 | Part | Files |
 |-|-|
-| The rules | grid, trend, comparison, culprits, brush, study, examples, earlier |
-| The words | caption, table_rows, wording |
-| Pictures, as plain data | shapes, frame, marks, lines, figure |
+| The rules | grid, trend, comparison, culprits, brush, study, words, examples, earlier, reasons |
+| The words | caption, explanation, averages, story, table_rows, wording |
+| Pictures, as plain data | shapes, frame, marks, lines, paragraphs, layout, figure_key, figure |
 | Files to download or open | svg_file, png_file, study_file |
 | The state | editor, commands |
 | The views | app, and the rest |
 
-The page uses Stet's look, data table, undo, tabs, menus, dialog, toasts, tooltips, shortcuts, file button and icons. This copy of Stet has no part for charts, so they're drawn here.
+The page uses Stet's look, data table, undo, tabs, menus, dialog, toasts, tooltips, shortcuts, file button and icons. This copy of Stet has no part for charts, so they're drawn here. Its `unicode/wrapping` doesn't break within a word, so the figure's text is wrapped here too.
