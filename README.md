@@ -65,8 +65,8 @@ These are proved for every grid. No claim says what a view draws, so each proof 
 - There's a reason for the figure to give just when some group is reversed and none goes everyone's way, or when the survey is reversed and its exact shares would be too. The survey's reason has the cells that the page blames.
 - The two groups both have people. The second is further across on average, and is higher if everyone's trend rises, and lower if it falls. That they're the pair that pulls hardest, and the ties, are only tested.
 - For each measure, the sentence has "higher", "lower" or "the same" as the exact averages do.
-- Two averages are rounded to the nearest, with halves away from zero, and with more decimals than the step needs. The rounded numbers are in the same order as the exact ones, and are equal only if those are. A number has a minus sign only if it's below zero once it's rounded.
-- An average's value in the measure's units, that it has no more decimals than it needs, the writing of its digits, and the sentence that begins "Reaching" are only tested.
+- Two averages are rounded to the nearest, with halves away from zero. The rounded numbers are in the same order as the exact ones, and are equal only if those are. A number has a minus sign only if it's below zero once it's rounded.
+- An average's value in the measure's units, how many decimals it gets, the writing of its digits, and the sentence that begins "Reaching" are only tested.
 
 **Neither your words nor the layout changes the page's headline, caption or explanation,** as the figure is given them. That it draws them all, with your words and the made-up data notice, and that both layouts have the same people, is only tested. (figure.stet)
 
@@ -103,6 +103,7 @@ The rest is only tested:
 - A share that isn't whole is rounded up or down by where the cell is, and the errors can pile up. "One in four" never reaches someone who's alone in the first, third or any other odd column. With few people, rounding alone can reverse a survey, which is what the page calls chance.
 - "Most responsible" needn't mean the fewest cells. Every cell that's blamed is needed, but a different, smaller set may exist. The first example blames 30 cells, where another choice needs 24. The search favors the cells of a small, steep group, and may end a reversal by leaving that group without a trend.
 - All of an axis's numbers have one size, at which the widest fits. They're shortened, as in 50k and 1.25M, only if they're all whole thousands and one is 100,000 or more in size. Other long numbers, such as 1,000,500, still shrink and can be hard to read. So does 12.125M, though only by a quarter. Numbers elsewhere are written in full. In the list of cells, a word or a number that doesn't fit its column is broken across lines.
+- The stacked grid is narrower, so a tag shrinks there if its name is some 28 letters as wide as W. Such a name shrinks in the key of either layout.
 - An exported file can't measure its reader's fonts, so lines wrap by a generous estimate of each letter's width. They end early in a narrow font, and in scripts such as Arabic and Thai. A line that's full of a rare and very wide sign could still run over, and so could a tag whose name is mostly wide letters that aren't ASCII.
 - A browser has no lock on its storage, so if two tabs replace a study within a few milliseconds, one entry of **Earlier studies** may be lost.
 - Once the notice that a change couldn't be saved is dismissed, it isn't repeated while saving goes on failing.
