@@ -8,6 +8,9 @@ It's written in Stet, whose pages are experimental. It has only been tried in Ch
     stet prove
     stet release        # writes the site to site/dist
 
+## A question for the owner
+**How should a slope be written when it's too small for the decimals that you chose?** It gets just those decimals and keeps its sign, so +0.041 is "+0.0" or "+0", and −0.276 with no decimals is "−0". A bare "0" would say that the trend is flat, perhaps beside "reversed", and more decimals would break your house style.
+
 ## Using it
 - Start from one of the **Examples**, or **Clear grid**. **Names and scales** makes the study your own.
 - Choose a group and drag on the grid to spray it. Choose a share, from all to none, and drag to paint the survey. The arrow keys and Enter paint too, and **How it works** lists the other keys.
@@ -19,6 +22,13 @@ It's written in Stet, whose pages are experimental. It has only been tried in Ch
 - An earlier study that's chosen may drop off the list. That happens when it's the oldest of ten, and the study that it replaces is new to the list. It's listed again when it's next replaced.
 - If the saved study can't be read, the page opens on the first example, says so, and offers the text as a download. The notice outlasts painting and reloads, until it's dismissed. A list of earlier studies that can't be read gets one too.
 
+## Decimals in slopes
+**Names and scales** offers Automatic, 0, 1, 2 or 3. Automatic writes a slope of about 10 or more as a whole number, and a smaller one with two significant digits.
+- With a number, each slope is rounded to that many decimals from its exact value in the measures' units. Halves go away from zero, trailing zeros stay, thousands keep their commas, and 0 decimals means no point. A flat trend is still "0", and a missing one "No trend".
+- A slope reads the same in the caption, both tables, the explanation, the copied caption, the preview, the PNG and the SVG. The choice changes no average, number on an axis, count, verdict, line or blamed cell.
+- It belongs to the study, like the other names and scales, so **Clear grid** keeps it. Examples use Automatic, and one with another choice is your own study.
+- A study that was saved before there was a choice opens with Automatic. A file with a choice that isn't offered is refused.
+
 ## The figure
 The preview, the PNG and the SVG are one picture. From the top, it has your headline, the claim, the page's own headline, the charts, the caption, the explanation, the made-up data notice and your credit. **Copy caption** has the same order. The second chart shows everyone's trend too, fainter, and the selection key has a shade for each share that's painted anywhere, apart from none.
 
@@ -29,6 +39,7 @@ The preview, the PNG and the SVG are one picture. From the top, it has your head
 
 **Your words** are three optional lines: a headline of up to 90 characters, the claim being checked (200) and a credit (80).
 - Outer spaces are trimmed, and don't count. A character is a Unicode code point, as in a name. The form refuses a longer line, and a file that has one is refused too.
+- The claim is put in quotation marks, unless it both begins and ends with a double one already. Any of " “ ” „ counts at either end, and they needn't be a pair. What you typed is kept as it is.
 - Blank lines take no room, and long ones wrap, even within a word. The page's headline is smaller when you have one.
 - They belong to the study, and saving them is one step of Undo. **Clear grid** keeps them, and **Earlier studies** shows the headline. Examples have none, and an example with your words is your own study. A study that was saved before there were words opens as it was, with none.
 
