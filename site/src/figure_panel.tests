@@ -73,6 +73,22 @@ test "my words are copied and exported in their order, and stay when the verdict
     )
 }
 
+test "a claim that has its own quotation marks gets no more, and is kept as it was typed" {
+  (typed, line) = each(
+    ("“More hours, worse grades”", "The claim: “More hours, worse grades”"),
+    (`"More hours, worse grades"`, `The claim: "More hours, worse grades"`),
+    ("More hours, worse grades", "The claim: “More hours, worse grades”"),
+    (`"Swots" get worse grades`, `The claim: “"Swots" get worse grades”`),
+  )
+  tab = open_tab("/")
+  write_words(tab, Words { checked_claim: typed })
+  expect tab.texts(css("#figure text")).has(line)
+  tab.click("Copy caption")
+  expect tab.copied()?.starts_with("{line}\nEvery group") == true
+  tab.click("Your words")
+  expect tab.value("Claim being checked") == typed
+}
+
 test "a reversal by chance is called that on the page, in the figure and in the exports" {
   tab = open_tab("/")
   open_file(tab, unit_study(four_in_a_row(:half, :half)))

@@ -5,6 +5,8 @@ import ./explanation { explanation }
 import ./reasons { Reason }
 import ./study { Study }
 
+const quotation_marks: List<Text> = ["\"", "“", "”", "„"]
+
 // These are in the order that they're read. One that there's nothing for is empty.
 pub data Story {
   own_headline: Text = "",
@@ -20,16 +22,20 @@ pub fn story_of(study: Study, found: Comparison, reason: Reason?) -> Story {
   words = study.words.trimmed()
   Story {
     own_headline: words.headline,
-    claim_line: if words.checked_claim.is_empty() {
-      ""
-    } else {
-      "The claim: “{words.checked_claim}”"
-    },
+    claim_line: claim_line(words.checked_claim),
     headline: headline(found, study.grid),
     caption: caption(found, study.grid, study.labels),
     explanation: reason.map(it => explanation(study, it)) else "",
     credit: words.credit,
   }
+}
+
+// A claim may have been pasted with quotation marks of its own.
+fn claim_line(checked: Str) -> Text {
+  if checked.is_empty() { return "" }
+  is_quoted = quotation_marks.any(mark => checked.starts_with(mark))
+    and quotation_marks.any(mark => checked.ends_with(mark))
+  if is_quoted { "The claim: {checked}" } else { "The claim: “{checked}”" }
 }
 
 pub fn Story.to_copy(self) -> Text {

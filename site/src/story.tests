@@ -1,0 +1,22 @@
+import ./comparison { compare }
+import ./helpers { the_pair }
+import ./words { Words }
+
+fn line_for(checked_claim: Str) -> Text {
+  study = Study { ..the_pair(), words: Words { checked_claim } }
+  story_of(study, compare(study.grid, :grouping), none).claim_line
+}
+
+test "any double quotation marks at both ends will do, once the claim is trimmed" {
+  for quoted in [`"So”`, `“So"`, "”So”", "„So“", `"Swots" trail "slackers"`] {
+    expect line_for(" {quoted}\u{A0}") == "The claim: {quoted}"
+  }
+}
+
+test "a mark at one end, or marks of another kind, are quoted with the rest" {
+  for bare in ["“So", "So”", "“So”.", "It’s “so” here", "‘So’", "'So'", "«So»"] {
+    expect line_for(bare) == "The claim: “{bare}”"
+  }
+}
+
+expect line_for("  ") == ""
