@@ -125,7 +125,7 @@ It's all in site/src, with the tests beside the code.
 | Part | Files |
 |-|-|
 | The rules | grid, trend, comparison, culprits, brush, study, words, examples, earlier, reasons |
-| The words | caption, explanation, averages, story, table_rows, wording |
+| The words | caption, explanation, averages, decimals, story, table_rows, wording |
 | Pictures, as plain data | shapes, frame, marks, lines, paragraphs, layout, figure_key, figure |
 | Files to download or open | svg_file, png_file, study_file |
 | The state | editor, commands |

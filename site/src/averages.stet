@@ -1,4 +1,5 @@
 // Averages of a measure, as exact fractions and as a reader gets them.
+import ./decimals { digits_text, is_nearest, nearest }
 import ./study { Measure }
 
 // The value is `top / bottom`, in the measure's own units.
@@ -25,15 +26,8 @@ pub spec fn Average.is_above(self, other: Average) -> Bool {
   @top * other.bottom > other.top * @bottom
 }
 
-// Whether no whole number is nearer than `digits` to the average times `scale`. Of two that are as
-// near, it has to be the one that's further from zero.
 spec fn Average.rounds_to(self, digits: Int, scale: Int) -> Bool {
-  twice_the_error = 2 * (digits * @bottom - @top * scale)
-  if @top < 0 {
-    -@bottom <= twice_the_error < @bottom
-  } else {
-    -@bottom < twice_the_error <= @bottom
-  }
+  is_nearest(digits, @top * scale, @bottom)
 }
 
 pub fn Average.against(self, other: Average) -> Order {
@@ -45,8 +39,7 @@ fn Average.rounded(self, scale: Int) -> Int {
   require scale > 0
   claim @rounds_to(result, scale)
 
-  size = Int((2 * i128(@top.abs()) * scale + @bottom) / (2 * i128(@bottom)))
-  if @top < 0 { -size } else { size }
+  nearest(i128(@top) * scale, @bottom)
 }
 
 // Two averages as they're printed, each with `places` decimals but with no point: 2.03 is 203.
@@ -91,7 +84,6 @@ pub fn contrast_text(one: Average, other: Average, measure: Measure) -> Text {
 fn decimal_text(digits: Int, places: Int) -> Text {
   claim result.starts_with("−") == (digits < 0)
 
-  (size, scale) = (digits.abs(), 10.pow(places))
   sign = if digits < 0 { "−" } else { "" }
-  "{sign}{(size / scale).with_commas()}.{(size % scale).zero_pad(places)}"
+  "{sign}{digits_text(digits.abs(), places)}"
 }

@@ -1,0 +1,25 @@
+// Rounds exact fractions, and writes the digits that come of it.
+
+// Whether no whole number is nearer than `whole` to `top / bottom`. Of two that are as near, it has
+// to be the one that's further from zero.
+pub spec fn is_nearest(whole: Int, top: Int, bottom: Int) -> Bool {
+  twice_the_error = 2 * (whole * bottom - top)
+  if top < 0 { -bottom <= twice_the_error < bottom } else { -bottom < twice_the_error <= bottom }
+}
+
+pub fn nearest(top: i128, bottom: i128) -> Int {
+  require bottom > 0
+  claim is_nearest(result, top, bottom)
+
+  size = Int((2 * top.abs() + bottom) / (2 * bottom))
+  if top < 0 { -size } else { size }
+}
+
+// Writes the last `places` digits after a point, so 123450 with two places is "1,234.50".
+pub fn digits_text(digits: Int, places: Int) -> Text {
+  require digits >= 0
+
+  if places == 0 { return digits.with_commas() }
+  scale = 10.pow(places)
+  "{(digits / scale).with_commas()}.{(digits % scale).zero_pad(places)}"
+}

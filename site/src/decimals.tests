@@ -1,0 +1,7 @@
+expect [14, 15, 16, 25].map(top => nearest(top, 10)) == [1, 2, 2, 3]
+expect [-14, -15, -16, -25].map(top => nearest(top, 10)) == [-1, -2, -2, -3]
+
+expect [0, 1, 2, 3].map(places => digits_text(123_450, places))
+  == ["123,450", "12,345.0", "1,234.50", "123.450"]
+
+expect [0, 1, 2, 3].map(places => digits_text(7, places)) == ["7", "0.7", "0.07", "0.007"]
