@@ -208,7 +208,13 @@ test "whatever I write, both layouts have the same people, lines and sentences" 
   expect line_names(figure) == line_names(plain)
 
   mine = words.trimmed()
-  claim_line = if mine.checked_claim == "" { "" } else { "The claim: “{mine.checked_claim}”" }
+  claim_line = match mine.checked_claim.chars.list() {
+    [] => ""
+    letters if [letters[0], letters[letters.size - 1]].all(end => end is '"' | '“' | '”' | '„') =>
+      "The claim: {mine.checked_claim}"
+    else => "The claim: “{mine.checked_claim}”"
+  }
+
   own = "{plain.story.headline} {plain.story.caption} {plain.story.explanation} {disclaimer}"
   expect letters_of(words_in(figure))
     .ends_with(letters_of("{mine.headline}{claim_line}{own}{mine.credit}"))
