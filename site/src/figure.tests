@@ -5,7 +5,7 @@ import ./helpers {
   Person, four_in_a_row, middles_of, misleading_survey, missed_corners, my_words, person, study_of,
   the_pair, two_rising_groups,
 }
-import ./study { Labels, Measure, Name }
+import ./study { Decimals, Labels, Measure, Name }
 import ./words { Words }
 
 const left_chart = Layout.side_by_side.frames_at(132.0).0
@@ -65,17 +65,51 @@ test "a figure can be made with any names, scales and words that the form allows
   across: Measure,
   up: Measure,
   names: [Name; 6],
+  slope_decimals: Decimals?,
   words: Words,
   lens: Lens,
   layout: Layout,
 ) {
-  labels = Labels { people: names[0], slope_unit: names[1], across, up, groups: names[2..].list() }
+  labels = Labels {
+    people: names[0],
+    slope_unit: names[1],
+    slope_decimals,
+    across,
+    up,
+    groups: names[2..].list(),
+  }
+
   figure =
     figure_of(Study { ..study_of(people), labels: labels.trimmed(), words }, lens, layout: layout)
   expect figure.picture.shapes.all(shape => not shape.outline.contains("NaN"))
   for label in figure.picture.labels {
     expect 0.0 < label.x < figure.width and 0.0 < label.y < figure.height and label.size > 0.0
   }
+}
+
+test "the decimals in slopes change nothing that's drawn, and no word of a figure but its slopes" (
+  others: List<Person>,
+  places: Decimals,
+  lens: Lens,
+  layout: Layout,
+) {
+  var study = study_of(
+    others + if lens == :grouping { two_rising_groups() } else { missed_corners(12, 9, 9) }
+  )
+  automatic = figure_of(study, lens, layout: layout)
+  study.labels.slope_decimals = places
+  chosen = figure_of(study, lens, layout: layout)
+
+  // The first shape is the paper, which grows if the caption takes another line.
+  expect chosen.picture.shapes[1..] == automatic.picture.shapes[1..]
+  expect without_slopes(chosen) == without_slopes(automatic)
+}
+
+// A slope is known by its sign, since this study has no average or axis below zero.
+fn without_slopes(figure: Figure) -> List<Str> {
+  figure.picture.labels
+    .flat_map(label => label.text.words().list())
+    .filter(word => not word.contains("+") and not word.contains("−"))
 }
 
 test "a person is in the same cell of both charts" {

@@ -21,8 +21,19 @@ pub data Measure { name: Name, start: Start, step: Step }
 // The value at the lower edge of a column or a row.
 pub fn Measure.edge(self, index: Int) -> Amount { @start + @step * index }
 
+pub const most_decimals = 3
+
+pub type Decimals = Int where 0 <= it <= most_decimals
+
 // The names are written as they would be in the middle of a sentence.
-pub data Labels { people: Name, across: Measure, up: Measure, slope_unit: Name, groups: List<Name> }
+pub data Labels {
+  people: Name,
+  across: Measure,
+  up: Measure,
+  slope_unit: Name,
+  slope_decimals: Decimals? = none,  // None is Automatic, which older studies open with.
+  groups: List<Name>,
+}
   where groups.size == 4
 
 pub fn Labels.trimmed(self) -> Labels {

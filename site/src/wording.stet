@@ -1,6 +1,7 @@
 // How the page writes its names and numbers.
 import unicode
-import ./study { Amount, Labels, Measure }
+import ./decimals { digits_text, nearest }
+import ./study { Amount, Decimals, Labels, Measure }
 import ./trend { Trend }
 
 // A capital would change what a symbol means. So a first word that has a capital of its own, such
@@ -61,8 +62,8 @@ pub fn band_text(measure: Measure, index: Int) -> Text {
   "{amount_text(measure.edge(index))} to {amount_text(measure.edge(index + 1))}"
 }
 
-// A slope in the measures' own units, such as "+2.5" or "−0.031". It keeps two significant digits
-// however small it is, so only a trend that's exactly flat is written as 0.
+// A slope in the measures' own units, such as "+2.5" or "−0.031". It keeps its sign even if the
+// chosen decimals round it to nothing, so only a trend that's exactly flat is written as 0.
 pub fn slope_text(trend: Trend, labels: Labels) -> Text {
   claim result.starts_with("+") == (trend.rise > 0)
   claim result.starts_with("−") == (trend.rise < 0)
@@ -74,9 +75,25 @@ pub fn slope_text(trend: Trend, labels: Labels) -> Text {
     :flat => return "0"
   }
 
+  size = match labels.slope_decimals {
+    some(places) => digits_text(slope_digits(trend, labels, places), places)
+    none => automatic_size(trend, labels)
+  }
+
+  "{sign}{size}"
+}
+
+// A slope's size with `places` decimals but no point. A float would round 1.005 down.
+fn slope_digits(trend: Trend, labels: Labels, places: Decimals) -> Int {
+  top = i128(trend.rise.abs()) * labels.up.step.units * 10.pow(places)
+  nearest(top, i128(trend.run) * labels.across.step.units)
+}
+
+// This keeps two significant digits, however small the slope is.
+fn automatic_size(trend: Trend, labels: Labels) -> Text {
   size = trend.slope().abs() * F64(labels.up.step.units) / F64(labels.across.step.units)
   if size >= 9.95 {
-    return "{sign}{size.round().to_int_clamped(0, Int.max_value()).with_commas()}"
+    return size.round().to_int_clamped(0, Int.max_value()).with_commas()
   }
 
   var places = 1, scaled = size
@@ -85,7 +102,7 @@ pub fn slope_text(trend: Trend, labels: Labels) -> Text {
     scaled *= 10.0
   }
 
-  "{sign}{size.to_fixed(places)}"
+  size.to_fixed(places)
 }
 
 // Such as "450 students". The study's own word is a plural, so it won't do for one.

@@ -61,3 +61,60 @@ test "a slope is written with its true sign, and never rounds to nothing" (
   expect text.starts_with("−") == (trend.rise < 0)
   expect text.bytes.any(letter => letter is '1'..='9') == (trend.rise != 0)
 }
+
+// The line climbs `rows` from one column to the next.
+fn rounded_slope(rows: Int, up: Step, across: Step, places: Decimals) -> Text {
+  var labels = study_of([]).labels
+  (labels.up.step, labels.across.step, labels.slope_decimals) = (up, across, places)
+  ends = [
+    Point { x: 0, y: max(0, -rows), people: 400 },
+    Point { x: 1, y: max(0, rows), people: 400 },
+  ]
+  slope_text(fit(ends) else panic("there's no trend"), labels)
+}
+
+test "with decimals chosen, an exact half goes away from zero, and just under it doesn't" {
+  expect [1, -1].map(rows => rounded_slope(rows, 2.01, 2, 2)) == ["+1.01", "−1.01"]
+  expect [1, -1].map(rows => rounded_slope(rows, 2.5, 1, 0)) == ["+3", "−3"]
+  expect rounded_slope(1, 999_999.99, 400_000, 0) == "+2"
+}
+
+test "chosen decimals keep trailing zeros and commas" {
+  expect rounded_slope(1, 9.99, 1, 1) == "+10.0"
+  expect rounded_slope(1, 1_234.5, 1, 0) == "+1,235"
+  expect rounded_slope(1, 1_234.5, 1, 3) == "+1,234.500"
+  expect rounded_slope(-11, 1_000_000, 0.01, 3) == "−1,100,000,000.000"
+}
+
+test "a slope that rounds to nothing keeps its sign, and only a flat one is a bare 0" {
+  expect [1, -1, 0].map(rows => rounded_slope(rows, 0.49, 1, 0)) == ["+0", "−0", "0"]
+  expect [1, -1, 0].map(rows => rounded_slope(rows, 0.01, 1_000_000, 3))
+    == ["+0.000", "−0.000", "0"]
+}
+
+// Long division, as on paper, to one more digit than is kept.
+fn by_hand(top: i128, bottom: i128, places: Int) -> Text {
+  var kept = Int(top / bottom), rest = top % bottom
+  for _ in 0..places {
+    (kept, rest) = (10 * kept + Int(10 * rest / bottom), 10 * rest % bottom)
+  }
+
+  if 10 * rest / bottom >= 5 { kept += 1 }
+  digits = kept.zero_pad(places + 1)
+  point = digits.size - places
+  if places == 0 { digits } else { "{digits[..point]}.{digits[point..]}" }
+}
+
+test "a slope with chosen decimals is what long division gives" (
+  points: List<Point>,
+  up: Step,
+  across: Step,
+  places: Decimals,
+) {
+  trend = fit(points) else return
+  var labels = study_of([]).labels
+  (labels.up.step, labels.across.step, labels.slope_decimals) = (up, across, places)
+  size = by_hand(i128(trend.rise.abs()) * up.units, i128(trend.run) * across.units, places)
+  expect slope_text(trend, labels).replace(",", "")
+    == if trend.rise > 0 { "+{size}" } else if trend.rise < 0 { "−{size}" } else { "0" }
+}
