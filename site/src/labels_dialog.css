@@ -5,4 +5,4 @@ h2 { font: 700 1.3rem/1.2 var(--font-heading) }
 .measure { grid-template-columns: 2fr 1fr 1fr }
 
 legend small { color: var(--muted-foreground); font-weight: 400 }
-input { width: 100%; min-width: 0 }
+input, select { width: 100%; min-width: 0 }

@@ -5,7 +5,7 @@ import form_state
 import widgets/dialog
 import ./editor
 import ./grid { Group, Who, side }
-import ./study { Labels, Measure }
+import ./study { Labels, Measure, most_decimals }
 import ./swatches { GroupSwatch }
 import ./wording { amount_text }
 
@@ -31,6 +31,13 @@ pub view LabelsDialog(on.close) {
       <div class="pair">
         <Field>"The people are" <input value={edit @draft.people}/></Field>
         <Field>"Slopes are in" <input value={edit @draft.slope_unit}/></Field>
+        <Field>
+          "Decimals in slopes"
+          <select value={edit @draft.slope_decimals}>
+            <option value="">"Automatic"</option>
+            for places in 0..=most_decimals { <option value="{places}">"{places}"</option> }
+          </select>
+        </Field>
       </div>
       <MeasureFields title="Across" measure={edit @draft.across}/>
       <MeasureFields title="Up" measure={edit @draft.up}/>

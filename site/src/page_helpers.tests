@@ -48,8 +48,10 @@ pub fn open_example(tab: BrowserTab, title: Str) {
   tab.click(title)
 }
 
-pub fn open_file(tab: BrowserTab, study: Study) {
-  tab.add_file("study.json", "application/json", json.encode(study).bytes)
+pub fn open_file(tab: BrowserTab, study: Study) { open_text(tab, json.encode(study)) }
+
+pub fn open_text(tab: BrowserTab, text: Str) {
+  tab.add_file("study.json", "application/json", text.bytes)
   tab.type(css("input[type=file]"), "study.json")
 }
 
@@ -76,6 +78,12 @@ pub fn write_words(tab: BrowserTab, words: Words) {
   tab.type("Headline", words.headline)
   tab.type("Claim being checked", words.checked_claim)
   tab.type("Credit", words.credit)
+  tab.click("Save")
+}
+
+pub fn choose_decimals(tab: BrowserTab, choice: Str) {
+  tab.click("Names and scales")
+  tab.type("Decimals in slopes", choice)
   tab.click("Save")
 }
 

@@ -3,7 +3,7 @@ import test_tabs { BrowserTab, css, open_blank_tab, open_tab }
 import ./examples { Example }
 import ./helpers { longest_words, my_words, the_pair }
 import ./page_helpers {
-  earlier_studies, open_earlier, open_example, open_file, saved_study, write_words,
+  earlier_studies, open_earlier, open_example, open_file, open_text, saved_study, write_words,
 }
 import ./study { Study }
 
@@ -20,11 +20,6 @@ fn words_in(tab: BrowserTab) -> Words {
 
   tab.click("Cancel")
   words
-}
-
-fn open_text(tab: BrowserTab, text: Str) {
-  tab.add_file("study.json", "application/json", text.bytes)
-  tab.type(css("input[type=file]"), "study.json")
 }
 
 test "my words are trimmed, and saved as one step of Undo" {
