@@ -66,6 +66,20 @@ pub fn the_pair() -> Study {
   unit_study(two_rising_groups().flat_map(each => List.filled(9, Person { ..each, reach: :half })))
 }
 
+// The pair, as the page wrote it before studies had words.
+pub fn old_text() -> Text {
+  var cells = List.filled(144, `{"people":[0,0,0,0],"reach":"nobody"}`.text())
+  for at in [97, 110] { cells[at] = `{"people":[9,0,0,0],"reach":"half"}` }
+
+  for at in [53, 66] { cells[at] = `{"people":[0,9,0,0],"reach":"half"}` }
+
+  `{"labels":{"people":"pupils","across":{"name":"study hours","start":0.00,"step":1.00},`
+    + `"up":{"name":"grades","start":0.00,"step":1.00},"slope_unit":"points per hour",`
+    + `"groups":["Art","Biology","Civics","Drama"]},"grid":{"cells":[`
+    + cells.join(",")
+    + "]}}"
+}
+
 // The pair, with long one-word measures that run into the millions.
 pub fn wealthy_pair() -> Study {
   var study = the_pair()

@@ -1,8 +1,13 @@
 // These choose the decimals in the form, and read the slopes back from the page and its exports.
-import test_tabs { BrowserTab, css, open_tab }
+import json
+import test_tabs { BrowserTab, css, open_blank_tab, open_tab }
+import ./examples { Example }
 import ./grid { Index }
-import ./helpers { person, unit_study }
-import ./page_helpers { choose_decimals, open_example, open_file, text_of, trend_rows }
+import ./helpers { old_text, person, unit_study }
+import ./page_helpers {
+  choose_decimals, earlier_studies, open_earlier, open_example, open_file, open_text, saved_study,
+  text_of, trend_rows,
+}
 import ./study { Step }
 
 with test_tabs
@@ -95,4 +100,90 @@ test "a reversal whose slopes round to nothing still shows their opposite signs"
   expect table_slopes(tab) == ["+0", "+0", "+0", "−0", "+0"]
   expect text_of(tab, ".slope.reversed") == "reversed −0"
   expect text_of(tab, "#headline") == "The survey gets the trend backwards"
+}
+
+// What the form shows when it's opened.
+fn choice_in(tab: BrowserTab) -> Text {
+  tab.click("Names and scales")
+  choice = text_of(tab, "dialog option[value='{tab.value("Decimals in slopes")}']")
+  tab.click("Cancel")
+  choice
+}
+
+test "Cancel changes nothing, and Automatic can be chosen again" {
+  tab = open_tab("/")
+  tab.click("Names and scales")
+  tab.type("Decimals in slopes", "3")
+  tab.click("Cancel")
+  expect choice_in(tab) == "Automatic" and tab.is_disabled("Undo") and saved_study(tab) is none
+  choose_decimals(tab, "0")
+  expect choice_in(tab) == "0"
+  choose_decimals(tab, "Automatic")
+  expect saved_study(tab) == Example.grades.study()
+}
+
+test "an example with my choice is my own study, in Earlier studies, a file and after Clear grid" {
+  tab = open_tab("/")
+  choose_decimals(tab, "2")
+  open_example(tab, "Are good coders bad talkers?")
+  expect choice_in(tab) == "Automatic"
+  tab.reload()
+  expect earlier_studies(tab) == ["Study hours and grades 450 students"]
+  open_earlier(tab, 0)
+  expect table_slopes(tab)[0] == "−2.82"
+
+  tab.click("Save to a file")
+  other = open_tab("/", browser: "laptop")
+  open_text(other, tab.downloads()[0].text())
+  expect table_slopes(other)[0] == "−2.82"
+  other.click("Clear grid")
+  other.reload()
+  expect choice_in(other) == "2"
+}
+
+expect Example.all.all(example => example.study().labels.slope_decimals is none)
+
+test "the choice reaches another tab, and a form that's open there doesn't take it back" {
+  (tab, other) = (open_tab("/"), open_tab("/"))
+  other.click("Names and scales")
+  other.type("Group 1", "Mine")
+  choose_decimals(tab, "2")
+  expect table_slopes(other)[0] == "−2.82"
+
+  // The first press only shows what has changed.
+  for _ in 0..2 { other.click("Save") }
+
+  expect trend_rows(tab)[1] == "Mine 150 reversed +3.30"
+}
+
+test "a file with a choice that isn't offered is refused" {
+  var study = Example.hiring.study()
+  study.labels.slope_decimals = 2
+  (good, field) = (json.encode(study), `"slope_decimals":`)
+  tab = open_tab("/")
+  open_text(tab, good.replace("{field}2", "{field}{each("4", "-1", "1.5", `"two"`, "true")}"))
+  expect tab.is_visible("That file isn’t a study that was saved from this page.")
+  expect saved_study(tab) is none
+  open_text(tab, good)
+  expect saved_study(tab) == study
+}
+
+test "a study, a list and a file from before there was a choice all open with Automatic" {
+  words = `,"words":{"headline":"Mine","checked_claim":"","credit":""}}`
+  text = each(old_text(), old_text()[..old_text().size - 1] + words)
+  as_they_were: List<Text> = ["−0.88", "+1.0", "+1.0"]
+  tab = open_blank_tab()
+  tab.store(:local, "study", text)
+  tab.store(:local, "earlier", "[{text}]")
+  tab.visit("/")
+  expect choice_in(tab) == "Automatic" and table_slopes(tab)[..3] == as_they_were
+
+  // Nor does one take on the choice of the study that it replaces.
+  choose_decimals(tab, "3")
+  open_earlier(tab, 0)
+  expect choice_in(tab) == "Automatic" and table_slopes(tab)[..3] == as_they_were
+  choose_decimals(tab, "3")
+  open_text(tab, text)
+  expect choice_in(tab) == "Automatic" and table_slopes(tab)[..3] == as_they_were
+  expect tab.count(css(".unread, .toasts > *")) == 0
 }

@@ -1,7 +1,7 @@
 import json
 import test_tabs { BrowserTab, css, open_blank_tab, open_tab }
 import ./examples { Example }
-import ./helpers { longest_words, my_words, the_pair }
+import ./helpers { longest_words, my_words, old_text, the_pair }
 import ./page_helpers {
   earlier_studies, open_earlier, open_example, open_file, open_text, saved_study, write_words,
 }
@@ -108,20 +108,6 @@ test "what was typed outlasts another tab's change that this one slept through" 
   expect tab.value("Credit") == "Mine" and saved_study(tab) == the_pair()
   tab.click("Save")
   expect saved_study(tab) == Study { ..the_pair(), words: Words { credit: "Mine" } }
-}
-
-// The pair, as the page wrote it before studies had words.
-fn old_text() -> Text {
-  var cells = List.filled(144, `{"people":[0,0,0,0],"reach":"nobody"}`.text())
-  for at in [97, 110] { cells[at] = `{"people":[9,0,0,0],"reach":"half"}` }
-
-  for at in [53, 66] { cells[at] = `{"people":[0,9,0,0],"reach":"half"}` }
-
-  `{"labels":{"people":"pupils","across":{"name":"study hours","start":0.00,"step":1.00},`
-    + `"up":{"name":"grades","start":0.00,"step":1.00},"slope_unit":"points per hour",`
-    + `"groups":["Art","Biology","Civics","Drama"]},"grid":{"cells":[`
-    + cells.join(",")
-    + "]}}"
 }
 
 test "a study, a list and a file from before there were words all open as they were" {
