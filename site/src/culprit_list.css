@@ -38,6 +38,9 @@ footer button { flex: none }
 
 .culprits :global(.compact :is(th, td)) { padding-inline: 0.25rem }
 
+/* Even the narrowest phone has room for "−2.713". */
+.culprits :global(td:nth-child(5)) { min-width: 3.3rem }
+
 /* Where there's room, these keep a long name from squeezing the numbers beside it until they break. */
 @media (min-width: 22.5rem) {
   .culprits :global(td:is(:nth-child(2), :nth-child(3))) { min-width: 4.8rem }

@@ -111,8 +111,11 @@ test "all five columns show with any names and scales" {
       study.labels.slope_unit = name
       study.labels.across = Measure { name, start: across_start, step: across_step }
       study.labels.up = Measure { name, start: up_start, step: up_step }
-      open_file(tab, study)
-      expect_all_columns(tab)
+      for decimals in [none, some(3)] {
+        study.labels.slope_decimals = decimals
+        open_file(tab, study)
+        expect_all_columns(tab)
+      }
     }
   }
 }

@@ -187,3 +187,18 @@ test "a study, a list and a file from before there was a choice all open with Au
   expect choice_in(tab) == "Automatic" and table_slopes(tab)[..3] == as_they_were
   expect tab.count(css(".unread, .toasts > *")) == 0
 }
+
+// The heights of the first listed cell's row, and of the rows for everyone and for the surveyed.
+fn row_heights(tab: BrowserTab) -> List<F64> {
+  rows = ".culprits tbody tr:first-child, .trends tbody tr:is(:nth-child(1), :nth-child(5))"
+  tab.bounding_boxes(css(rows)).map(box => box.height)
+}
+
+test "three decimals break neither a listed slope nor a short name, even on a phone" {
+  tab = open_tab("/")
+  choose_decimals(tab, "3")
+  for width in [1280, 360, 320] {
+    tab.resize(width, 800)
+    expect row_heights(tab).count(height => height < 30.0) == 3
+  }
+}
