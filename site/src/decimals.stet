@@ -15,9 +15,15 @@ pub fn nearest(top: i128, bottom: i128) -> Int {
   if top < 0 { -size } else { size }
 }
 
+pub spec fn has_decimals(text: Str, places: Int) -> Bool {
+  if places == 0 { return not text.bytes.has('.') }
+  text.size > places and text[text.size - places - 1] == '.'
+}
+
 // Writes the last `places` digits after a point, so 123450 with two places is "1,234.50".
 pub fn digits_text(digits: Int, places: Int) -> Text {
-  require digits >= 0
+  require digits >= 0 and places >= 0
+  claim has_decimals(result, places)
 
   if places == 0 { return digits.with_commas() }
   scale = 10.pow(places)

@@ -33,8 +33,7 @@ pub data Labels {
   slope_unit: Name,
   slope_decimals: Decimals? = none,  // None is Automatic, which older studies open with.
   groups: List<Name>,
-}
-  where groups.size == 4
+} where groups.size == 4
 
 pub fn Labels.trimmed(self) -> Labels {
   var labels = self

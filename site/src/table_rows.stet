@@ -27,6 +27,13 @@ pub proof fn the_table_has_a_place_for(who: Who) { claim everybody.count_of(who)
 pub fn rows_of(study: Study) -> List<Row> {
   claim every row in result { row.is_true_of(study) }
 
+  // A slope is written here as it is in the caption.
+  claim every row in result {
+    if summarize(study.grid, everybody[row.place]).trend is some(trend) {
+      row.slope == slope_text(trend, study.labels)
+    }
+  }
+
   // Only a group that has nobody in it is left out.
   claim every place, who in everybody {
     result.any(row => row.place == place) == (who is not :group(_) or study.grid.total(who) != 0)

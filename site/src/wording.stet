@@ -1,6 +1,6 @@
 // How the page writes its names and numbers.
 import unicode
-import ./decimals { digits_text, nearest }
+import ./decimals { digits_text, has_decimals, is_nearest, nearest }
 import ./study { Amount, Decimals, Labels, Measure }
 import ./trend { Trend }
 
@@ -68,6 +68,10 @@ pub fn slope_text(trend: Trend, labels: Labels) -> Text {
   claim result.starts_with("+") == (trend.rise > 0)
   claim result.starts_with("−") == (trend.rise < 0)
   claim (result == "0") == (trend.rise == 0)
+  claim if trend.rise != 0 and labels.slope_decimals is some(places) {
+    has_decimals(result, places)
+      and result.ends_with(digits_text(slope_digits(trend, labels, places), places))
+  }
 
   sign = match trend.direction() {
     :rising => "+"
@@ -85,6 +89,12 @@ pub fn slope_text(trend: Trend, labels: Labels) -> Text {
 
 // A slope's size with `places` decimals but no point. A float would round 1.005 down.
 fn slope_digits(trend: Trend, labels: Labels, places: Decimals) -> Int {
+  claim is_nearest(
+    result,
+    trend.rise.abs() * labels.up.step.units * 10.pow(places),
+    trend.run * labels.across.step.units,
+  )
+
   top = i128(trend.rise.abs()) * labels.up.step.units * 10.pow(places)
   nearest(top, i128(trend.run) * labels.across.step.units)
 }
