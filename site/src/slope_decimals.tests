@@ -1,8 +1,8 @@
 // These choose the decimals in the form, and read the slopes back from the page and its exports.
 import json
-import test_tabs { BrowserTab, css, open_blank_tab, open_tab }
+import test_tabs { BrowserTab, becomes_true, css, open_blank_tab, open_tab }
 import ./examples { Example }
-import ./grid { Index }
+import ./grid { Cell, Index, cell_count }
 import ./helpers { old_text, person, unit_study }
 import ./page_helpers {
   choose_decimals, earlier_studies, open_earlier, open_example, open_file, open_text, saved_study,
@@ -201,4 +201,33 @@ test "three decimals break neither a listed slope nor a short name, even on a ph
     tab.resize(width, 800)
     expect row_heights(tab).count(height => height < 30.0) == 3
   }
+}
+
+fn png_with(choice: Str) -> List<u8> {
+  tab = open_tab("/", browser: "with {choice}")
+  choose_decimals(tab, choice)
+  tab.click("Download PNG")
+  expect becomes_true(10s, () => tab.downloads().size == 1)
+  tab.downloads()[0].body
+}
+
+// Automatic gives each slope in the first example's figure one decimal.
+test "the PNG changes just when its slopes read differently" {
+  set_time_limit(2m)
+  automatic = png_with("Automatic")
+  expect [png_with("1") == automatic, png_with("2") == automatic] == [true, false]
+}
+
+test "the largest sums and steps still give an exact slope" {
+  set_time_limit(2m)
+  var study = unit_study([])
+  (study.labels.across.step, study.labels.up.step) = (0.01, 1_000_000)
+  study.grid.cells = List.filled(cell_count, Cell { people: [25; 4], reach: :full })
+  study.grid.cells[0].people = [0; 4]
+  tab = open_tab("/")
+  open_file(tab, study)
+  choose_decimals(tab, "3")
+
+  // In hundreds of people, that's (143 * 4,356 - 792 * 792) / (143 * 6,072 - 792 * 792) rows.
+  expect trend_rows(tab)[0] == "Everyone 14,300 −1,807,228.916"
 }
