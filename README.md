@@ -63,6 +63,11 @@ These are proved for every grid. No claim says what a view draws, so each proof 
 - A row of the table is marked "reversed" just when its slope is opposite to everyone's, apart from the row for those missed, which never is. Each row has its own people's name, count and sign. The arrow is only tested. (table_rows.stet)
 - A slope is written with its true sign. A trend counts as faint just when its correlation is under 0.1, though that the caption then says "very slightly" is only tested. (wording.stet, trend.stet)
 
+**With decimals chosen, a slope is rounded from its exact value** in the measures' units, to the nearest, with halves away from zero. (wording.stet, decimals.stet, table_rows.stet)
+- Unless it's flat, it has its true sign, and a point that many places from its end, or no point for 0 decimals. Only a flat one is a bare "0". The writing of its digits and commas is only tested.
+- The table of trends writes a slope just as the caption's sentences on everyone and on the survey do. That the groups' sentences, the list of cells, the explanation and the exports agree is only tested.
+- The rules above on verdicts, counts, the number of lines and blamed cells hold for every choice. That the lines stay where they were is only tested.
+
 **A survey's reversal is put down to chance just when the exact shares wouldn't give one:** that is, if each cell counted for exactly its painted share, with fractions of people, the survey's trend would be flat or would agree with everyone's. (comparison.stet, caption.stet)
 - Just then does the headline begin "By chance", and the caption say "Both are true, but the difference is down to chance." It says "The difference is who got counted" of every other reversed survey, and of nothing else.
 - A survey that has the same share wherever there are people is never called biased.
@@ -87,15 +92,16 @@ These are proved for every grid. No claim says what a view draws, so each proof 
 
 **The sums behind a trend can't overflow,** in a comparison, in the search, or in the tests for faintness and for chance. The code that writes and draws the results isn't proved free of panics, so its claims are about the calls that return.
 
-These are checked at run time: a study that comes from a file or from the browser's storage has 144 cells, counts from 0 to 25, and valid names, scales and words, or else it's refused. The forms check those in the same way.
+These are checked at run time: a study that comes from a file or from the browser's storage has 144 cells, counts from 0 to 25, and valid names, scales, decimals and words, or else it's refused. The forms check those in the same way.
 
 The rest is only tested:
-- where lines, marks, averages, outlines and axes lie, the numbers on the axes, that the tags leave over half of each line showing, the figure's key, and the size of a slope in the measures' own units
+- where lines, marks, averages, outlines and axes lie, the numbers on the axes, that the tags leave over half of each line showing, the figure's key, and the size of a slope under Automatic
 - that each step of the search narrows the gap between the slopes as much as any other would, and the slope that's listed beside a cell
 - that the page shows what it's given, and the brushes, Undo, saving, the forms, and that one tab doesn't overwrite another's work unseen
 - that the page says when a change couldn't be saved, a study couldn't be kept or a saved text couldn't be read
 - that the list of cells shows all five columns, in windows as narrow as 320 pixels
-- that studies, lists and files from before there were words still open
+- that studies, lists and files from before there were words or a choice of decimals still open
+- the quotation marks around a claim
 - the figure's order, its sizes on a phone, and that its text is neither cut off nor overlapping, as Chromium measures it
 - the exports. The tests decode the downloaded PNG, and look for its marks, its lines, ink where each label belongs, and blank margins. They don't read its letters.
 
@@ -113,7 +119,7 @@ The rest is only tested:
 ## Limits
 - A share that isn't whole is rounded up or down by where the cell is, and the errors can pile up. "One in four" never reaches someone who's alone in the first, third or any other odd column. With few people, rounding alone can reverse a survey, which is what the page calls chance.
 - "Most responsible" needn't mean the fewest cells. Every cell that's blamed is needed, but a different, smaller set may exist. The first example blames 30 cells, where another choice needs 24. The search favors the cells of a small, steep group, and may end a reversal by leaving that group without a trend.
-- All of an axis's numbers have one size, at which the widest fits. They're shortened, as in 50k and 1.25M, only if they're all whole thousands and one is 100,000 or more in size. Other long numbers, such as 1,000,500, still shrink and can be hard to read. So does 12.125M, though only by a quarter. Numbers elsewhere are written in full. In the list of cells, a word or a number that doesn't fit its column is broken across lines.
+- All of an axis's numbers have one size, at which the widest fits. They're shortened, as in 50k and 1.25M, only if they're all whole thousands and one is 100,000 or more in size. Other long numbers, such as 1,000,500, still shrink and can be hard to read. So does 12.125M, though only by a quarter. Numbers elsewhere are written in full. In the list of cells, a word or a number that doesn't fit its column is broken across lines. In the table of trends, a long slope squeezes the names instead, which shows on a phone.
 - The stacked grid is narrower, so a tag shrinks there if its name is some 28 letters as wide as W. Such a name shrinks in the key of either layout.
 - An exported file can't measure its reader's fonts, so lines wrap by a generous estimate of each letter's width. They end early in a narrow font, and in scripts such as Arabic and Thai. A line that's full of a rare and very wide sign could still run over, and so could a tag whose name is mostly wide letters that aren't ASCII.
 - A browser has no lock on its storage, so if two tabs replace a study within a few milliseconds, one entry of **Earlier studies** may be lost.
@@ -131,4 +137,4 @@ It's all in site/src, with the tests beside the code.
 | The state | editor, commands |
 | The views | app, and the rest |
 
-The page uses Stet's look, data table, undo, tabs, menus, dialog, toasts, tooltips, shortcuts, file button and icons. This copy of Stet has no part for charts, so they're drawn here. Its `unicode/wrapping` doesn't break within a word, so the figure's text is wrapped here too.
+The page uses Stet's look, data table, undo, tabs, menus, dialog, toasts, tooltips, shortcuts, file button and icons. This copy of Stet has no part for charts, so they're drawn here. Its `unicode/wrapping` doesn't break within a word, so the figure's text is wrapped here too. The decimals are chosen in a plain `<select>`, since `menus.Select` is for options that need markup.
