@@ -48,49 +48,50 @@ The preview, the PNG and the SVG are one picture. From the top, it has your head
 - Shown 360 pixels wide, the stacked caption and explanation are at least 13 pixels in size, and other text at least 9, apart from long names and numbers that shrink to fit.
 
 ## The rules, and what's proved
-These are proved for every grid. No claim says what a view draws, so each proof stops at the numbers, words or shapes that a view is given.
+These rules are proved for every grid, except where they say otherwise. They share two gaps.
+- The proofs stop at the numbers, words and shapes that the page works out. How those look on the screen or in an export is only tested.
+- In the caption and the explanation, only the words and names that are mentioned below are proved. The rest is only tested. That includes which way the caption says each trend goes, and that each slope, average and count is put in the right place.
 
 **Surveyed and missed people add up exactly** to the population in every cell, and so do each group's, and the totals. In each cell, the number surveyed is less than one person away from the share that was painted. Four cells side by side in a row, with the same people and share, have exactly that share between them. (grid.stet)
 
 **With too little variation, no trend is drawn.**
-- There's a trend just when the people are in at least two columns. Its slope is an exact fraction, which matches a second definition that goes through every pair of people. (trend.stet, comparison.stet)
-- Given some trends, the drawing has a line for each, and nothing for a missing one. The figure for readers has just as many lines as the grid has trends to show, counting everyone's twice, in either layout and whatever you write. Where a line lies, and which trends the board asks for, are only tested. (lines.stet, figure.stet)
+- There's a trend just when the people are in at least two columns. Its slope is the exact least-squares one. (trend.stet, comparison.stet)
+- The figure has just as many lines as there are trends to compare, counting everyone's twice, since it's on both charts. The grid that you paint on draws its lines in the same way, but that it's given the right trends is only tested. (lines.stet, figure.stet)
 - A row of the table says "No trend" just when there's none. (table_rows.stet)
 
 **A reversal is announced just when the slopes have opposite signs:** everyone's is above zero and a group's or the survey's is below, or the other way around.
 - The verdict is "Nothing to compare" just when there's no overall trend, or no group has one (for selection, the survey has none). Otherwise it's "Reversed" when the survey, or every group that has people, is reversed, "Partly reversed" when only some groups are, and "No reversal" when none is. A survey that misses nobody is never accused. (comparison.stet)
-- The headline ends in "against the overall trend" or "backwards", and a sentence of the caption begins with "Yet", just when there's a reversal. One begins with "Both are true" just when the verdict is "Reversed". Which groups a sentence names, and the rest of the wording, are only tested. (caption.stet)
+- The headline ends in "against the overall trend" or "backwards", and a sentence of the caption begins with "Yet", just when there's a reversal. One begins with "Both are true" just when the verdict is "Reversed". (caption.stet)
 - A row of the table is marked "reversed" just when its slope is opposite to everyone's, apart from the row for those missed, which never is. Each row has its own people's name, count and sign. The arrow is only tested. (table_rows.stet)
-- A slope is written with its true sign. A trend counts as faint just when its correlation is under 0.1, though that the caption then says "very slightly" is only tested. (wording.stet, trend.stet)
+- A slope is written with its true sign. A trend counts as faint just when its correlation is under 0.1. That the caption then calls it very slight is only tested. (wording.stet, trend.stet)
 
 **With decimals chosen, a slope is rounded from its exact value** in the measures' units, to the nearest, with halves away from zero. (wording.stet, decimals.stet, table_rows.stet)
-- Unless it's flat, it has its true sign, and a point that many places from its end, or no point for 0 decimals. Only a flat one is a bare "0". The writing of its digits and commas is only tested.
-- The table of trends writes a slope just as the caption's sentences on everyone and on the survey do. That the groups' sentences, the list of cells, the explanation and the exports agree is only tested.
-- The rules above on verdicts, counts, the number of lines and blamed cells hold for every choice. That the lines stay where they were is only tested.
+- A flat slope is written "0". Any other has its true sign and just the chosen number of decimals. The writing of its digits and commas is only tested.
+- Each row of the table of trends has its own people's slope, written in this way. That the caption, the list of cells, the explanation and the exports agree with the table is only tested.
+- The rules here on verdicts, counts, the number of lines and blamed cells hold whichever decimals you choose. That the lines stay where they were is only tested.
 
 **A survey's reversal is put down to chance just when the exact shares wouldn't give one:** that is, if each cell counted for exactly its painted share, with fractions of people, the survey's trend would be flat or would agree with everyone's. (comparison.stet, caption.stet)
 - Just then does the headline begin "By chance", and the caption say "Both are true, but the difference is down to chance." It says "The difference is who got counted" of every other reversed survey, and of nothing else.
 - A survey that has the same share wherever there are people is never called biased.
 
-**Cells are blamed just when there's a reversal,** and correcting those cells alone ends it. (culprits.stet)
+**Cells are blamed just when there's a reversal,** and correcting those cells alone ends it. To correct a cell is to survey everyone in it, or under Grouping to leave its people out. (culprits.stet)
 - Each one is needed: without it, or if the list stopped early, there would still be a reversal. If any one cell would end it, just one is blamed.
-- No cell is blamed twice, and each is listed with its true count of people, which is never zero.
+- No cell is blamed twice. Each has its true count of people (under Selection, of those missed), which is never zero. The page lists only the first five.
 - The search always ends, and never panics. That it picks the cells that matter most is only tested.
 
-**An explanation appears in just its two cases, and its comparisons are true.** (reasons.stet, explanation.stet, averages.stet, figure.stet)
-- There's a reason for the figure to give just when some group is reversed and none goes everyone's way, or when the survey is reversed and its exact shares would be too. The survey's reason has the cells that the page blames.
-- The two groups both have people. The second is further across on average, and is higher if everyone's trend rises, and lower if it falls. That they're the pair that pulls hardest, and the ties, are only tested.
-- For each measure, the sentence has "higher", "lower" or "the same" as the exact averages do.
+**An explanation appears in just its two cases, and its "higher", "lower" and "the same" are true** of the exact averages. (reasons.stet, explanation.stet, averages.stet, figure.stet)
+- Under Grouping, there's one just when some group is reversed and none goes everyone's way. Under Selection, there's one just when the survey is reversed and not by chance, and it's about the cells that the page blames.
+- The two groups that it compares both have people. The one that's named second is further across on average, and is higher if everyone's trend rises, and lower if it falls. That they're the pair that pulls hardest, and the ties, are only tested.
 - Two averages are rounded to the nearest, with halves away from zero. The rounded numbers are in the same order as the exact ones, and are equal only if those are. A number has a minus sign only if it's below zero once it's rounded.
-- An average's value in the measure's units, how many decimals it gets, the writing of its digits, and the sentence that begins "Reaching" are only tested.
+- An average's value in the measure's units, how many decimals it gets, the writing of its digits, and the sentence on reaching those missed are only tested.
 
-**Neither your words nor the layout changes the page's headline, caption or explanation,** as the figure is given them. That it draws them all, with your words and the made-up data notice, and that both layouts have the same people, is only tested. (figure.stet)
+**The layout doesn't change the page's headline, caption or explanation, and your words don't change its headline or caption.** That your words leave the explanation alone is only tested. So is that the figure draws all of these and the made-up data notice, and has the same people in both layouts. (figure.stet)
 
 **It takes ten others to push a study off the list of earlier ones.** A study that's kept goes first, and is listed once. Each of the rest falls by one place at most, and not at all if that study was above it already. Which studies are kept, the order of the rest, and that the browser stores the list, are only tested. (earlier.stet)
 
-**The form never saves two groups with one name,** or a group named Everyone, Surveyed or Missed, whatever their capitals and outer spaces. Its check objects to no other names. Stet's `unicode.name_key` says which names are the same. A study that was saved with such names still opens, and has to be given others when its form is next saved. (study.stet, editor.stet)
+**The form never saves two groups with one name,** or a group named Everyone, Surveyed or Missed, whatever their capitals and outer spaces. No other name counts as taken. So two names that differ only in their inner spaces, or by an invisible character, are both saved, though they read the same. An older study that has a taken name still opens, but its form can't be saved until that's changed. (study.stet, editor.stet)
 
-**The sums behind a trend can't overflow,** in a comparison, in the search, or in the tests for faintness and for chance. The code that writes and draws the results isn't proved free of panics, so its claims are about the calls that return.
+**The sums behind a trend can't overflow,** in a comparison, in the search, or in the tests for faintness and for chance. The code that writes and draws the results isn't proved free of panics, so the rules above say what it gives whenever it gives an answer.
 
 These are checked at run time: a study that comes from a file or from the browser's storage has 144 cells, counts from 0 to 25, and valid names, scales, decimals and words, or else it's refused. The forms check those in the same way.
 
