@@ -188,3 +188,22 @@ test "no example is put down to chance" {
     "chance"
   )
 }
+
+// One person is in each cell, which is counted from 1 as on the page.
+fn lone_people(cells: [(Int, Int, Reach)]) -> List<Person> {
+  cells.map(((column, row, reach)) => person(column - 1, row - 1, reach: reach))
+}
+
+test "it's chance only if the exact shares' slope is as close to everyone's as to the survey's" {
+  // Beside each are the slopes of everyone, of the exact shares and of the survey.
+  surveys = [
+    lone_people([(2, 1, :half), (2, 4, :half), (3, 3, :full), (3, 6, :nobody)]),  // 2, 1/2, -1
+    lone_people([(2, 1, :quarter), (2, 6, :full), (3, 5, :full)]),                // 3/2, 0, -1
+    lone_people([(2, 4, :full), (3, 2, :full), (4, 6, :quarter)]),                // 1, 0, -2
+    lone_people([(1, 1, :quarter), (2, 6, :full), (3, 3, :full)]),                // 1, -1/3, -3
+  ]
+  expect surveys.all(people => compare(study_of(people).grid, :selection).verdict() == :reversed)
+  (chance, bias) =
+    ("By chance, the survey gets the trend backwards", "The survey gets the trend backwards")
+  expect surveys.map(people => told(people, :selection).0) == [chance, bias, chance, bias]
+}

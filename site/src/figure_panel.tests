@@ -1,6 +1,6 @@
 import test_tabs { becomes_true, css, open_tab }
 import ./helpers { four_in_a_row, my_words, the_pair, unit_study, wealthy_pair }
-import ./page_helpers { dab, open_example, open_file, text_of, trend_rows, write_words }
+import ./page_helpers { dab, open_example, open_file, paint, text_of, trend_rows, write_words }
 import ./words { Words }
 
 with test_tabs
@@ -107,6 +107,24 @@ test "a reversal by chance is called that on the page, in the figure and in the 
 
   expect tab.copied() == "{title}. {text} (Made-up data, for illustration.)"
   expect tab.downloads()[0].text().contains("<title>{title}</title>\n<desc>{text}</desc>")
+}
+
+test "two holes that are painted in a fair survey aren't put down to chance" {
+  tab = open_tab("/")
+  open_example(tab, "Can you flip this one?")
+  tab.click("Broad")
+  paint(tab, "None of them", [(8, 0), (3, 8)])
+  expect text_of(tab, "[data-lens=selection]") == "Selection Reversed"
+  expect trend_rows(tab)[0] == "Everyone 480 −0.28"
+    and trend_rows(tab).has("Surveyed 173 reversed +0.0093")
+  expect text_of(tab, "#headline") == "The survey gets the trend backwards"
+  expect text_of(tab, "#caption").ends_with("Both are true. The difference is who got counted.")
+
+  explanation = "Compared with those surveyed, those missed average lower screen hours (2.89 against 3.26) and higher sleep hours (8.13 against 7.88). Reaching the 8 teenagers missed in the outlined cell would make the survey’s slope −0.060."
+  expect tab.texts(css("#figure text")).join(" ").contains(explanation)
+
+  // The second grid begins at (620, 132), and its cells are 35 wide.
+  expect tab.attribute(css("#figure [data-shape=blamed]"), "d") == "M725.0 237.0h35v35h-35z"
 }
 
 test "axes in the millions are shortened, on the grid and in the exports" {
