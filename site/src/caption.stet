@@ -1,7 +1,8 @@
 // Says in plain words what a comparison found.
 import ./comparison {
   Comparison, Lens, Summary, an_even_survey_is_not_biased, chance_is_any_reversal_without_bias,
-  compare, each_verdict_has_its_case, is_biased, is_reversed, missing_nobody_reverses_nothing,
+  compare, each_verdict_has_its_case, is_biased, is_mostly_painted, is_reversed,
+  missing_nobody_reverses_nothing,
 }
 import ./grid { Grid, Reach }
 import ./study { Labels }
@@ -254,4 +255,16 @@ pub proof fn an_even_survey_is_never_called_biased(grid: Grid, reach: Reach, lab
   }
 
   an_even_survey_is_not_biased(grid, reach)
+}
+
+// The opposite harm would be to pass off the painting's own work as chance.
+pub proof fn painting_is_never_called_chance(grid: Grid, lens: Lens, labels: Labels) {
+  require is_mostly_painted(grid)
+
+  spec found = compare(grid, lens)
+
+  claim not headline(found, grid).starts_with("By chance")
+  claim if sentences_of(found, grid, labels) returns sentences { not blames_chance(sentences) }
+
+  words_tell_chance_from_bias(grid, lens, labels)
 }

@@ -68,6 +68,18 @@ pub spec fn is_biased(grid: Grid) -> Bool {
   (whole > 0 and exact < 0) or (whole < 0 and exact > 0)
 }
 
+// The way from everyone's slope to the survey's is made first by the painted shares, and then by
+// their rounding. This says whether the shares made more than half of it.
+pub spec fn is_mostly_painted(grid: Grid) -> Bool {
+  (whole, exact) = (points_of(grid, :everyone), exact_shares(grid))
+  survey = points_of(grid, :surveyed)
+
+  // Both are multiplied by all three runs, to keep them whole.
+  painted = (rise_of(exact) * run_of(whole) - rise_of(whole) * run_of(exact)) * run_of(survey)
+  gap = (rise_of(survey) * run_of(whole) - rise_of(whole) * run_of(survey)) * run_of(exact)
+  if gap > 0 { 2 * painted > gap } else { 2 * painted < gap }
+}
+
 // Whether these people are in at least two columns, which is what it takes to have a trend.
 pub spec fn has_trend(grid: Grid, who: Who) -> Bool { has_variation(points_of(grid, who)) }
 
