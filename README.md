@@ -70,8 +70,9 @@ These rules are proved for every grid, except where they say otherwise. They sha
 - Each row of the table of trends has its own people's slope, written in this way. That the caption, the list of cells, the explanation and the exports agree with the table is only tested.
 - The rules here on verdicts, counts, the number of lines and blamed cells hold whichever decimals you choose. That the lines stay where they were is only tested.
 
-**A survey's reversal is put down to chance just when the exact shares wouldn't give one:** that is, if each cell counted for exactly its painted share, with fractions of people, the survey's trend would be flat or would agree with everyone's. (comparison.stet, caption.stet)
+**A survey's reversal is put down to chance just when the exact shares wouldn't give one, and their slope is at least as close to everyone's as to the survey's.** The exact shares count each cell for just its painted share, with fractions of people. The slopes are compared exactly, and not as they're written. (comparison.stet, caption.stet)
 - Just then does the headline begin "By chance", and the caption say "Both are true, but the difference is down to chance." It says "The difference is who got counted" of every other reversed survey, and of nothing else.
+- It's never put down to chance when the painted shares made more than half of the gap between everyone's slope and the survey's.
 - A survey that has the same share wherever there are people is never called biased.
 
 **Cells are blamed just when there's a reversal,** and correcting those cells alone ends it. To correct a cell is to survey everyone in it, or under Grouping to leave its people out. (culprits.stet)

@@ -1,8 +1,8 @@
 // Says in plain words what a comparison found.
 import ./comparison {
-  Comparison, Lens, Summary, an_even_survey_is_not_biased, chance_is_any_reversal_without_bias,
-  compare, each_verdict_has_its_case, is_biased, is_mostly_painted, is_reversed,
-  missing_nobody_reverses_nothing,
+  Comparison, Lens, Summary, a_mostly_painted_reversal_is_biased, an_even_survey_is_not_biased,
+  chance_is_any_reversal_without_bias, compare, each_verdict_has_its_case, is_biased,
+  is_mostly_painted, is_reversed, missing_nobody_reverses_nothing,
 }
 import ./grid { Grid, Reach }
 import ./study { Labels }
@@ -267,4 +267,5 @@ pub proof fn painting_is_never_called_chance(grid: Grid, lens: Lens, labels: Lab
   claim if sentences_of(found, grid, labels) returns sentences { not blames_chance(sentences) }
 
   words_tell_chance_from_bias(grid, lens, labels)
+  a_mostly_painted_reversal_is_biased(grid)
 }

@@ -1,5 +1,5 @@
 import ./examples { Example }
-import ./grid { Group, Reach, Spot }
+import ./grid { Group, Reach, Spot, all_spots }
 import ./helpers { Person, four_in_a_row, misleading_survey, person, study_of, two_rising_groups }
 
 fn told(people: [Person], lens: Lens) -> (Text, Text) {
@@ -147,29 +147,59 @@ test "a reversal that only the rounding makes is put down to chance" {
     )
 }
 
-// The sign of the slope with each person weighted by their cell's share, from the people
-// themselves.
-fn exact_sign(people: [Person], grid: Grid) -> Int {
-  weighted = people.flat_map(
+// Each person once for every quarter of their cell's share.
+fn weighted(people: [Person], grid: Grid) -> List<Person> {
+  people.flat_map(
     each => List.filled(grid.at(Spot { column: each.column, row: each.row }).reach.quarters, each)
   )
-  plain_sign(weighted)
 }
 
-test "a survey's reversal is put down to chance just when the exact shares give none" (
-  crowd: List<Person>,
-) {
-  people = crowd[..min(crowd.size, 25)]
+// The slope as a fraction, from the people themselves.
+fn plain_slope(people: [Person]) -> (Int, Int) {
+  (
+    people.sum(a => people.sum(b => (Int(a.column) - b.column) * (Int(a.row) - b.row))),
+    people.sum(a => people.sum(b => (Int(a.column) - b.column).pow(2))),
+  )
+}
+
+fn is_plainly_chance(people: [Person], grid: Grid) -> Bool {
+  reached = all_spots.flat_map(
+    spot => List.filled(grid.count(spot, :surveyed), person(spot.column, spot.row))
+  )
+  slopes = [plain_slope(people), plain_slope(weighted(people, grid)), plain_slope(reached)]
+  common = i128(slopes[0].1) * slopes[1].1 * slopes[2].1
+  [whole, exact, survey] =
+    slopes.map(((top, bottom)) => common / bottom * top) else panic("not three")
+  whole.sign() * exact.sign() >= 0 and (exact - whole).abs() <= (exact - survey).abs()
+}
+
+fn expect_the_right_cause(people: [Person]) {
   grid = study_of(people).grid
   is_backwards = compare(grid, :selection).verdict() == :reversed
-  is_bias = is_backwards and plain_sign(people) * exact_sign(people, grid) < 0
+  is_chance = is_backwards and is_plainly_chance(people, grid)
   (title, text) = told(people, :selection)
-  expect title.starts_with("By chance") == (is_backwards and not is_bias)
-  expect text.ends_with("down to chance.") == (is_backwards and not is_bias)
-  expect text.ends_with("who got counted.") == is_bias
+  expect title.starts_with("By chance") == is_chance
+  expect text.ends_with("down to chance.") == is_chance
+  expect text.ends_with("who got counted.") == (is_backwards and not is_chance)
 }
 
-test "it's chance too when the exact shares give a flat trend" {
+test "a survey's reversal is put down to chance just when a plain model says so" (
+  crowd: List<Person>,
+) {
+  expect_the_right_cause(crowd[..min(crowd.size, 25)])
+}
+
+// Few crowds are reversed as they come, so this tries every way to paint one that can be.
+test "however three people's cells are painted, the cause is the model's" {
+  (left, middle, right) = (each(Reach.all), each(Reach.all), each(Reach.all))
+  expect_the_right_cause([
+    person(0, 0, reach: left),
+    person(1, 5, reach: middle),
+    person(2, 4, reach: right),
+  ])
+}
+
+test "it can be chance when the exact shares give a flat trend" {
   // The first person isn't reached, which leaves two who fall. With a quarter of them, it's level.
   people = [
     person(0, 0, reach: :quarter),
@@ -177,7 +207,7 @@ test "it's chance too when the exact shares give a flat trend" {
     person(2, 2, reach: :full),
     person(11, 11),
   ]
-  expect exact_sign(people, study_of(people).grid) == 0
+  expect plain_sign(weighted(people, study_of(people).grid)) == 0
   expect told(people, :selection).0 == "By chance, the survey gets the trend backwards"
 }
 

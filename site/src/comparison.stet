@@ -1,8 +1,8 @@
 // Compares everyone's trend with the trends of some of them, and says whether one is reversed.
 import ./grid { Grid, Reach, Who, nobody_is_anywhere, totals_add_up }
 import ./trend {
-  Trend, exact_shares, fit, has_variation, points_of, rise_of, run_needs_variation, run_of,
-  scaling_scales_the_rise,
+  Point, Trend, exact_shares, fit, has_variation, points_of, rise_of, run_needs_variation, run_of,
+  scaling_keeps_the_slope,
 }
 
 // The two ways in which a part of the population can tell a different story from the whole.
@@ -61,11 +61,19 @@ pub spec fn is_reversed(grid: Grid, who: Who) -> Bool {
   (whole > 0 and part < 0) or (whole < 0 and part > 0)
 }
 
-// Whether the survey would be reversed if each cell counted for exactly its painted share.
+// Whether, if each cell counted for exactly its painted share, the slope would be reversed, or be
+// nearer to the survey's than to everyone's.
 pub spec fn is_biased(grid: Grid) -> Bool {
-  whole = rise_of(points_of(grid, :everyone))
-  exact = rise_of(exact_shares(grid))
-  (whole > 0 and exact < 0) or (whole < 0 and exact > 0)
+  (whole, exact) = (points_of(grid, :everyone), exact_shares(grid))
+  survey = points_of(grid, :surveyed)
+  (rise_of(whole) > 0 and rise_of(exact) < 0)
+    or (rise_of(whole) < 0 and rise_of(exact) > 0)
+    or slope_gap(exact, survey).abs() * run_of(whole) < slope_gap(exact, whole).abs() * run_of(survey)
+}
+
+// How far one slope is above another, times both runs to keep it whole.
+spec fn slope_gap(one: [Point], other: [Point]) -> Int {
+  rise_of(one) * run_of(other) - rise_of(other) * run_of(one)
 }
 
 // The way from everyone's slope to the survey's is made first by the painted shares, and then by
@@ -119,15 +127,24 @@ pub fn Comparison.verdict(self) -> Verdict {
   if @parts.any(part => @reverses(part)) { :partly_reversed } else { :not_reversed }
 }
 
-// Whether this is a survey's reversal that only the rounding of shares has made. `compare` leaves
-// it to be asked, since the search for cells makes hundreds of comparisons and never needs it.
+// Whether this is a survey's reversal that's down to the rounding of shares. `compare` leaves it to
+// be asked, since the search for cells makes hundreds of comparisons and never needs it.
 pub fn Comparison.is_by_chance(self, grid: Grid) -> Bool {
   claim if result { @lens == :selection and @verdict().is_reversal }
   claim never panics
 
-  @lens == :selection
-    and @verdict().is_reversal
-    and not are_opposite(@overall.trend, fit(exact_shares(grid)))
+  @lens == :selection and @verdict().is_reversal and not shares_mislead(grid)
+}
+
+fn shares_mislead(grid: Grid) -> Bool {
+  claim if is_reversed(grid, :surveyed) { result == is_biased(grid) }
+  claim never panics
+
+  proof run_needs_variation(exact_shares(grid))
+  (some(whole), some(survey), some(exact)) =
+    (summarize(grid, :everyone).trend, summarize(grid, :surveyed).trend, fit(exact_shares(grid)))
+    else return false
+  are_opposite(whole, exact) or exact.is_nearer(survey, whole)
 }
 
 // The lens to look through first, which is one that shows a reversal if either does.
@@ -216,14 +233,23 @@ pub proof fn chance_is_any_reversal_without_bias(grid: Grid, lens: Lens) {
     == (lens == :selection and is_reversed(grid, :surveyed) and not is_biased(grid))
 
   reversals_are_real(grid, lens)
-  run_needs_variation(exact_shares(grid))
 }
 
 pub proof fn an_even_survey_is_not_biased(grid: Grid, reach: Reach) {
   require every cell in grid.cells { cell.size() == 0 or cell.reach == reach }
   claim not is_biased(grid)
 
-  scaling_scales_the_rise(points_of(grid, :everyone), exact_shares(grid), reach.quarters)
+  scaling_keeps_the_slope(points_of(grid, :everyone), exact_shares(grid), reach.quarters)
+  run_needs_variation(points_of(grid, :everyone))
+  prove slope_gap(exact_shares(grid), points_of(grid, :everyone)) == 0
+}
+
+pub proof fn a_mostly_painted_reversal_is_biased(grid: Grid) {
+  claim if is_reversed(grid, :surveyed) and is_mostly_painted(grid) { is_biased(grid) }
+
+  run_needs_variation(points_of(grid, :everyone))
+  run_needs_variation(points_of(grid, :surveyed))
+  run_needs_variation(exact_shares(grid))
 }
 
 // The headline's "2 of the 4 groups" counts these, and so do the lines that are drawn.

@@ -23,7 +23,7 @@ pub view HelpDialog(on.close) {
         </p>
         <p>
           <strong>"A cell"</strong>
-          " holds up to {most_per_group} people from each group. A share of them that isn’t whole is rounded up in some cells and down in others. If only that rounding reverses a survey, the page puts it down to chance."
+          " holds up to {most_per_group} people from each group. A share of them that isn’t whole is rounded up in some cells and down in others. If only that rounding reverses a survey, and it makes at least half of the gap between the slopes, the page puts it down to chance."
         </p>
       </article>
       <section>

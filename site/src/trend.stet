@@ -36,17 +36,18 @@ pub fn exact_shares(grid: Grid) -> List<Point> {
 // All that a trend needs to know about its people. Each field is added up over them.
 pub data Sums { people: Int = 0, x: Int = 0, y: Int = 0, xx: Int = 0, xy: Int = 0, yy: Int = 0 }
 
-// No total over a grid is larger than this, which leaves ample room to multiply two of them.
-const largest_sum = cell_count * most_at_a_point * side * side
-const largest_product = largest_sum * largest_sum
+const most_people = cell_count * most_at_a_point
+
+// No rise or run over a grid is larger than this, so an i128 has room for three of them multiplied.
+const largest_product = most_people * most_people * side * side
 
 spec fn Sums.fit_a_grid(self) -> Bool {
-  0 <= @people <= largest_sum
-    and 0 <= @x <= largest_sum
-    and 0 <= @y <= largest_sum
-    and 0 <= @xx <= largest_sum
-    and 0 <= @xy <= largest_sum
-    and 0 <= @yy <= largest_sum
+  0 <= @people <= most_people
+    and 0 <= @x <= most_people * side
+    and 0 <= @y <= most_people * side
+    and 0 <= @xx <= most_people * side * side
+    and 0 <= @xy <= most_people * side * side
+    and 0 <= @yy <= most_people * side * side
 }
 
 pub fn Sums.of(points: [Point]) -> Sums {
@@ -101,6 +102,23 @@ pub fn Trend.direction(self) -> Direction {
 
 // In rows per column.
 pub fn Trend.slope(self) -> F64 { F64(@rise) / F64(@run) }
+
+// Whether this slope is nearer to the first than to the second. It isn't if it's just midway.
+pub fn Trend.is_nearer(self, first: Trend, second: Trend) -> Bool {
+  proved require @fits_a_grid() and first.fits_a_grid() and second.fits_a_grid()
+  claim never panics
+
+  @distance_to(first) * second.run < @distance_to(second) * first.run
+}
+
+// How far apart two slopes are, times both runs to keep it whole.
+fn Trend.distance_to(self, other: Trend) -> i128 {
+  claim if @fits_a_grid() and other.fits_a_grid() {
+    result <= 2 * largest_product * largest_product
+  }
+
+  (i128(@rise) * other.run - i128(other.rise) * @run).abs()
+}
 
 // The row that the line has reached at this column.
 pub fn Trend.row_at(self, column: F64) -> F64 {
@@ -239,13 +257,14 @@ pub spec fn is_scaled(points: [Point], scaled: [Point], factor: Int) -> Bool {
   }
 }
 
-pub proof fn scaling_scales_the_rise(points: [Point], scaled: [Point], factor: Int) {
+pub proof fn scaling_keeps_the_slope(points: [Point], scaled: [Point], factor: Int) {
   require is_scaled(points, scaled, factor)
   claim rise_of(scaled) == factor * factor * rise_of(points)
+  claim run_of(scaled) == factor * factor * run_of(points)
 
   last = points.last() else return
   (others, scaled_others) = (points[..points.size - 1], scaled[..scaled.size - 1])
-  scaling_scales_the_rise(others, scaled_others, factor)
+  scaling_keeps_the_slope(others, scaled_others, factor)
   scaling_scales_the_pairs(others, scaled_others, factor, last.x, last.y)
 }
 
@@ -259,6 +278,8 @@ proof fn scaling_scales_the_pairs(
   require is_scaled(points, scaled, factor)
   claim scaled.sum(p => p.people * (p.x - x) * (p.y - y))
     == factor * points.sum(p => p.people * (p.x - x) * (p.y - y))
+  claim scaled.sum(p => p.people * (p.x - x) * (p.x - x))
+    == factor * points.sum(p => p.people * (p.x - x) * (p.x - x))
 
   if points.size > 0 {
     scaling_scales_the_pairs(points[..points.size - 1], scaled[..scaled.size - 1], factor, x, y)
