@@ -70,3 +70,18 @@ test "with no room to save, the notice outlasts a change, and can still be dismi
   tab.click(css(".unread button", text: "Dismiss"))
   expect notices(tab) == []
 }
+
+test "after a dismissal couldn't be saved, and another tab's was, the next one lasts" {
+  (tab, other) = (open_tab("/"), open_tab("/"))
+  tab.store(:local, "study", "?")
+  tab.set_storage_full(true)
+  tab.click(css(".unread button", text: "Dismiss"))
+  tab.set_storage_full(false)
+  other.reload()
+  other.click("Dismiss")
+
+  tab.store(:local, "earlier", "!")
+  tab.click(css(".unread button", text: "Dismiss"))
+  tab.reload()
+  expect notices(tab) == []
+}
