@@ -1,6 +1,13 @@
 // A tab whose save failed has to behave like any other once there's room.
-import test_tabs { BrowserTab, css, open_tab }
-import ./page_helpers { dab, earlier_studies, not_kept, open_example, saved_study, trend_rows }
+import json
+import random
+import test_tabs { BrowserTab, css, open_tab, wait }
+import ./examples { Example }
+import ./helpers { person, study_of }
+import ./page_helpers {
+  board, dab, earlier_studies, not_kept, open_example, open_file, saved_study, trend_rows,
+}
+import ./study { Study }
 
 with test_tabs
 
@@ -67,5 +74,83 @@ test "after a study couldn't be kept, a tab goes on sharing the list" {
     expect listed_in(each) == [453, 452]
     each.reload()
     expect listed_in(each) == [453, 452]
+  }
+}
+
+type Change = spray | example | file | clear | undo
+
+fn make(change: Change, tab: BrowserTab, edit rng: random.Rng) {
+  match change {
+    :spray => for key in ["left", "enter"] { tab.press_in(board, key) }
+    :example => open_example(tab, Example.all[rng.below(Example.all.size)].title)
+    :file => open_file(tab, study_of(List.filled(1 + rng.below(25), person(3, 3))))
+    :clear => tab.click("Clear grid")
+    :undo => tab.press("ctrl+z")
+  }
+}
+
+fn shown_in(tab: BrowserTab) -> Study {
+  // A browser drops downloads that come too quickly.
+  wait(1s)
+  count = tab.downloads().size
+  tab.click("Save to a file")
+  json.try_decode<Study>(tab.downloads()[count].text()) else panic("that isn't a study")
+}
+
+fn stored_in(tab: BrowserTab) -> Study { saved_study(tab) else Example.grades.study() }
+
+fn kept_in(tab: BrowserTab) -> List<Study> {
+  json.try_decode<List<Study>>(tab.stored(:local, "earlier") else "[]") else panic("it's damaged")
+}
+
+// Reads the toasts, and dismisses them.
+fn take_messages(tab: BrowserTab) -> Text {
+  messages = tab.texts(css(".toast")).join(" ")
+  while tab.count(css(".toast")) > 0 { tab.click(css(".toast:first-of-type button")) }
+
+  messages
+}
+
+// `seen` is the saved study that the tab showed last.
+data Visitor { tab: BrowserTab, seen: Study = Example.grades.study() }
+
+fn Visitor.try_change(self, change: Change, has_room: Bool, edit rng: random.Rng) {
+  (shown, stored) = (shown_in(@tab), stored_in(@tab))
+  make(change, @tab, edit rng)
+  (now_shown, now_stored, messages) = (shown_in(@tab), stored_in(@tab), take_messages(@tab))
+
+  // Only a spray is sure to change something.
+  if change != :spray and now_shown == shown and not messages.contains(refused) { return }
+  expect now_shown != shown
+
+  // A change is refused just when it would overwrite work that this tab hasn't shown.
+  is_behind = stored != @seen
+  expect messages.contains(refused) == is_behind
+  if is_behind { expect now_stored == stored }
+  if is_behind or has_room { expect now_shown == now_stored }
+
+  // A study of one's own that's replaced is kept, or the page says that it wasn't.
+  is_own = shown.grid.total(:everyone) > 0 and Example.all.all(it => it.study() != shown)
+  if is_own and (is_behind or change is :example | :file | :clear) {
+    expect kept_in(@tab).has(shown) or messages.contains("couldn’t be kept")
+  }
+
+  if has_room { expect not messages.contains("couldn’t be kept") }
+  expect listed_in(@tab) == kept_in(@tab).map(study => study.grid.total(:everyone))
+}
+
+test "as storage fills and empties, each of two tabs' changes is saved or refused, and none is lost" {
+  set_time_limit(3m)
+  var rng = random.new(each(0..4)), has_room = true
+  var visitors = [Visitor { tab: open_tab("/") }, Visitor { tab: open_tab("/") }]
+  for _ in 0..24 {
+    if rng.below(if has_room { 3 } else { 2 }) == 0 { has_room = not has_room }
+    for visitor in visitors { visitor.tab.set_storage_full(not has_room) }
+
+    change = Change.all[rng.below(Change.all.size)]
+    visitors[rng.below(2)].try_change(change, has_room, edit rng)
+    for edit visitor in visitors {
+      if shown_in(visitor.tab) == stored_in(visitor.tab) { visitor.seen = stored_in(visitor.tab) }
+    }
   }
 }
