@@ -68,7 +68,8 @@ pub spec fn is_biased(grid: Grid) -> Bool {
   survey = points_of(grid, :surveyed)
   (rise_of(whole) > 0 and rise_of(exact) < 0)
     or (rise_of(whole) < 0 and rise_of(exact) > 0)
-    or slope_gap(exact, survey).abs() * run_of(whole) < slope_gap(exact, whole).abs() * run_of(survey)
+    or slope_gap(exact, survey).abs() * run_of(whole)
+      < slope_gap(exact, whole).abs() * run_of(survey)
 }
 
 // How far one slope is above another, times both runs to keep it whole.
@@ -141,9 +142,11 @@ fn shares_mislead(grid: Grid) -> Bool {
   claim never panics
 
   proof run_needs_variation(exact_shares(grid))
-  (some(whole), some(survey), some(exact)) =
-    (summarize(grid, :everyone).trend, summarize(grid, :surveyed).trend, fit(exact_shares(grid)))
-    else return false
+  (some(whole), some(survey), some(exact)) = (
+    summarize(grid, :everyone).trend,
+    summarize(grid, :surveyed).trend,
+    fit(exact_shares(grid)),
+  ) else return false
   are_opposite(whole, exact) or exact.is_nearer(survey, whole)
 }
 
