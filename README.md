@@ -18,6 +18,7 @@ It's written in Stet, whose pages are experimental. It has only been tried in Ch
 - The **Grouping** and **Selection** tabs each have a verdict. The open one decides which lines are drawn, which cells are blamed and what's exported.
 - Under **Show your readers**, download the figure as a PNG or an SVG, or copy its caption. Each says that the data is made up. [The figure](#the-figure) has its rules.
 - The study is kept in the browser, and can be saved to a file. Undo goes back 200 changes, until the page is reloaded or another tab changes the study. A tab that slept through such a change refuses its own next one, says so, and catches up.
+- If a change can't be saved, the page says so and goes on, and the next change that finds room saves everything. If another tab has saved meanwhile, that next change is refused instead, and the tab catches up. Its unsaved study is then treated like any that's replaced.
 - When an example, a file, **Clear grid** or an earlier study replaces the open one, that goes to the top of **Earlier studies**, unless nobody is on its grid or it's an untouched example. All tabs share the newest ten. If the browser has no room, the study is replaced all the same, and the page says that it couldn't be kept.
 - An earlier study that's chosen may drop off the list. That happens when it's the oldest of ten, and the study that it replaces is new to the list. It's listed again when it's next replaced.
 - If the saved study can't be read, the page opens on the first example, says so, and offers the text as a download. The notice outlasts painting and reloads, until it's dismissed. A list of earlier studies that can't be read gets one too.
@@ -100,6 +101,7 @@ The rest is only tested:
 - where lines, marks, averages, outlines and axes lie, the numbers on the axes, that the tags leave over half of each line showing, the figure's key, and the size of a slope under Automatic
 - that each step of the search narrows the gap between the slopes as much as any other would, and the slope that's listed beside a cell
 - that the page shows what it's given, and the brushes, Undo, saving, the forms, and that one tab doesn't overwrite another's work unseen
+- that while there's room, every change is saved or is refused with a message, even after a failed save
 - that the page says when a change couldn't be saved, a study couldn't be kept or a saved text couldn't be read
 - that the list of cells shows all five columns, in windows as narrow as 320 pixels
 - that studies, lists and files from before there were words or a choice of decimals still open
@@ -125,6 +127,7 @@ The rest is only tested:
 - The stacked grid is narrower, so a tag shrinks there if its name is some 28 letters as wide as W. Such a name shrinks in the key of either layout.
 - An exported file can't measure its reader's fonts, so lines wrap by a generous estimate of each letter's width. They end early in a narrow font, and in scripts such as Arabic and Thai. A line that's full of a rare and very wide sign could still run over, and so could a tag whose name is mostly wide letters that aren't ASCII.
 - A browser has no lock on its storage, so if two tabs replace a study within a few milliseconds, one entry of **Earlier studies** may be lost.
+- If a tab catches up and there's no room to keep its unsaved study, that study is lost, and the page says so. Undo doesn't bring it back, since that would overwrite the other tab's work.
 - Once the notice that a change couldn't be saved is dismissed, it isn't repeated while saving goes on failing.
 
 ## The code
@@ -136,7 +139,7 @@ It's all in site/src, with the tests beside the code.
 | The words | caption, explanation, averages, decimals, story, table_rows, wording |
 | Pictures, as plain data | shapes, frame, marks, lines, paragraphs, layout, figure_key, figure |
 | Files to download or open | svg_file, png_file, study_file |
-| The state | editor, commands |
+| The state | editor, shared_slot, commands |
 | The views | app, and the rest |
 
 The page uses Stet's look, data table, undo, tabs, menus, dialog, toasts, tooltips, shortcuts, file button and icons. This copy of Stet has no part for charts, so they're drawn here. Its `unicode/wrapping` doesn't break within a word, so the figure's text is wrapped here too. The decimals are chosen in a plain `<select>`, since `menus.Select` is for options that need markup.

@@ -9,6 +9,7 @@ import ./culprits { Blame, blame }
 import ./earlier { is_worth_keeping, with_newest }
 import ./examples { Example }
 import ./grid { Cell, Grid, Reach, Spot }
+import ./shared_slot { shared_slot }
 import ./study { Labels, Study }
 import ./words { Words }
 
@@ -22,12 +23,14 @@ const first_study = Example.grades.study()
 data Stroke { pointer: Int, brush: Brush, grid: Grid, spot: Spot? = none }
 
 live saved = storage.slot(study_key, first_study, on.outside_change: forget_history())
+live shared_study = shared_slot(@saved, study_key, first_study)
 
 // The study without the stroke that's under way.
 pub live finished = @saved.value
 
 // `keep` says for itself when a study doesn't fit.
 live kept = storage.slot(earlier_key, List<Study>(), shows_notice: false)
+live shared_list = shared_slot(@kept, earlier_key, List<Study>())
 pub live earlier_studies = @kept.value
 
 pub live is_study_unreadable = @saved.is_unreadable
@@ -69,11 +72,12 @@ pub fn choose_tool(tool: Tool) {
 
 pub fn choose_width(width: Width) { @chosen_brush.width = width }
 
-// Every change to the study is saved here. A tab that was asleep may have missed another's work, so
-// the change is refused unless what's saved is still what this tab shows.
+// Every change to the study is saved here. A tab that was asleep, or whose last save failed, may
+// have missed another's work. So the change is refused if that isn't what this tab shows.
 fn save(next: Study) -> ignorable Bool {
-  seen = copy @finished
-  was_current = @saved.change(it => {
+  @shared_list.catch_up()
+  (seen, was_unsaved) = (copy @finished, @saved.has_failed)
+  was_current = @shared_study.change(it => {
     if it != seen { return false }
     it = copy next
     true
@@ -82,6 +86,7 @@ fn save(next: Study) -> ignorable Bool {
   if not was_current {
     forget_history()
     toasts.show("Another tab had changed the study, so your last change wasn’t made.", kind: :error)
+    if was_unsaved { keep(seen) }
   }
 
   was_current
@@ -99,22 +104,23 @@ fn replace_study(next: Study) -> ignorable Bool {
 fn start_over(next: Study) -> ignorable Bool {
   replaced = copy @finished
   if not replace_study(next) { return false }
-  if replaced != next and is_worth_keeping(replaced) { keep(replaced) }
+  if replaced != next { keep(replaced) }
 
   true
 }
 
 fn keep(study: Study) {
-  before = @kept.change(it => replace(edit it, with_newest(it, study)))
+  if not is_worth_keeping(study) { return }
+  before = @shared_list.change(it => replace(edit it, with_newest(it, study)))
 
   // A list that's been damaged since it was read stays so, if the study was on top of it already.
   if not @kept.has_failed and not @kept.is_unreadable { return }
 
-  // A slot holds on to a change that it couldn't save. It would list a study that a reload loses,
-  // and would stop following the other tabs.
-  @kept.change(it => it = copy before)
+  // A slot holds on to a change that it couldn't save. It would list a study that a reload loses.
+  @shared_list.change(it => it = copy before)
+  way_back = if @can_undo { " Undo brings it back." } else { "" }
   toasts.show(
-    "The study that was open couldn’t be kept under Earlier studies. Undo brings it back.",
+    "The study that was open couldn’t be kept under Earlier studies.{way_back}",
     kind: :error,
     duration: 0s,
   )

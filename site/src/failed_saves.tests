@@ -3,7 +3,7 @@ import json
 import random
 import test_tabs { BrowserTab, css, open_tab, wait }
 import ./examples { Example }
-import ./helpers { person, study_of }
+import ./helpers { old_text, person, study_of, the_pair }
 import ./page_helpers {
   board, dab, earlier_studies, not_kept, open_example, open_file, saved_study, trend_rows,
 }
@@ -153,4 +153,39 @@ test "as storage fills and empties, each of two tabs' changes is saved or refuse
       if shown_in(visitor.tab) == stored_in(visitor.tab) { visitor.seen = stored_in(visitor.tab) }
     }
   }
+}
+
+test "a tab that catches up without room says that its study wasn't kept, and promises no Undo" {
+  (tab, _) = two_tabs()
+  tab.set_storage_full(true)
+  dab(tab, 1, 0)
+
+  // The page can't write a text from before there were words back as it was.
+  tab.store(:local, "study", each(json.encode(the_pair()), old_text()))
+  dab(tab, 1, 0)
+  expect people_in(tab) == 36 and tab.is_visible(refused) and tab.is_disabled("Undo")
+  expect tab.is_visible("The study that was open couldn’t be kept under Earlier studies.")
+
+  dab(tab, 1, 0)
+  expect people_in(tab) == 37 and tab.is_visible(not_saved)
+  tab.set_storage_full(false)
+  dab(tab, 1, 0)
+  expect stored_in(tab).grid.total(:everyone) == 38 and not tab.is_visible(not_saved)
+}
+
+test "after a failed save, a tab saves again though the saved study was damaged or removed" {
+  (damage, is_still_full) = (each(some("?"), none), each(true, false))
+  (tab, _) = two_tabs()
+  tab.set_storage_full(true)
+  dab(tab, 1, 0)
+  tab.store(:local, "study", damage)
+  tab.set_storage_full(is_still_full)
+  dab(tab, 1, 0)
+  expect people_in(tab) == 450 and tab.is_visible(refused)
+
+  tab.set_storage_full(false)
+  dab(tab, 1, 0)
+  tab.reload()
+  expect people_in(tab) == 451 and listed_in(tab) == if is_still_full { [] } else { [452] }
+  expect tab.is_visible("The saved study couldn’t be read.") == (damage is not none)
 }

@@ -3,12 +3,16 @@ import browser
 import json { Json }
 import storage
 import ./editor
+import ./shared_slot { shared_slot }
 
 // The texts themselves are remembered, so that the next one to go wrong gets a notice of its own.
 data Dismissed { texts: List<Text> = [] }
 Dismissed is Json
 
-live dismissed = storage.slot("dismissed", Dismissed {})
+const dismissed_key = "dismissed"
+
+live dismissed = storage.slot(dismissed_key, Dismissed {})
+live shared_dismissed = shared_slot(@dismissed, dismissed_key, Dismissed {})
 
 // A slot leaves a text that it can't read under its key until the next save. That moves it to
 // "KEY.unread", or if that's taken to "KEY.unread.2", and so on.
@@ -44,7 +48,7 @@ view Notices(slot: Str, is_unreadable: Bool, children: view()) {
       <button on.click={Files.download(File([text], "who-got-counted-unread.txt"))}>
         "Download its text"
       </button>
-      <button class="ghost" on.click={@dismissed.change(it => it.texts.push(copy text))}>
+      <button class="ghost" on.click={@shared_dismissed.change(it => it.texts.push(copy text))}>
         "Dismiss"
       </button>
     </div>
