@@ -93,13 +93,23 @@ test "a flat trend and a missing one get no decimals" {
   expect text_of(tab, "#caption").contains("the trend between study hours and grades is flat.")
 }
 
-test "a reversal whose slopes round to nothing still shows their opposite signs" {
+test "a slope that's too small for my decimals gets more, wherever it's written" {
   tab = open_tab("/")
   open_example(tab, "Are good coders bad talkers?")
-  choose_decimals(tab, "0")
-  expect table_slopes(tab) == ["+0", "+0", "+0", "−0", "+0"]
-  expect text_of(tab, ".slope.reversed") == "reversed −0"
-  expect text_of(tab, "#headline") == "The survey gets the trend backwards"
+  for choice in ["0", "1"] {
+    choose_decimals(tab, choice)
+    expect table_slopes(tab) == ["+0.4", "+0.4", "+0.4", "−0.3", "+0.04"]
+    expect listed_slopes(tab) == ["+0.3"]
+    tab.click("Copy caption")
+    for text in [text_of(tab, "#caption"), preview(tab), tab.copied() else ""] {
+      expect ["+0.4", "−0.3"].all(slope => text.contains("({slope} points per coding point)"))
+    }
+
+    expect preview(tab).contains("would make the survey’s slope +0.3. ")
+  }
+
+  choose_decimals(tab, "2")
+  expect table_slopes(tab) == ["+0.38", "+0.37", "+0.38", "−0.28", "+0.04"]
 }
 
 // What the form shows when it's opened.

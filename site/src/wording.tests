@@ -86,10 +86,13 @@ test "chosen decimals keep trailing zeros and commas" {
   expect rounded_slope(-11, 1_000_000, 0.01, 3) == "−1,100,000,000.000"
 }
 
-test "a slope that rounds to nothing keeps its sign, and only a flat one is a bare 0" {
-  expect [1, -1, 0].map(rows => rounded_slope(rows, 0.49, 1, 0)) == ["+0", "−0", "0"]
-  expect [1, -1, 0].map(rows => rounded_slope(rows, 0.01, 1_000_000, 3))
-    == ["+0.000", "−0.000", "0"]
+test "a slope that would round to nothing gets the fewest further decimals that show it" {
+  steps: List<Step> = [5, 4.99, 0.96, 0.5, 0.49]
+  expect steps.map(up => rounded_slope(1, up, 10, 0)) == ["+1", "+0.5", "+0.1", "+0.1", "+0.05"]
+  for places in 0..=3 {
+    expect [1, -1, 0].map(rows => rounded_slope(rows, 0.01, 1_000_000, places))
+      == ["+0.00000001", "−0.00000001", "0"]
+  }
 }
 
 // Long division, as on paper, to one more digit than is kept.
