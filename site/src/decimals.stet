@@ -20,6 +20,8 @@ pub spec fn has_decimals(text: Str, places: Int) -> Bool {
   text.size > places and text[text.size - places - 1] == '.'
 }
 
+pub spec fn reads_as_zero(text: Str) -> Bool { not text.bytes.any(letter => letter is '1'..='9') }
+
 // Writes the last `places` digits after a point, so 123450 with two places is "1,234.50".
 pub fn digits_text(digits: Int, places: Int) -> Text {
   require digits >= 0 and places >= 0

@@ -1,6 +1,6 @@
 // How the page writes its names and numbers.
 import unicode
-import ./decimals { digits_text, has_decimals, is_nearest, nearest }
+import ./decimals { digits_text, has_decimals, is_nearest, nearest, reads_as_zero }
 import ./study { Amount, Decimals, Labels, Measure }
 import ./trend { Trend }
 
@@ -72,6 +72,9 @@ pub fn slope_text(trend: Trend, labels: Labels) -> Text {
     has_decimals(result, places)
       and result.ends_with(digits_text(slope_digits(trend, labels, places), places))
   }
+
+  // The harm would be to show readers a trend that looks flat, perhaps beside "reversed".
+  claim if labels.slope_decimals is not none { reads_as_zero(result) == (trend.rise == 0) }
 
   sign = match trend.direction() {
     :rising => "+"

@@ -47,15 +47,15 @@ expect unit_slope(9.99, 10) == "+1.0"
 expect unit_slope(1_000_000, 0.01) == "+100,000,000"
 expect unit_slope(0.01, 1_000_000) == "+0.000000010"
 
-test "a slope is written with its true sign, and never rounds to nothing" (
+test "whatever the decimals, a slope is written with its true sign, and never rounds to nothing" (
   points: List<Point>,
   up: Step,
   across: Step,
+  choice: Decimals?,
 ) {
   trend = fit(points) else return
   var labels = study_of([]).labels
-  labels.up.step = up
-  labels.across.step = across
+  (labels.up.step, labels.across.step, labels.slope_decimals) = (up, across, choice)
   text = slope_text(trend, labels)
   expect text.starts_with("+") == (trend.rise > 0)
   expect text.starts_with("−") == (trend.rise < 0)
