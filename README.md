@@ -8,9 +8,6 @@ It's written in Stet, whose pages are experimental. It has only been tried in Ch
     stet prove
     stet release        # writes the site to site/dist
 
-## A question for the owner
-**How should a slope be written when it's too small for the decimals that you chose?** It gets just those decimals and keeps its sign, so +0.041 is "+0.0" or "+0", and −0.276 with no decimals is "−0". A bare "0" would say that the trend is flat, perhaps beside "reversed", and more decimals would break your house style.
-
 ## Using it
 - Start from one of the **Examples**, or **Clear grid**. **Names and scales** makes the study your own.
 - Choose a group and drag on the grid to spray it. Choose a share, from all to none, and drag to paint the survey. The arrow keys and Enter paint too, and **How it works** lists the other keys.
@@ -26,6 +23,7 @@ It's written in Stet, whose pages are experimental. It has only been tried in Ch
 ## Decimals in slopes
 **Names and scales** offers Automatic, 0, 1, 2 or 3. Automatic writes a slope of about 10 or more as a whole number, and a smaller one with two significant digits.
 - With a number, each slope is rounded to that many decimals from its exact value in the measures' units. Halves go away from zero, trailing zeros stay, thousands keep their commas, and 0 decimals means no point. A flat trend is still "0", and a missing one "No trend".
+- Only a flat slope reads as zero. Where your decimals would show only zeros, that slope alone gets the fewest further decimals at which it doesn't round to zero. With 0 decimals, +0.381 is "+0.4" and +0.041 is "+0.04".
 - A slope reads the same in the caption, both tables, the explanation, the copied caption, the preview, the PNG and the SVG. The choice changes no average, number on an axis, count, verdict, line or blamed cell.
 - It belongs to the study, like the other names and scales, so **Clear grid** keeps it. Examples use Automatic, and one with another choice is your own study.
 - A study that was saved before there was a choice opens with Automatic. A file with a choice that isn't offered is refused.
@@ -67,7 +65,7 @@ These rules are proved for every grid, except where they say otherwise. They sha
 - A slope is written with its true sign. A trend counts as faint just when its correlation is under 0.1. That the caption then calls it very slight is only tested. (wording.stet, trend.stet)
 
 **With decimals chosen, a slope is rounded from its exact value** in the measures' units, to the nearest, with halves away from zero. (wording.stet, decimals.stet, table_rows.stet)
-- A flat slope is written "0". Any other has its true sign and just the chosen number of decimals. The writing of its digits and commas is only tested.
+- A flat slope is written "0". Any other has its true sign and a digit that isn't 0. It has the chosen number of decimals, or if it would round to zero there, the fewest more at which it doesn't. The rest of the writing of its digits and commas is only tested, and so is that no slope reads as zero under Automatic.
 - Each row of the table of trends has its own people's slope, written in this way. That the caption, the list of cells, the explanation and the exports agree with the table is only tested.
 - The rules here on verdicts, counts, the number of lines and blamed cells hold whichever decimals you choose. That the lines stay where they were is only tested.
 

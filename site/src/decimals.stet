@@ -26,6 +26,7 @@ pub spec fn reads_as_zero(text: Str) -> Bool { not text.bytes.any(letter => lett
 pub fn digits_text(digits: Int, places: Int) -> Text {
   require digits >= 0 and places >= 0
   claim has_decimals(result, places)
+  claim digits == 0 or not reads_as_zero(result)
 
   if places == 0 { return digits.with_commas() }
   scale = 10.pow(places)

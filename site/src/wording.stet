@@ -62,13 +62,14 @@ pub fn band_text(measure: Measure, index: Int) -> Text {
   "{amount_text(measure.edge(index))} to {amount_text(measure.edge(index + 1))}"
 }
 
-// A slope in the measures' own units, such as "+2.5" or "−0.031". It keeps its sign even if the
-// chosen decimals round it to nothing, so only a trend that's exactly flat is written as 0.
+// A slope in the measures' own units, such as "+2.5" or "−0.031". Only a trend that's exactly flat
+// is written as 0.
 pub fn slope_text(trend: Trend, labels: Labels) -> Text {
   claim result.starts_with("+") == (trend.rise > 0)
   claim result.starts_with("−") == (trend.rise < 0)
   claim (result == "0") == (trend.rise == 0)
-  claim if trend.rise != 0 and labels.slope_decimals is some(places) {
+  claim if trend.rise != 0 and labels.slope_decimals is some(chosen) {
+    places = slope_places(trend, labels, chosen)
     has_decimals(result, places)
       and result.ends_with(digits_text(slope_digits(trend, labels, places), places))
   }
@@ -83,15 +84,37 @@ pub fn slope_text(trend: Trend, labels: Labels) -> Text {
   }
 
   size = match labels.slope_decimals {
-    some(places) => digits_text(slope_digits(trend, labels, places), places)
+    some(chosen) => {
+      places = slope_places(trend, labels, chosen)
+      digits_text(slope_digits(trend, labels, places), places)
+    }
     none => automatic_size(trend, labels)
   }
 
   "{sign}{size}"
 }
 
+// The chosen number of decimals, or the fewest more at which the slope doesn't round to nothing.
+fn slope_places(trend: Trend, labels: Labels, chosen: Decimals) -> Int {
+  require trend.rise != 0
+  claim result >= chosen and not rounds_to_nothing(trend, labels, result)
+  claim every fewer in chosen..result { rounds_to_nothing(trend, labels, fewer) }
+
+  var places: Int = chosen
+  while slope_digits(trend, labels, places) == 0 { places += 1 }
+
+  places
+}
+
+// Whether the slope is under half of the last decimal's unit.
+spec fn rounds_to_nothing(trend: Trend, labels: Labels, places: Int) -> Bool {
+  2 * trend.rise.abs() * labels.up.step.units * 10.pow(places)
+    < trend.run * labels.across.step.units
+}
+
 // A slope's size with `places` decimals but no point. A float would round 1.005 down.
-fn slope_digits(trend: Trend, labels: Labels, places: Decimals) -> Int {
+fn slope_digits(trend: Trend, labels: Labels, places: Int) -> Int {
+  require places >= 0
   claim is_nearest(
     result,
     trend.rise.abs() * labels.up.step.units * 10.pow(places),

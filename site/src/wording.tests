@@ -1,6 +1,6 @@
 import ./helpers { study_of }
 import ./study { Step }
-import ./trend { Point, fit }
+import ./trend { Point, Sums, fit }
 
 expect ["study hours", "IQ", "élan", ""].map(capitalized) == ["Study hours", "IQ", "Élan", ""]
 
@@ -95,7 +95,15 @@ test "a slope that would round to nothing gets the fewest further decimals that 
   }
 }
 
-// Long division, as on paper, to one more digit than is kept.
+test "the smallest slope that a grid could have still shows" {
+  // No rise is under 1, and no run is over that of 14,400 people split between the outer columns.
+  trend = Sums { people: 1, xy: 1, xx: 7_200 * 7_200 * 121 }.trend() else panic("there's no trend")
+  var labels = study_of([]).labels
+  (labels.up.step, labels.across.step, labels.slope_decimals) = (0.01, 1_000_000, 0)
+  expect slope_text(trend, labels) == "+0.000000000000000002"
+}
+
+// Long division, as on paper, to one more digit than is kept. It goes on if that leaves nothing.
 fn by_hand(top: i128, bottom: i128, places: Int) -> Text {
   var kept = Int(top / bottom), rest = top % bottom
   for _ in 0..places {
@@ -103,6 +111,7 @@ fn by_hand(top: i128, bottom: i128, places: Int) -> Text {
   }
 
   if 10 * rest / bottom >= 5 { kept += 1 }
+  if kept == 0 and top != 0 { return by_hand(top, bottom, places + 1) }
   digits = kept.zero_pad(places + 1)
   point = digits.size - places
   if places == 0 { digits } else { "{digits[..point]}.{digits[point..]}" }
