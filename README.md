@@ -11,6 +11,7 @@ It's written in Stet, whose pages are experimental. It has only been tried in Ch
 ## Using it
 - Start from one of the **Examples**, or **Clear grid**. **Names and scales** makes the study your own.
 - Choose a group and drag on the grid to spray it. Choose a share, from all to none, and drag to paint the survey. The arrow keys and Enter paint too, and **How it works** lists the other keys.
+- A double click that begins in a menu, a dialog or a notice does nothing to what was beneath, so it never paints. Two taps count as a double click if they're within half a second and 24 pixels.
 - Point at a cell to count its people. With a finger, choose **Just look** first.
 - The **Grouping** and **Selection** tabs each have a verdict. The open one decides which lines are drawn, which cells are blamed and what's exported.
 - Under **Show your readers**, download the figure as a PNG or an SVG, or copy its caption. Each says that the data is made up. [The figure](#the-figure) has its rules.
@@ -98,7 +99,7 @@ These are checked at run time: a study that comes from a file or from the browse
 The rest is only tested:
 - where lines, marks, averages, outlines and axes lie, the numbers on the axes, that the tags leave over half of each line showing, the figure's key, and the size of a slope under Automatic
 - that each step of the search narrows the gap between the slopes as much as any other would, and the slope that's listed beside a cell
-- that the page shows what it's given, and the brushes, Undo, saving, the forms, and that one tab doesn't overwrite another's work unseen
+- that the page shows what it's given, and the brushes, double clicks, Undo, saving, the forms, and that one tab doesn't overwrite another's work unseen
 - that while there's room, every change is saved or is refused with a message, even after a failed save
 - that the page says when a change couldn't be saved, a study couldn't be kept or a saved text couldn't be read
 - that the list of cells shows all five columns, in windows as narrow as 320 pixels
@@ -137,7 +138,7 @@ It's all in site/src, with the tests beside the code.
 | The words | caption, explanation, averages, decimals, story, table_rows, wording |
 | Pictures, as plain data | shapes, frame, marks, lines, paragraphs, layout, figure_key, figure |
 | Files to download or open | svg_file, png_file, study_file |
-| The state | editor, shared_slot, commands |
+| The state | editor, shared_slot, commands, double_clicks |
 | The views | app, and the rest |
 
 The page uses Stet's look, data table, undo, tabs, menus, dialog, toasts, tooltips, shortcuts, file button and icons. This copy of Stet has no part for charts, so they're drawn here. Its `unicode/wrapping` doesn't break within a word, so the figure's text is wrapped here too. The decimals are chosen in a plain `<select>`, since `menus.Select` is for options that need markup.

@@ -3,6 +3,7 @@ import widgets/toasts
 import widgets/tooltips
 import ./board { Board }
 import ./commands
+import ./double_clicks
 import ./figure_panel { FigurePanel }
 import ./findings { Findings }
 import ./menu_bar { MenuBar }
@@ -10,7 +11,7 @@ import ./toolbox { Toolbox }
 import ./unread_notice { UnreadNotices }
 
 view Page() {
-  <main class="page light" on.keydown={commands.take_key(event)}>
+  <main class="page light" on.keydown={commands.take_key(event)} on.pointerdown={double_clicks.note_tap(event)}>
     <header class="masthead">
       <hgroup>
         <h1>"Who Got Counted"</h1>

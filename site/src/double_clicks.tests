@@ -45,7 +45,7 @@ test "a separate click straight after choosing an example paints, even in the sa
 }
 
 // Each button that opens a menu or a dialog, with the controls that close it.
-const popups: List<(Text, Text)> = [
+const openers: List<(Text, Text)> = [
   ("Examples", "[role=menuitem]"),
   ("Earlier studies", "[role=menuitem]"),
   ("Names and scales", "dialog footer button"),
@@ -117,7 +117,7 @@ test "in any menu or dialog, over anything that paints, a double click does just
   tab.store(:local, "earlier", json.encode(earlier))
   tab.click(tool)
   var tried = Set<Text>()
-  for (opener, controls) in popups {
+  for (opener, controls) in openers {
     start_again(tab, opener)
     targets = painters.filter_map(
       painter => control_over(tab, controls, painter).map(found => (painter, found))
@@ -138,4 +138,25 @@ test "in any menu or dialog, over anything that paints, a double click does just
 
   // This fails if the layout has changed so that the test no longer tries much.
   expect tried.has(board) and (tool != "Half" or tried.has("Fill every cell"))
+}
+
+test "after a tap on an example, a tap that's later or elsewhere paints, and so does a double tap" {
+  (pause, shift) = each((600ms, 0.0), (0ms, 46.0))
+  tab = open_laptop()
+  tab.click("Examples")
+  entry = tab.bounding_box(Example.exercise.title)
+  (x, y) = (entry.x + 50.0, entry.y + 20.0)
+  tap(tab, Example.exercise.title, x, y)
+  wait(pause)
+  for _ in 0..2 { tap(tab, css("html"), x + shift, y) }
+
+  expect trend_rows(tab)[0].starts_with("Everyone 450 ")
+}
+
+test "the keyboard still presses buttons after a double click on an example" {
+  tab = open_laptop()
+  tab.click("Examples")
+  tab.double_click(Example.exercise.title)
+  tab.press_in("Undo", "enter")
+  expect saved_study(tab) == Example.grades.study()
 }
