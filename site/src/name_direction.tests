@@ -1,9 +1,13 @@
 // These give the study Hebrew and Arabic names, and read the page from left to right as it's drawn.
 import json
 import test_tabs { BrowserTab, css, open_tab }
+import unicode
+import ./comparison { Lens }
 import ./direction_helpers { drawn }
 import ./examples { Example }
-import ./page_helpers { saved_study, text_of }
+import ./layout { Layout }
+import ./page_helpers { board, open_file, saved_study, text_of }
+import ./study { Study }
 
 with test_tabs
 
@@ -58,4 +62,84 @@ test "a measure's slope follows its name, which the form and a file have just as
   expect tab.downloads()[1].text() == json.encode(study) and saved_study(tab) == study
   tab.click("Names and scales")
   expect tab.value("Up: measure") == "درجات"
+}
+
+// Each of the study's names is this with a number and "!", so the page itself writes none of its
+// letters.
+fn named(example: Example, stem: Str) -> Study {
+  names = ["١", "٢", "٣", "٤", "٥", "٦", "٧", "٨"].map(number => "{stem} {number}!")
+  var study = example.study()
+  (study.labels.people, study.labels.slope_unit) = (names[0], names[1])
+  (study.labels.across.name, study.labels.up.name) = (names[2], names[3])
+  study.labels.groups = [names[4], names[5], names[6], names[7]]
+  study
+}
+
+// How a line should be drawn: as it's written, but with each name or part of one in its own order.
+fn rightly_drawn(line: Str, is_right_to_left: Bool) -> Text {
+  var done = "", name = ""
+  for letter in "{line}\n".chars {
+    if letter is '\u{2066}'..='\u{2069}' { continue }
+    is_in_name = letter is '\u{590}'..='\u{6FF}' | 'Q' | 'X' | '!'
+    if is_in_name or (letter == ' ' and not name.is_empty()) { name.push_char(letter) }
+    if letter == '!' or not (is_in_name or letter == ' ') {
+      done.add(drawn(name, is_right_to_left: is_right_to_left))
+      name = ""
+    }
+
+    if not is_in_name and name.is_empty() { done.push_char(letter) }
+  }
+
+  done.trim()
+}
+
+// All that the page shows or exports. The browser wraps its own text, and the figure's is in lines.
+fn every_line(tab: BrowserTab) -> List<Text> {
+  for button in ["Copy caption", "Download SVG"] { tab.click(button) }
+
+  tab.press_in(board, "left")
+  var lines = tab.texts(css("#figure text")) + svg_lines(tab)
+  lines.extend([tab.copied() else "", tab.attribute(css("#figure"), "aria-label") else ""])
+  lines.extend(tab.texts(css(".workbench")))
+  for opener in ["Earlier studies", "How it works"] {
+    tab.click(opener)
+    lines.extend(tab.texts(css("[role=menu], dialog")))
+    tab.press("escape")
+  }
+
+  lines.flat_map(text => text.lines().map(line => line.text()))
+}
+
+fn open_named(stem: Str, lens: Lens, layout: Layout) -> BrowserTab {
+  study = named(if lens == :grouping { :grades } else { :hiring }, stem)
+  tab = open_tab("/")
+  tab.store(:local, "earlier", json.encode([study].list()))
+  open_file(tab, study)
+  tab.click(layout.label)
+  tab
+}
+
+test "wherever a name is written, it reads in its own direction and moves nothing around it" {
+  set_time_limit(2m)
+  (stem, is_right_to_left) = each(
+    ("אבג QX דה וז QQ חט יכל XX מנ", true),
+    ("سهل QX متوسط Q صعب XX درجات", true),
+    ("QX אבג דה XX וז חט Q יכל מנ", false),
+    ("٢٣ ٤٥", false),
+  )
+  lines = every_line(open_named(stem, each(Lens.all), each(Layout.all)))
+  for line in lines { expect drawn(line) == rightly_drawn(line, is_right_to_left) }
+
+  // The long names are broken across some of the figure's lines.
+  expect stem.char_count() < 20 or lines.any(line => line.contains("!") and not line.contains(stem))
+}
+
+test "a study whose names all run left to right gets no invisible marks" {
+  var study = Example.grades.study()
+  study.labels.groups = ["Fácil", "Μέτριο", "难 📈", "4"]
+  tab = open_tab("/")
+  open_file(tab, study)
+  for line in every_line(tab) {
+    for letter in line.chars { expect not unicode.is_default_ignorable(letter) }
+  }
 }
