@@ -29,6 +29,11 @@ It's written in Stet, whose pages are experimental. It has only been tried in Ch
 - It belongs to the study, like the other names and scales, so **Clear grid** keeps it. Examples use Automatic, and one with another choice is your own study.
 - A study that was saved before there was a choice opens with Automatic. A file with a choice that isn't offered is refused.
 
+## Names that run from right to left
+A name from **Names and scales** reads in its own direction, which is that of its first letter. The words, numbers and punctuation around it stay in their left-to-right order. That goes for the page, both layouts, the PNG, the SVG and the copied caption, also where a line breaks inside a name.
+- A name that has anything right-to-left in it, even just Arabic digits, is shown between Unicode's invisible isolate marks. A tab or a line break in such a name is shown as a space.
+- No marks are added to any other name, or to what's saved.
+
 ## The figure
 The preview, the PNG and the SVG are one picture. From the top, it has your headline, the claim, the page's own headline, the charts, the caption, the explanation, the made-up data notice and your credit. **Copy caption** has the same order. The second chart shows everyone's trend too, fainter, and the selection key has a shade for each share that's painted anywhere, apart from none.
 
@@ -50,7 +55,7 @@ The preview, the PNG and the SVG are one picture. From the top, it has your head
 ## The rules, and what's proved
 These rules are proved for every grid, except where they say otherwise. They share two gaps.
 - The proofs stop at the numbers, words and shapes that the page works out. How those look on the screen or in an export is only tested.
-- In the caption and the explanation, only the words and names that are mentioned below are proved. The rest is only tested. That includes which way the caption says each trend goes, and that each slope, average and count is put in the right place.
+- In the caption and the explanation, only the words and names that are mentioned below are proved, and a name only if it all runs left to right. The rest is only tested. That includes which way the caption says each trend goes, and that each slope, average and count is put in the right place.
 
 **Surveyed and missed people add up exactly** to the population in every cell, and so do each group's, and the totals. In each cell, the number surveyed is less than one person away from the share that was painted. Four cells side by side in a row, with the same people and share, have exactly that share between them. (grid.stet)
 
@@ -105,6 +110,7 @@ The rest is only tested:
 - that the list of cells shows all five columns, in windows as narrow as 320 pixels
 - that studies, lists and files from before there were words or a choice of decimals still open
 - the quotation marks around a claim
+- that right-to-left names read in their own direction, and move nothing around them. The tests work out the order of each line by a model of Unicode's rules, and don't measure it in a browser.
 - the figure's order, its sizes on a phone, and that its text is neither cut off nor overlapping, as Chromium measures it
 - the exports. The tests decode the downloaded PNG, and look for its marks, its lines, ink where each label belongs, and blank margins. They don't read its letters.
 
@@ -125,6 +131,7 @@ The rest is only tested:
 - All of an axis's numbers have one size, at which the widest fits. They're shortened, as in 50k and 1.25M, only if they're all whole thousands and one is 100,000 or more in size. Other long numbers, such as 1,000,500, still shrink and can be hard to read. So does 12.125M, though only by a quarter. Numbers elsewhere are written in full. In the list of cells, a word or a number that doesn't fit its column is broken across lines. In the table of trends, a long slope squeezes the names instead, which shows on a phone.
 - The stacked grid is narrower, so a tag shrinks there if its name is some 28 letters as wide as W. Such a name shrinks in the key of either layout.
 - An exported file can't measure its reader's fonts, so lines wrap by a generous estimate of each letter's width. They end early in a narrow font, and in scripts such as Arabic and Thai. A line that's full of a rare and very wide sign could still run over, and so could a tag whose name is mostly wide letters that aren't ASCII.
+- Your headline, claim and credit get no direction marks, so their lines are laid out from left to right in any script. A program that doesn't know Unicode's isolates may still garble a copied caption or an SVG.
 - A browser has no lock on its storage, so if two tabs replace a study within a few milliseconds, one entry of **Earlier studies** may be lost.
 - If a tab catches up and there's no room to keep its unsaved study, that study is lost, and the page says so. Undo doesn't bring it back, since that would overwrite the other tab's work.
 - Once the notice that a change couldn't be saved is dismissed, it isn't repeated while saving goes on failing.
@@ -135,7 +142,7 @@ It's all in site/src, with the tests beside the code.
 | Part | Files |
 |-|-|
 | The rules | grid, trend, comparison, culprits, brush, study, words, examples, earlier, reasons |
-| The words | caption, explanation, averages, decimals, story, table_rows, wording |
+| The words | caption, explanation, averages, decimals, story, table_rows, wording, direction |
 | Pictures, as plain data | shapes, frame, marks, lines, paragraphs, layout, figure_key, figure |
 | Files to download or open | svg_file, png_file, study_file |
 | The state | editor, shared_slot, commands, double_clicks |

@@ -1,6 +1,7 @@
 // The keyboard's shortcuts.
 import widgets/shortcuts { Command }
 import ./brush { Tool, Width }
+import ./direction { isolated }
 import ./editor
 import ./grid { Group }
 
@@ -10,7 +11,7 @@ var listener = shortcuts.Listener()
 
 pub live all = Group.all.map(group => Command {
   id: Action.choose_tool(:spray(group)),
-  label: "Spray {editor.finished.labels.group(group)}",
+  label: "Spray {isolated(editor.finished.labels.group(group))}",
   keys: "{Int(group) + 1}",
 }) + fixed_commands
 

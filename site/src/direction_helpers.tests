@@ -103,6 +103,25 @@ fn reverse_runs(edit pieces: List<Piece>, level: Int) {
   }
 }
 
+// How a line should be drawn: as it's written, but with each name or part of one in its own order.
+// A name here is made of Hebrew or Arabic, Q, X and spaces, and ends with "!".
+pub fn rightly_drawn(line: Str, is_right_to_left: Bool) -> Text {
+  var done = "", name = ""
+  for letter in "{line}\n".chars {
+    if letter is '\u{2066}'..='\u{2069}' { continue }
+    is_in_name = letter is '\u{590}'..='\u{6FF}' | 'Q' | 'X' | '!'
+    if is_in_name or (letter == ' ' and not name.is_empty()) { name.push_char(letter) }
+    if letter == '!' or not (is_in_name or letter == ' ') {
+      done.add(drawn(name, is_right_to_left: is_right_to_left))
+      name = ""
+    }
+
+    if not is_in_name and name.is_empty() { done.push_char(letter) }
+  }
+
+  done.trim()
+}
+
 test "the model garbles bare names as Chromium does" {
   expect drawn("with “קל”, “קשה” averages") == "with “השק“ ,”לק” averages"
   expect drawn("lower درجات (−2.8 points per hour)") == "lower 2.8−) تاجرد points per hour)"

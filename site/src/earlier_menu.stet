@@ -1,6 +1,7 @@
 // The menu of studies that have been replaced.
 import icons { Icon }
 import widgets/menus
+import ./direction { isolated }
 import ./editor
 import ./wording { capitalized, people_text }
 
@@ -12,7 +13,7 @@ pub view EarlierMenu() {
       <menus.MenuItem on.click={editor.open_study(study)}>
         <span class="menu-entry">
           if not headline.is_empty() { <strong>"{headline} "</strong> }
-          "{capitalized(labels.across.name)} and {labels.up.name} "
+          "{isolated(capitalized(labels.across.name))} and {isolated(labels.up.name)} "
           <small>{people_text(study.grid.total(:everyone), labels)}</small>
         </span>
       </menus.MenuItem>

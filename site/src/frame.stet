@@ -1,4 +1,5 @@
 // Where a chart's grid lies in a picture, and its ruling and axes.
+import ./direction { isolated }
 import ./grid { Spot, side }
 import ./shapes { Area, Label, Picture, Shape, point, text_width }
 import ./study { Labels, Measure }
@@ -72,7 +73,7 @@ fn numbers_of(measure: Measure) -> List<Label> {
 }
 
 fn axis_title(name: Str, x: F64, y: F64) -> Label {
-  Label { text: capitalized(name), x, y, size: 15.0, color: :ink, face: :bold }
+  Label { text: isolated(capitalized(name)), x, y, size: 15.0, color: :ink, face: :bold }
 }
 
 fn Frame.ruling(self) -> Shape {

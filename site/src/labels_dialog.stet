@@ -29,8 +29,8 @@ pub view LabelsDialog(on.close) {
         <p>"These go into the caption, so write them as you would in the middle of a sentence."</p>
       </hgroup>
       <div class="pair">
-        <Field>"The people are" <input value={edit @draft.people}/></Field>
-        <Field>"Slopes are in" <input value={edit @draft.slope_unit}/></Field>
+        <Field>"The people are" <input dir="auto" value={edit @draft.people}/></Field>
+        <Field>"Slopes are in" <input dir="auto" value={edit @draft.slope_unit}/></Field>
         <Field>
           "Decimals in slopes"
           <select value={edit @draft.slope_decimals}>
@@ -46,7 +46,7 @@ pub view LabelsDialog(on.close) {
         for i, group in Group.all key i {
           <Field>
             <span class="row"><GroupSwatch group={group}/>"Group {i + 1}"</span>
-            <input value={edit @draft.groups[i]}/>
+            <input dir="auto" value={edit @draft.groups[i]}/>
           </Field>
         }
       </fieldset>
@@ -73,7 +73,9 @@ view MeasureFields(title: Str, edit measure: Draft<Measure>) {
         <small>" from {amount_text(valid.start)} to {amount_text(valid.edge(side))}"</small>
       }
     </legend>
-    <Field>"Measure" <input aria-label="{title}: measure" value={edit @measure.name}/></Field>
+    <Field>
+      "Measure" <input aria-label="{title}: measure" dir="auto" value={edit @measure.name}/>
+    </Field>
     <Field>"Starts at" <input aria-label="{title}: starts at" value={edit @measure.start}/></Field>
     <Field>
       "Each cell is"

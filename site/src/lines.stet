@@ -1,5 +1,6 @@
 // Draws trend lines, each with a tag that names it.
 import ./comparison { Summary, trend_count }
+import ./direction { isolated }
 import ./frame { Frame }
 import ./grid { Grid, Who, all_spots, side }
 import ./marks
@@ -159,7 +160,7 @@ fn Line.shows_past(self, tags: [Area]) -> Bool {
 
 fn tag(name: Str, area: Area, color: Color) -> Picture {
   (x, y) = (area.x + area.width / 2.0, area.y + 13.7)
-  label = Label { text: name, x, y, size: tag_text_size, color: :paper, face: :bold }
+  label = Label { text: isolated(name), x, y, size: tag_text_size, color: :paper, face: :bold }
   Picture {
     shapes: [Shape { name: "tag", outline: area.pill(), fill: color, stroke: :paper }],
     labels: [label.fitted(area.width - 14.0)],

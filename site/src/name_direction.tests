@@ -3,7 +3,7 @@ import json
 import test_tabs { BrowserTab, css, open_tab }
 import unicode
 import ./comparison { Lens }
-import ./direction_helpers { drawn }
+import ./direction_helpers { drawn, rightly_drawn }
 import ./examples { Example }
 import ./layout { Layout }
 import ./page_helpers { board, open_file, saved_study, text_of }
@@ -61,7 +61,7 @@ test "a measure's slope follows its name, which the form and a file have just as
   tab.click("Save to a file")
   expect tab.downloads()[1].text() == json.encode(study) and saved_study(tab) == study
   tab.click("Names and scales")
-  expect tab.value("Up: measure") == "درجات"
+  expect tab.value("Up: measure") == "درجات" and tab.count(css("dialog input[dir=auto]")) == 8
 }
 
 // Each of the study's names is this with a number and "!", so the page itself writes none of its
@@ -73,24 +73,6 @@ fn named(example: Example, stem: Str) -> Study {
   (study.labels.across.name, study.labels.up.name) = (names[2], names[3])
   study.labels.groups = [names[4], names[5], names[6], names[7]]
   study
-}
-
-// How a line should be drawn: as it's written, but with each name or part of one in its own order.
-fn rightly_drawn(line: Str, is_right_to_left: Bool) -> Text {
-  var done = "", name = ""
-  for letter in "{line}\n".chars {
-    if letter is '\u{2066}'..='\u{2069}' { continue }
-    is_in_name = letter is '\u{590}'..='\u{6FF}' | 'Q' | 'X' | '!'
-    if is_in_name or (letter == ' ' and not name.is_empty()) { name.push_char(letter) }
-    if letter == '!' or not (is_in_name or letter == ' ') {
-      done.add(drawn(name, is_right_to_left: is_right_to_left))
-      name = ""
-    }
-
-    if not is_in_name and name.is_empty() { done.push_char(letter) }
-  }
-
-  done.trim()
 }
 
 // All that the page shows or exports. The browser wraps its own text, and the figure's is in lines.
@@ -127,11 +109,14 @@ test "wherever a name is written, it reads in its own direction and moves nothin
     ("QX אבג דה XX וז חט Q יכל מנ", false),
     ("٢٣ ٤٥", false),
   )
-  lines = every_line(open_named(stem, each(Lens.all), each(Layout.all)))
+  layout = each(Layout.all)
+  lines = every_line(open_named(stem, each(Lens.all), layout))
   for line in lines { expect drawn(line) == rightly_drawn(line, is_right_to_left) }
 
-  // The long names are broken across some of the figure's lines.
-  expect stem.char_count() < 20 or lines.any(line => line.contains("!") and not line.contains(stem))
+  // The stacked figure is narrow enough that some of the long names are broken across lines.
+  if layout == :stacked and stem.char_count() > 20 {
+    expect lines.any(line => line.contains("!") and not line.contains(stem))
+  }
 }
 
 test "a study whose names all run left to right gets no invisible marks" {

@@ -1,5 +1,6 @@
 // Sets paragraphs one below another, and wraps them so that none runs out of its column.
 import unicode
+import ./direction { is_isolate_mark, with_isolates_carried_over }
 import ./shapes { Color, Face, Label }
 
 const joiner = '\u{200D}'
@@ -43,7 +44,7 @@ fn wrapped(text: Str, size: F64, face: Face, room: F64) -> List<Text> {
     }
   }
 
-  lines
+  with_isolates_carried_over(lines)
 }
 
 // A letter keeps its accents and an emoji its parts, unless they're chained into more than a line.
@@ -68,6 +69,7 @@ pub fn most_width(text: Str, size: F64, face: Face = :plain) -> F64 {
   // This takes "É" for an E and an accent, and "Ⅷ" for four letters.
   for letter in unicode.nfkd(text).chars {
     if unicode.mark_category(letter) == :nonspacing_mark or letter == joiner { continue }
+    if is_isolate_mark(letter) { continue }
     ems += most_ems(letter) + if face == :plain or letter == ' ' { 0.0 } else { 0.2 }
   }
 

@@ -1,3 +1,6 @@
+import ./direction { isolated }
+import ./direction_helpers { drawn, rightly_drawn }
+
 // At this size an x is 5.7 wide, and a space is 3.4.
 fn lines_of(text: Str, room: F64) -> List<Text> { wrapped(text, 10.0, :plain, room) }
 
@@ -35,4 +38,16 @@ test "each paragraph begins below the last, and a blank one takes no room" {
 
   expect column.labels.map(label => (label.text, label.x, label.y))
     == [("xx xx", 5.0, 120.0), ("xx", 5.0, 132.0), ("x", 5.0, 152.0)]
+}
+
+test "wherever a line breaks in a name, even within a word, each part keeps the name's direction" {
+  (name, is_right_to_left) = each(("אבגדה QX וז Q!", true), ("QXQX אב Q גדהוז!", false))
+  text = "with “{isolated(name)}”, “{isolated(name)}” (+3.3) and"
+  for room in 12..400 by 3 {
+    lines = lines_of(text, F64(room))
+    for line in lines { expect drawn(line) == rightly_drawn(line, is_right_to_left) }
+
+    // The marks take no room.
+    expect lines.size == lines_of("with “{name}”, “{name}” (+3.3) and", F64(room)).size
+  }
 }

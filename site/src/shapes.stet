@@ -1,5 +1,6 @@
 // A picture as plain data, so that the screen and the exported files all draw the same thing.
 import unicode
+import ./direction { is_isolate_mark }
 
 pub table Color | hex: Literal {
   paper         | "#ffffff"
@@ -91,6 +92,7 @@ pub fn Area.pill(self) -> Text {
 pub fn text_width(text: Str, size: F64, face: Face = :plain) -> F64 {
   var ems = 0.0
   for letter in text.chars {
+    if is_isolate_mark(letter) { continue }
     ems += match letter {
       'i' | 'j' | 'l' | 'f' | 't' | 'r' | 'I' | ' ' | '.' | ',' => 0.33
       'm' | 'w' | 'M' | 'W' | '%' | '@' => 0.95

@@ -1,6 +1,7 @@
 // The buttons that choose a brush.
 import icons { Icon }
 import ./brush { Tool, Width }
+import ./direction { isolated }
 import ./editor
 import ./grid { Group, Reach }
 import ./swatches { GroupSwatch, ReachSwatch }
@@ -11,7 +12,7 @@ pub view Toolbox() {
       <h2>"Spray people"</h2>
       <div class="tools">
         for group in Group.all {
-          <ToolButton tool={:spray(group)} label={editor.shown.labels.group(group)}>
+          <ToolButton tool={:spray(group)} label={isolated(editor.shown.labels.group(group))}>
             <GroupSwatch group={group}/>
           </ToolButton>
         }
@@ -61,6 +62,7 @@ view ToolButton(tool: Tool, label: Str, children: view()) {
     on.click={editor.choose_tool(tool)}
   >
     children()
-    <span>{label}</span>
+    // A name that's too long loses its end, whichever side that's on.
+    <span dir="auto">{label}</span>
   </button>
 }

@@ -1,6 +1,7 @@
 // How the page writes its names and numbers.
 import unicode
 import ./decimals { digits_text, has_decimals, is_nearest, nearest, reads_as_zero }
+import ./direction { isolated }
 import ./study { Amount, Decimals, Labels, Measure }
 import ./trend { Trend }
 
@@ -143,7 +144,7 @@ fn automatic_size(trend: Trend, labels: Labels) -> Text {
 
 // Such as "450 students". The study's own word is a plural, so it won't do for one.
 pub fn people_text(count: Int, labels: Labels) -> Text {
-  if count == 1 { "1 person" } else { "{count.with_commas()} {labels.people}" }
+  if count == 1 { "1 person" } else { "{count.with_commas()} {isolated(labels.people)}" }
 }
 
 // Such as "a, b and c".
