@@ -67,8 +67,8 @@ pub fn figure_of(study: Study, lens: Lens, layout: Layout = :side_by_side) -> Fi
   )
 
   column.baseline = charts.labels.map(label => label.y).max() else panic("a chart has no labels")
-  column.write(story.caption, caption_style)
-  column.write(story.explanation, explanation_style)
+  column.write(story.caption, caption_style, has_names: true)
+  column.write(story.explanation, explanation_style, has_names: true)
   column.write(disclaimer, notice_style)
   column.write(story.credit, credit_style)
 

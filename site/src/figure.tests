@@ -337,3 +337,8 @@ test "the key has a shade for each share that's painted, apart from none" {
   study.grid.set_reach(Spot { column: 0, row: 0 }, :quarter)
   expect shades_in(study) == [("One in four", ["reach quarter"])]
 }
+
+test "my words get no direction marks, even if they have one that isn't closed" {
+  study = Study { ..study_of([]), words: Words { credit: "\u{2067}" } }
+  expect figure_of(study, :selection).picture.labels.last()?.text == "\u{2067}"
+}

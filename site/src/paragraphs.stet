@@ -11,10 +11,11 @@ pub data Style { size: F64, above: F64, leading: F64, color: Color = :ink, face:
 // `baseline` is that of the last line so far.
 pub data Column { left: F64, width: F64, baseline: F64, labels: List<Label> = [] }
 
-// A blank paragraph takes no room.
-pub fn Column.write(edit self, text: Str, style: Style) {
+// A blank paragraph takes no room. One that has none of the study's names gets no invisible marks.
+pub fn Column.write(edit self, text: Str, style: Style, has_names: Bool = false) {
   Style { size, color, face, .. } = style
-  for i, line in wrapped(text, size, face, @width) {
+  lines = wrapped(text, size, face, @width)
+  for i, line in if has_names { with_isolates_carried_over(lines) } else { lines } {
     @baseline += if i == 0 { style.above } else { style.leading }
     @labels.push(Label { text: line, x: @left, y: @baseline, size, color, face, anchor: :start })
   }
@@ -44,7 +45,7 @@ fn wrapped(text: Str, size: F64, face: Face, room: F64) -> List<Text> {
     }
   }
 
-  with_isolates_carried_over(lines)
+  lines
 }
 
 // A letter keeps its accents and an emoji its parts, unless they're chained into more than a line.

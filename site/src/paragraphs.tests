@@ -44,7 +44,9 @@ test "wherever a line breaks in a name, even within a word, each part keeps the 
   (name, is_right_to_left) = each(("אבגדה QX וז Q!", true), ("QXQX אב Q גדהוז!", false))
   text = "with “{isolated(name)}”, “{isolated(name)}” (+3.3) and"
   for room in 12..400 by 3 {
-    lines = lines_of(text, F64(room))
+    var column = Column { left: 0.0, width: F64(room), baseline: 0.0 }
+    column.write(text, Style { size: 10.0, above: 0.0, leading: 0.0 }, has_names: true)
+    lines = column.labels.map(label => label.text)
     for line in lines { expect drawn(line) == rightly_drawn(line, is_right_to_left) }
 
     // The marks take no room.
