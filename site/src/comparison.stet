@@ -244,13 +244,11 @@ pub proof fn an_even_survey_is_not_biased(grid: Grid, reach: Reach) {
 
   scaling_keeps_the_slope(points_of(grid, :everyone), exact_shares(grid), reach.quarters)
   run_needs_variation(points_of(grid, :everyone))
-  prove slope_gap(exact_shares(grid), points_of(grid, :everyone)) == 0
 }
 
 pub proof fn a_mostly_painted_reversal_is_biased(grid: Grid) {
   claim if is_reversed(grid, :surveyed) and is_mostly_painted(grid) { is_biased(grid) }
 
-  run_needs_variation(points_of(grid, :everyone))
   run_needs_variation(points_of(grid, :surveyed))
   run_needs_variation(exact_shares(grid))
 }
