@@ -11,7 +11,11 @@ import ./toolbox { Toolbox }
 import ./unread_notice { UnreadNotices }
 
 view Page() {
-  <main class="page light" on.keydown={commands.take_key(event)} on.pointerdown={double_clicks.note_tap(event)}>
+  <main
+    class="page light"
+    on.keydown={commands.take_key(event)}
+    on.pointerdown={double_clicks.note_tap(event)}
+  >
     <header class="masthead">
       <hgroup>
         <h1>"Who Got Counted"</h1>

@@ -69,13 +69,13 @@ fn why_no_trend(people: Int, labels: Labels) -> Text {
   match people {
     0 => "There is nobody on the grid yet."
     1 => "One person is too few to fit a trend."
-    else =>
-      "The {people_text(people, labels)} differ too little in {isolated(labels.across.name)} to fit a trend."
+    else => "The {people_text(people, labels)} differ too little in {isolated(labels.across.name)} to fit a trend."
   }
 }
 
 fn tendency(trend: Trend, labels: Labels) -> Text {
-  spec ending = "{isolated(labels.up.name)} ({slope_text(trend, labels)} {isolated(labels.slope_unit)})"
+  spec ending =
+    "{isolated(labels.up.name)} ({slope_text(trend, labels)} {isolated(labels.slope_unit)})"
   claim if trend.rise > 0 { result.ends_with(" higher {ending}") }
   claim if trend.rise < 0 { result.ends_with(" lower {ending}") }
   claim if trend.rise == 0 { result.ends_with(" is flat") }

@@ -11,8 +11,7 @@ import ./wording { people_text, slope_text }
 pub fn explanation(study: Study, reason: Reason) -> Text {
   claim match reason {
     :groups(left, right) => {
-      opening =
-        "Compared with “{isolated(study.labels.group(left))}”, “{isolated(study.labels.group(right))}” averages "
+      opening = "Compared with “{isolated(study.labels.group(left))}”, “{isolated(study.labels.group(right))}” averages "
       compares_truly(result, opening, study, :group(right), :group(left))
     }
     :missed(_) => {
@@ -76,7 +75,10 @@ spec fn compares_truly(text: Str, opening: Str, study: Study, who: Who, baseline
   (a, b) = (sums_of(study.grid, who), sums_of(study.grid, baseline))
   text.starts_with(
     "{opening}{true_word(a.x, a.people, b.x, b.people)} {isolated(study.labels.across.name)} ("
-  ) and text.contains(" and {true_word(a.y, a.people, b.y, b.people)} {isolated(study.labels.up.name)} (")
+  )
+    and text.contains(
+      " and {true_word(a.y, a.people, b.y, b.people)} {isolated(study.labels.up.name)} ("
+    )
 }
 
 proof fn joining_keeps_a_start(first: Str, second: Str, start: Str) {

@@ -17,7 +17,9 @@ pub view TrendTable(study: Study) {
   <data_table.Table table={@table} label="Trends" cards={false} class="trends compact">
     view cell(row, field) {
       match field {
-        "name" => <span class="who"><WhoSwatch who={everybody[row.place]}/>{isolated(row.name)}</span>
+        "name" => <span class="who">
+          <WhoSwatch who={everybody[row.place]}/>{isolated(row.name)}
+        </span>
         "people" => "{row.people.with_commas()}"
         else => <Slope row={row}/>
       }
