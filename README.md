@@ -11,7 +11,7 @@ It's written in Stet, whose pages are experimental. It has only been tried in Ch
 ## Using it
 - Start from one of the **Examples**, or **Clear grid**. **Names and scales** makes the study your own.
 - Choose a group and drag on the grid to spray it. Choose a share, from all to none, and drag to paint the survey. The arrow keys and Enter paint too, and **How it works** lists the other keys.
-- A double click that begins in a menu, a dialog or a notice does nothing to what was beneath, so it never paints. Two taps count as a double click if they're within half a second and 24 pixels.
+- A double click that begins in a menu, a dialog or a notice doesn't paint on the grid that was beneath, whatever the tool. Two taps count as a double click if they're within half a second and 24 pixels.
 - Point at a cell to count its people. With a finger, choose **Just look** first.
 - The **Grouping** and **Selection** tabs each have a verdict. The open one decides which lines are drawn, which cells are blamed and what's exported.
 - Under **Show your readers**, download the figure as a PNG or an SVG, or copy its caption. Each says that the data is made up. [The figure](#the-figure) has its rules.

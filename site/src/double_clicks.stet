@@ -1,5 +1,6 @@
 // The first half of a double click can close a menu, a dialog or a notice. The second half then
-// lands on whatever was beneath, which nobody aimed at, so it's ignored.
+// lands on whatever was beneath, which nobody aimed at. Stet ignores that press if it's on a
+// button, and this does if it's on the grid.
 import browser
 import ./editor
 
@@ -15,7 +16,6 @@ data Tap { x: F64, y: F64, time: F64 }
 var last_tap: Tap? = none
 
 var began_on_popup = false
-var is_stray = false
 
 // The page's outermost element calls this for every press.
 pub fn note_tap(event: PointerEvent) {
@@ -36,23 +36,13 @@ pub fn note_tap(event: PointerEvent) {
 fn note_press(target: Element?, is_repeat: Bool) {
   is_on_popup = target?.closest(popups) is not none
   if not is_repeat { @began_on_popup = is_on_popup }
-  @is_stray = @began_on_popup and not is_on_popup
-  if @is_stray { editor.drop_stroke() }
+  if @began_on_popup and not is_on_popup { editor.drop_stroke() }
 }
 
 task follow_clicks {
   // The count of clicks comes with `mousedown`, and not with `pointerdown`.
   document.on_mousedown(
     event => if @last_tap is none { note_press(event.target_element, event.detail > 1) },
-    capture: true,
-  )
-
-  // A click that's made by a key has a count of 0.
-  document.on_click(
-    event => if @is_stray and event.detail > 0 {
-      event.stop_propagation()
-      event.prevent_default()
-    },
     capture: true,
   )
 
