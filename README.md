@@ -135,6 +135,11 @@ The rest is only tested:
 - A browser has no lock on its storage, so if two tabs replace a study within a few milliseconds, one entry of **Earlier studies** may be lost.
 - If a tab catches up and there's no room to keep its unsaved study, that study is lost, and the page says so. Undo doesn't bring it back, since that would overwrite the other tab's work.
 - Once the notice that a change couldn't be saved is dismissed, it isn't repeated while saving goes on failing.
+- A file of over 1,000,000 bytes is refused, even if it holds a sound study.
+- Automatic may round an exact half either way, so 1.15 is "+1.1" and 1.25 is "+1.3".
+- In a dark high-contrast theme, the axes' names and some of the ruling vanish, and hollow marks look solid.
+- A tag can hide most of an outlined cell's people, and half of its outline.
+- The capital on an axis can change a unit, so "mm of rain" becomes "Mm of rain".
 
 ## The code
 It's all in site/src, with the tests beside the code.
