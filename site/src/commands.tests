@@ -1,7 +1,9 @@
-import test_tabs { css, open_tab, wait }
-import ./page_helpers { dab, marks_of, point_at_cell, text_of }
+import test_tabs { BrowserTab, css, open_tab, wait }
+import ./page_helpers { dab, marks_of, open_lens, point_at_cell, text_of }
 
 with test_tabs
+
+fn chosen_in(tab: BrowserTab) -> Text { text_of(tab, ".toolbox [aria-pressed=true]") }
 
 test "keys choose the brush, and undo and redo" {
   tab = open_tab("/")
@@ -14,7 +16,24 @@ test "keys choose the brush, and undo and redo" {
   tab.press("ctrl+shift+z")
   expect marks_of(tab, "fourth") == 12
   tab.press("h")
-  expect text_of(tab, ".toolbox [aria-pressed=true]") == "Half | Broad"
+  expect chosen_in(tab) == "Half | Broad"
+}
+
+test "each key chooses its own tool or size, and only a share opens Selection" {
+  tab = open_tab("/")
+  steps = [
+    ("2", "Medium course | Medium", "Grouping"),
+    ("3", "Hard course | Medium", "Grouping"),
+    ("b", "Hard course | Broad", "Grouping"),
+    ("e", "Erase people | Broad", "Grouping"),
+    ("m", "Erase people | Medium", "Grouping"),
+    ("n", "None of them | Medium", "Selection"),
+    ("1", "Easy course | Medium", "Selection"),
+  ]
+  for (key, brush, lens) in steps {
+    tab.press(key)
+    expect chosen_in(tab) == brush and open_lens(tab) == lens
+  }
 }
 
 test "Escape or Undo in the middle of a stroke takes back that stroke alone" {
@@ -37,7 +56,7 @@ test "typing a name chooses no brush" {
   tab.click("Names and scales")
   tab.type("Group 1", "she 3")
   tab.click("Save")
-  expect text_of(tab, ".toolbox [aria-pressed=true]") == "she 3 | Medium"
+  expect chosen_in(tab) == "she 3 | Medium"
 }
 
 test "the help lists the keys by the groups' names" {

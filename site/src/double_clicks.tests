@@ -1,7 +1,9 @@
 import json
 import test_tabs { BoundingBox, BrowserTab, css, open_tab, wait }
 import ./examples { Example }
-import ./page_helpers { board, open_example, point_at_cell, saved_study, text_of, trend_rows }
+import ./page_helpers {
+  board, not_a_study, open_example, open_text, point_at_cell, saved_study, text_of, trend_rows,
+}
 import ./study { Study }
 import ./words { Words }
 
@@ -159,4 +161,15 @@ test "the keyboard still presses buttons after a double click on an example" {
   tab.double_click(Example.exercise.title)
   tab.press_in("Undo", "enter")
   expect saved_study(tab) == Example.grades.study()
+}
+
+test "a double click on a message's button closes it, and doesn't paint on the grid beneath" {
+  tab = open_tab("/")
+  tab.resize(390, 700)
+  open_text(tab, "?")
+  button = css(".toast button")
+  expect tab.is_visible(not_a_study) and tab.bounding_box(button).overlaps(tab.bounding_box(board))
+  tab.double_click(button)
+  expect not tab.is_visible(not_a_study)
+  expect trend_rows(tab)[0].starts_with("Everyone 450 ") and tab.is_disabled("Undo")
 }

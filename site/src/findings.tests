@@ -1,5 +1,8 @@
 import test_tabs { css, open_tab }
-import ./page_helpers { outline, paint, text_of, trend_rows, wipe_board }
+import ./helpers { person, unit_study }
+import ./page_helpers {
+  open_example, open_file, open_lens, outline, paint, text_of, trend_rows, wipe_board,
+}
 
 with test_tabs
 
@@ -53,4 +56,20 @@ test "those who were missed aren't called reversed, since no statistic is about 
   paint(tab, "All of them", [(0, 0), (11, 11)])
   expect trend_rows(tab)[2..] == ["Surveyed 2 +5.0", "Missed 2 −5.0"]
   expect text_of(tab, ".verdict") == "No reversal | No reversal"
+}
+
+test "a study that's reversed both ways opens on Grouping, which Undo leaves open" {
+  tab = open_tab("/")
+  open_example(tab, "Are good coders bad talkers?")
+  expect open_lens(tab) == "Selection"
+  surveyed = [person(1, 8, reach: :full), person(2, 9, reach: :full)]
+  missed = [person(5, 4, group: :second), person(6, 5, group: :second)]
+  open_file(tab, unit_study(surveyed[..] + missed))
+  expect text_of(tab, ".verdict") == "Reversed | Reversed" and open_lens(tab) == "Grouping"
+
+  tab.click("Undo")
+  expect tab.is_visible("Self-taught") and open_lens(tab) == "Grouping"
+  expect text_of(tab, "#headline") == "No group reverses the trend"
+  tab.reload()
+  expect tab.is_visible("Self-taught") and open_lens(tab) == "Selection"
 }

@@ -1,7 +1,7 @@
 import json
 import test_tabs { BrowserTab, css, open_tab }
 import ./helpers { study_of, the_pair, two_rising_groups }
-import ./page_helpers { open_file, text_of, trend_rows }
+import ./page_helpers { open_file, rename, text_of, trend_rows }
 
 with test_tabs
 
@@ -33,6 +33,23 @@ test "new names and scales reach the caption, the axes and the slopes, as one st
   expect tab.texts(css("#board text"))[..4] == ["0", "30,000", "1", "30,050"]
   tab.click("Undo")
   expect trend_rows(tab)[2] == "Medium course 150 reversed +3.6"
+}
+
+test "small, negative and large scales are written exactly, on the axes and in the list of cells" {
+  tab = open_tab("/")
+  rename(tab, [
+    ("Across: starts at", "-0.1"),
+    ("Across: each cell is", "0.05"),
+    ("Up: starts at", "1000000"),
+    ("Up: each cell is", "5000"),
+  ])
+
+  // The two axes' numbers are drawn in turn.
+  pairs = tab.texts(css("#board text"))[..14].chunks(2)
+  expect pairs.map(pair => pair[0]).join(" ") == "−0.1 0 0.1 0.2 0.3 0.4 0.5"
+  expect pairs.map(pair => pair[1]).join(" ") == "1M 1.01M 1.02M 1.03M 1.04M 1.05M 1.06M"
+  expect tab.texts(css(".culprits td"))[1..5]
+    == ["0.3 to 0.35", "1,005,000 to 1,010,000", "10", "−54,260"]
 }
 
 // A step below zero would turn an axis around, and with it the sign of every slope.

@@ -6,17 +6,10 @@ import ./comparison { Lens }
 import ./direction_helpers { drawn, rightly_drawn }
 import ./examples { Example }
 import ./layout { Layout }
-import ./page_helpers { board, open_file, saved_study, text_of }
+import ./page_helpers { board, open_file, rename, saved_study, text_of }
 import ./study { Study }
 
 with test_tabs
-
-fn rename(tab: BrowserTab, names: [(Str, Str)]) {
-  tab.click("Names and scales")
-  for (field, name) in names { tab.type(field, name) }
-
-  tab.click("Save")
-}
 
 // The preview, the SVG file and the copied caption.
 fn drawn_exports(tab: BrowserTab) -> List<Text> {

@@ -8,6 +8,8 @@ pub const board = css("#board")
 pub const not_kept =
   "The study that was open couldn’t be kept under Earlier studies. Undo brings it back."
 
+pub const not_a_study = "That file isn’t a study that was saved from this page."
+
 // Moves the pointer to the middle of a cell, which may be off the grid.
 pub fn point_at_cell(tab: BrowserTab, column: Int, row: Int) {
   tab.point_at(board, 91.0 + 46.0 * F64(column), 541.0 - 46.0 * F64(row))
@@ -81,10 +83,16 @@ pub fn write_words(tab: BrowserTab, words: Words) {
   tab.click("Save")
 }
 
-pub fn choose_decimals(tab: BrowserTab, choice: Str) {
+// Types into these fields of Names and scales, and saves them.
+pub fn rename(tab: BrowserTab, entries: [(Str, Str)]) {
   tab.click("Names and scales")
-  tab.type("Decimals in slopes", choice)
+  for (field, entry) in entries { tab.type(field, entry) }
+
   tab.click("Save")
+}
+
+pub fn choose_decimals(tab: BrowserTab, choice: Str) {
+  rename(tab, [("Decimals in slopes", choice)])
 }
 
 pub fn paint(tab: BrowserTab, tool: Str, cells: [(Int, Int)]) {
@@ -93,5 +101,7 @@ pub fn paint(tab: BrowserTab, tool: Str, cells: [(Int, Int)]) {
 }
 
 pub fn text_of(tab: BrowserTab, selector: Str) -> Text { tab.texts(css(selector)).join(" | ") }
+
+pub fn open_lens(tab: BrowserTab) -> Text { text_of(tab, "[role=tab][aria-selected=true] strong") }
 
 pub fn trend_rows(tab: BrowserTab) -> List<Text> { tab.texts(css(".trends tbody tr")) }

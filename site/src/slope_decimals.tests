@@ -5,8 +5,8 @@ import ./examples { Example }
 import ./grid { Cell, Index, cell_count }
 import ./helpers { old_text, person, unit_study }
 import ./page_helpers {
-  choose_decimals, earlier_studies, open_earlier, open_example, open_file, open_text, saved_study,
-  text_of, trend_rows,
+  choose_decimals, earlier_studies, not_a_study, open_earlier, open_example, open_file, open_text,
+  saved_study, text_of, trend_rows,
 }
 import ./study { Step }
 
@@ -85,6 +85,22 @@ test "halves go away from zero, and trailing zeros and commas stay" {
   expect table_slopes(open_two((0, 1), 1, 1_234.5, "0"))[0] == "+1,235"
   expect table_slopes(open_two((0, 1), 1, 1_234.5, "3"))[0] == "+1,234.500"
   expect table_slopes(open_two((1, 0), 1, 2.5, "0"))[0] == "−3"
+}
+
+test "Automatic drops a decimal at 9.95 and at 0.995, and may round an exact half either way" {
+  cases: List<(Step, Step, Text, Text)> = [
+    (1, 9.94, "+9.9", "+9.9"),
+    (1, 9.95, "+10", "+10.0"),
+    (10, 9.94, "+0.99", "+1.0"),
+    (10, 9.95, "+1.0", "+1.0"),
+    (1, 1.15, "+1.1", "+1.2"),
+    (1, 1.25, "+1.3", "+1.3"),
+  ]
+  (across, up, automatic, with_one_decimal) = each(cases)
+  tab = open_two((0, 1), across, up, "Automatic")
+  expect table_slopes(tab)[0] == automatic
+  choose_decimals(tab, "1")
+  expect table_slopes(tab)[0] == with_one_decimal
 }
 
 test "a flat trend and a missing one get no decimals" {
@@ -172,7 +188,7 @@ test "a file with a choice that isn't offered is refused" {
   (good, field) = (json.encode(study), `"slope_decimals":`)
   tab = open_tab("/")
   open_text(tab, good.replace("{field}2", "{field}{each("4", "-1", "1.5", `"two"`, "true")}"))
-  expect tab.is_visible("That file isn’t a study that was saved from this page.")
+  expect tab.is_visible(not_a_study)
   expect saved_study(tab) is none
   open_text(tab, good)
   expect saved_study(tab) == study

@@ -1,5 +1,7 @@
+import json
 import test_tabs { css, open_tab }
-import ./page_helpers { open_example, text_of, trend_rows }
+import ./helpers { the_pair }
+import ./page_helpers { not_a_study, open_example, open_text, saved_study, text_of, trend_rows }
 
 with test_tabs
 
@@ -30,7 +32,18 @@ test "a file that isn't a sound study is refused, and changes nothing" {
     fresh = open_tab("/")
     fresh.add_file("study.json", "application/json", text.bytes)
     fresh.type(css("input[type=file]"), "study.json")
-    expect fresh.is_visible("That file isn’t a study that was saved from this page.")
+    expect fresh.is_visible(not_a_study)
     expect fresh.is_disabled("Undo")
   }
+}
+
+test "a file of 1,000,000 bytes opens, and one that's a byte longer is refused" {
+  padded = json.encode(the_pair()).pad_end(1_000_000)
+  expect padded.size == 1_000_000
+  (tab, other) = (open_tab("/"), open_tab("/", browser: "laptop"))
+  open_text(tab, padded)
+  expect saved_study(tab) == the_pair() and not tab.is_visible(not_a_study)
+  open_text(other, "{padded} ")
+  expect other.is_visible(not_a_study) and saved_study(other) is none
+  expect trend_rows(other)[0] == "Everyone 450 −2.8"
 }

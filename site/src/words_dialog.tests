@@ -3,7 +3,8 @@ import test_tabs { BrowserTab, css, open_blank_tab, open_tab }
 import ./examples { Example }
 import ./helpers { longest_words, my_words, old_text, the_pair }
 import ./page_helpers {
-  earlier_studies, open_earlier, open_example, open_file, open_text, saved_study, write_words,
+  earlier_studies, not_a_study, open_earlier, open_example, open_file, open_text, saved_study,
+  write_words,
 }
 import ./study { Study }
 
@@ -67,7 +68,7 @@ test "a file with a line that's too long is refused" {
   longest = "W".repeat(each(Line.all).most)
   tab = open_tab("/")
   open_text(tab, good.replace("\"{longest}\"", "\"{longest}W\""))
-  expect tab.is_visible("That file isn’t a study that was saved from this page.")
+  expect tab.is_visible(not_a_study)
   expect saved_study(tab) is none
   open_text(tab, good)
   expect words_in(tab) == longest_words
