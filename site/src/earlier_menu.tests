@@ -1,11 +1,11 @@
 import json
 import random
-import test_tabs { BrowserTab, css, open_tab }
+import test_tabs { css, open_tab }
 import ./examples { Example }
 import ./helpers { longest_words, my_words, person, study_of, the_pair }
 import ./page_helpers {
-  board, dab, earlier_studies, marks_of, not_kept, open_earlier, open_example, open_file,
-  saved_study, wipe_board, write_words,
+  board, dab, earlier_counts, earlier_studies, marks_of, not_kept, open_earlier, open_example,
+  open_file, saved_or_first_study, wipe_board, write_words,
 }
 import ./study { Study }
 
@@ -14,8 +14,6 @@ with test_tabs
 type Step = example | file | clear | earlier | spray | rename | write | undo | reload | switch_tabs
 
 fn study_with(people: Int) -> Study { study_of(List.filled(people, person(3, 3, reach: :half))) }
-
-fn study_in(tab: BrowserTab) -> Study { saved_study(tab) else Example.grades.study() }
 
 // The model forgets nothing. It has each study that was ever kept, in the order that they were.
 fn newest_ten(log: [Study]) -> List<Study> {
@@ -45,7 +43,7 @@ test "whatever is done in two tabs, both list the last ten studies that were rep
   examples = Example.all.map(example => example.study())
   var tab = open_tab("/"), other = open_tab("/"), log = List<Study>()
   for step in steps {
-    (before, listed) = (study_in(tab), newest_ten(log))
+    (before, listed) = (saved_or_first_study(tab), newest_ten(log))
     match step {
       :example => open_example(tab, Example.all[rng.below(Example.all.size)].title)
       :file => open_file(tab, study_with(rng.below(26)))
@@ -54,7 +52,7 @@ test "whatever is done in two tabs, both list the last ten studies that were rep
       :earlier => {
         place = rng.below(listed.size)
         open_earlier(tab, place)
-        expect study_in(tab) == listed[place]
+        expect saved_or_first_study(tab) == listed[place]
       }
       :spray => for _ in 0..2 { tab.press_in(board, "enter") }
       :rename => {
@@ -68,7 +66,8 @@ test "whatever is done in two tabs, both list the last ten studies that were rep
       :switch_tabs => (tab, other) = (other, tab)
     }
 
-    is_replaced = step is :example | :file | :clear | :earlier and study_in(tab) != before
+    is_replaced =
+      step is :example | :file | :clear | :earlier and saved_or_first_study(tab) != before
     if is_replaced and before.grid.total(:everyone) > 0 and not examples.has(before) {
       log.push(before)
     }
@@ -77,10 +76,6 @@ test "whatever is done in two tabs, both list the last ten studies that were rep
   }
 
   expect earlier_studies(other) == earlier_studies(tab)
-}
-
-fn counts_in(tab: BrowserTab) -> List<Int> {
-  earlier_studies(tab).filter_map(entry => entry.words().list().reversed()[1].to_int())
 }
 
 test "examples and empty grids aren't listed, and the newest ten of one's own studies are" {
@@ -97,11 +92,11 @@ test "examples and empty grids aren't listed, and the newest ten of one's own st
     tab.click("Clear grid")
   }
 
-  expect counts_in(tab) == [11, 10, 9, 8, 7, 6, 5, 4, 3, 2]
+  expect earlier_counts(tab) == [11, 10, 9, 8, 7, 6, 5, 4, 3, 2]
   open_earlier(tab, 6)
   expect marks_of(tab, "first") == 5
   tab.click("Clear grid")
-  expect counts_in(tab) == [5, 11, 10, 9, 8, 7, 6, 4, 3, 2]
+  expect earlier_counts(tab) == [5, 11, 10, 9, 8, 7, 6, 4, 3, 2]
 }
 
 test "the oldest of ten opens, though the study that it replaces pushes it off the list" {
@@ -109,9 +104,10 @@ test "the oldest of ten opens, though the study that it replaces pushes it off t
   for people in 1..=11 { open_file(tab, study_with(people)) }
 
   open_earlier(tab, 9)
-  expect study_in(tab) == study_with(1) and counts_in(tab) == [11, 10, 9, 8, 7, 6, 5, 4, 3, 2]
+  expect saved_or_first_study(tab) == study_with(1)
+    and earlier_counts(tab) == [11, 10, 9, 8, 7, 6, 5, 4, 3, 2]
   tab.click("Clear grid")
-  expect counts_in(tab) == [1, 11, 10, 9, 8, 7, 6, 5, 4, 3]
+  expect earlier_counts(tab) == [1, 11, 10, 9, 8, 7, 6, 5, 4, 3]
 }
 
 test "a tab keeps what another added to the list, even if it slept through that" {
@@ -132,9 +128,9 @@ test "a tab keeps what another added to the list, even if it slept through that"
   for _ in 0..if is_heard { 1 } else { 2 } { dab(tab, 0, 0) }
 
   tab.click("Clear grid")
-  expect counts_in(tab) == [601, 36]
+  expect earlier_counts(tab) == [601, 36]
   open_earlier(tab, 1)
-  expect study_in(tab) == the_pair()
+  expect saved_or_first_study(tab) == the_pair()
 }
 
 test "a study that there's no room for isn't listed, and costs the list nothing" {
@@ -145,7 +141,7 @@ test "a study that there's no room for isn't listed, and costs the list nothing"
   tab.set_storage_full(true)
   tab.click("Clear grid")
   expect tab.is_visible(not_kept) and marks_of(tab, "first") == 0
-  expect counts_in(tab) == [10, 9, 8, 7, 6, 5, 4, 3, 2, 1]
+  expect earlier_counts(tab) == [10, 9, 8, 7, 6, 5, 4, 3, 2, 1]
 
   // The list still follows other tabs, and can be added to once there's room.
   tab.set_storage_full(false)
@@ -153,7 +149,7 @@ test "a study that there's no room for isn't listed, and costs the list nothing"
   for button in ["Undo", "Clear grid"] { tab.click(button) }
 
   tab.reload()
-  expect counts_in(tab) == [11, 36]
+  expect earlier_counts(tab) == [11, 36]
 }
 
 test "a study isn't taken to be kept in a list that's been damaged meanwhile" {

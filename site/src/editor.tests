@@ -2,8 +2,8 @@ import json
 import test_tabs { BrowserTab, css, open_blank_tab, open_tab }
 import ./helpers { misleading_survey, my_words, person, study_of, the_pair, two_rising_groups }
 import ./page_helpers {
-  board, drag, earlier_studies, marks_of, not_kept, open_earlier, open_example, open_file,
-  saved_study, trend_rows, write_words,
+  board, drag, earlier_studies, marks_of, not_kept, not_saved, open_earlier, open_example,
+  open_file, saved_study, trend_rows, write_words,
 }
 
 with test_tabs
@@ -80,8 +80,6 @@ test "a study that an example replaced is there after a reload, and opens as one
   tab.click("Undo")
   expect saved_study(tab) == Example.hiring.study() and tab.is_disabled("Undo")
 }
-
-const not_saved = "Your changes couldn't be saved on this device."
 
 test "whatever the change, the page says so if it couldn't be saved" {
   set_time_limit(2m)

@@ -5,22 +5,18 @@ import test_tabs { BrowserTab, css, open_tab, wait }
 import ./examples { Example }
 import ./helpers { old_text, person, study_of, the_pair }
 import ./page_helpers {
-  board, dab, earlier_studies, not_kept, open_example, open_file, saved_study, trend_rows,
+  board, dab, earlier_counts, not_kept, not_saved, open_example, open_file, saved_or_first_study,
+  saved_study, trend_rows,
 }
 import ./study { Study }
 
 with test_tabs
 
-const not_saved = "Your changes couldn't be saved on this device."
 const refused = "Another tab had changed the study, so your last change wasn’t made."
 const first_example = "Does studying hurt grades?"
 
 fn people_in(tab: BrowserTab) -> Int {
   trend_rows(tab)[0].words().list()[1].to_int() else panic("that isn't a count")
-}
-
-fn listed_in(tab: BrowserTab) -> List<Int> {
-  earlier_studies(tab).filter_map(entry => entry.words().list().reversed()[1].to_int())
 }
 
 // Both have the fine brush, and show 451 students.
@@ -45,7 +41,7 @@ test "after a failed save and another tab's, a tab catches up, and keeps what it
 
   expect tab.is_visible(refused) and (people_in(tab), people_in(other)) == (456, 456)
   tab.reload()
-  expect people_in(tab) == 456 and listed_in(tab) == [452]
+  expect people_in(tab) == 456 and earlier_counts(tab) == [452]
   expect saved_study(tab)?.grid.cells[2].size() == 2
 }
 
@@ -67,13 +63,13 @@ test "after a study couldn't be kept, a tab goes on sharing the list" {
   open_example(other, first_example)
   for _ in 0..3 { dab(tab, 0, 0) }
 
-  expect listed_in(tab) == [452]
+  expect earlier_counts(tab) == [452]
   open_example(tab, first_example)
   expect not tab.is_visible(not_kept)
   for each in [tab, other] {
-    expect listed_in(each) == [453, 452]
+    expect earlier_counts(each) == [453, 452]
     each.reload()
-    expect listed_in(each) == [453, 452]
+    expect earlier_counts(each) == [453, 452]
   }
 }
 
@@ -97,8 +93,6 @@ fn shown_in(tab: BrowserTab) -> Study {
   json.try_decode<Study>(tab.downloads()[count].text()) else panic("that isn't a study")
 }
 
-fn stored_in(tab: BrowserTab) -> Study { saved_study(tab) else Example.grades.study() }
-
 fn kept_in(tab: BrowserTab) -> List<Study> {
   json.try_decode<List<Study>>(tab.stored(:local, "earlier") else "[]") else panic("it's damaged")
 }
@@ -115,9 +109,10 @@ fn take_messages(tab: BrowserTab) -> Text {
 data Visitor { tab: BrowserTab, seen: Study = Example.grades.study() }
 
 fn Visitor.try_change(self, change: Change, has_room: Bool, edit rng: random.Rng) {
-  (shown, stored) = (shown_in(@tab), stored_in(@tab))
+  (shown, stored) = (shown_in(@tab), saved_or_first_study(@tab))
   make(change, @tab, edit rng)
-  (now_shown, now_stored, messages) = (shown_in(@tab), stored_in(@tab), take_messages(@tab))
+  (now_shown, now_stored, messages) =
+    (shown_in(@tab), saved_or_first_study(@tab), take_messages(@tab))
 
   // Only a spray is sure to change something.
   if change != :spray and now_shown == shown and not messages.contains(refused) { return }
@@ -136,7 +131,7 @@ fn Visitor.try_change(self, change: Change, has_room: Bool, edit rng: random.Rng
   }
 
   if has_room { expect not messages.contains("couldn’t be kept") }
-  expect listed_in(@tab) == kept_in(@tab).map(study => study.grid.total(:everyone))
+  expect earlier_counts(@tab) == kept_in(@tab).map(study => study.grid.total(:everyone))
 }
 
 test "as storage fills and empties, each of two tabs' changes is saved or refused, and none is lost" {
@@ -150,7 +145,9 @@ test "as storage fills and empties, each of two tabs' changes is saved or refuse
     change = Change.all[rng.below(Change.all.size)]
     visitors[rng.below(2)].try_change(change, has_room, edit rng)
     for edit visitor in visitors {
-      if shown_in(visitor.tab) == stored_in(visitor.tab) { visitor.seen = stored_in(visitor.tab) }
+      if shown_in(visitor.tab) == saved_or_first_study(visitor.tab) {
+        visitor.seen = saved_or_first_study(visitor.tab)
+      }
     }
   }
 }
@@ -170,7 +167,7 @@ test "a tab that catches up without room says that its study wasn't kept, and pr
   expect people_in(tab) == 37 and tab.is_visible(not_saved)
   tab.set_storage_full(false)
   dab(tab, 1, 0)
-  expect stored_in(tab).grid.total(:everyone) == 38 and not tab.is_visible(not_saved)
+  expect saved_or_first_study(tab).grid.total(:everyone) == 38 and not tab.is_visible(not_saved)
 }
 
 test "after a failed save, a tab saves again though the saved study was damaged or removed" {
@@ -186,6 +183,6 @@ test "after a failed save, a tab saves again though the saved study was damaged 
   tab.set_storage_full(false)
   dab(tab, 1, 0)
   tab.reload()
-  expect people_in(tab) == 451 and listed_in(tab) == if is_still_full { [] } else { [452] }
+  expect people_in(tab) == 451 and earlier_counts(tab) == if is_still_full { [] } else { [452] }
   expect tab.is_visible("The saved study couldn’t be read.") == (damage is not none)
 }

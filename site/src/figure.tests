@@ -2,18 +2,14 @@ import ./culprits { blame }
 import ./examples { Example }
 import ./grid { Grid, Spot, Who, all_spots }
 import ./helpers {
-  Person, four_in_a_row, middles_of, misleading_survey, missed_corners, my_words, person, study_of,
-  the_pair, two_rising_groups,
+  Person, four_in_a_row, middles_of, misleading_survey, missed_corners, my_words, outline_of,
+  person, study_of, the_pair, two_rising_groups, without_spaces,
 }
 import ./study { Decimals, Labels, Measure, Name }
 import ./words { Words }
 
 const left_chart = Layout.side_by_side.frames_at(132.0).0
 const right_chart = Layout.side_by_side.frames_at(132.0).1
-
-fn outline_of(figure: Figure, name: Str) -> Text {
-  figure.picture.shapes.filter(shape => shape.name == name).map(shape => shape.outline).join("")
-}
 
 fn marks_in(figure: Figure, name: Str) -> Int {
   outline_of(figure, name).bytes.count(letter => letter == 'M')
@@ -216,8 +212,6 @@ test "a blank line takes no room, and only my headline makes the page's smaller"
   expect label_with(figure, "Every group").size == label_with(plain, "Every group").size
 }
 
-fn letters_of(text: Str) -> Text { text.words().list().join("") }
-
 // The marks of each kind of person, by the cells that they're in.
 fn people_in(figure: Figure, layout: Layout) -> List<(Text, List<Spot?>)> {
   title = figure.picture.labels.first_where(label => label.text.starts_with("Everyone: "))
@@ -250,8 +244,8 @@ test "whatever I write, both layouts have the same people, lines and sentences" 
   }
 
   own = "{plain.story.headline} {plain.story.caption} {plain.story.explanation} {disclaimer}"
-  expect letters_of(words_in(figure))
-    .ends_with(letters_of("{mine.headline}{claim_line}{own}{mine.credit}"))
+  expect without_spaces(words_in(figure))
+    .ends_with(without_spaces("{mine.headline}{claim_line}{own}{mine.credit}"))
 }
 
 test "stacked, everyone's chart is above the other" {

@@ -1,6 +1,9 @@
 import test_tabs { becomes_true, css, open_tab }
 import ./helpers { four_in_a_row, my_words, the_pair, unit_study, wealthy_pair }
-import ./page_helpers { dab, open_example, open_file, paint, text_of, trend_rows, write_words }
+import ./page_helpers {
+  dab, download_png, download_svg_labels, open_example, open_file, paint, preview, text_of,
+  trend_rows, write_words,
+}
 import ./words { Words }
 
 with test_tabs
@@ -24,9 +27,7 @@ test "the SVG file is the figure that's shown, for the tab that's chosen" {
 
 test "the PNG file is twice the figure's size" {
   tab = open_tab("/")
-  tab.click("Download PNG")
-  expect becomes_true(10s, () => tab.downloads().size == 1)
-  file = tab.downloads()[0]
+  file = download_png(tab)
   expect file.name == "who-got-counted-grouping.png" and file.body[1..4] == "PNG".bytes
   expect (file.body.be32(16), file.body.be32(20)) == (some(2160), some(2 * 853))
 }
@@ -35,9 +36,7 @@ test "the explanation is shown and copied, and the copy says that the data is ma
   tab = open_tab("/")
   open_example(tab, "Are good coders bad talkers?")
   explanation = "Compared with those surveyed, those missed average lower coding scores (66.1 against 82.1) and lower interview scores (65.8 against 82.2). Reaching the 16 applicants missed in the outlined cell would make the survey’s slope +0.28."
-  expect tab.texts(css("#figure text"))
-    .join(" ")
-    .contains("{text_of(tab, "#caption")} {explanation}")
+  expect preview(tab).contains("{text_of(tab, "#caption")} {explanation}")
   expect (tab.attribute(css("#figure"), "aria-label") else "").ends_with(explanation)
   tab.click("Copy caption")
   expect tab.copied()
@@ -102,7 +101,7 @@ test "a reversal by chance is called that on the page, in the figure and in the 
   expect text.ends_with(
     "(−2.0 points per hour). Both are true, but the difference is down to chance."
   )
-  expect tab.texts(css("#figure text")).join(" ").contains("{title} {text}")
+  expect preview(tab).contains("{title} {text}")
   for button in ["Copy caption", "Download SVG"] { tab.click(button) }
 
   expect tab.copied() == "{title}. {text} (Made-up data, for illustration.)"
@@ -121,7 +120,7 @@ test "two holes that are painted in a fair survey aren't put down to chance" {
   expect text_of(tab, "#caption").ends_with("Both are true. The difference is who got counted.")
 
   explanation = "Compared with those surveyed, those missed average lower screen hours (2.89 against 3.26) and higher sleep hours (8.13 against 7.88). Reaching the 8 teenagers missed in the outlined cell would make the survey’s slope −0.060."
-  expect tab.texts(css("#figure text")).join(" ").contains(explanation)
+  expect preview(tab).contains(explanation)
 
   // The second grid begins at (620, 132), and its cells are 35 wide.
   expect tab.attribute(css("#figure [data-shape=blamed]"), "d") == "M725.0 237.0h35v35h-35z"
@@ -134,10 +133,7 @@ test "axes in the millions are shortened, on the grid and in the exports" {
   // The two axes' numbers are drawn in turn.
   numbers = "0 1M 500k 3M 1M 5M 1.5M 7M 2M 9M 2.5M 11M 3M 13M"
   expect tab.texts(css("#board text[font-size='13']"))[..14].join(" ") == numbers
-  tab.click("Download SVG")
-  lines = tab.downloads()[0].text().lines().filter(line => line.contains(`font-size="13"`))
-  words = lines.map(line => (line.cut('>').1 else "").cut('<').0.text())
-  expect words[..28].join(" ") == "{numbers} {numbers}"
+  expect download_svg_labels(tab, having: `font-size="13"`)[..28].join(" ") == "{numbers} {numbers}"
 }
 
 test "an empty grid can't be exported" {

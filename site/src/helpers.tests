@@ -1,3 +1,4 @@
+import ./figure { Figure }
 import ./grid { Grid, Group, Index, Reach, Spot }
 import ./study { Labels, Measure, Study }
 import ./words { Words }
@@ -124,6 +125,15 @@ pub const longest_words = Words {
   checked_claim: "W".repeat(200),
   credit: "W".repeat(80),
 }
+
+pub fn without_spaces(text: Str) -> Text { text.words().list().join("") }
+
+// The outline of each shape that has this name. Everyone's trend has one on each chart.
+pub fn outlines_of(figure: Figure, name: Str) -> List<Text> {
+  figure.picture.shapes.filter(shape => shape.name == name).map(shape => shape.outline)
+}
+
+pub fn outline_of(figure: Figure, name: Str) -> Text { outlines_of(figure, name).join("") }
 
 // Where each mark of an outline is. A mark is written as "M12.5 30.0m…".
 pub fn middles_of(outline: Str) -> List<(F64, F64)> {

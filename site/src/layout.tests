@@ -1,11 +1,11 @@
 // These look at the figure on the page, where the browser has measured its text.
-import test_tabs { BoundingBox, BrowserTab, becomes_true, css, open_blank_tab, open_tab }
+import test_tabs { BoundingBox, BrowserTab, css, open_blank_tab, open_tab }
 import ./comparison { Lens, telling_lens }
 import ./examples { Example }
 import ./figure { figure_of }
 import ./grid { Reach, Spot }
 import ./helpers { longest_words }
-import ./page_helpers { open_example, open_file, text_of }
+import ./page_helpers { download_png, open_example, open_file, text_of }
 import ./study { Study }
 import ./words { Words }
 
@@ -38,9 +38,7 @@ test "the layout names the files, and is neither saved nor a step of Undo" {
 
 test "a phone's PNG is stacked" {
   tab = open_window(360)
-  tab.click("Download PNG")
-  expect becomes_true(10s, () => tab.downloads().size == 1)
-  file = tab.downloads()[0]
+  file = download_png(tab)
   expect file.name == "who-got-counted-grouping-stacked.png" and file.body.be32(16) == 920
 }
 

@@ -6,25 +6,19 @@ import ./comparison { Lens }
 import ./direction_helpers { drawn, rightly_drawn }
 import ./examples { Example }
 import ./layout { Layout }
-import ./page_helpers { board, open_file, rename, saved_study, text_of }
+import ./page_helpers { board, download_svg_labels, open_file, rename, saved_study, text_of }
 import ./study { Study }
 
 with test_tabs
 
 // The preview, the SVG file and the copied caption.
 fn drawn_exports(tab: BrowserTab) -> List<Text> {
-  for button in ["Copy caption", "Download SVG"] { tab.click(button) }
-
+  tab.click("Copy caption")
   [
     tab.texts(css("#figure text")),
-    svg_lines(tab),
+    download_svg_labels(tab),
     (tab.copied() else "").lines().map(line => line.text()),
   ].map(lines => lines.map(line => drawn(line)).join(" "))
-}
-
-fn svg_lines(tab: BrowserTab) -> List<Text> {
-  lines = (tab.downloads().last()?.text() else "").lines().filter(line => line.starts_with("<text"))
-  lines.map(line => (line.cut('>').1 else "").cut('<').0.text())
 }
 
 test "groups keep their places in the explanation, and their slopes in the caption" {
@@ -70,10 +64,9 @@ fn named(example: Example, stem: Str) -> Study {
 
 // All that the page shows or exports. The browser wraps its own text, and the figure's is in lines.
 fn every_line(tab: BrowserTab) -> List<Text> {
-  for button in ["Copy caption", "Download SVG"] { tab.click(button) }
-
+  tab.click("Copy caption")
   tab.press_in(board, "left")
-  var lines = tab.texts(css("#figure text")) + svg_lines(tab)
+  var lines = tab.texts(css("#figure text")) + download_svg_labels(tab)
   lines.extend([tab.copied() else "", tab.attribute(css("#figure"), "aria-label") else ""])
   lines.extend(tab.texts(css(".workbench")))
   for opener in ["Earlier studies", "How it works"] {

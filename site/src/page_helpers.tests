@@ -1,9 +1,12 @@
 import json
-import test_tabs { BrowserTab, css }
+import test_tabs { BrowserTab, TestFile, becomes_true, css }
+import ./examples { Example }
 import ./study { Study }
 import ./words { Words }
 
 pub const board = css("#board")
+
+pub const not_saved = "Your changes couldn't be saved on this device."
 
 pub const not_kept =
   "The study that was open couldn’t be kept under Earlier studies. Undo brings it back."
@@ -61,12 +64,22 @@ pub fn saved_study(tab: BrowserTab) -> Study? {
   json.try_decode<Study>(try tab.stored(:local, "study"))
 }
 
+// The first example stands in until something is saved.
+pub fn saved_or_first_study(tab: BrowserTab) -> Study {
+  saved_study(tab) else Example.grades.study()
+}
+
 // What the menu of earlier studies lists, from the top.
 pub fn earlier_studies(tab: BrowserTab) -> List<Text> {
   tab.click("Earlier studies")
   entries = tab.texts(css("[role=menuitem]:not(:disabled)"))
   tab.press("escape")
   entries
+}
+
+// How many people are in each study that the menu lists.
+pub fn earlier_counts(tab: BrowserTab) -> List<Int> {
+  earlier_studies(tab).filter_map(entry => entry.words().list().reversed()[1].to_int())
 }
 
 // The newest is at place 0.
@@ -105,3 +118,24 @@ pub fn text_of(tab: BrowserTab, selector: Str) -> Text { tab.texts(css(selector)
 pub fn open_lens(tab: BrowserTab) -> Text { text_of(tab, "[role=tab][aria-selected=true] strong") }
 
 pub fn trend_rows(tab: BrowserTab) -> List<Text> { tab.texts(css(".trends tbody tr")) }
+
+// All that the figure on the page says, as one line.
+pub fn preview(tab: BrowserTab) -> Text { tab.texts(css("#figure text")).join(" ") }
+
+// The picture takes a moment to make.
+pub fn download_png(tab: BrowserTab) -> TestFile {
+  tab.click("Download PNG")
+  expect becomes_true(10s, () => tab.downloads().size == 1)
+  tab.downloads()[0]
+}
+
+// Downloads the SVG, and gives the text of each label whose markup has this in it.
+pub fn download_svg_labels(tab: BrowserTab, having: Str = "") -> List<Text> {
+  count = tab.downloads().size
+  tab.click("Download SVG")
+  tab.downloads()[count]
+    .text()
+    .lines()
+    .filter(line => line.starts_with("<text") and line.contains(having))
+    .map(line => (line.cut('>').1 else "").cut('<').0.text())
+}

@@ -1,5 +1,6 @@
 import ./direction { isolated }
 import ./direction_helpers { drawn, rightly_drawn }
+import ./helpers { without_spaces }
 
 // At this size an x is 5.7 wide, and a space is 3.4.
 fn lines_of(text: Str, room: F64) -> List<Text> { wrapped(text, 10.0, :plain, room) }
@@ -15,8 +16,6 @@ expect lines_of("🇳🇴🇸🇪", 50.0) == ["🇳🇴", "🇸🇪"]
 
 // A chain of emoji counts as one letter, however long it is.
 expect lines_of("📈\u{200D}".repeat(3), 35.0) == ["📈\u{200D}📈\u{200D}", "📈\u{200D}"]
-
-fn without_spaces(text: Str) -> Text { text.words().list().join("") }
 
 test "wrapping loses nothing, and a line is too wide only if it's one letter" (
   text: Text,

@@ -1,10 +1,11 @@
 // These download the PNG, and look in its pixels for what the figure says should be there.
 import json
-import test_tabs { becomes_true, css, open_tab }
+import test_tabs { css, open_tab }
 import ./comparison { Lens }
 import ./figure { figure_of }
-import ./helpers { ends_of, middles_of, my_words, person, study_of }
+import ./helpers { ends_of, middles_of, my_words, outline_of, outlines_of, person, study_of }
 import ./layout { Layout }
+import ./page_helpers { download_png }
 import ./png_helpers { Bitmap, Pixel, read_png }
 import ./shapes { Area, Color, text_width }
 import ./study { Study }
@@ -30,9 +31,7 @@ fn download(lens: Lens, layout: Layout = :side_by_side, words: Words = Words {})
   tab.store(:local, "study", json.encode(Study { ..reversed_study, words }))
   tab.click(layout.label)
   tab.click(css("[data-lens={lens.name}]"))
-  tab.click("Download PNG")
-  expect becomes_true(10s, () => tab.downloads().size == 1)
-  read_png(tab.downloads()[0].body)
+  read_png(download_png(tab).body)
 }
 
 test "the PNG of a grouping has the figure's marks, lines and words" {
@@ -99,20 +98,15 @@ fn pixels(units: F64) -> Int {
   (2.0 * units).floor().to_int() else panic("that isn't a place")
 }
 
-fn outline_of(figure: Figure, name: Str) -> Text {
-  shape = figure.picture.shapes.first_where(each => each.name == name) else panic("it isn't drawn")
-  shape.outline
-}
-
 fn expect_marks(png: Bitmap, figure: Figure, name: Str, color: Pixel) {
   middles = middles_of(outline_of(figure, name))
   expect not middles.is_empty()
   expect middles.map(((x, y)) => pixel_at(png, x, y)).filter(each => not each.is_near(color)) == []
 }
 
-// How much of a line has this color, short of the end where its tag is.
+// How much of the first line of this name has this color, short of the end where its tag is.
 fn share_of_line(png: Bitmap, figure: Figure, name: Str, color: Color) -> F64 {
-  [from, to] = ends_of(outline_of(figure, name)) else panic("a line has two ends")
+  [from, to] = ends_of(outlines_of(figure, name)[0]) else panic("a line has two ends")
   places = List.filled_by(200, i => 0.05 + 0.7 * F64(i) / 200.0)
   colored = places.count(along => {
     (x, y) = (from.0 + along * (to.0 - from.0), from.1 + along * (to.1 - from.1))

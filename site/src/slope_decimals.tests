@@ -1,12 +1,12 @@
 // These choose the decimals in the form, and read the slopes back from the page and its exports.
 import json
-import test_tabs { BrowserTab, becomes_true, css, open_blank_tab, open_tab }
+import test_tabs { BrowserTab, css, open_blank_tab, open_tab }
 import ./examples { Example }
 import ./grid { Cell, Index, cell_count }
 import ./helpers { old_text, person, unit_study }
 import ./page_helpers {
-  choose_decimals, earlier_studies, not_a_study, open_earlier, open_example, open_file, open_text,
-  saved_study, text_of, trend_rows,
+  choose_decimals, download_png, download_svg_labels, earlier_studies, not_a_study, open_earlier,
+  open_example, open_file, open_text, preview, saved_study, text_of, trend_rows,
 }
 import ./study { Step }
 
@@ -17,8 +17,6 @@ fn table_slopes(tab: BrowserTab) -> List<Text> {
 }
 
 fn listed_slopes(tab: BrowserTab) -> List<Text> { tab.texts(css(".culprits td:nth-child(5)")) }
-
-fn preview(tab: BrowserTab) -> Text { tab.texts(css("#figure text")).join(" ") }
 
 test "the form offers Automatic and 0 to 3" {
   tab = open_tab("/")
@@ -58,11 +56,8 @@ test "the preview, the SVG and the copied caption have the page's slopes" {
   choose_decimals(tab, "3")
   expect table_slopes(tab) == ["+0.381", "+0.373", "+0.376", "−0.276", "+0.041"]
   expect listed_slopes(tab) == ["+0.283"]
-  for button in ["Copy caption", "Download SVG"] { tab.click(button) }
-
-  lines = tab.downloads()[0].text().lines().filter(line => line.starts_with("<text"))
-  drawn = lines.map(line => (line.cut('>').1 else "").cut('<').0.text()).join(" ")
-  for text in [preview(tab), drawn, tab.copied() else ""] {
+  tab.click("Copy caption")
+  for text in [preview(tab), download_svg_labels(tab).join(" "), tab.copied() else ""] {
     for part in ["(+0.381 ", "(−0.276 ", "would make the survey’s slope +0.283. "] {
       expect text.contains(part)
     }
@@ -232,9 +227,7 @@ test "three decimals break neither a listed slope nor a short name, even on a ph
 fn png_with(choice: Str) -> List<u8> {
   tab = open_tab("/", browser: "with {choice}")
   choose_decimals(tab, choice)
-  tab.click("Download PNG")
-  expect becomes_true(10s, () => tab.downloads().size == 1)
-  tab.downloads()[0].body
+  download_png(tab).body
 }
 
 // Automatic gives each slope in the first example's figure one decimal.

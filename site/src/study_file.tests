@@ -1,5 +1,5 @@
 import json
-import test_tabs { css, open_tab }
+import test_tabs { open_tab }
 import ./helpers { the_pair }
 import ./page_helpers { not_a_study, open_example, open_text, saved_study, text_of, trend_rows }
 
@@ -10,8 +10,7 @@ test "a saved file opens as the same study, in another browser" {
   open_example(tab, "Are good coders bad talkers?")
   tab.click("Save to a file")
   other = open_tab("/", browser: "laptop")
-  other.add_file("study.json", "application/json", tab.downloads()[0].body)
-  other.type(css("input[type=file]"), "study.json")
+  open_text(other, tab.downloads()[0].text())
   expect trend_rows(other) == trend_rows(tab)
   expect text_of(other, "#headline") == "The survey gets the trend backwards"
 }
@@ -30,8 +29,7 @@ test "a file that isn't a sound study is refused, and changes nothing" {
   ]
   for text in damaged {
     fresh = open_tab("/")
-    fresh.add_file("study.json", "application/json", text.bytes)
-    fresh.type(css("input[type=file]"), "study.json")
+    open_text(fresh, text)
     expect fresh.is_visible(not_a_study)
     expect fresh.is_disabled("Undo")
   }
