@@ -1,19 +1,24 @@
 import json
 import random
 import test_tabs { css, open_tab }
+import ./change_helpers { Change }
 import ./examples { Example }
-import ./helpers { longest_words, my_words, person, study_of, the_pair }
+import ./helpers { in_one_cell, longest_words, person, the_pair }
 import ./page_helpers {
-  board, dab, earlier_counts, earlier_studies, marks_of, not_kept, open_earlier, open_example,
-  open_file, saved_or_first_study, wipe_board, write_words,
+  dab, earlier_counts, earlier_studies, marks_of, not_kept, open_earlier, open_example, open_file,
+  saved_or_first_study, wipe_board,
 }
 import ./study { Study }
 
 with test_tabs
 
-type Step = example | file | clear | earlier | spray | rename | write | undo | reload | switch_tabs
+type Step = make(Change) | reload | switch_tabs
 
-fn study_with(people: Int) -> Study { study_of(List.filled(people, person(3, 3, reach: :half))) }
+// Two in five of these replace the study, so that a short session fills the list.
+const kinds_of_step: List<Step> = [
+  :make(:example), :make(:file), :make(:clear), :make(:earlier), :make(:enter_twice),
+  :make(:rename_measure), :make(:words), :make(:undo), :reload, :switch_tabs,
+]
 
 // The model forgets nothing. It has each study that was ever kept, in the order that they were.
 fn newest_ten(log: [Study]) -> List<Study> {
@@ -38,36 +43,24 @@ test "whatever is done in two tabs, both list the last ten studies that were rep
   // list.
   (files, seed) = (each(0, 11), each(0..3))
   var rng = random.new(files + seed)
-  steps =
-    List.filled(files, Step.file) + List.filled_by(40, _ => Step.all[rng.below(Step.all.size)])
+  steps = List.filled(files, Step.make(:file))
+    + List.filled_by(40, _ => kinds_of_step[rng.below(kinds_of_step.size)])
   examples = Example.all.map(example => example.study())
   var tab = open_tab("/"), other = open_tab("/"), log = List<Study>()
   for step in steps {
     (before, listed) = (saved_or_first_study(tab), newest_ten(log))
     match step {
-      :example => open_example(tab, Example.all[rng.below(Example.all.size)].title)
-      :file => open_file(tab, study_with(rng.below(26)))
-      :clear => tab.click("Clear grid")
-      :earlier if listed.is_empty() => {}
-      :earlier => {
-        place = rng.below(listed.size)
-        open_earlier(tab, place)
-        expect saved_or_first_study(tab) == listed[place]
+      :make(:earlier) if listed.is_empty() => {}
+      :make(change) => {
+        picks = change.random_picks(edit rng, listed.size)
+        change.make(tab, picks: picks)
+        if change == :earlier { expect saved_or_first_study(tab) == listed[picks.place] }
       }
-      :spray => for _ in 0..2 { tab.press_in(board, "enter") }
-      :rename => {
-        tab.click("Names and scales")
-        tab.type("Up: measure", "pay")
-        tab.click("Save")
-      }
-      :write => write_words(tab, my_words)
-      :undo => tab.press("ctrl+z")
       :reload => tab.reload()
       :switch_tabs => (tab, other) = (other, tab)
     }
 
-    is_replaced =
-      step is :example | :file | :clear | :earlier and saved_or_first_study(tab) != before
+    is_replaced = step is :make(made) and made.starts_over() and saved_or_first_study(tab) != before
     if is_replaced and before.grid.total(:everyone) > 0 and not examples.has(before) {
       log.push(before)
     }
@@ -101,10 +94,10 @@ test "examples and empty grids aren't listed, and the newest ten of one's own st
 
 test "the oldest of ten opens, though the study that it replaces pushes it off the list" {
   tab = open_tab("/")
-  for people in 1..=11 { open_file(tab, study_with(people)) }
+  for people in 1..=11 { open_file(tab, in_one_cell(people)) }
 
   open_earlier(tab, 9)
-  expect saved_or_first_study(tab) == study_with(1)
+  expect saved_or_first_study(tab) == in_one_cell(1)
     and earlier_counts(tab) == [11, 10, 9, 8, 7, 6, 5, 4, 3, 2]
   tab.click("Clear grid")
   expect earlier_counts(tab) == [1, 11, 10, 9, 8, 7, 6, 5, 4, 3]
@@ -135,7 +128,7 @@ test "a tab keeps what another added to the list, even if it slept through that"
 
 test "a study that there's no room for isn't listed, and costs the list nothing" {
   tab = open_tab("/")
-  for people in 1..=11 { open_file(tab, study_with(people)) }
+  for people in 1..=11 { open_file(tab, in_one_cell(people)) }
 
   expect not tab.is_visible(not_kept)
   tab.set_storage_full(true)
@@ -167,7 +160,7 @@ test "the menu fits a phone, with the longest names and headline" {
   (study.labels.across.name, study.labels.up.name) = ("W".repeat(32), "M".repeat(32))
   tab = open_tab("/")
   for people in 1..=10 {
-    open_file(tab, Study { ..study, grid: study_with(people).grid })
+    open_file(tab, Study { ..study, grid: in_one_cell(people).grid })
   }
 
   tab.click("Clear grid")

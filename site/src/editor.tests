@@ -1,48 +1,13 @@
 import json
 import test_tabs { BrowserTab, css, open_blank_tab, open_tab }
-import ./helpers { misleading_survey, my_words, person, study_of, the_pair, two_rising_groups }
+import ./change_helpers { Change }
+import ./helpers { misleading_survey, person, study_of, the_pair, two_rising_groups }
 import ./page_helpers {
-  board, drag, earlier_studies, marks_of, not_kept, not_saved, open_earlier, open_example,
-  open_file, saved_study, trend_rows, write_words,
+  earlier_studies, marks_of, not_kept, not_saved, open_earlier, open_example, open_file,
+  saved_study, trend_rows,
 }
 
 with test_tabs
-
-// Every way in which the page changes the study.
-type Change =
-  | stroke
-  | enter_key
-  | clear
-  | fill
-  | remedy
-  | example
-  | file
-  | earlier
-  | names
-  | words
-  | undo_button
-  | redo_button
-
-fn make(change: Change, tab: BrowserTab) {
-  match change {
-    :stroke => drag(tab, [(0, 0), (1, 0)])
-    :enter_key => for _ in 0..2 { tab.press_in(board, "enter") }
-    :clear => tab.click("Clear grid")
-    :fill => for button in ["One in four", "Fill every cell"] { tab.click(button) }
-    :remedy => tab.click(css(".culprits footer button"))
-    :example => open_example(tab, "Can you flip this one?")
-    :file => open_file(tab, study_of(misleading_survey()))
-    :earlier => open_earlier(tab, 1)
-    :names => {
-      tab.click("Names and scales")
-      tab.type("Group 1", "Mine")
-      tab.click("Save")
-    }
-    :words => write_words(tab, my_words)
-    :undo_button => tab.press("ctrl+z")
-    :redo_button => tab.press("ctrl+shift+z")
-  }
-}
 
 // This leaves a step to undo, one to redo, a reversal to remedy and two earlier studies.
 fn ready_for_any_change() -> BrowserTab {
@@ -62,7 +27,7 @@ test "whatever this tab does, another tab's work is still saved, or is one Undo 
   tab = ready_for_any_change()
   theirs = json.encode(study_of(two_rising_groups()))
   tab.store(:local, "study", theirs, is_heard: is_heard)
-  make(change, tab)
+  change.make(tab)
   if tab.stored(:local, "study") != theirs { tab.press("ctrl+z") }
   expect tab.stored(:local, "study") == theirs
 }
@@ -87,7 +52,7 @@ test "whatever the change, the page says so if it couldn't be saved" {
   tab = ready_for_any_change()
   tab.set_storage_full(true)
   expect not tab.is_visible(not_saved)
-  make(change, tab)
+  change.make(tab)
   expect tab.is_visible(not_saved)
 }
 

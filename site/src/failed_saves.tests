@@ -2,11 +2,12 @@
 import json
 import random
 import test_tabs { BrowserTab, css, open_tab, wait }
+import ./change_helpers { Change }
 import ./examples { Example }
-import ./helpers { old_text, person, study_of, the_pair }
+import ./helpers { old_text, the_pair }
 import ./page_helpers {
-  board, dab, earlier_counts, not_kept, not_saved, open_example, open_file, saved_or_first_study,
-  saved_study, trend_rows,
+  dab, earlier_counts, not_kept, not_saved, open_example, saved_or_first_study, saved_study,
+  trend_rows,
 }
 import ./study { Study }
 
@@ -73,18 +74,6 @@ test "after a study couldn't be kept, a tab goes on sharing the list" {
   }
 }
 
-type Change = spray | example | file | clear | undo
-
-fn make(change: Change, tab: BrowserTab, edit rng: random.Rng) {
-  match change {
-    :spray => for key in ["left", "enter"] { tab.press_in(board, key) }
-    :example => open_example(tab, Example.all[rng.below(Example.all.size)].title)
-    :file => open_file(tab, study_of(List.filled(1 + rng.below(25), person(3, 3))))
-    :clear => tab.click("Clear grid")
-    :undo => tab.press("ctrl+z")
-  }
-}
-
 fn shown_in(tab: BrowserTab) -> Study {
   // A browser drops downloads that come too quickly.
   wait(1s)
@@ -110,12 +99,12 @@ data Visitor { tab: BrowserTab, seen: Study = Example.grades.study() }
 
 fn Visitor.try_change(self, change: Change, has_room: Bool, edit rng: random.Rng) {
   (shown, stored) = (shown_in(@tab), saved_or_first_study(@tab))
-  make(change, @tab, edit rng)
+  change.make(@tab, picks: change.random_picks(edit rng, kept_in(@tab).size))
   (now_shown, now_stored, messages) =
     (shown_in(@tab), saved_or_first_study(@tab), take_messages(@tab))
 
   // Only a spray is sure to change something.
-  if change != :spray and now_shown == shown and not messages.contains(refused) { return }
+  if change != :arrow_and_enter and now_shown == shown and not messages.contains(refused) { return }
   expect now_shown != shown
 
   // A change is refused just when it would overwrite work that this tab hasn't shown.
@@ -126,7 +115,7 @@ fn Visitor.try_change(self, change: Change, has_room: Bool, edit rng: random.Rng
 
   // A study of one's own that's replaced is kept, or the page says that it wasn't.
   is_own = shown.grid.total(:everyone) > 0 and Example.all.all(it => it.study() != shown)
-  if is_own and (is_behind or change is :example | :file | :clear) {
+  if is_own and (is_behind or change.starts_over()) {
     expect kept_in(@tab).has(shown) or messages.contains("couldn’t be kept")
   }
 
@@ -136,13 +125,16 @@ fn Visitor.try_change(self, change: Change, has_room: Bool, edit rng: random.Rng
 
 test "as storage fills and empties, each of two tabs' changes is saved or refused, and none is lost" {
   set_time_limit(3m)
+
+  // Each of these saves once at most, and leaves no form open if it's refused.
+  changes: List<Change> = [:arrow_and_enter, :example, :file, :clear, :undo]
   var rng = random.new(each(0..4)), has_room = true
   var visitors = [Visitor { tab: open_tab("/") }, Visitor { tab: open_tab("/") }]
   for _ in 0..24 {
     if rng.below(if has_room { 3 } else { 2 }) == 0 { has_room = not has_room }
     for visitor in visitors { visitor.tab.set_storage_full(not has_room) }
 
-    change = Change.all[rng.below(Change.all.size)]
+    change = changes[rng.below(changes.size)]
     visitors[rng.below(2)].try_change(change, has_room, edit rng)
     for edit visitor in visitors {
       if shown_in(visitor.tab) == saved_or_first_study(visitor.tab) {

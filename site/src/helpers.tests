@@ -62,6 +62,11 @@ pub fn unit_study(people: [Person]) -> Study {
   study
 }
 
+// Studies that a list can tell apart by their counts.
+pub fn in_one_cell(people: Int) -> Study {
+  study_of(List.filled(people, person(3, 3, reach: :half)))
+}
+
 // Two rising groups of 18 pupils, half of whom are surveyed.
 pub fn the_pair() -> Study {
   unit_study(two_rising_groups().flat_map(each => List.filled(9, Person { ..each, reach: :half })))
