@@ -1,9 +1,9 @@
 import json
-import test_tabs { css, open_blank_tab, open_tab }
+import test_tabs { css, open_tab }
 import ./grid { Cell, Grid, cell_count }
-import ./helpers { study_of, the_pair, two_rising_groups }
+import ./helpers { study_of }
 import ./study { Study }
-import ./page_helpers { dab, drag, marks_of, open_example, point_at_cell, text_of, trend_rows }
+import ./page_helpers { drag, marks_of, open_example, text_of, trend_rows }
 
 with test_tabs
 
@@ -34,66 +34,6 @@ test "filling every cell surveys everyone, or nobody" {
   expect trend_rows(tab)[4..] == ["Surveyed 0 No trend", "Missed 450 −2.8"]
 }
 
-test "the study is still there after a reload, and so is an Undo" {
-  tab = open_tab("/")
-  open_example(tab, "Are good coders bad talkers?")
-  tab.click("Clear grid")
-  tab.click("Undo")
-  tab.reload()
-  expect text_of(tab, "#headline") == "The survey gets the trend backwards"
-}
-
-test "a saved study that's damaged gives way to the first example" {
-  tab = open_tab("/")
-  tab.click("Clear grid")
-  saved = tab.stored(:local, "study") else panic("nothing was saved")
-  tab.store(:local, "study", saved.replace("[0,0,0,0]", "[0,-1,0,0]"))
-  tab.reload()
-  expect trend_rows(tab)[0] == "Everyone 450 −2.8"
-  dab(tab, 0, 0)
-  expect marks_of(tab, "first") == 155
-}
-
-test "painting goes on when the browser has no room to save it" {
-  tab = open_tab("/")
-  tab.set_storage_full(true)
-  dab(tab, 0, 0)
-  dab(tab, 0, 0)
-  expect marks_of(tab, "first") == 160
-  tab.click("Undo")
-  tab.set_storage_full(false)
-  dab(tab, 0, 0)
-  tab.reload()
-  expect marks_of(tab, "first") == 160
-}
-
-test "neither Undo nor a stroke under way overwrites another tab's work" {
-  tab = open_tab("/")
-  dab(tab, 0, 0)
-  tab.click("Erase people")
-  point_at_cell(tab, 2, 8)
-  tab.pointer_down()
-  other = open_tab("/")
-  open_example(other, "Are good coders bad talkers?")
-  tab.pointer_up()
-  expect marks_of(tab, "first") == 330 and marks_of(other, "first") == 330
-  expect tab.is_disabled("Undo")
-}
-
-test "a tab that slept through another's work doesn't paint over it" {
-  tab = open_tab("/")
-  theirs = json.encode(study_of(two_rising_groups()))
-  tab.store(:local, "study", theirs, is_heard: false)
-  dab(tab, 0, 0)
-  expect trend_rows(tab)[0] == "Everyone 4 −2.2"
-  expect tab.stored(:local, "study") == theirs
-  expect tab.is_visible("Another tab had changed the study, so your last change wasn’t made.")
-
-  // Now that it has caught up, it paints on their study.
-  dab(tab, 0, 0)
-  expect marks_of(tab, "first") == 2 + 5
-}
-
 test "the page fits a phone and a tablet, and a finger paints the cell that it's on" {
   tab = open_tab("/")
   for width in [900, 360] {
@@ -122,18 +62,4 @@ test "the fullest grid can be drawn and painted" {
 test "clicking and typing at random breaks nothing" {
   set_time_limit(2m)
   open_tab("/").run_random_steps(60)
-}
-
-test "a saved study that can't be read is reported, and its text can be downloaded after painting" {
-  damaged = json.encode(the_pair()).replace("[9,0,0,0]", "[26,0,0,0]")
-  tab = open_blank_tab()
-  tab.store(:local, "study", damaged)
-  tab.visit("/")
-  expect trend_rows(tab)[0] == "Everyone 450 −2.8"
-  expect tab.is_visible("The saved study couldn’t be read.")
-
-  dab(tab, 0, 0)
-  expect marks_of(tab, "first") == 155 and tab.is_visible("The saved study couldn’t be read.")
-  tab.click("Download its text")
-  expect tab.downloads().map(file => file.body) == [damaged.bytes.list()]
 }

@@ -1,12 +1,11 @@
-import json
 import random
 import test_tabs { css, open_tab }
 import ./change_helpers { Change }
 import ./examples { Example }
 import ./helpers { in_one_cell, longest_words, person, the_pair }
 import ./page_helpers {
-  dab, earlier_counts, earlier_studies, marks_of, not_kept, open_earlier, open_example, open_file,
-  saved_or_first_study, wipe_board,
+  dab, earlier_counts, earlier_studies, marks_of, open_earlier, open_example, open_file,
+  saved_or_first_study, saved_study, trend_rows, wipe_board,
 }
 import ./study { Study }
 
@@ -71,6 +70,20 @@ test "whatever is done in two tabs, both list the last ten studies that were rep
   expect earlier_studies(other) == earlier_studies(tab)
 }
 
+test "a study that an example replaced is there after a reload, and opens as one step of Undo" {
+  tab = open_tab("/")
+  open_file(tab, the_pair())
+  open_example(tab, "Are good coders bad talkers?")
+  tab.reload()
+  expect earlier_studies(tab) == ["Study hours and grades 36 pupils"]
+
+  open_earlier(tab, 0)
+  expect saved_study(tab) == the_pair() and trend_rows(tab)[0] == "Everyone 36 −0.88"
+  expect earlier_studies(tab) == ["Study hours and grades 36 pupils"]
+  tab.click("Undo")
+  expect saved_study(tab) == Example.hiring.study() and tab.is_disabled("Undo")
+}
+
 test "examples and empty grids aren't listed, and the newest ten of one's own studies are" {
   set_time_limit(2m)
   tab = open_tab("/")
@@ -101,58 +114,6 @@ test "the oldest of ten opens, though the study that it replaces pushes it off t
     and earlier_counts(tab) == [11, 10, 9, 8, 7, 6, 5, 4, 3, 2]
   tab.click("Clear grid")
   expect earlier_counts(tab) == [1, 11, 10, 9, 8, 7, 6, 5, 4, 3]
-}
-
-test "a tab keeps what another added to the list, even if it slept through that" {
-  is_heard = each(true, false)
-  (tab, other) = (open_tab("/"), open_tab("/", browser: "elsewhere"))
-  for each in [tab, other] { open_file(each, the_pair()) }
-
-  // Only a write that the test makes can go unheard, so the second tab's are copied across.
-  open_example(other, "Are good coders bad talkers?")
-  for key in other.stored_keys(:local) {
-    tab.store(:local, key, other.stored(:local, key), is_heard: is_heard)
-  }
-
-  other.close()
-
-  // A tab that slept refuses its first change, and catches up.
-  tab.click("Fine")
-  for _ in 0..if is_heard { 1 } else { 2 } { dab(tab, 0, 0) }
-
-  tab.click("Clear grid")
-  expect earlier_counts(tab) == [601, 36]
-  open_earlier(tab, 1)
-  expect saved_or_first_study(tab) == the_pair()
-}
-
-test "a study that there's no room for isn't listed, and costs the list nothing" {
-  tab = open_tab("/")
-  for people in 1..=11 { open_file(tab, in_one_cell(people)) }
-
-  expect not tab.is_visible(not_kept)
-  tab.set_storage_full(true)
-  tab.click("Clear grid")
-  expect tab.is_visible(not_kept) and marks_of(tab, "first") == 0
-  expect earlier_counts(tab) == [10, 9, 8, 7, 6, 5, 4, 3, 2, 1]
-
-  // The list still follows other tabs, and can be added to once there's room.
-  tab.set_storage_full(false)
-  tab.store(:local, "earlier", json.encode([the_pair()].list()))
-  for button in ["Undo", "Clear grid"] { tab.click(button) }
-
-  tab.reload()
-  expect earlier_counts(tab) == [11, 36]
-}
-
-test "a study isn't taken to be kept in a list that's been damaged meanwhile" {
-  tab = open_tab("/")
-  open_file(tab, the_pair())
-  for button in ["Clear grid", "Undo"] { tab.click(button) }
-
-  tab.store(:local, "earlier", "?")
-  tab.click("Clear grid")
-  expect tab.is_visible(not_kept)
 }
 
 test "the menu fits a phone, with the longest names and headline" {

@@ -1,6 +1,7 @@
-import test_tabs { BrowserTab, css, open_tab }
+import json
+import test_tabs { BrowserTab, css, open_blank_tab, open_tab }
 import ./helpers { person, study_of, the_pair }
-import ./page_helpers { open_file }
+import ./page_helpers { dab, marks_of, open_file, trend_rows }
 
 with test_tabs
 
@@ -22,6 +23,31 @@ fn damaged_texts(good: Str) -> List<Text> {
 }
 
 fn notices(tab: BrowserTab) -> List<Text> { tab.texts(css(".unread p")) }
+
+test "a saved study that's damaged gives way to the first example" {
+  tab = open_tab("/")
+  tab.click("Clear grid")
+  saved = tab.stored(:local, "study") else panic("nothing was saved")
+  tab.store(:local, "study", saved.replace("[0,0,0,0]", "[0,-1,0,0]"))
+  tab.reload()
+  expect trend_rows(tab)[0] == "Everyone 450 −2.8"
+  dab(tab, 0, 0)
+  expect marks_of(tab, "first") == 155
+}
+
+test "a saved study that can't be read is reported, and its text can be downloaded after painting" {
+  damaged = json.encode(the_pair()).replace("[9,0,0,0]", "[26,0,0,0]")
+  tab = open_blank_tab()
+  tab.store(:local, "study", damaged)
+  tab.visit("/")
+  expect trend_rows(tab)[0] == "Everyone 450 −2.8"
+  expect tab.is_visible("The saved study couldn’t be read.")
+
+  dab(tab, 0, 0)
+  expect marks_of(tab, "first") == 155 and tab.is_visible("The saved study couldn’t be read.")
+  tab.click("Download its text")
+  expect tab.downloads().map(file => file.body) == [damaged.bytes.list()]
+}
 
 test "any saved text that can't be read is offered unchanged, until its notice is dismissed" {
   set_time_limit(2m)
