@@ -1,7 +1,7 @@
 import json
 import test_tabs { css, open_tab }
 import ./grid { Cell, Grid, cell_count }
-import ./helpers { study_of }
+import ./helpers { uneven_step_study }
 import ./study { Study }
 import ./page_helpers { drag, marks_of, open_example, text_of, trend_rows }
 
@@ -52,7 +52,7 @@ test "the fullest grid can be drawn and painted" {
   set_time_limit(2m)
   full = Grid { cells: List.filled(cell_count, Cell { people: [25; 4], reach: :full }) }
   tab = open_tab("/")
-  tab.store(:local, "study", json.encode(Study { ..study_of([]), grid: full }))
+  tab.store(:local, "study", json.encode(Study { ..uneven_step_study([]), grid: full }))
   expect trend_rows(tab)[0] == "Everyone 14,400 0"
   tab.click("Half")
   drag(tab, [(1, 1), (2, 1), (3, 1), (4, 1)])

@@ -1,9 +1,11 @@
 import ./examples { Example }
 import ./grid { Group, Reach, Spot, all_spots }
-import ./helpers { Person, four_in_a_row, misleading_survey, person, study_of, two_rising_groups }
+import ./helpers {
+  Person, four_in_a_row, misleading_survey, person, two_rising_groups, uneven_step_study,
+}
 
 fn told(people: [Person], lens: Lens) -> (Text, Text) {
-  study = study_of(people)
+  study = uneven_step_study(people)
   found = compare(study.grid, lens)
   (headline(found, study.grid), caption(found, study.grid, study.labels))
 }
@@ -94,7 +96,7 @@ test "the words announce a reversal just when the signs are opposite" (crowd: Li
 test "each group is named once, in the sentence that says which way it goes" (crowd: List<Person>) {
   people = crowd[..min(crowd.size, 25)]
   if Set.of(people.map(each => each.column)).size < 2 { return }
-  study = study_of(people)
+  study = uneven_step_study(people)
   sentences = sentences_of(compare(study.grid, :grouping), study.grid, study.labels)
   for group in Group.all {
     members = people.filter(each => each.group == group)
@@ -174,7 +176,7 @@ fn is_plainly_chance(people: [Person], grid: Grid) -> Bool {
 }
 
 fn expect_the_right_cause(people: [Person]) {
-  grid = study_of(people).grid
+  grid = uneven_step_study(people).grid
   is_backwards = compare(grid, :selection).verdict() == :reversed
   is_chance = is_backwards and is_plainly_chance(people, grid)
   (title, text) = told(people, :selection)
@@ -207,7 +209,7 @@ test "it can be chance when the exact shares give a flat trend" {
     person(2, 2, reach: :full),
     person(11, 11),
   ]
-  expect plain_sign(weighted(people, study_of(people).grid)) == 0
+  expect plain_sign(weighted(people, uneven_step_study(people).grid)) == 0
   expect told(people, :selection).0 == "By chance, the survey gets the trend backwards"
 }
 
@@ -232,7 +234,9 @@ test "it's chance only if the exact shares' slope is as close to everyone's as t
     lone_people([(2, 4, :full), (3, 2, :full), (4, 6, :quarter)]),                // 1, 0, -2
     lone_people([(1, 1, :quarter), (2, 6, :full), (3, 3, :full)]),                // 1, -1/3, -3
   ]
-  expect surveys.all(people => compare(study_of(people).grid, :selection).verdict() == :reversed)
+  expect surveys.all(
+    people => compare(uneven_step_study(people).grid, :selection).verdict() == :reversed
+  )
   (chance, bias) =
     ("By chance, the survey gets the trend backwards", "The survey gets the trend backwards")
   expect surveys.map(people => told(people, :selection).0) == [chance, bias, chance, bias]

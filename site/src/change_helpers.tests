@@ -2,7 +2,7 @@
 import random
 import test_tabs { BrowserTab, css }
 import ./examples { Example }
-import ./helpers { in_one_cell, misleading_survey, my_words, study_of }
+import ./helpers { in_one_cell, misleading_survey, my_words, uneven_step_study }
 import ./page_helpers { board, drag, open_earlier, open_example, open_file, rename, write_words }
 import ./study { Study }
 
@@ -25,7 +25,7 @@ pub type Change =
 // Which example, file or earlier study a change opens.
 pub data Picks {
   example: Example = :sleep,
-  file: Study = study_of(misleading_survey()),
+  file: Study = uneven_step_study(misleading_survey()),
   place: Int = 1,
 }
 

@@ -1,5 +1,5 @@
 import test_tabs { BrowserTab, css, open_tab }
-import ./helpers { person, the_pair, unit_study, wealthy_pair }
+import ./helpers { person, the_pair, unit_step_study, wealthy_pair }
 import ./study { Measure, Start, Step }
 import ./page_helpers {
   open_example, open_file, paint, point_at_cell, text_of, trend_rows, wipe_board,
@@ -123,7 +123,7 @@ test "all five columns show with any names and scales" {
 test "leaving out a cell may end a reversal by leaving no trend at all" {
   people = [person(0, 4), person(1, 5)] + List.filled(3, person(0, 11, group: :second))
   tab = open_tab("/")
-  open_file(tab, unit_study(people))
+  open_file(tab, unit_step_study(people))
   expect text_of(tab, "#headline") == "1 of the 2 groups runs against the overall trend"
   expect tab.texts(css(".culprits td")) == ["1", "1 to 2", "5 to 6", "1", "No trend"]
   tab.click("Leave out this cell")

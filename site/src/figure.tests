@@ -3,7 +3,7 @@ import ./examples { Example }
 import ./grid { Grid, Spot, Who, all_spots }
 import ./helpers {
   Person, four_in_a_row, middles_of, misleading_survey, missed_corners, my_words, outline_of,
-  person, study_of, the_pair, two_rising_groups, without_spaces,
+  person, the_pair, two_rising_groups, uneven_step_study, without_spaces,
 }
 import ./study { Decimals, Labels, Measure, Name }
 import ./words { Words }
@@ -22,7 +22,7 @@ fn line_names(figure: Figure) -> List<Text> {
 fn words_in(figure: Figure) -> Text { figure.picture.labels.map(label => label.text).join(" ") }
 
 test "the grouping figure has everyone on the left, and each group on the right" {
-  figure = figure_of(study_of(two_rising_groups()), :grouping)
+  figure = figure_of(uneven_step_study(two_rising_groups()), :grouping)
   expect ["everyone", "group first", "group second"].map(name => marks_in(figure, name))
     == [4, 2, 2]
   expect line_names(figure) == ["Everyone", "Everyone", "Art", "Biology"]
@@ -32,7 +32,7 @@ test "the grouping figure has everyone on the left, and each group on the right"
 }
 
 test "the selection figure has everyone on the left, and the survey on the right" {
-  figure = figure_of(study_of(misleading_survey() + [person(1, 1)]), :selection)
+  figure = figure_of(uneven_step_study(misleading_survey() + [person(1, 1)]), :selection)
   expect ["everyone", "surveyed", "missed", "reach full"].map(name => marks_in(figure, name))
     == [5, 2, 3, 2]
   expect line_names(figure) == ["Everyone", "Everyone", "Surveyed"]
@@ -41,7 +41,8 @@ test "the selection figure has everyone on the left, and the survey on the right
 }
 
 test "people in one column get no line" (lens: Lens) {
-  figure = figure_of(study_of([person(3, 1, reach: :full), person(3, 9, reach: :full)]), lens)
+  figure =
+    figure_of(uneven_step_study([person(3, 1, reach: :full), person(3, 9, reach: :full)]), lens)
   expect line_names(figure) == []
 }
 
@@ -49,7 +50,7 @@ test "every figure has its whole caption and says that it's made up" (
   people: List<Person>,
   lens: Lens,
 ) {
-  figure = figure_of(study_of(people), lens)
+  figure = figure_of(uneven_step_study(people), lens)
   story = figure.story
   parts = [story.headline, story.caption, story.explanation, disclaimer].filter(part => part != "")
   expect words_in(figure).ends_with(parts.join(" "))
@@ -75,8 +76,11 @@ test "a figure can be made with any names, scales and words that the form allows
     groups: names[2..].list(),
   }
 
-  figure =
-    figure_of(Study { ..study_of(people), labels: labels.trimmed(), words }, lens, layout: layout)
+  figure = figure_of(
+    Study { ..uneven_step_study(people), labels: labels.trimmed(), words },
+    lens,
+    layout: layout,
+  )
   expect figure.picture.shapes.all(shape => not shape.outline.contains("NaN"))
   for label in figure.picture.labels {
     expect 0.0 < label.x < figure.width and 0.0 < label.y < figure.height and label.size > 0.0
@@ -89,7 +93,7 @@ test "the decimals in slopes change nothing that's drawn, and no word of a figur
   lens: Lens,
   layout: Layout,
 ) {
-  var study = study_of(
+  var study = uneven_step_study(
     others + if lens == :grouping { two_rising_groups() } else { missed_corners(12, 9, 9) }
   )
   automatic = figure_of(study, lens, layout: layout)
@@ -109,7 +113,7 @@ fn without_slopes(figure: Figure) -> List<Str> {
 }
 
 test "a person is in the same cell of both charts" {
-  study = study_of([person(2, 9, reach: :full)])
+  study = uneven_step_study([person(2, 9, reach: :full)])
   for (lens, name) in [(Lens.grouping, "group first"), (:selection, "surveyed")] {
     figure = figure_of(study, lens)
     for (frame, shape) in [(left_chart, "everyone"), (right_chart, name)] {
@@ -145,7 +149,7 @@ fn looks_like(shape: Shape, sample: Shape) -> Bool {
 }
 
 test "the key names the marks of the surveyed, which are solid, and of the missed" {
-  figure = figure_of(study_of(misleading_survey()), :selection)
+  figure = figure_of(uneven_step_study(misleading_survey()), :selection)
   expect key_of(figure)
     == [("Surveyed", ["surveyed"]), ("Missed", ["missed"]), ("All of them", ["reach full"])]
   marks = figure.picture.shapes.filter(shape => shape.name is "surveyed" | "missed")
@@ -154,7 +158,7 @@ test "the key names the marks of the surveyed, which are solid, and of the misse
 
 test "the key names each group that has people by its own marks" {
   people = two_rising_groups() + [person(9, 9, group: :fourth)]
-  expect key_of(figure_of(study_of(people), :grouping)) == [
+  expect key_of(figure_of(uneven_step_study(people), :grouping)) == [
     ("Art", ["group first"]),
     ("Biology", ["group second"]),
     ("Drama", ["group fourth"]),
@@ -163,7 +167,7 @@ test "the key names each group that has people by its own marks" {
 }
 
 test "each cell of each chart has a mark for each of its people" (people: List<Person>) {
-  study = study_of(people)
+  study = uneven_step_study(people)
   (by_survey, by_group) = (figure_of(study, :selection), figure_of(study, :grouping))
   expect_marks(by_survey, "everyone", left_chart, study.grid, :everyone)
   expect_marks(by_survey, "surveyed", right_chart, study.grid, :surveyed)
@@ -230,8 +234,8 @@ test "whatever I write, both layouts have the same people, lines and sentences" 
   lens: Lens,
   layout: Layout,
 ) {
-  plain = figure_of(study_of(people), lens)
-  figure = figure_of(Study { ..study_of(people), words }, lens, layout: layout)
+  plain = figure_of(uneven_step_study(people), lens)
+  figure = figure_of(Study { ..uneven_step_study(people), words }, lens, layout: layout)
   expect people_in(figure, layout) == people_in(plain, :side_by_side)
   expect line_names(figure) == line_names(plain)
 
@@ -265,14 +269,14 @@ test "the two groups' averages are marked, with an entry in the key, just when t
   expect key_names(figure) == ["Art", "Biology", "Group average"]
 
   falling = [person(11, 0, group: :third), person(10, 1, group: :third)]
-  unexplained = figure_of(study_of(two_rising_groups() + falling), :grouping)
+  unexplained = figure_of(uneven_step_study(two_rising_groups() + falling), :grouping)
   expect marks_in(unexplained, "average") == 0 and unexplained.story.explanation == ""
   expect key_names(unexplained) == ["Art", "Biology", "Civics"]
 }
 
 test "a tag doesn't cover a group's average, even at the edge of the grid" {
   at_edge = [person(10, 1, group: :second)] + List.filled(9, person(11, 2, group: :second))
-  figure = figure_of(study_of([person(1, 8), person(2, 9)] + at_edge), :grouping)
+  figure = figure_of(uneven_step_study([person(1, 8), person(2, 9)] + at_edge), :grouping)
   (_, y) = middles_of(outline_of(figure, "average"))[1]
   tag = figure.picture.labels.first_where(
     label => label.text == "Biology" and label.color == :paper
@@ -281,7 +285,7 @@ test "a tag doesn't cover a group's average, even at the edge of the grid" {
 }
 
 fn outlined(people: [Person]) -> Text {
-  outline_of(figure_of(study_of(people), :selection), "blamed")
+  outline_of(figure_of(uneven_step_study(people), :selection), "blamed")
 }
 
 test "the blamed cells are outlined, unless the reversal is by chance" {
@@ -297,9 +301,9 @@ test "every blamed cell is outlined and counted, though the page lists only five
   people = diagonal + [person(3, 8, reach: :full), person(8, 3, reach: :full)].flat_map(
     each => List.filled(11, each)
   )
-  spots = blame(study_of(people).grid, :selection).culprits.map(culprit => culprit.spot)
+  spots = blame(uneven_step_study(people).grid, :selection).culprits.map(culprit => culprit.spot)
   expect spots.size > 5 and outlined(people) == right_chart.outline_of(spots)
-  expect figure_of(study_of(people), :selection).story.explanation
+  expect figure_of(uneven_step_study(people), :selection).story.explanation
     .contains("the {spots.size} pupils missed in the {spots.size} outlined cells")
 }
 
@@ -316,7 +320,7 @@ test "everyone's line is tagged on both charts, and is the only faint one on the
 }
 
 test "the second chart has everyone's line even if it has no other" {
-  figure = figure_of(study_of(two_rising_groups()), :selection)
+  figure = figure_of(uneven_step_study(two_rising_groups()), :selection)
   expect line_names(figure) == ["Everyone", "Everyone"]
 }
 
@@ -326,13 +330,13 @@ test "the key has a shade for each share that's painted, apart from none" {
   expect shades_in(Example.grades.study())
     == [("All of them", ["reach full"]), ("Half", ["reach half"])]
 
-  var study = study_of(two_rising_groups())
+  var study = uneven_step_study(two_rising_groups())
   expect shades_in(study) == [] and not words_in(figure_of(study, :selection)).contains("Where")
   study.grid.set_reach(Spot { column: 0, row: 0 }, :quarter)
   expect shades_in(study) == [("One in four", ["reach quarter"])]
 }
 
 test "my words get no direction marks, even if they have one that isn't closed" {
-  study = Study { ..study_of([]), words: Words { credit: "\u{2067}" } }
+  study = Study { ..uneven_step_study([]), words: Words { credit: "\u{2067}" } }
   expect figure_of(study, :selection).picture.labels.last()?.text == "\u{2067}"
 }

@@ -1,5 +1,5 @@
 import test_tabs { becomes_true, css, open_tab }
-import ./helpers { four_in_a_row, my_words, the_pair, unit_study, wealthy_pair }
+import ./helpers { four_in_a_row, my_words, the_pair, unit_step_study, wealthy_pair }
 import ./page_helpers {
   dab, download_png, download_svg_labels, open_example, open_file, paint, preview, text_of,
   trend_rows, write_words,
@@ -90,7 +90,7 @@ test "a claim that has its own quotation marks gets no more, and is kept as it w
 
 test "a reversal by chance is called that on the page, in the figure and in the exports" {
   tab = open_tab("/")
-  open_file(tab, unit_study(four_in_a_row(:half, :half)))
+  open_file(tab, unit_step_study(four_in_a_row(:half, :half)))
   expect text_of(tab, "[data-lens=selection]") == "Selection Reversed"
   expect trend_rows(tab)[0] == "Everyone 4 +1.0"
     and trend_rows(tab)[2] == "Surveyed 2 reversed −2.0"

@@ -1,5 +1,5 @@
 import test_tabs { css, open_tab }
-import ./helpers { person, unit_study }
+import ./helpers { person, unit_step_study }
 import ./page_helpers {
   open_example, open_file, open_lens, outline, paint, text_of, trend_rows, wipe_board,
 }
@@ -64,7 +64,7 @@ test "a study that's reversed both ways opens on Grouping, which Undo leaves ope
   expect open_lens(tab) == "Selection"
   surveyed = [person(1, 8, reach: :full), person(2, 9, reach: :full)]
   missed = [person(5, 4, group: :second), person(6, 5, group: :second)]
-  open_file(tab, unit_study(surveyed[..] + missed))
+  open_file(tab, unit_step_study(surveyed[..] + missed))
   expect text_of(tab, ".verdict") == "Reversed | Reversed" and open_lens(tab) == "Grouping"
 
   tab.click("Undo")

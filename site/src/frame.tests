@@ -1,4 +1,4 @@
-import ./helpers { study_of }
+import ./helpers { uneven_step_study }
 import ./study { Amount, Start, Step }
 
 const small = Frame { left: 100.0, top: 20.0, cell: 10.0 }
@@ -16,7 +16,7 @@ test "a cell is found where it's drawn" (spot: Spot) {
 }
 
 test "each number on an axis is at the edge that it measures, and each axis has its own name" {
-  labels = small.axes(study_of([]).labels).labels
+  labels = small.axes(uneven_step_study([]).labels).labels
   below = labels.filter(label => label.y == 159.0).map(label => (label.x, label.text))
   expect below.size == 7
   expect [below[0], below[1], below[6]] == [(100.0, "0"), (120.0, "4"), (220.0, "24")]
@@ -33,7 +33,7 @@ test "each number on an axis is at the edge that it measures, and each axis has 
 
 // The numbers below the grid, and those beside it.
 fn axes_for(across: Measure, up: Measure) -> (List<Label>, List<Label>) {
-  labels = small.axes(Labels { ..study_of([]).labels, across, up }).labels
+  labels = small.axes(Labels { ..uneven_step_study([]).labels, across, up }).labels
   (labels.filter(label => label.y == 159.0), labels.filter(label => label.x == 93.0))
 }
 

@@ -41,8 +41,9 @@ pub fn four_in_a_row(left: Reach, right: Reach) -> List<Person> {
   ]
 }
 
-// A row per column is 2.5 points per hour.
-pub fn study_of(people: [Person]) -> Study {
+// A step is 2 hours across and 5 points up, so a slope that ignored the scales would be wrong. A
+// row per column is 2.5 points per hour.
+pub fn uneven_step_study(people: [Person]) -> Study {
   labels = Labels {
     people: "pupils",
     across: Measure { name: "study hours", start: 0, step: 2 },
@@ -54,9 +55,9 @@ pub fn study_of(people: [Person]) -> Study {
   Study { labels, grid: grid_of(people) }
 }
 
-// A row per column is 1 point per hour.
-pub fn unit_study(people: [Person]) -> Study {
-  var study = study_of(people)
+// Both measures go from 0 in steps of 1, so a row per column is 1 point per hour.
+pub fn unit_step_study(people: [Person]) -> Study {
+  var study = uneven_step_study(people)
   study.labels.across.step = 1
   (study.labels.up.start, study.labels.up.step) = (0, 1)
   study
@@ -64,12 +65,13 @@ pub fn unit_study(people: [Person]) -> Study {
 
 // Studies that a list can tell apart by their counts.
 pub fn in_one_cell(people: Int) -> Study {
-  study_of(List.filled(people, person(3, 3, reach: :half)))
+  uneven_step_study(List.filled(people, person(3, 3, reach: :half)))
 }
 
 // Two rising groups of 18 pupils, half of whom are surveyed.
 pub fn the_pair() -> Study {
-  unit_study(two_rising_groups().flat_map(each => List.filled(9, Person { ..each, reach: :half })))
+  unit_step_study(two_rising_groups()
+    .flat_map(each => List.filled(9, Person { ..each, reach: :half })))
 }
 
 // The pair, as the page wrote it before studies had words.
@@ -99,9 +101,9 @@ pub fn wealthy_pair() -> Study {
   study
 }
 
-// The people are "people", in groups A to D, and hours and grades go from 0 in steps of 1.
-pub fn plain_study(people: [Person]) -> Study {
-  var study = unit_study(people)
+// This has unit steps too. The people are "people", in groups A to D, with "hours" and "grades".
+pub fn short_name_study(people: [Person]) -> Study {
+  var study = unit_step_study(people)
   (study.labels.people, study.labels.across.name) = ("people", "hours")
   study.labels.groups = ["A", "B", "C", "D"]
   study

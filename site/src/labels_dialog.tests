@@ -1,6 +1,6 @@
 import json
 import test_tabs { BrowserTab, css, open_tab }
-import ./helpers { study_of, the_pair, two_rising_groups }
+import ./helpers { the_pair, two_rising_groups, uneven_step_study }
 import ./page_helpers { open_file, rename, text_of, trend_rows }
 
 with test_tabs
@@ -82,7 +82,7 @@ test "a form that's left half filled changes nothing, and opens afresh" {
 test "what was typed outlasts another tab's change that this one slept through" {
   tab = open_form()
   tab.type("The people are", "nurses")
-  theirs = study_of(two_rising_groups())
+  theirs = uneven_step_study(two_rising_groups())
   tab.store(:local, "study", json.encode(theirs), is_heard: false)
   tab.click("Save")
   expect (tab.value("The people are"), tab.value("Group 1")) == ("nurses", "Art")

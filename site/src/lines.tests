@@ -1,13 +1,13 @@
 import ./comparison { summarize }
 import ./grid { Group, Index, Spot }
-import ./helpers { Person, ends_of, grid_of, person, study_of, two_rising_groups }
+import ./helpers { Person, ends_of, grid_of, person, two_rising_groups, uneven_step_study }
 import ./study { longest_name }
 
 // A cell's middle is at x = 10 * column + 5 and y = 215 - 10 * row.
 const small = Frame { left: 0.0, top: 100.0, cell: 10.0 }
 
 fn lines_for(people: [Person], who: Who) -> List<Text> {
-  picture = trend_lines(study_of(people), [summarize(grid_of(people), who)], small)
+  picture = trend_lines(uneven_step_study(people), [summarize(grid_of(people), who)], small)
   picture.shapes.filter(shape => shape.name.starts_with("trend")).map(shape => shape.outline)
 }
 
@@ -20,7 +20,7 @@ expect lines_for([person(4, 0), person(5, 11)], :everyone) == ["M44.5 220.0L55.5
 
 test "a line is drawn just when the people are in more than one column" (people: List<Person>) {
   columns = Set.of(people.map(each => each.column))
-  picture = trend_lines(study_of(people), [summarize(grid_of(people), :everyone)], small)
+  picture = trend_lines(uneven_step_study(people), [summarize(grid_of(people), :everyone)], small)
   expect (picture == Picture {}) == (columns.size < 2)
 }
 
@@ -50,7 +50,7 @@ test "a line lies on its people's least-squares trend, and inside the grid" (cro
 }
 
 test "a line and its tag have their people's name and color, and only the survey's is dashed" {
-  study = study_of(two_rising_groups().map(each => Person { ..each, reach: :full }))
+  study = uneven_step_study(two_rising_groups().map(each => Person { ..each, reach: :full }))
   everybody = [Who.everyone, :group(:first), :group(:second), :group(:third), :surveyed]
   picture = trend_lines(study, everybody.map(who => summarize(study.grid, who)), small)
   lines = picture.shapes.filter(shape => shape.name.starts_with("trend"))
@@ -62,7 +62,7 @@ test "a line and its tag have their people's name and color, and only the survey
 }
 
 test "a tag is at the right end of its line" {
-  study = study_of([person(1, 8), person(2, 9)])
+  study = uneven_step_study([person(1, 8), person(2, 9)])
   picture = trend_lines(study, [summarize(study.grid, :group(:first))], small)
   expect picture.shapes.map(shape => shape.outline)[1] == "M11.0 139.0L29.0 121.0"
   expect 29.0 < picture.labels[0].x < 49.0 and 121.0 < picture.labels[0].y < 127.0
@@ -75,7 +75,7 @@ test "the tags of lines that end together don't cover each other" {
   ])
   everybody = [Who.everyone, :surveyed] + Group.all.map(group => Who.group(group))
   summaries = everybody.map(who => summarize(grid_of(people), who))
-  picture = trend_lines(study_of(people), summaries, Frame { ..small, cell: 40.0 })
+  picture = trend_lines(uneven_step_study(people), summaries, Frame { ..small, cell: 40.0 })
   heights = picture.labels.map(label => label.y).sorted()
   expect heights.size == 6
   for i in 1..6 { expect heights[i] - heights[i - 1] >= tag_height }
@@ -119,7 +119,7 @@ fn expect_lines_to_show(study: Study) {
 
 test "a short, flat line at the right edge isn't hidden by its own tag" {
   people = [person(10, 3, group: :second), person(11, 3, group: :second), person(1, 9)]
-  expect_lines_to_show(study_of(people))
+  expect_lines_to_show(uneven_step_study(people))
 }
 
 type NameLength = Int where 1 <= it <= longest_name
@@ -127,8 +127,8 @@ type NameLength = Int where 1 <= it <= longest_name
 // A group that has the shortest of lines, from one column to the one before it.
 data SmallGroup { column: Index, row: Index, other_row: Index, name_length: NameLength = 1 }
 
-fn study_with(groups: [SmallGroup]) -> Study {
-  var study = study_of([])
+fn small_groups_study(groups: [SmallGroup]) -> Study {
+  var study = uneven_step_study([])
   for i, small_group in groups {
     SmallGroup { column, row, other_row, name_length } = small_group
     study.grid.add_person(Spot { column, row }, Group.all[i])
@@ -140,7 +140,7 @@ fn study_with(groups: [SmallGroup]) -> Study {
 }
 
 test "nor is a line hidden by the very edge of another's tag" {
-  expect_lines_to_show(study_with([
+  expect_lines_to_show(small_groups_study([
     SmallGroup { column: 11, row: 2, other_row: 2 },
     SmallGroup { column: 2, row: 1, other_row: 1 },
     SmallGroup { column: 2, row: 1, other_row: 1 },
@@ -151,5 +151,5 @@ test "nor is a line hidden by the very edge of another's tag" {
 test "most of every line shows, wherever the groups are and however long their names" (
   groups: [SmallGroup; 4],
 ) {
-  expect_lines_to_show(study_with(groups))
+  expect_lines_to_show(small_groups_study(groups))
 }

@@ -3,7 +3,9 @@ import json
 import test_tabs { css, open_tab }
 import ./comparison { Lens }
 import ./figure { figure_of }
-import ./helpers { ends_of, middles_of, my_words, outline_of, outlines_of, person, study_of }
+import ./helpers {
+  ends_of, middles_of, my_words, outline_of, outlines_of, person, uneven_step_study,
+}
 import ./layout { Layout }
 import ./page_helpers { download_png }
 import ./png_helpers { Bitmap, Pixel, read_png }
@@ -14,7 +16,7 @@ import ./words { Words }
 with test_tabs
 
 // Everyone rises, while each group and the survey fall. Nobody is under a line or a tag.
-const reversed_study = study_of([
+const reversed_study = uneven_step_study([
   person(0, 2),
   person(0, 6),
   person(3, 0),

@@ -6,7 +6,7 @@ import test_tabs { BrowserTab, css, open_blank_tab, open_tab, wait }
 import ./change_helpers { Change }
 import ./examples { Example }
 import ./helpers {
-  in_one_cell, misleading_survey, old_text, person, study_of, the_pair, two_rising_groups,
+  in_one_cell, misleading_survey, old_text, person, the_pair, two_rising_groups, uneven_step_study,
 }
 import ./page_helpers {
   dab, earlier_counts, earlier_studies, marks_of, not_kept, not_saved, open_earlier, open_example,
@@ -36,10 +36,10 @@ fn two_tabs() -> (BrowserTab, BrowserTab) {
 // This leaves a step to undo, one to redo, a reversal to remedy and two earlier studies.
 fn ready_for_any_change() -> BrowserTab {
   tab = open_blank_tab()
-  tab.store(:local, "study", json.encode(study_of([])))
+  tab.store(:local, "study", json.encode(uneven_step_study([])))
   tab.visit("/")
   open_file(tab, the_pair())
-  open_file(tab, study_of(two_rising_groups() + [person(0, 7)]))
+  open_file(tab, uneven_step_study(two_rising_groups() + [person(0, 7)]))
   tab.click("Clear grid")
   tab.click("Undo")
   tab
@@ -71,7 +71,7 @@ test "neither Undo nor a stroke under way overwrites another tab's work" {
 
 test "a tab that slept through another's work doesn't paint over it" {
   tab = open_tab("/")
-  theirs = json.encode(study_of(two_rising_groups()))
+  theirs = json.encode(uneven_step_study(two_rising_groups()))
   tab.store(:local, "study", theirs, is_heard: false)
   dab(tab, 0, 0)
   expect trend_rows(tab)[0] == "Everyone 4 −2.2"
@@ -87,7 +87,7 @@ test "whatever this tab does, another tab's work is still saved, or is one Undo 
   set_time_limit(2m)
   (change, is_heard) = (each(Change.all), each(true, false))
   tab = ready_for_any_change()
-  theirs = json.encode(study_of(two_rising_groups()))
+  theirs = json.encode(uneven_step_study(two_rising_groups()))
   tab.store(:local, "study", theirs, is_heard: is_heard)
   change.make(tab)
   if tab.stored(:local, "study") != theirs { tab.press("ctrl+z") }
@@ -187,7 +187,7 @@ test "a study isn't taken to be kept in a list that's been damaged meanwhile" {
 test "the notice that nothing was saved doesn't cover the one that a study wasn't kept" {
   tab = ready_for_any_change()
   tab.set_storage_full(true)
-  open_file(tab, study_of(misleading_survey()))
+  open_file(tab, uneven_step_study(misleading_survey()))
   tab.click("Clear grid")
   for width in [1280, 900, 600, 360, 320] {
     tab.resize(width, 800)

@@ -3,7 +3,7 @@ import json
 import test_tabs { BrowserTab, css, open_blank_tab, open_tab }
 import ./examples { Example }
 import ./grid { Cell, Index, cell_count }
-import ./helpers { old_text, person, unit_study }
+import ./helpers { old_text, person, unit_step_study }
 import ./page_helpers {
   choose_decimals, download_png, download_svg_labels, earlier_studies, not_a_study, open_earlier,
   open_example, open_file, open_text, preview, saved_study, text_of, trend_rows,
@@ -66,7 +66,7 @@ test "the preview, the SVG and the copied caption have the page's slopes" {
 
 // Two people, who are both surveyed, in these rows of the first two columns.
 fn open_two(rows: (Index, Index), across: Step, up: Step, choice: Str) -> BrowserTab {
-  var study = unit_study([person(0, rows.0, reach: :full), person(1, rows.1, reach: :full)])
+  var study = unit_step_study([person(0, rows.0, reach: :full), person(1, rows.1, reach: :full)])
   (study.labels.across.step, study.labels.up.step) = (across, up)
   tab = open_tab("/")
   open_file(tab, study)
@@ -239,7 +239,7 @@ test "the PNG changes just when its slopes read differently" {
 
 test "the largest sums and steps still give an exact slope" {
   set_time_limit(2m)
-  var study = unit_study([])
+  var study = unit_step_study([])
   (study.labels.across.step, study.labels.up.step) = (0.01, 1_000_000)
   study.grid.cells = List.filled(cell_count, Cell { people: [25; 4], reach: :full })
   study.grid.cells[0].people = [0; 4]

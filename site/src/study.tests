@@ -1,7 +1,7 @@
-import ./helpers { study_of }
+import ./helpers { uneven_step_study }
 
 fn clash_among(groups: [Name; 4]) -> (Group, Who)? {
-  Labels { ..study_of([]).labels, groups: groups.list() }.name_clash()
+  Labels { ..uneven_step_study([]).labels, groups: groups.list() }.name_clash()
 }
 
 expect clash_among(["North", "North East", "Northeast", "Not surveyed"]) is none

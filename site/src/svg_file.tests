@@ -1,10 +1,10 @@
 import ./figure { figure_of }
-import ./helpers { study_of, two_rising_groups }
+import ./helpers { two_rising_groups, uneven_step_study }
 import ./shapes { Picture }
 import ./story { Story }
 
 test "the file has the figure's lines and words, with a name's markup made harmless" {
-  var study = study_of(two_rising_groups())
+  var study = uneven_step_study(two_rising_groups())
   study.labels.groups[0] = "R&D <script>"
   text = svg_text(figure_of(study, :grouping))
   expect text.starts_with(`<svg xmlns="http://www.w3.org/2000/svg" viewBox="0 0 1080 `)

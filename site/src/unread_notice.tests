@@ -1,6 +1,6 @@
 import json
 import test_tabs { BrowserTab, css, open_blank_tab, open_tab }
-import ./helpers { person, study_of, the_pair }
+import ./helpers { person, the_pair, uneven_step_study }
 import ./page_helpers { dab, marks_of, open_file, trend_rows }
 
 with test_tabs
@@ -54,7 +54,7 @@ test "any saved text that can't be read is offered unchanged, until its notice i
   (saved, arrival) = (each(Saved.all), each(Arrival.all))
   tab = open_tab("/")
   open_file(tab, the_pair())
-  open_file(tab, study_of([person(11, 11)]))
+  open_file(tab, uneven_step_study([person(11, 11)]))
   for i, text in damaged_texts(tab.stored(:local, saved.key) else panic("nothing was saved")) {
     expect notices(tab) == []
     tab.store(:local, saved.key, text, is_heard: arrival == :heard)
@@ -62,7 +62,7 @@ test "any saved text that can't be read is offered unchanged, until its notice i
     if arrival != :unheard { expect notices(tab) == [saved.notice] }
 
     // This saves over both the study and the list.
-    open_file(tab, study_of([person(i, 0)]))
+    open_file(tab, uneven_step_study([person(i, 0)]))
     expect tab.stored(:local, saved.key) != text and notices(tab) == [saved.notice]
     tab.reload()
     expect notices(tab) == [saved.notice]

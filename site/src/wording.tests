@@ -1,4 +1,4 @@
-import ./helpers { study_of }
+import ./helpers { uneven_step_study }
 import ./study { Step }
 import ./trend { Point, Sums, fit }
 
@@ -33,7 +33,7 @@ expect list_text(["a", "b", "c"]) == "a, b and c"
 
 // The slope of a row per column, when a row is `up` high and a column is `across` wide.
 fn unit_slope(up: Step, across: Step) -> Text {
-  var labels = study_of([]).labels
+  var labels = uneven_step_study([]).labels
   labels.up.step = up
   labels.across.step = across
   diagonal = [Point { x: 0, y: 0, people: 1 }, Point { x: 1, y: 1, people: 1 }]
@@ -54,7 +54,7 @@ test "whatever the decimals, a slope is written with its true sign, and never ro
   choice: Decimals?,
 ) {
   trend = fit(points) else return
-  var labels = study_of([]).labels
+  var labels = uneven_step_study([]).labels
   (labels.up.step, labels.across.step, labels.slope_decimals) = (up, across, choice)
   text = slope_text(trend, labels)
   expect text.starts_with("+") == (trend.rise > 0)
@@ -64,7 +64,7 @@ test "whatever the decimals, a slope is written with its true sign, and never ro
 
 // The line climbs `rows` from one column to the next.
 fn rounded_slope(rows: Int, up: Step, across: Step, places: Decimals) -> Text {
-  var labels = study_of([]).labels
+  var labels = uneven_step_study([]).labels
   (labels.up.step, labels.across.step, labels.slope_decimals) = (up, across, places)
   ends = [
     Point { x: 0, y: max(0, -rows), people: 400 },
@@ -98,7 +98,7 @@ test "a slope that would round to nothing gets the fewest further decimals that 
 test "the smallest slope that a grid could have still shows" {
   // No rise is under 1, and no run is over that of 14,400 people split between the outer columns.
   trend = Sums { people: 1, xy: 1, xx: 7_200 * 7_200 * 121 }.trend() else panic("there's no trend")
-  var labels = study_of([]).labels
+  var labels = uneven_step_study([]).labels
   (labels.up.step, labels.across.step, labels.slope_decimals) = (0.01, 1_000_000, 0)
   expect slope_text(trend, labels) == "+0.000000000000000002"
 }
@@ -124,7 +124,7 @@ test "a slope with chosen decimals is what long division gives" (
   places: Decimals,
 ) {
   trend = fit(points) else return
-  var labels = study_of([]).labels
+  var labels = uneven_step_study([]).labels
   (labels.up.step, labels.across.step, labels.slope_decimals) = (up, across, places)
   size = by_hand(i128(trend.rise.abs()) * up.units, i128(trend.run) * across.units, places)
   expect slope_text(trend, labels).replace(",", "")
