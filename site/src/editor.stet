@@ -1,6 +1,5 @@
 // The study that's open, and the stroke that's being painted on it.
 import random
-import storage
 import extra/undo
 import widgets/toasts
 import ./brush { Brush, Tool, Width, route }
@@ -22,15 +21,13 @@ const first_study = Example.grades.study()
 // none while the pointer is off the grid.
 data Stroke { pointer: Int, brush: Brush, grid: Grid, spot: Spot? = none }
 
-live saved = storage.slot(study_key, first_study, on.outside_change: forget_history())
-live shared_study = shared_slot(@saved, study_key, first_study)
+live saved = shared_slot(study_key, first_study, on.outside_change: forget_history())
 
 // The study without the stroke that's under way.
 pub live finished = @saved.value
 
 // `keep` says for itself when a study doesn't fit.
-live kept = storage.slot(earlier_key, List<Study>(), shows_notice: false)
-live shared_list = shared_slot(@kept, earlier_key, List<Study>())
+live kept = shared_slot(earlier_key, List<Study>(), shows_notice: false)
 pub live earlier_studies = @kept.value
 
 pub live is_study_unreadable = @saved.is_unreadable
@@ -75,9 +72,9 @@ pub fn choose_width(width: Width) { @chosen_brush.width = width }
 // Every change to the study is saved here. A tab that was asleep, or whose last save failed, may
 // have missed another's work. So the change is refused if that isn't what this tab shows.
 fn save(next: Study) -> ignorable Bool {
-  @shared_list.catch_up()
+  @kept.catch_up()
   (seen, was_unsaved) = (copy @finished, @saved.has_failed)
-  was_current = @shared_study.change(it => {
+  was_current = @saved.change(it => {
     if it != seen { return false }
     it = copy next
     true
@@ -111,13 +108,13 @@ fn start_over(next: Study) -> ignorable Bool {
 
 fn keep(study: Study) {
   if not is_worth_keeping(study) { return }
-  before = @shared_list.change(it => replace(edit it, with_newest(it, study)))
+  before = @kept.change(it => replace(edit it, with_newest(it, study)))
 
   // A list that's been damaged since it was read stays so, if the study was on top of it already.
   if not @kept.has_failed and not @kept.is_unreadable { return }
 
   // A slot holds on to a change that it couldn't save. It would list a study that a reload loses.
-  @shared_list.change(it => it = copy before)
+  @kept.change(it => it = copy before)
   way_back = if @can_undo { " Undo brings it back." } else { "" }
   toasts.show(
     "The study that was open couldn’t be kept under Earlier studies.{way_back}",

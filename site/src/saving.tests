@@ -47,6 +47,19 @@ fn ready_for_any_change() -> BrowserTab {
 
 // While there's room, a change is saved, and overwrites no other tab's work.
 
+// A key that changed would lose what people have saved.
+test "the study, the earlier ones and the dismissed notices are kept under the keys they've always had" {
+  tab = open_blank_tab()
+  tab.store(:local, "study", old_text())
+  tab.store(:local, "earlier", json.encode([in_one_cell(7)].list()))
+  tab.store(:local, "study.unread", "?")
+  tab.store(:local, "earlier.unread", "!")
+  tab.store(:local, "dismissed", `{"texts":["?"]}`)
+  tab.visit("/")
+  expect people_in(tab) == 36 and earlier_counts(tab) == [7]
+  expect text_of(tab, ".unread p") == "The earlier studies couldn’t be read."
+}
+
 test "the study is still there after a reload, and so is an Undo" {
   tab = open_tab("/")
   open_example(tab, "Are good coders bad talkers?")

@@ -1,7 +1,6 @@
 // Says that something saved couldn't be read, and offers its text.
 import browser
 import json { Json }
-import storage
 import ./editor
 import ./shared_slot { shared_slot }
 
@@ -9,10 +8,7 @@ import ./shared_slot { shared_slot }
 data Dismissed { texts: List<Text> = [] }
 Dismissed is Json
 
-const dismissed_key = "dismissed"
-
-live dismissed = storage.slot(dismissed_key, Dismissed {})
-live shared_dismissed = shared_slot(@dismissed, dismissed_key, Dismissed {})
+live dismissed = shared_slot("dismissed", Dismissed {})
 
 // A slot leaves a text that it can't read under its key until the next save. That moves it to
 // "KEY.unread", or if that's taken to "KEY.unread.2", and so on.
@@ -48,7 +44,7 @@ view Notices(slot: Str, is_unreadable: Bool, children: view()) {
       <button on.click={Files.download(File([text], "who-got-counted-unread.txt"))}>
         "Download its text"
       </button>
-      <button class="ghost" on.click={@shared_dismissed.change(it => it.texts.push(copy text))}>
+      <button class="ghost" on.click={@dismissed.change(it => it.texts.push(copy text))}>
         "Dismiss"
       </button>
     </div>
