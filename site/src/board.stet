@@ -1,12 +1,14 @@
 // The big grid, on which the population and the survey are painted.
 import ./culprit_list { CulpritMarks }
 import ./drawing { Drawing, Shapes }
-import ./editor
 import ./frame { Frame, bottom_margin, left_margin }
 import ./grid { Spot, side }
 import ./lines { trend_lines }
 import ./marks
+import ./painting
 import ./readout { Readout }
+import ./stroke
+import ./viewing
 
 const phone = "(max-width: 34rem)"
 
@@ -29,7 +31,7 @@ var cursor: Spot? = none
 
 fn press(event: PointerEvent) {
   if event.button != 0 { return }
-  editor.begin_stroke(event.id)
+  painting.begin_stroke(event.id)
   follow(event)
 }
 
@@ -38,8 +40,8 @@ fn follow(event: PointerEvent) {
   (x, y) = (event.x * scale, event.y * scale)
   @cursor = @board.spot_at(x, y)
   match @cursor {
-    some(spot) => editor.paint_to(event.id, spot)
-    none => editor.paint_off_edge(event.id, @board.nearest_spot(x, y))
+    some(spot) => stroke.paint_to(event.id, spot)
+    none => stroke.paint_off_edge(event.id, @board.nearest_spot(x, y))
   }
 }
 
@@ -50,7 +52,7 @@ fn take_key(event: KeyEvent) {
     "ArrowRight" => move_cursor(1, 0)
     "ArrowUp" => move_cursor(0, 1)
     "ArrowDown" => move_cursor(0, -1)
-    "Enter" | " " => if @cursor is some(spot) { editor.dab(spot) } else { move_cursor(0, 0) }
+    "Enter" | " " => if @cursor is some(spot) { painting.dab(spot) } else { move_cursor(0, 0) }
     else => return
   }
 
@@ -70,9 +72,9 @@ fn move_cursor(across: Int, up: Int) {
 
 pub view Board() {
   // These are kept apart from the markup, so that moving the cursor doesn't work them out again.
-  live paint = marks.survey_paint(editor.shown.grid, @board)
-  live people = marks.counted_and_missed(editor.shown.grid, @board)
-  live trends = trend_lines(editor.shown, [editor.found.overall] + editor.found.parts, @board)
+  live paint = marks.survey_paint(viewing.shown.grid, @board)
+  live people = marks.counted_and_missed(viewing.shown.grid, @board)
+  live trends = trend_lines(viewing.shown, [viewing.found.overall] + viewing.found.parts, @board)
 
   <svg
     id="board"
@@ -83,19 +85,19 @@ pub view Board() {
     on.keydown={take_key(event)}
     on.pointerdown={press(event)}
     on.pointermove={follow(event)}
-    on.pointerup={editor.end_stroke(event.id)}
-    on.pointercancel={editor.drop_stroke()}
+    on.pointerup={painting.end_stroke(event.id)}
+    on.pointercancel={stroke.drop()}
     on.pointerleave={if not event.touch { @cursor = none }}
   >
     <Shapes shapes={@paint}/>
-    <Drawing picture={@board.axes(editor.shown.labels)}/>
+    <Drawing picture={@board.axes(viewing.shown.labels)}/>
     <Shapes shapes={@people}/>
     <Drawing picture={@trends}/>
-    if editor.blamed is some(blame) { <CulpritMarks blame={blame} frame={@board}/> }
+    if viewing.blamed is some(blame) { <CulpritMarks blame={blame} frame={@board}/> }
     if @cursor is some(spot) {
-      <path class="footprint" d={@board.outline_of(editor.chosen_brush.covers(spot))}/>
+      <path class="footprint" d={@board.outline_of(painting.chosen_brush.covers(spot))}/>
       <path class="cursor" d={@board.outline_of([spot])}/>
     }
   </svg>
-  <Readout study={editor.shown} spot={@cursor}/>
+  <Readout study={viewing.shown} spot={@cursor}/>
 }

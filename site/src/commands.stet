@@ -4,6 +4,9 @@ import ./brush { Tool, Width }
 import ./direction { isolated }
 import ./editor
 import ./grid { Group }
+import ./painting
+import ./saving
+import ./stroke
 
 pub type Action = choose_tool(Tool) | choose_width(Width) | undo | redo | drop_stroke
 
@@ -11,7 +14,7 @@ var listener = shortcuts.Listener()
 
 pub live all = Group.all.map(group => Command {
   id: Action.choose_tool(:spray(group)),
-  label: "Spray {isolated(editor.finished.labels.group(group))}",
+  label: "Spray {isolated(saving.finished.labels.group(group))}",
   keys: "{Int(group) + 1}",
 }) + fixed_commands
 
@@ -31,10 +34,10 @@ const fixed_commands: List<Command<Action>> = [
 pub fn take_key(event: KeyEvent) {
   chosen = @listener.press(event, @all) else return
   match chosen {
-    :choose_tool(tool) => editor.choose_tool(tool)
-    :choose_width(width) => editor.choose_width(width)
+    :choose_tool(tool) => painting.choose_tool(tool)
+    :choose_width(width) => painting.choose_width(width)
     :undo => editor.undo_step()
     :redo => editor.redo_step()
-    :drop_stroke => editor.drop_stroke()
+    :drop_stroke => stroke.drop()
   }
 }

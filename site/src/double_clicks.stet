@@ -2,7 +2,7 @@
 // lands on whatever was beneath, which nobody aimed at. Stet ignores that press if it's on a
 // button, and this does if it's on the grid.
 import browser
-import ./editor
+import ./stroke
 
 const popups = "[role=menu], dialog, .toast, .unread, #notices"
 
@@ -36,7 +36,7 @@ pub fn note_tap(event: PointerEvent) {
 fn note_press(target: Element?, is_repeat: Bool) {
   is_on_popup = target?.closest(popups) is not none
   if not is_repeat { @began_on_popup = is_on_popup }
-  if @began_on_popup and not is_on_popup { editor.drop_stroke() }
+  if @began_on_popup and not is_on_popup { stroke.drop() }
 }
 
 task follow_clicks {

@@ -2,13 +2,14 @@
 import icons { Icon }
 import widgets/menus
 import ./direction { isolated }
+import ./earlier_list
 import ./editor
 import ./wording { capitalized, people_text }
 
 pub view EarlierMenu() {
   <menus.Menu class="ghost">
     view label() { <Icon name={icons.history}/>"Earlier studies" }
-    for place, study in editor.earlier_studies key place {
+    for place, study in earlier_list.studies key place {
       (labels, headline) = (study.labels, study.words.trimmed().headline)
       <menus.MenuItem on.click={editor.open_study(study)}>
         <span class="menu-entry">
@@ -18,7 +19,7 @@ pub view EarlierMenu() {
         </span>
       </menus.MenuItem>
     }
-    if editor.earlier_studies.is_empty() {
+    if earlier_list.studies.is_empty() {
       <menus.MenuItem disabled>
         <span class="menu-entry">
           "None yet " <small>"A study of your own is kept here when it’s replaced."</small>

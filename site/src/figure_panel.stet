@@ -3,11 +3,12 @@ import browser
 import icons { Icon }
 import widgets/toasts
 import ./drawing { Drawing }
-import ./editor
 import ./figure { figure_of }
 import ./layout { Layout }
 import ./png_file { png_of }
+import ./saving
 import ./svg_file { svg_text }
+import ./viewing
 import ./words_dialog { WordsDialog }
 
 var layout: Layout = if Window.matches_media("(min-width: 600px)") {
@@ -16,9 +17,9 @@ var layout: Layout = if Window.matches_media("(min-width: 600px)") {
   :stacked
 }
 
-live current = figure_of(editor.finished, editor.lens, layout: @layout)
-live file_name = "who-got-counted-{editor.lens.name}{@layout.file_suffix}"
-live is_empty = editor.finished.grid.total(:everyone) == 0
+live current = figure_of(saving.finished, viewing.lens, layout: @layout)
+live file_name = "who-got-counted-{viewing.lens.name}{@layout.file_suffix}"
+live is_empty = saving.finished.grid.total(:everyone) == 0
 
 fn download_svg() {
   Files.download(File([svg_text(@current)], "{@file_name}.svg", type: "image/svg+xml"))

@@ -3,8 +3,8 @@ import widgets/tabs
 import ./caption { caption, headline }
 import ./comparison { Lens, compare }
 import ./culprit_list { CulpritList }
-import ./editor
 import ./trend_table { TrendTable }
+import ./viewing
 
 pub view Findings() {
   <section class="sheet findings" aria-label="Findings">
@@ -12,17 +12,17 @@ pub view Findings() {
       id="lens"
       aria-label="What to compare"
       items={Lens.all}
-      selected={editor.lens}
-      on.select={editor.choose_lens(value)}
+      selected={viewing.lens}
+      on.select={viewing.choose_lens(value)}
     >
       view label(lens) { <LensLabel lens={lens}/> }
     </tabs.Tabs>
     <tabs.Panel id="lens">
-      <h2 id="headline" aria-live="polite">{headline(editor.found, editor.shown.grid)}</h2>
-      <p id="caption">{caption(editor.found, editor.shown.grid, editor.shown.labels)}</p>
-      <TrendTable study={editor.shown}/>
-      if editor.blamed is some(blame) {
-        <CulpritList blame={blame} lens={editor.lens} labels={editor.shown.labels}/>
+      <h2 id="headline" aria-live="polite">{headline(viewing.found, viewing.shown.grid)}</h2>
+      <p id="caption">{caption(viewing.found, viewing.shown.grid, viewing.shown.labels)}</p>
+      <TrendTable study={viewing.shown}/>
+      if viewing.blamed is some(blame) {
+        <CulpritList blame={blame} lens={viewing.lens} labels={viewing.shown.labels}/>
       }
     </tabs.Panel>
   </section>
@@ -30,7 +30,7 @@ pub view Findings() {
 
 // Each tab has its own verdict, so that a reversal isn't missed for being on the other one.
 view LensLabel(lens: Lens) {
-  live verdict = compare(editor.shown.grid, lens).verdict()
+  live verdict = compare(viewing.shown.grid, lens).verdict()
 
   <span class="lens" data-lens={lens.name}>
     <strong>{lens.label}</strong>

@@ -5,12 +5,13 @@ import form_state
 import widgets/dialog
 import ./editor
 import ./grid { Group, Who, side }
+import ./saving
 import ./study { Labels, Measure, most_decimals }
 import ./swatches { GroupSwatch }
 import ./wording { amount_text }
 
 pub view LabelsDialog(on.close) {
-  var draft = Draft.of(editor.finished.labels)
+  var draft = Draft.of(saving.finished.labels)
 
   fn save(typed: calls.Edit<Labels>) {
     labels = form_state.typed(typed).trimmed()

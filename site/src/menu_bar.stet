@@ -6,6 +6,7 @@ import ./earlier_menu { EarlierMenu }
 import ./editor
 import ./examples { Example }
 import ./help_dialog { HelpDialog }
+import ./history
 import ./labels_dialog { LabelsDialog }
 import ./study_file
 
@@ -33,13 +34,13 @@ pub view MenuBar() {
       <IconButton
         label="Undo"
         icon={icons.undo_2}
-        disabled={not editor.can_undo}
+        disabled={not history.can_undo}
         on.click={editor.undo_step()}
       />
       <IconButton
         label="Redo"
         icon={icons.redo_2}
-        disabled={not editor.can_redo}
+        disabled={not history.can_redo}
         on.click={editor.redo_step()}
       />
       <IconButton label="Save to a file" icon={icons.save} on.click={study_file.save()}/>

@@ -3,6 +3,7 @@ import browser
 import json
 import widgets/toasts
 import ./editor
+import ./saving
 import ./study { Study }
 
 // A study's file is under 10 KB, so anything far larger needn't be read.
@@ -10,7 +11,7 @@ const largest_file = 1_000_000
 
 pub fn save() {
   Files.download(
-    File([json.encode(editor.finished)], "who-got-counted.json", type: "application/json")
+    File([json.encode(saving.finished)], "who-got-counted.json", type: "application/json")
   )
 }
 

@@ -4,7 +4,9 @@ import ./brush { Tool, Width }
 import ./direction { isolated }
 import ./editor
 import ./grid { Group, Reach }
+import ./painting
 import ./swatches { GroupSwatch, ReachSwatch }
+import ./viewing
 
 pub view Toolbox() {
   <aside class="toolbox" aria-label="Brushes">
@@ -12,7 +14,7 @@ pub view Toolbox() {
       <h2>"Spray people"</h2>
       <div class="tools">
         for group in Group.all {
-          <ToolButton tool={:spray(group)} label={isolated(editor.shown.labels.group(group))}>
+          <ToolButton tool={:spray(group)} label={isolated(viewing.shown.labels.group(group))}>
             <GroupSwatch group={group}/>
           </ToolButton>
         }
@@ -30,9 +32,9 @@ pub view Toolbox() {
         }
         <button
           class="tool"
-          disabled={editor.chosen_brush.tool is not :survey(_)}
+          disabled={painting.chosen_brush.tool is not :survey(_)}
           on.click={
-            if editor.chosen_brush.tool is :survey(reach) { editor.survey_everywhere(reach) }
+            if painting.chosen_brush.tool is :survey(reach) { editor.survey_everywhere(reach) }
           }
         >
           <Icon name={icons.paint_bucket}/>"Fill every cell"
@@ -44,8 +46,8 @@ pub view Toolbox() {
       <div class="segmented" role="group" aria-label="Brush size">
         for width in Width.all {
           <button
-            aria-pressed={editor.chosen_brush.width == width}
-            on.click={editor.choose_width(width)}
+            aria-pressed={painting.chosen_brush.width == width}
+            on.click={painting.choose_width(width)}
           >
             {width.label}
           </button>
@@ -58,8 +60,8 @@ pub view Toolbox() {
 view ToolButton(tool: Tool, label: Str, children: view()) {
   <button
     class="tool"
-    aria-pressed={editor.chosen_brush.tool == tool}
-    on.click={editor.choose_tool(tool)}
+    aria-pressed={painting.chosen_brush.tool == tool}
+    on.click={painting.choose_tool(tool)}
   >
     children()
     // A name that's too long loses its end, whichever side that's on.

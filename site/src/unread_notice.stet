@@ -1,7 +1,8 @@
 // Says that something saved couldn't be read, and offers its text.
 import browser
 import json { Json }
-import ./editor
+import ./earlier_list
+import ./saving
 import ./shared_slot { shared_slot }
 
 // The texts themselves are remembered, so that the next one to go wrong gets a notice of its own.
@@ -19,10 +20,10 @@ fn unread_texts(key: Str, is_unreadable: Bool) -> List<Text> {
 }
 
 pub view UnreadNotices() {
-  <Notices slot={editor.study_key} is_unreadable={editor.is_study_unreadable}>
+  <Notices slot={saving.storage_key} is_unreadable={saving.is_unreadable}>
     "The saved study couldn’t be read."
   </Notices>
-  <Notices slot={editor.earlier_key} is_unreadable={editor.is_earlier_unreadable}>
+  <Notices slot={earlier_list.storage_key} is_unreadable={earlier_list.is_unreadable}>
     "The earlier studies couldn’t be read."
   </Notices>
 }
@@ -32,7 +33,7 @@ view Notices(slot: Str, is_unreadable: Bool, children: view()) {
 
   // A tab that slept only comes across the text as it saves a change.
   task look {
-    restart on is_unreadable, editor.finished
+    restart on is_unreadable, saving.finished
 
     for text in unread_texts(slot, is_unreadable) { @texts.add(text) }
   }

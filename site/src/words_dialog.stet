@@ -4,10 +4,11 @@ import editing { Draft }
 import form_state
 import widgets/dialog
 import ./editor
+import ./saving
 import ./words { Words }
 
 pub view WordsDialog(on.close) {
-  var draft = Draft.of(editor.finished.words)
+  var draft = Draft.of(saving.finished.words)
 
   fn save(typed: calls.Edit<Words>) {
     if editor.replace_words(form_state.typed(typed).trimmed()) { on.close() }
