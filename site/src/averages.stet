@@ -1,6 +1,5 @@
 // Averages of a measure, as exact fractions and as a reader gets them.
 import ./decimals { digits_text, is_nearest, nearest }
-import ./direction { isolated }
 import ./study { Measure }
 
 // The value is `top / bottom`, in the measure's own units.
@@ -78,7 +77,7 @@ pub fn contrast_text(one: Average, other: Average, measure: Measure) -> Text {
   (order, pair) = (one.against(other), printed(one, other, measure))
   (first, second) = (decimal_text(pair.one, pair.places), decimal_text(pair.other, pair.places))
   numbers = if order == :same { first } else { "{first} against {second}" }
-  "{order.word} {isolated(measure.name)} ({numbers})"
+  "{order.word} {measure.name} ({numbers})"
 }
 
 // The sign is the rounded number's, so there's no "−0.0".

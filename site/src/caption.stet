@@ -4,7 +4,6 @@ import ./comparison {
   chance_is_any_reversal_without_bias, compare, each_verdict_has_its_case, is_biased,
   is_mostly_painted, is_reversed, missing_nobody_reverses_nothing,
 }
-import ./direction { isolated }
 import ./grid { Grid, Reach }
 import ./study { Labels }
 import ./trend { Direction, Trend }
@@ -69,18 +68,18 @@ fn why_no_trend(people: Int, labels: Labels) -> Text {
   match people {
     0 => "There is nobody on the grid yet."
     1 => "One person is too few to fit a trend."
-    else => "The {people_text(people, labels)} differ too little in {isolated(labels.across.name)} to fit a trend."
+    else =>
+      "The {people_text(people, labels)} differ too little in {labels.across.name} to fit a trend."
   }
 }
 
 fn tendency(trend: Trend, labels: Labels) -> Text {
-  spec ending =
-    "{isolated(labels.up.name)} ({slope_text(trend, labels)} {isolated(labels.slope_unit)})"
+  spec ending = "{labels.up.name} ({slope_text(trend, labels)} {labels.slope_unit})"
   claim if trend.rise > 0 { result.ends_with(" higher {ending}") }
   claim if trend.rise < 0 { result.ends_with(" lower {ending}") }
   claim if trend.rise == 0 { result.ends_with(" is flat") }
 
-  (across, up) = (isolated(labels.across.name), isolated(labels.up.name))
+  (across, up) = (labels.across.name, labels.up.name)
   way = match trend.direction() {
     :rising => "higher"
     :falling => "lower"
@@ -88,7 +87,7 @@ fn tendency(trend: Trend, labels: Labels) -> Text {
   }
 
   degree = if trend.is_faint() { "very slightly " } else { "" }
-  "those with higher {across} tend to have {degree}{way} {up} ({slope_text(trend, labels)} {isolated(labels.slope_unit)})"
+  "those with higher {across} tend to have {degree}{way} {up} ({slope_text(trend, labels)} {labels.slope_unit})"
 }
 
 fn about_survey(found: Comparison, is_by_chance: Bool, labels: Labels) -> List<Text> {
@@ -178,7 +177,7 @@ fn name_and_slope(group: Summary, labels: Labels) -> Text? {
   "{quoted_name(group, labels)} ({degree}{slope_text(trend, labels)})"
 }
 
-fn quoted_name(group: Summary, labels: Labels) -> Text { "“{isolated(labels.name_of(group.who))}”" }
+fn quoted_name(group: Summary, labels: Labels) -> Text { "“{labels.name_of(group.who)}”" }
 
 table verb_for(direction: Direction) -> Str {
   :rising  => "rises"

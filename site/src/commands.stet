@@ -1,7 +1,6 @@
 // The keyboard's shortcuts.
 import widgets/shortcuts { Command }
 import ./brush { Tool, Width }
-import ./direction { isolated }
 import ./editor
 import ./grid { Group }
 import ./painting
@@ -14,7 +13,7 @@ var listener = shortcuts.Listener()
 
 pub live all = Group.all.map(group => Command {
   id: Action.choose_tool(:spray(group)),
-  label: "Spray {isolated(saving.finished.labels.group(group))}",
+  label: "Spray {saving.finished.labels.group(group)}",
   keys: "{Int(group) + 1}",
 }) + fixed_commands
 

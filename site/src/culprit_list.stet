@@ -3,11 +3,10 @@ import fields
 import extra/data_table
 import ./comparison { Lens }
 import ./culprits { Blame, Culprit }
-import ./direction { isolated }
 import ./editor
 import ./frame { Frame }
 import ./study { Labels }
-import ./wording { band_text, capitalized, slope_text }
+import ./wording { band_text, slope_text }
 
 const most_listed = 5
 
@@ -57,8 +56,8 @@ pub view CulpritList(blame: Blame, lens: Lens, labels: Labels) {
   live count = blame.culprits.size
   live columns = [
     data_table.column("rank", "Cell", sortable: false),
-    data_table.column("across", isolated(capitalized(labels.across.name)), sortable: false),
-    data_table.column("up", isolated(capitalized(labels.up.name)), sortable: false),
+    data_table.column("across", labels.across.name.capitalized(), sortable: false),
+    data_table.column("up", labels.up.name.capitalized(), sortable: false),
     data_table.column(
       "people",
       if lens == :grouping { "People" } else { "Missed" },

@@ -1,5 +1,6 @@
 import test_tabs { BrowserTab, css, open_tab }
 import ./helpers { person, the_pair, unit_step_study, wealthy_pair }
+import ./names { Name }
 import ./study { Measure, Start, Step }
 import ./page_helpers {
   open_example, open_file, paint, point_at_cell, text_of, trend_rows, wipe_board,
@@ -100,7 +101,7 @@ test "two cells are called both" {
 
 test "all five columns show with any names and scales" {
   set_time_limit(2m)
-  name = each("x", "W".repeat(32), "所".repeat(32), "years of full-time service")
+  name = Name(each("x", "W".repeat(32), "所".repeat(32), "years of full-time service"))
   tab = open_tab("/")
 
   // These give the shortest and longest values, and the steepest and gentlest slopes.

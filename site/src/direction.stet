@@ -1,5 +1,5 @@
 // Keeps a Hebrew or Arabic name from turning the sentence around it, by Unicode's invisible marks.
-// Every name from Names and scales goes through `isolated` on its way to a reader.
+// names.stet applies `isolated` to every name on its way to a reader.
 import unicode
 
 const left_to_right_isolate = "\u{2066}"

@@ -1,10 +1,9 @@
 // The menu of studies that have been replaced.
 import icons { Icon }
 import widgets/menus
-import ./direction { isolated }
 import ./earlier_list
 import ./editor
-import ./wording { capitalized, people_text }
+import ./wording { people_text }
 
 pub view EarlierMenu() {
   <menus.Menu class="ghost">
@@ -14,7 +13,7 @@ pub view EarlierMenu() {
       <menus.MenuItem on.click={editor.open_study(study)}>
         <span class="menu-entry">
           if not headline.is_empty() { <strong>"{headline} "</strong> }
-          "{isolated(capitalized(labels.across.name))} and {isolated(labels.up.name)} "
+          "{labels.across.name.capitalized()} and {labels.up.name} "
           <small>{people_text(study.grid.total(:everyone), labels)}</small>
         </span>
       </menus.MenuItem>

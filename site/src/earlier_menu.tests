@@ -3,6 +3,7 @@ import test_tabs { css, open_tab }
 import ./change_helpers { Change }
 import ./examples { Example }
 import ./helpers { in_one_cell, longest_words, person, the_pair }
+import ./names { Name }
 import ./page_helpers {
   dab, earlier_counts, earlier_studies, marks_of, open_earlier, open_example, open_file,
   saved_or_first_study, saved_study, trend_rows, wipe_board,
@@ -118,7 +119,7 @@ test "the oldest of ten opens, though the study that it replaces pushes it off t
 
 test "the menu fits a phone, with the longest names and headline" {
   var study = Study { ..the_pair(), words: longest_words }
-  (study.labels.across.name, study.labels.up.name) = ("W".repeat(32), "M".repeat(32))
+  (study.labels.across.name, study.labels.up.name) = (Name("W".repeat(32)), Name("M".repeat(32)))
   tab = open_tab("/")
   for people in 1..=10 {
     open_file(tab, Study { ..study, grid: in_one_cell(people).grid })

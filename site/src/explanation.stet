@@ -2,7 +2,6 @@
 import ./averages { average_of, contrast_text }
 import ./comparison { summarize }
 import ./culprits { Blame }
-import ./direction { isolated }
 import ./grid { Who }
 import ./reasons { Reason, sums_of }
 import ./study { Measure, Study }
@@ -11,7 +10,8 @@ import ./wording { people_text, slope_text }
 pub fn explanation(study: Study, reason: Reason) -> Text {
   claim match reason {
     :groups(left, right) => {
-      opening = "Compared with “{isolated(study.labels.group(left))}”, “{isolated(study.labels.group(right))}” averages "
+      opening =
+        "Compared with “{study.labels.group(left)}”, “{study.labels.group(right)}” averages "
       compares_truly(result, opening, study, :group(right), :group(left))
     }
     :missed(_) => {
@@ -22,7 +22,7 @@ pub fn explanation(study: Study, reason: Reason) -> Text {
 
   match reason {
     :groups(left, right) => {
-      (first, second) = (isolated(study.labels.group(left)), isolated(study.labels.group(right)))
+      (first, second) = (study.labels.group(left), study.labels.group(right))
       "Compared with “{first}”, “{second}” averages {differences(study, :group(right), :group(left))}."
     }
     :missed(blame) => "Compared with those surveyed, those missed average {differences(study, :missed, :surveyed)}. {remedy(study, blame)}"
@@ -39,7 +39,7 @@ fn differences(study: Study, who: Who, baseline: Who) -> Text {
   proof joining_keeps_a_start(
     across,
     up,
-    "{true_word(one.y, one.people, other.y, other.people)} {isolated(study.labels.up.name)} (",
+    "{true_word(one.y, one.people, other.y, other.people)} {study.labels.up.name} (",
   )
   "{across} and {up}"
 }
@@ -47,7 +47,7 @@ fn differences(study: Study, who: Who, baseline: Who) -> Text {
 // `a` and `b` add up the columns or the rows of two sets of people.
 fn difference(measure: Measure, a: Int, a_people: Int, b: Int, b_people: Int) -> Text {
   require a_people > 0 and b_people > 0
-  claim result.starts_with("{true_word(a, a_people, b, b_people)} {isolated(measure.name)} (")
+  claim result.starts_with("{true_word(a, a_people, b, b_people)} {measure.name} (")
 
   contrast_text(average_of(measure, a, a_people), average_of(measure, b, b_people), measure)
 }
@@ -74,11 +74,8 @@ spec fn true_word(a: Int, a_people: Int, b: Int, b_people: Int) -> Str {
 spec fn compares_truly(text: Str, opening: Str, study: Study, who: Who, baseline: Who) -> Bool {
   (a, b) = (sums_of(study.grid, who), sums_of(study.grid, baseline))
   text.starts_with(
-    "{opening}{true_word(a.x, a.people, b.x, b.people)} {isolated(study.labels.across.name)} ("
-  )
-    and text.contains(
-      " and {true_word(a.y, a.people, b.y, b.people)} {isolated(study.labels.up.name)} ("
-    )
+    "{opening}{true_word(a.x, a.people, b.x, b.people)} {study.labels.across.name} ("
+  ) and text.contains(" and {true_word(a.y, a.people, b.y, b.people)} {study.labels.up.name} (")
 }
 
 proof fn joining_keeps_a_start(first: Str, second: Str, start: Str) {

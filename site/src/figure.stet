@@ -2,7 +2,6 @@
 // the story above and below them.
 import ./caption { caption, headline }
 import ./comparison { Comparison, Lens, compare, has_trend, parts_are_counted_once, trend_count }
-import ./direction { isolated }
 import ./explanation { explanation }
 import ./figure_key { Entry, key }
 import ./frame { Frame }
@@ -125,7 +124,7 @@ fn chart_of_groups(
     }
 
     picture.shapes.push(Shape { ..sample, outline: crowd.surveyed + crowd.missed })
-    entries.push(Entry { name: isolated(study.labels.group(group)), sample })
+    entries.push(Entry { name: "{study.labels.group(group)}", sample })
   }
 
   compared: List<Group> = if reason is some(:groups(left, right)) { [left, right] } else { [] }

@@ -5,7 +5,8 @@ import ./helpers {
   Person, four_in_a_row, middles_of, misleading_survey, missed_corners, my_words, outline_of,
   person, the_pair, two_rising_groups, uneven_step_study, without_spaces,
 }
-import ./study { Decimals, Labels, Measure, Name }
+import ./names { Name }
+import ./study { Decimals, Labels, Measure }
 import ./words { Words }
 
 const left_chart = Layout.side_by_side.frames_at(132.0).0

@@ -1,9 +1,9 @@
 // Where a chart's grid lies in a picture, and its ruling and axes.
-import ./direction { isolated }
 import ./grid { Spot, side }
+import ./names { Name }
 import ./shapes { Area, Label, Picture, Shape, point, text_width }
 import ./study { Labels, Measure }
-import ./wording { axis_texts, capitalized }
+import ./wording { axis_texts }
 
 // The room that the axes need, to the left of the grid and below it.
 pub const left_margin = 68.0
@@ -72,8 +72,8 @@ fn numbers_of(measure: Measure) -> List<Label> {
   texts.map(text => Label { ..fitted, text })
 }
 
-fn axis_title(name: Str, x: F64, y: F64) -> Label {
-  Label { text: isolated(capitalized(name)), x, y, size: 15.0, color: :ink, face: :bold }
+fn axis_title(name: Name, x: F64, y: F64) -> Label {
+  Label { text: name.capitalized(), x, y, size: 15.0, color: :ink, face: :bold }
 }
 
 fn Frame.ruling(self) -> Shape {

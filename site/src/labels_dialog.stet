@@ -8,13 +8,14 @@ import ./grid { Group, Who, side }
 import ./saving
 import ./study { Labels, Measure, most_decimals }
 import ./swatches { GroupSwatch }
+import ./typed_labels { TypedLabels, TypedMeasure }
 import ./wording { amount_text }
 
 pub view LabelsDialog(on.close) {
-  var draft = Draft.of(saving.finished.labels)
+  var draft = Draft.of(TypedLabels.of(saving.finished.labels))
 
-  fn save(typed: calls.Edit<Labels>) {
-    labels = form_state.typed(typed).trimmed()
+  fn save(typed: calls.Edit<TypedLabels>) {
+    labels = form_state.typed(typed).to_labels().trimmed()
     if labels.name_clash() is some((group, other)) {
       fail calls.invalid(why_taken(labels, other), field: "groups[{Int(group)}]")
     }
@@ -66,11 +67,11 @@ fn why_taken(labels: Labels, by: Who) -> Text {
   }
 }
 
-view MeasureFields(title: Str, edit measure: Draft<Measure>) {
+view MeasureFields(title: Str, edit measure: Draft<TypedMeasure>) {
   <fieldset class="measure">
     <legend>
       {title}
-      if @measure.value() is some(valid) {
+      if @measure.value()?.to_measure() is some(valid) {
         <small>" from {amount_text(valid.start)} to {amount_text(valid.edge(side))}"</small>
       }
     </legend>

@@ -5,6 +5,7 @@ import ./examples { Example }
 import ./figure { figure_of }
 import ./grid { Reach, Spot }
 import ./helpers { longest_words }
+import ./names { Name }
 import ./page_helpers { download_png, open_example, open_file, text_of }
 import ./study { Study }
 import ./words { Words }
@@ -90,7 +91,7 @@ test "the longest words and names are all inside the figure, and none runs over 
   set_time_limit(2m)
   (example, letter) = (each(Example.grades, Example.hiring, Example.exercise), each("W", "n"))
   var study = Study { ..example.study(), words: longest_words }
-  study.labels.groups = ["a", "b", "c", "d"].map(last => letter.repeat(31) + last)
+  study.labels.groups = ["a", "b", "c", "d"].map(last => Name(letter.repeat(31) + last))
   for i, reach in Reach.all { study.grid.set_reach(Spot { column: i, row: 0 }, reach) }
 
   tab = open_window(360)

@@ -1,9 +1,9 @@
 // Draws trend lines, each with a tag that names it.
 import ./comparison { Summary, trend_count }
-import ./direction { isolated }
 import ./frame { Frame }
 import ./grid { Grid, Who, all_spots, side }
 import ./marks
+import ./names { Name }
 import ./shapes { Area, Color, Label, Picture, Shape, point, text_width }
 import ./study { Study }
 import ./trend { Trend }
@@ -31,8 +31,8 @@ pub spec fn line_count(picture: Picture) -> Int {
   picture.shapes.count(shape => shape.name.starts_with("trend"))
 }
 
-spec fn has_line(picture: Picture, name: Str) -> Bool {
-  any shape in picture.shapes { shape.name == "trend {name}" }
+spec fn has_line(picture: Picture, name: Name) -> Bool {
+  any shape in picture.shapes { shape.name == "trend {Str(name)}" }
 }
 
 // A summary that has no trend gets neither a line nor a tag. The tags stay off `keep_clear`, and
@@ -73,7 +73,7 @@ pub fn trend_lines(
     picture.shapes.extend([
       Shape { name: "halo", outline, stroke: :paper, width: 7.0, opacity: 0.8 },
       Shape {
-        name: "trend {name}",
+        name: "trend {Str(name)}",
         outline,
         stroke: color_of(who),
         width: line_width,
@@ -116,14 +116,14 @@ fn span(trend: Trend, grid: Grid, who: Who) -> (F64, F64) {
 // Finds room for a tag near the end of its line, inside the grid and clear of the other tags. It
 // moves up or down, by whole tags, until most of every line still shows.
 fn place_tag(
-  name: Str,
+  name: Name,
   line: Line,
   bounds: Area,
   taken: [Area],
   keep_clear: [Area],
   all_lines: [Line],
 ) -> Area {
-  width = min(text_width(name, tag_text_size, face: :bold).ceil() + 14.0, bounds.width)
+  width = min(text_width(Str(name), tag_text_size, face: :bold).ceil() + 14.0, bounds.width)
   left = (line.right - 6.0).clamp(bounds.x, bounds.x + bounds.width - width)
   choices = tag_steps.map(steps => {
     top = line.right_y - tag_height / 2.0 + F64(steps) * (tag_height + 2.0)
@@ -158,9 +158,9 @@ fn Line.shows_past(self, tags: [Area]) -> Bool {
   clear >= 27
 }
 
-fn tag(name: Str, area: Area, color: Color) -> Picture {
+fn tag(name: Name, area: Area, color: Color) -> Picture {
   (x, y) = (area.x + area.width / 2.0, area.y + 13.7)
-  label = Label { text: isolated(name), x, y, size: tag_text_size, color: :paper, face: :bold }
+  label = Label { text: "{name}", x, y, size: tag_text_size, color: :paper, face: :bold }
   Picture {
     shapes: [Shape { name: "tag", outline: area.pill(), fill: color, stroke: :paper }],
     labels: [label.fitted(area.width - 14.0)],

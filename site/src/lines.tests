@@ -1,7 +1,7 @@
 import ./comparison { summarize }
 import ./grid { Group, Index, Spot }
 import ./helpers { Person, ends_of, grid_of, person, two_rising_groups, uneven_step_study }
-import ./study { longest_name }
+import ./names { longest_name }
 
 // A cell's middle is at x = 10 * column + 5 and y = 215 - 10 * row.
 const small = Frame { left: 0.0, top: 100.0, cell: 10.0 }
@@ -133,7 +133,7 @@ fn small_groups_study(groups: [SmallGroup]) -> Study {
     SmallGroup { column, row, other_row, name_length } = small_group
     study.grid.add_person(Spot { column, row }, Group.all[i])
     study.grid.add_person(Spot { column: max(column - 1, 0), row: other_row }, Group.all[i])
-    study.labels.groups[i] = "n".repeat(name_length)
+    study.labels.groups[i] = Name("n".repeat(name_length))
   }
 
   study

@@ -6,6 +6,7 @@ import ./comparison { Lens }
 import ./direction_helpers { drawn, rightly_drawn }
 import ./examples { Example }
 import ./layout { Layout }
+import ./names { Name }
 import ./page_helpers { board, download_svg_labels, open_file, rename, saved_study, text_of }
 import ./study { Study }
 
@@ -54,7 +55,7 @@ test "a measure's slope follows its name, which the form and a file have just as
 // Each of the study's names is this with a number and "!", so the page itself writes none of its
 // letters.
 fn named(example: Example, stem: Str) -> Study {
-  names = ["١", "٢", "٣", "٤", "٥", "٦", "٧", "٨"].map(number => "{stem} {number}!")
+  names = ["١", "٢", "٣", "٤", "٥", "٦", "٧", "٨"].map(number => Name("{stem} {number}!"))
   var study = example.study()
   (study.labels.people, study.labels.slope_unit) = (names[0], names[1])
   (study.labels.across.name, study.labels.up.name) = (names[2], names[3])

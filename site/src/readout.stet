@@ -1,9 +1,8 @@
 // The line under the board, which counts the people in one cell.
-import ./direction { isolated }
 import ./grid { Group, Spot }
 import ./study { Study }
 import ./swatches { GroupSwatch }
-import ./wording { band_text, capitalized, people_text }
+import ./wording { band_text, people_text }
 
 pub view Readout(study: Study, spot: Spot?) {
   <div id="readout" role="status">
@@ -20,8 +19,8 @@ pub view Readout(study: Study, spot: Spot?) {
 
 view CellCounts(study: Study, spot: Spot) {
   (labels, cell) = (study.labels, study.grid.at(spot))
-  across = "{isolated(capitalized(labels.across.name))} {band_text(labels.across, spot.column)}"
-  up = "{isolated(labels.up.name)} {band_text(labels.up, spot.row)}"
+  across = "{labels.across.name.capitalized()} {band_text(labels.across, spot.column)}"
+  up = "{labels.up.name} {band_text(labels.up, spot.row)}"
   (surveyed, missed) = (cell.count(spot, :surveyed), cell.count(spot, :missed))
 
   <p>
@@ -33,7 +32,7 @@ view CellCounts(study: Study, spot: Spot) {
       if cell.size_of(group) == 0 { continue }
       <li>
         <GroupSwatch group={group}/>
-        "{isolated(labels.group(group))}: {cell.size_of(group)} = {cell.surveyed(spot, group)} + {cell.missed(spot, group)}"
+        "{labels.group(group)}: {cell.size_of(group)} = {cell.surveyed(spot, group)} + {cell.missed(spot, group)}"
       </li>
     }
   </ul>

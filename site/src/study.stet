@@ -1,7 +1,7 @@
 // A study is a painted grid, with the words and scales that say what it's about.
 import json { Json }
-import unicode
 import ./grid { Grid, Group, Who }
+import ./names { Name }
 import ./words { Words }
 
 pub type Amount = Decimal(2)
@@ -9,11 +9,6 @@ pub type Start = Amount where -1_000_000 <= it <= 1_000_000, "Enter a number up 
 
 // A step is positive, so a slope has the same sign in the measures' units as it has in cells.
 pub type Step = Amount where 0 < it <= 1_000_000, "Enter a number above 0, up to a million."
-
-pub const longest_name = 32
-
-pub type Name = Text
-  where not it.is_blank() and it.char_count() <= longest_name, "Enter a name of up to 32 letters."
 
 // The first cell begins at `start`, and each cell is `step` wide.
 pub data Measure { name: Name, start: Start, step: Step }
@@ -37,16 +32,16 @@ pub data Labels {
 
 pub fn Labels.trimmed(self) -> Labels {
   var labels = self
-  (labels.people, labels.slope_unit) = (@people.trim(), @slope_unit.trim())
-  (labels.across.name, labels.up.name) = (@across.name.trim(), @up.name.trim())
-  for i, name in @groups { labels.groups[i] = name.trim() }
+  (labels.people, labels.slope_unit) = (@people.trimmed(), @slope_unit.trimmed())
+  (labels.across.name, labels.up.name) = (@across.name.trimmed(), @up.name.trimmed())
+  for i, name in @groups { labels.groups[i] = name.trimmed() }
 
   labels
 }
 
-pub fn Labels.group(self, group: Group) -> Text { @groups[Int(group)] }
+pub fn Labels.group(self, group: Group) -> Name { @groups[Int(group)] }
 
-pub fn Labels.name_of(self, who: Who) -> Text {
+pub fn Labels.name_of(self, who: Who) -> Name {
   match who {
     :everyone => "Everyone"
     :group(group) => @group(group)
@@ -60,7 +55,7 @@ pub fn Labels.name_of(self, who: Who) -> Text {
 pub spec fn Labels.tell_groups_apart(self) -> Bool {
   every group: Group {
     every other: Who {
-      other == :group(group) or unicode.name_key(@name_of(other)) != unicode.name_key(@group(group))
+      other == :group(group) or @name_of(other).key() != @group(group).key()
     }
   }
 }
@@ -69,15 +64,13 @@ pub spec fn Labels.tell_groups_apart(self) -> Bool {
 pub fn Labels.name_clash(self) -> (Group, Who)? {
   claim (result is none) == @tell_groups_apart()
   claim if result is some((group, other)) {
-    other != :group(group) and unicode.name_key(@name_of(other)) == unicode.name_key(@group(group))
+    other != :group(group) and @name_of(other).key() == @group(group).key()
   }
 
   var named: List<Who> = [:everyone, :surveyed, :missed]
   for group in Group.all {
-    key = unicode.name_key(@group(group))
-    if named.first_where(who => unicode.name_key(@name_of(who)) == key) is some(other) {
-      return (group, other)
-    }
+    key = @group(group).key()
+    if named.first_where(who => @name_of(who).key() == key) is some(other) { return (group, other) }
 
     named.push(:group(group))
   }

@@ -2,6 +2,7 @@
 import fields
 import ./comparison { are_opposite, has_trend, is_reversed, summarize }
 import ./grid { Who }
+import ./names { Name }
 import ./study { Study }
 import ./trend { Direction, points_of, rise_of }
 import ./wording { slope_text }
@@ -9,7 +10,7 @@ import ./wording { slope_text }
 // `place` is the row's index in `everybody`.
 pub data Row {
   place: Int,
-  name: Text,
+  name: Name,
   people: Int,
   slope: Text,
   direction: Direction?,

@@ -1,7 +1,6 @@
 // The buttons that choose a brush.
 import icons { Icon }
 import ./brush { Tool, Width }
-import ./direction { isolated }
 import ./editor
 import ./grid { Group, Reach }
 import ./painting
@@ -14,7 +13,7 @@ pub view Toolbox() {
       <h2>"Spray people"</h2>
       <div class="tools">
         for group in Group.all {
-          <ToolButton tool={:spray(group)} label={isolated(viewing.shown.labels.group(group))}>
+          <ToolButton tool={:spray(group)} label="{viewing.shown.labels.group(group)}">
             <GroupSwatch group={group}/>
           </ToolButton>
         }

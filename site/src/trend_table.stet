@@ -1,7 +1,6 @@
 // The count and the slope for everyone, for each group, and for those surveyed and missed.
 import icons { Icon }
 import extra/data_table
-import ./direction { isolated }
 import ./study { Study }
 import ./swatches { WhoSwatch }
 import ./table_rows { Row, everybody, rows_of }
@@ -18,14 +17,14 @@ pub view TrendTable(study: Study) {
     view cell(row, field) {
       match field {
         "name" => <span class="who">
-          <WhoSwatch who={everybody[row.place]}/>{isolated(row.name)}
+          <WhoSwatch who={everybody[row.place]}/>{row.name}
         </span>
         "people" => "{row.people.with_commas()}"
         else => <Slope row={row}/>
       }
     }
   </data_table.Table>
-  <p class="unit">"Slopes are in {isolated(study.labels.slope_unit)}."</p>
+  <p class="unit">"Slopes are in {study.labels.slope_unit}."</p>
 }
 
 view Slope(row: Row) {

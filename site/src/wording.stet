@@ -1,22 +1,7 @@
 // How the page writes its names and numbers.
-import unicode
 import ./decimals { digits_text, has_decimals, is_nearest, nearest, reads_as_zero }
-import ./direction { isolated }
 import ./study { Amount, Decimals, Labels, Measure }
 import ./trend { Trend }
-
-// A capital would change what a symbol means. So a first word that has a capital of its own, such
-// as "pH", or that begins with a Greek letter, such as "µg", is left as it is.
-pub fn capitalized(text: Str) -> Text {
-  word = text.cut(' ').0
-  for first in word.chars {
-    capital = unicode.title_char(first)
-    if word != unicode.lower(word) or unicode.script(capital) == :greek { break }
-    return "{capital}{text["{first}".size..]}"
-  }
-
-  text
-}
 
 // Such as "12,000", "0.5" or "−3.25".
 pub fn amount_text(amount: Amount) -> Text {
@@ -144,7 +129,7 @@ fn automatic_size(trend: Trend, labels: Labels) -> Text {
 
 // Such as "450 students". The study's own word is a plural, so it won't do for one.
 pub fn people_text(count: Int, labels: Labels) -> Text {
-  if count == 1 { "1 person" } else { "{count.with_commas()} {isolated(labels.people)}" }
+  if count == 1 { "1 person" } else { "{count.with_commas()} {labels.people}" }
 }
 
 // Such as "a, b and c".

@@ -2,27 +2,6 @@ import ./helpers { uneven_step_study }
 import ./study { Step }
 import ./trend { Point, Sums, fit }
 
-expect ["study hours", "IQ", "élan", ""].map(capitalized) == ["Study hours", "IQ", "Élan", ""]
-
-test "a name that begins with a symbol keeps its spelling" {
-  for name in ["pH levels", "eGFR", "µg of lead", "β-carotene"] { expect capitalized(name) == name }
-
-  expect capitalized("blood pH") == "Blood pH"
-}
-
-test "only an ordinary word is given a capital, and nothing else in a name changes" {
-  (latin, greek) = ("abcdefghijklmnopqrstuvwxyzé", "αβγδεζηθικλμµνξοπρστυφχψω")
-  for first in (latin + greek).chars {
-    for rest in ["", "g", "H", "Phone", "-Score", "rnA", "É"] {
-      is_ordinary = latin.contains("{first}") and rest == unicode.lower(rest)
-      for ending in ["", " levels", " in BMI"] {
-        start = if is_ordinary { unicode.upper("{first}") } else { "{first}" }
-        expect capitalized("{first}{rest}{ending}") == "{start}{rest}{ending}"
-      }
-    }
-  }
-}
-
 expect amount_text(12_000) == "12,000"
 expect amount_text(0.5) == "0.5"
 expect amount_text(0.05) == "0.05"
