@@ -1,5 +1,5 @@
 // Averages of a measure, as exact fractions and as a reader gets them.
-import ./decimals { digits_text, is_nearest, nearest }
+import ./decimals { decimal_text, is_nearest, nearest }
 import ./study { Measure }
 
 // The value is `top / bottom`, in the measure's own units.
@@ -78,12 +78,4 @@ pub fn contrast_text(one: Average, other: Average, measure: Measure) -> Text {
   (first, second) = (decimal_text(pair.one, pair.places), decimal_text(pair.other, pair.places))
   numbers = if order == :same { first } else { "{first} against {second}" }
   "{order.word} {measure.name} ({numbers})"
-}
-
-// The sign is the rounded number's, so there's no "−0.0".
-fn decimal_text(digits: Int, places: Int) -> Text {
-  claim result.starts_with("−") == (digits < 0)
-
-  sign = if digits < 0 { "−" } else { "" }
-  "{sign}{digits_text(digits.abs(), places)}"
 }

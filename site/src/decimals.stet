@@ -1,4 +1,5 @@
-// Rounds exact fractions, and writes the digits that come of it.
+// Rounds exact fractions, and writes the digits and the sign of a number. A number with decimals is
+// passed as its `digits` without the point, and how many `places` come after that.
 
 // Whether no whole number is nearer than `whole` to `top / bottom`. Of two that are as near, it has
 // to be the one that's further from zero.
@@ -22,7 +23,7 @@ pub spec fn has_decimals(text: Str, places: Int) -> Bool {
 
 pub spec fn reads_as_zero(text: Str) -> Bool { not text.bytes.any(letter => letter is '1'..='9') }
 
-// Writes the last `places` digits after a point, so 123450 with two places is "1,234.50".
+// A number's size, with all of its places. So 123450 with two places is "1,234.50".
 pub fn digits_text(digits: Int, places: Int) -> Text {
   require digits >= 0 and places >= 0
   claim has_decimals(result, places)
@@ -31,4 +32,22 @@ pub fn digits_text(digits: Int, places: Int) -> Text {
   if places == 0 { return digits.with_commas() }
   scale = 10.pow(places)
   "{(digits / scale).with_commas()}.{(digits % scale).zero_pad(places)}"
+}
+
+// Puts a minus sign before the size of a number that's below zero.
+pub fn signed(number: Int, size: Str) -> Text {
+  if number < 0 { "−{size}" } else { size }
+}
+
+// Such as "−1,234.50". The sign is that of the digits, so a rounded number is never "−0.0".
+pub fn decimal_text(digits: Int, places: Int) -> Text {
+  claim result.starts_with("−") == (digits < 0)
+
+  signed(digits, digits_text(digits.abs(), places))
+}
+
+// The same without the zeros that end its decimals, as in "−1,234.5" or "12".
+pub fn trimmed_text(digits: Int, places: Int) -> Text {
+  if places > 0 and digits % 10 == 0 { return trimmed_text(digits / 10, places - 1) }
+  decimal_text(digits, places)
 }

@@ -1,20 +1,12 @@
-// How the page writes its names and numbers.
-import ./decimals { digits_text, has_decimals, is_nearest, nearest, reads_as_zero }
+// How the page writes amounts, slopes, counts and lists.
+import ./decimals {
+  digits_text, has_decimals, is_nearest, nearest, reads_as_zero, signed, trimmed_text,
+}
 import ./study { Amount, Decimals, Labels, Measure }
 import ./trend { Trend }
 
 // Such as "12,000", "0.5" or "−3.25".
-pub fn amount_text(amount: Amount) -> Text {
-  hundredths = amount.units.abs()
-  sign = if amount < 0 { "−" } else { "" }
-  fraction = match hundredths % 100 {
-    0 => ""
-    part if part % 10 == 0 => ".{part / 10}"
-    part => ".{part.zero_pad(2)}"
-  }
-
-  "{sign}{(hundredths / 100).with_commas()}{fraction}"
-}
+pub fn amount_text(amount: Amount) -> Text { trimmed_text(amount.units, Amount.places) }
 
 // The numbers along one axis. If they're all whole thousands and one is large, they're shortened.
 pub fn axis_texts(amounts: [Amount]) -> List<Text> {
@@ -31,16 +23,11 @@ pub fn axis_texts(amounts: [Amount]) -> List<Text> {
 // Such as "50k" or "−1.25M". Nothing is rounded.
 fn thousands_text(thousands: Int) -> Text {
   if thousands == 0 { return "0" }
-  (sign, size) = (if thousands < 0 { "−" } else { "" }, thousands.abs())
-  if size < 1_000 { return "{sign}{size}k" }
-  fraction = match size % 1_000 {
-    0 => ""
-    part if part % 100 == 0 => ".{part / 100}"
-    part if part % 10 == 0 => ".{(part / 10).zero_pad(2)}"
-    part => ".{part.zero_pad(3)}"
+  if thousands.abs() < 1_000 {
+    "{trimmed_text(thousands, 0)}k"
+  } else {
+    "{trimmed_text(thousands, 3)}M"
   }
-
-  "{sign}{size / 1_000}{fraction}M"
 }
 
 // The values that a column or a row stands for, such as "40 to 45".
@@ -63,12 +50,7 @@ pub fn slope_text(trend: Trend, labels: Labels) -> Text {
   // The harm would be to show readers a trend that looks flat, perhaps beside "reversed".
   claim if labels.slope_decimals is not none { reads_as_zero(result) == (trend.rise == 0) }
 
-  sign = match trend.direction() {
-    :rising => "+"
-    :falling => "−"
-    :flat => return "0"
-  }
-
+  if trend.rise == 0 { return "0" }
   size = match labels.slope_decimals {
     some(chosen) => {
       places = slope_places(trend, labels, chosen)
@@ -77,7 +59,7 @@ pub fn slope_text(trend: Trend, labels: Labels) -> Text {
     none => automatic_size(trend, labels)
   }
 
-  "{sign}{size}"
+  if trend.rise > 0 { "+{size}" } else { signed(trend.rise, size) }
 }
 
 // The chosen number of decimals, or the fewest more at which the slope doesn't round to nothing.
@@ -111,15 +93,22 @@ fn slope_digits(trend: Trend, labels: Labels, places: Int) -> Int {
   nearest(top, i128(trend.run) * labels.across.step.units)
 }
 
-// This keeps two significant digits, however small the slope is.
+// At two significant digits, these are the least sizes that round up to 10 and to 1. They're
+// written as "10" and "1.0", since "10.0" and "1.00" would have a third.
+const rounds_to_ten = 9.95
+const rounds_to_one = 0.995
+
+// A slope of about 10 or more is a whole number, with as many digits as that takes. A smaller one
+// has two significant digits, however small it is. This works in floats, so an exact half may go
+// either way.
 fn automatic_size(trend: Trend, labels: Labels) -> Text {
   size = trend.slope().abs() * F64(labels.up.step.units) / F64(labels.across.step.units)
-  if size >= 9.95 {
+  if size >= rounds_to_ten {
     return size.round().to_int_clamped(0, Int.max_value()).with_commas()
   }
 
   var places = 1, scaled = size
-  while scaled < 0.995 {
+  while scaled < rounds_to_one {
     places += 1
     scaled *= 10.0
   }
