@@ -16,6 +16,7 @@ import ./reasons { Reason, reason_for, sums_of }
 import ./shapes { Area, Label, Picture, Shape, point }
 import ./story { Story, story_of }
 import ./study { Study }
+import ./widths { fitted }
 import ./wording { people_text }
 
 const subhead_style = Style { size: 21.0, above: 40.0, leading: 28.0, face: :headline }
@@ -221,6 +222,6 @@ fn titled_axes(study: Study, frame: Frame, title: Str) -> Picture {
   }
 
   var picture = frame.axes(study.labels)
-  picture.labels.push(label.fitted(frame.length()))
+  picture.labels.push(fitted(label, frame.length()))
   picture
 }

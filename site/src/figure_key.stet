@@ -2,8 +2,8 @@
 import ./frame { Frame, bottom_margin }
 import ./layout { Layout }
 import ./lines { line_count }
-import ./paragraphs { most_width }
 import ./shapes { Label, Picture, Shape, point }
+import ./widths { fitted, most_width }
 
 const symbol_room = 20.0
 const gap = 16.0
@@ -70,9 +70,12 @@ fn Entry.indent(self) -> F64 {
 
 fn Entry.width(self, layout: Layout) -> F64 { @indent() + most_width(@name, @label(layout).size) }
 
-// The label is yet to be placed. However wide its letters are, it fits a row of its own.
+// The label is yet to be placed. Like any label, it shrinks by its likely width.
 fn Entry.label(self, layout: Layout) -> Label {
-  label = Label { text: @name, x: 0.0, y: 0.0, size: 14.0, anchor: :start }.fitted(name_room)
+  label = fitted(Label { text: @name, x: 0.0, y: 0.0, size: 14.0, anchor: :start }, name_room)
+
+  // Rows are laid out by `most_width`, so a name of very wide signs shrinks further, until it fits
+  // a row of its own by that measure too.
   largest = (layout.text_room() - symbol_room) / most_width(@name, 1.0)
   Label { ..label, size: min(label.size, largest) }
 }

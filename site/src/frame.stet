@@ -1,8 +1,9 @@
 // Where a chart's grid lies in a picture, and its ruling and axes.
 import ./grid { Spot, side }
 import ./names { Name }
-import ./shapes { Area, Label, Picture, Shape, point, text_width }
+import ./shapes { Area, Label, Picture, Shape, point }
 import ./study { Labels, Measure }
+import ./widths { fitted, likely_width }
 import ./wording { axis_texts }
 
 // The room that the axes need, to the left of the grid and below it.
@@ -60,16 +61,16 @@ pub fn Frame.axes(self, labels: Labels) -> Picture {
 
   across_title = axis_title(labels.across.name, middle_x, bottom + 42.0)
   up_title = Label { ..axis_title(labels.up.name, @left - 53.0, middle_y), is_sideways: true }
-  picture.labels.extend([across_title.fitted(@length()), up_title.fitted(@length())])
+  picture.labels.extend([fitted(across_title, @length()), fitted(up_title, @length())])
   picture
 }
 
 // An axis's numbers, yet to be placed. They all have the size at which the widest fits.
 fn numbers_of(measure: Measure) -> List<Label> {
   texts = axis_texts(numbered_edges.map(edge => measure.edge(edge)))
-  widest = texts.max_by(text => text_width(text, 1.0)) else panic("an axis has no numbers")
-  fitted = Label { text: widest, x: 0.0, y: 0.0 }.fitted(40.0)
-  texts.map(text => Label { ..fitted, text })
+  widest = texts.max_by(text => likely_width(text, 1.0)) else panic("an axis has no numbers")
+  sized = fitted(Label { text: widest, x: 0.0, y: 0.0 }, 40.0)
+  texts.map(text => Label { ..sized, text })
 }
 
 fn axis_title(name: Name, x: F64, y: F64) -> Label {

@@ -66,7 +66,7 @@ fn expect_readable(axis: [Label], measure: Measure) {
   expect axis.all(label => label.size == axis[0].size)
 
   // The widest has all the room that there is, unless it needs less.
-  widths = axis.map(label => text_width(label.text, label.size))
+  widths = axis.map(label => likely_width(label.text, label.size))
   expect widths.all(width => width < 40.01)
   expect axis[0].size == 13.0 or widths.any(width => width > 39.99)
 

@@ -4,9 +4,10 @@ import ./frame { Frame }
 import ./grid { Grid, Who, all_spots, side }
 import ./marks
 import ./names { Name }
-import ./shapes { Area, Color, Label, Picture, Shape, point, text_width }
+import ./shapes { Area, Color, Label, Picture, Shape, point }
 import ./study { Study }
 import ./trend { Trend }
+import ./widths { fitted, likely_width }
 
 const line_width = 3.5
 const tag_height = 19.0
@@ -123,7 +124,7 @@ fn place_tag(
   keep_clear: [Area],
   all_lines: [Line],
 ) -> Area {
-  width = min(text_width(Str(name), tag_text_size, face: :bold).ceil() + 14.0, bounds.width)
+  width = min(likely_width(Str(name), tag_text_size, face: :bold).ceil() + 14.0, bounds.width)
   left = (line.right - 6.0).clamp(bounds.x, bounds.x + bounds.width - width)
   choices = tag_steps.map(steps => {
     top = line.right_y - tag_height / 2.0 + F64(steps) * (tag_height + 2.0)
@@ -163,6 +164,6 @@ fn tag(name: Name, area: Area, color: Color) -> Picture {
   label = Label { text: "{name}", x, y, size: tag_text_size, color: :paper, face: :bold }
   Picture {
     shapes: [Shape { name: "tag", outline: area.pill(), fill: color, stroke: :paper }],
-    labels: [label.fitted(area.width - 14.0)],
+    labels: [fitted(label, area.width - 14.0)],
   }
 }

@@ -1,9 +1,8 @@
 // Sets paragraphs one below another, and wraps them so that none runs out of its column.
 import unicode
-import ./direction { is_isolate_mark, with_isolates_carried_over }
+import ./direction { with_isolates_carried_over }
 import ./shapes { Color, Face, Label }
-
-const joiner = '\u{200D}'
+import ./widths { most_width }
 
 // `above` is how far the first baseline is below the one before, and `leading` is between the rest.
 pub data Style { size: F64, above: F64, leading: F64, color: Color = :ink, face: Face = :plain }
@@ -60,35 +59,4 @@ fn pieces_of(word: Str, size: F64, face: Face, room: F64) -> List<Text> {
   }
 
   pieces
-}
-
-// The most room that a text should need. `text_width` is a closer guess, but a line that's full of
-// wide letters would outgrow it.
-pub fn most_width(text: Str, size: F64, face: Face = :plain) -> F64 {
-  var ems = 0.0
-
-  // This takes "É" for an E and an accent, and "Ⅷ" for four letters.
-  for letter in unicode.nfkd(text).chars {
-    if unicode.mark_category(letter) == :nonspacing_mark or letter == joiner { continue }
-    if is_isolate_mark(letter) { continue }
-    ems += most_ems(letter) + if face == :plain or letter == ' ' { 0.0 } else { 0.2 }
-  }
-
-  ems * size
-}
-
-// These cover Arial, and the fonts that usually stand in for the letters that it lacks.
-fn most_ems(letter: Char) -> F64 {
-  match letter {
-    'i' | 'j' | 'l' | 'f' | 't' | 'r' | 'I' | ' ' | '.' | ',' | '“' | '”' | '‘' | '’' => 0.34
-    'm' | 'w' | 'M' | 'W' | '%' => 0.95
-    '@' => 1.02
-    'A'..='Z' | '&' => 0.78
-    'a'..='z' | '0'..='9' => 0.57
-    '!'..='~' | '−' | '–' | 'ß' => 0.64
-    'ж' | 'м' | 'ф' | 'ш' | 'щ' | 'ы' | 'ю' | 'ψ' | 'ω' => 0.9
-    'а'..='я' | 'α'..='ω' => 0.66
-    '⸺' | '⸻' | '\u{FDFD}' | '\u{12000}'..='\u{1254F}' => 11.0
-    else => if unicode.is_letter(letter) { 1.15 } else { 1.5 }
-  }
 }

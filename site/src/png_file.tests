@@ -9,8 +9,9 @@ import ./helpers {
 import ./layout { Layout }
 import ./page_helpers { download_png }
 import ./png_helpers { Bitmap, Pixel, read_png }
-import ./shapes { Area, Color, text_width }
+import ./shapes { Area, Color }
 import ./study { Study }
+import ./widths { likely_width }
 import ./words { Words }
 
 with test_tabs
@@ -174,7 +175,7 @@ fn halves_of(area: Area, is_sideways: Bool) -> List<Area> {
 }
 
 fn room_for(label: Label) -> Area {
-  length = text_width(label.text, label.size, face: label.face) + 4.0
+  length = likely_width(label.text, label.size, face: label.face) + 4.0
   before = match label.anchor {
     :start => 2.0
     :middle => length / 2.0

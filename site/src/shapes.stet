@@ -1,6 +1,4 @@
 // A picture as plain data, so that the screen and the exported files all draw the same thing.
-import unicode
-import ./direction { is_isolate_mark }
 
 pub table Color | hex: Literal {
   paper         | "#ffffff"
@@ -86,27 +84,4 @@ pub fn Area.pill(self) -> Text {
   (radius, straight) = (@height / 2.0, @width - @height)
   arc = "a{radius} {radius} 0 0 1 0"
   "M{point(@x + radius, @y)}h{straight}{arc} {@height}h{-straight}{arc} {-@height}z"
-}
-
-// An estimate that errs on the wide side, since an exported file can't measure its reader's font.
-pub fn text_width(text: Str, size: F64, face: Face = :plain) -> F64 {
-  var ems = 0.0
-  for letter in text.chars {
-    if is_isolate_mark(letter) { continue }
-    ems += match letter {
-      'i' | 'j' | 'l' | 'f' | 't' | 'r' | 'I' | ' ' | '.' | ',' => 0.33
-      'm' | 'w' | 'M' | 'W' | '%' | '@' => 0.95
-      'A'..='Z' => 0.74
-      '!'..='~' => 0.57
-      else => max(0.65, 0.55 * F64(unicode.char_width(letter)))
-    }
-  }
-
-  ems * size * if face == :plain { 1.0 } else { 1.08 }
-}
-
-// The same label, made smaller if it would be wider than `room`.
-pub fn Label.fitted(self, room: F64) -> Label {
-  width = text_width(@text, @size, face: @face)
-  if width <= room { self } else { Label { ..self, size: @size * room / width } }
 }
