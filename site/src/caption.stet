@@ -1,27 +1,33 @@
 // Says in plain words what a comparison found.
+import ./chance {
+  Diagnosis, a_mostly_painted_reversal_is_biased, an_even_survey_is_not_biased, diagnose, is_biased,
+  is_mostly_painted,
+}
 import ./comparison {
-  Comparison, Lens, Summary, a_mostly_painted_reversal_is_biased, an_even_survey_is_not_biased,
-  chance_is_any_reversal_without_bias, compare, each_verdict_has_its_case, is_biased,
-  is_mostly_painted, is_reversed, missing_nobody_reverses_nothing,
+  Comparison, Lens, Summary, compare, each_verdict_has_its_case, is_reversed,
+  missing_nobody_reverses_nothing,
 }
 import ./grid { Grid, Reach }
 import ./study { Labels }
 import ./trend { Direction, Trend }
 import ./wording { list_text, people_text, slope_text }
 
-// `found` is a comparison of this grid.
-pub fn headline(found: Comparison, grid: Grid) -> Text {
-  claim result.starts_with("By chance") == found.is_by_chance(grid)
-  claim headlines_a_reversal(result) == found.verdict().is_reversal
-  claim result.starts_with("Every group")
-    == (found.lens == :grouping and found.verdict() == :reversed)
-  claim result.ends_with("no trends to compare") == (found.verdict() == :nothing_to_compare)
+part caption_chance
 
+pub fn headline(diagnosis: Diagnosis) -> Text {
+  spec verdict = diagnosis.comparison.verdict()
+  claim result.starts_with("By chance") == diagnosis.is_by_chance
+  claim headlines_a_reversal(result) == verdict.is_reversal
+  claim result.starts_with("Every group")
+    == (diagnosis.comparison.lens == :grouping and verdict == :reversed)
+  claim result.ends_with("no trends to compare") == (verdict == :nothing_to_compare)
+
+  found = diagnosis.comparison
   match (found.verdict(), found.lens) {
     (:nothing_to_compare, _) => "There are no trends to compare"
     (:not_reversed, :grouping) => "No group reverses the trend"
     (:not_reversed, :selection) => "The survey doesn’t reverse the trend"
-    (_, :selection) if found.is_by_chance(grid) => "By chance, the survey gets the trend backwards"
+    (_, :selection) if diagnosis.is_by_chance => "By chance, the survey gets the trend backwards"
     (_, :selection) => "The survey gets the trend backwards"
     (:reversed, :grouping) => "Every group runs against the overall trend"
     (:partly_reversed, :grouping) => {
@@ -32,31 +38,28 @@ pub fn headline(found: Comparison, grid: Grid) -> Text {
   }
 }
 
-pub fn caption(found: Comparison, grid: Grid, labels: Labels) -> Text {
+pub fn caption(diagnosis: Diagnosis, labels: Labels) -> Text {
   // This repeats the code, so that the claims on the sentences go on covering the whole caption.
-  claim result == sentences_of(found, grid, labels).join(" ")
+  claim result == sentences_of(diagnosis, labels).join(" ")
 
-  sentences_of(found, grid, labels).join(" ")
+  sentences_of(diagnosis, labels).join(" ")
 }
 
-fn sentences_of(found: Comparison, grid: Grid, labels: Labels) -> List<Text> {
-  claim if found.lens == :grouping {
-    says_yet(result) == found.verdict().is_reversal
-      and says_both_are_true(result) == (found.verdict() == :reversed)
-  } else {
-    says_yet(result) == is_survey_reversed(found)
-      and says_both_are_true(result) == is_survey_reversed(found)
-  }
+fn sentences_of(diagnosis: Diagnosis, labels: Labels) -> List<Text> {
+  spec verdict = diagnosis.comparison.verdict()
+  spec is_grouping = diagnosis.comparison.lens == :grouping
+  spec is_backwards = not is_grouping and is_survey_reversed(diagnosis.comparison)
+  claim says_yet(result) == if is_grouping { verdict.is_reversal } else { is_backwards }
+  claim says_both_are_true(result) == if is_grouping { verdict == :reversed } else { is_backwards }
+  claim blames_chance(result) == (is_backwards and diagnosis.is_by_chance)
+  claim blames_who_got_counted(result) == (is_backwards and not diagnosis.is_by_chance)
 
-  spec is_backwards = found.lens == :selection and is_survey_reversed(found)
-  claim blames_chance(result) == (is_backwards and found.is_by_chance(grid))
-  claim blames_who_got_counted(result) == (is_backwards and not found.is_by_chance(grid))
-
+  found = diagnosis.comparison
   trend = found.overall.trend else return [why_no_trend(found.overall.people, labels)]
   everyone = people_text(found.overall.people, labels)
   rest = match found.lens {
     :grouping => about_groups(found, labels)
-    :selection => about_survey(found, found.is_by_chance(grid), labels)
+    :selection => about_survey(found, diagnosis.is_by_chance, labels)
   }
 
   ["Among all {everyone}, {tendency(trend, labels)}."] + rest
@@ -209,8 +212,8 @@ pub proof fn words_announce_only_real_reversals(grid: Grid, lens: Lens, labels: 
   spec is_one_reversed = lens.parts().any(who => is_reversed(grid, who))
   spec is_one_not = lens.parts().any(who => grid.total(who) != 0 and not is_reversed(grid, who))
 
-  claim headlines_a_reversal(headline(found, grid)) == is_one_reversed
-  claim if sentences_of(found, grid, labels) returns sentences {
+  claim headlines_a_reversal(headline(diagnose(grid, lens))) == is_one_reversed
+  claim if sentences_of(diagnose(grid, lens), labels) returns sentences {
     says_yet(sentences) == is_one_reversed
       and says_both_are_true(sentences) == (is_one_reversed and not is_one_not)
   }
@@ -219,53 +222,4 @@ pub proof fn words_announce_only_real_reversals(grid: Grid, lens: Lens, labels: 
   missing_nobody_reverses_nothing(grid)
   prove every part in found.parts { found.reverses(part) == is_reversed(grid, part.who) }
   prove is_one_reversed == found.parts.any(part => found.reverses(part))
-}
-
-spec fn blames_chance(sentences: [Text]) -> Bool {
-  sentences.has("Both are true, but the difference is down to chance.")
-}
-
-spec fn blames_who_got_counted(sentences: [Text]) -> Bool {
-  sentences.has("Both are true. The difference is who got counted.")
-}
-
-pub proof fn words_tell_chance_from_bias(grid: Grid, lens: Lens, labels: Labels) {
-  spec found = compare(grid, lens)
-  spec is_backwards = lens == :selection and is_reversed(grid, :surveyed)
-
-  claim headline(found, grid).starts_with("By chance") == (is_backwards and not is_biased(grid))
-  claim if sentences_of(found, grid, labels) returns sentences {
-    blames_chance(sentences) == (is_backwards and not is_biased(grid))
-      and blames_who_got_counted(sentences) == (is_backwards and is_biased(grid))
-  }
-
-  chance_is_any_reversal_without_bias(grid, lens)
-  words_announce_only_real_reversals(grid, lens, labels)
-}
-
-// The harm would be to tell readers of a bias that nobody painted. Empty cells may have any share.
-pub proof fn an_even_survey_is_never_called_biased(grid: Grid, reach: Reach, labels: Labels) {
-  require every cell in grid.cells { cell.size() == 0 or cell.reach == reach }
-
-  spec found = compare(grid, :selection)
-
-  claim headline(found, grid) != "The survey gets the trend backwards"
-  claim if sentences_of(found, grid, labels) returns sentences {
-    not blames_who_got_counted(sentences)
-  }
-
-  an_even_survey_is_not_biased(grid, reach)
-}
-
-// The opposite harm would be to pass off the painting's own work as chance.
-pub proof fn painting_is_never_called_chance(grid: Grid, lens: Lens, labels: Labels) {
-  require is_mostly_painted(grid)
-
-  spec found = compare(grid, lens)
-
-  claim not headline(found, grid).starts_with("By chance")
-  claim if sentences_of(found, grid, labels) returns sentences { not blames_chance(sentences) }
-
-  words_tell_chance_from_bias(grid, lens, labels)
-  a_mostly_painted_reversal_is_biased(grid)
 }

@@ -6,8 +6,8 @@ import ./helpers {
 
 fn told(people: [Person], lens: Lens) -> (Text, Text) {
   study = uneven_step_study(people)
-  found = compare(study.grid, lens)
-  (headline(found, study.grid), caption(found, study.grid, study.labels))
+  diagnosis = diagnose(study.grid, lens)
+  (headline(diagnosis), caption(diagnosis, study.labels))
 }
 
 test "a reversal by grouping" {
@@ -97,7 +97,7 @@ test "each group is named once, in the sentence that says which way it goes" (cr
   people = crowd[..min(crowd.size, 25)]
   if Set.of(people.map(each => each.column)).size < 2 { return }
   study = uneven_step_study(people)
-  sentences = sentences_of(compare(study.grid, :grouping), study.grid, study.labels)
+  sentences = sentences_of(diagnose(study.grid, :grouping), study.labels)
   for group in Group.all {
     members = people.filter(each => each.group == group)
     sign = plain_sign(members)
@@ -215,10 +215,8 @@ test "it can be chance when the exact shares give a flat trend" {
 
 test "no example is put down to chance" {
   (study, lens) = (each(Example.all).study(), each(Lens.all))
-  found = compare(study.grid, lens)
-  expect not (headline(found, study.grid) + caption(found, study.grid, study.labels)).contains(
-    "chance"
-  )
+  diagnosis = diagnose(study.grid, lens)
+  expect not (headline(diagnosis) + caption(diagnosis, study.labels)).contains("chance")
 }
 
 // One person is in each cell, which is counted from 1 as on the page.

@@ -1,9 +1,6 @@
 // Compares everyone's trend with the trends of some of them, and says whether one is reversed.
-import ./grid { Grid, Reach, Who, nobody_is_anywhere, totals_add_up }
-import ./trend {
-  Point, Trend, exact_shares, fit, has_variation, points_of, rise_of, run_needs_variation, run_of,
-  scaling_keeps_the_slope,
-}
+import ./grid { Grid, Who, nobody_is_anywhere, totals_add_up }
+import ./trend { Trend, fit, has_variation, points_of, rise_of, run_needs_variation, run_of }
 
 // The two ways in which a part of the population can tell a different story from the whole.
 pub table Lens | label: Str {
@@ -61,34 +58,6 @@ pub spec fn is_reversed(grid: Grid, who: Who) -> Bool {
   (whole > 0 and part < 0) or (whole < 0 and part > 0)
 }
 
-// Whether, if each cell counted for exactly its painted share, the slope would be reversed, or be
-// nearer to the survey's than to everyone's.
-pub spec fn is_biased(grid: Grid) -> Bool {
-  (whole, exact) = (points_of(grid, :everyone), exact_shares(grid))
-  survey = points_of(grid, :surveyed)
-  (rise_of(whole) > 0 and rise_of(exact) < 0)
-    or (rise_of(whole) < 0 and rise_of(exact) > 0)
-    or slope_gap(exact, survey).abs() * run_of(whole)
-      < slope_gap(exact, whole).abs() * run_of(survey)
-}
-
-// How far one slope is above another, times both runs to keep it whole.
-spec fn slope_gap(one: [Point], other: [Point]) -> Int {
-  rise_of(one) * run_of(other) - rise_of(other) * run_of(one)
-}
-
-// The way from everyone's slope to the survey's is made first by the painted shares, and then by
-// their rounding. This says whether the shares made more than half of it.
-pub spec fn is_mostly_painted(grid: Grid) -> Bool {
-  (whole, exact) = (points_of(grid, :everyone), exact_shares(grid))
-  survey = points_of(grid, :surveyed)
-
-  // Both are multiplied by all three runs, to keep them whole.
-  painted = (rise_of(exact) * run_of(whole) - rise_of(whole) * run_of(exact)) * run_of(survey)
-  gap = (rise_of(survey) * run_of(whole) - rise_of(whole) * run_of(survey)) * run_of(exact)
-  if gap > 0 { 2 * painted > gap } else { 2 * painted < gap }
-}
-
 // Whether these people are in at least two columns, which is what it takes to have a trend.
 pub spec fn has_trend(grid: Grid, who: Who) -> Bool { has_variation(points_of(grid, who)) }
 
@@ -126,28 +95,6 @@ pub fn Comparison.verdict(self) -> Verdict {
   if @overall.trend is none or @parts.all(part => part.trend is none) { return :nothing_to_compare }
   if @parts.all(part => @reverses(part)) { return :reversed }
   if @parts.any(part => @reverses(part)) { :partly_reversed } else { :not_reversed }
-}
-
-// Whether this is a survey's reversal that's down to the rounding of shares. `compare` leaves it to
-// be asked, since the search for cells makes hundreds of comparisons and never needs it.
-pub fn Comparison.is_by_chance(self, grid: Grid) -> Bool {
-  claim if result { @lens == :selection and @verdict().is_reversal }
-  claim never panics
-
-  @lens == :selection and @verdict().is_reversal and not shares_mislead(grid)
-}
-
-fn shares_mislead(grid: Grid) -> Bool {
-  claim if is_reversed(grid, :surveyed) { result == is_biased(grid) }
-  claim never panics
-
-  proof run_needs_variation(exact_shares(grid))
-  (some(whole), some(survey), some(exact)) = (
-    summarize(grid, :everyone).trend,
-    summarize(grid, :surveyed).trend,
-    fit(exact_shares(grid)),
-  ) else return false
-  are_opposite(whole, exact) or exact.is_nearer(survey, whole)
 }
 
 // The lens to look through first, which is one that shows a reversal if either does.
@@ -229,28 +176,6 @@ pub proof fn missing_nobody_reverses_nothing(grid: Grid) {
   totals_add_up(grid)
   nobody_is_anywhere(grid, :missed)
   prove points_of(grid, :surveyed) == points_of(grid, :everyone)
-}
-
-pub proof fn chance_is_any_reversal_without_bias(grid: Grid, lens: Lens) {
-  claim compare(grid, lens).is_by_chance(grid)
-    == (lens == :selection and is_reversed(grid, :surveyed) and not is_biased(grid))
-
-  reversals_are_real(grid, lens)
-}
-
-pub proof fn an_even_survey_is_not_biased(grid: Grid, reach: Reach) {
-  require every cell in grid.cells { cell.size() == 0 or cell.reach == reach }
-  claim not is_biased(grid)
-
-  scaling_keeps_the_slope(points_of(grid, :everyone), exact_shares(grid), reach.quarters)
-  run_needs_variation(points_of(grid, :everyone))
-}
-
-pub proof fn a_mostly_painted_reversal_is_biased(grid: Grid) {
-  claim if is_reversed(grid, :surveyed) and is_mostly_painted(grid) { is_biased(grid) }
-
-  run_needs_variation(points_of(grid, :surveyed))
-  run_needs_variation(exact_shares(grid))
 }
 
 // The headline's "2 of the 4 groups" counts these, and so do the lines that are drawn.

@@ -1,7 +1,8 @@
 // Lays out the figure for readers: everyone's chart and the chart of the groups or the survey, with
 // the story above and below them.
 import ./caption { caption, headline }
-import ./comparison { Comparison, Lens, compare, has_trend, parts_are_counted_once, trend_count }
+import ./chance { diagnose }
+import ./comparison { Comparison, Lens, has_trend, parts_are_counted_once, trend_count }
 import ./explanation { explanation }
 import ./figure_key { Entry, key }
 import ./frame { Frame }
@@ -37,17 +38,19 @@ pub fn figure_of(study: Study, lens: Lens, layout: Layout = :side_by_side) -> Fi
   claim line_count(result.picture)
     == (if has_trend(study.grid, :everyone) { 2 } else { 0 })
       + lens.parts().count(who => has_trend(study.grid, who))
-  claim result.story.headline == headline(compare(study.grid, lens), study.grid)
-  claim result.story.caption == caption(compare(study.grid, lens), study.grid, study.labels)
+  claim result.story.headline == headline(diagnose(study.grid, lens))
+  claim result.story.caption == caption(diagnose(study.grid, lens), study.labels)
   claim result.story.explanation == match reason_for(study.grid, lens) {
     some(reason) => explanation(study, reason)
     none => ""
   }
 
-  found = compare(study.grid, lens)
+  diagnosis = diagnose(study.grid, lens)
+  found = diagnosis.comparison
   proof parts_are_counted_once(study.grid, lens)
   reason = reason_for(study.grid, lens)
-  story = story_of(study, found, reason)
+  why = reason.map(it => explanation(study, it)) else ""
+  story = story_of(diagnosis, why, study.labels, study.words)
   var column = Column { left: layout.margin, width: layout.text_room(), baseline: 18.0 }
   column.write(story.own_headline, headline_style(layout))
   column.write(story.claim_line, claim_style)

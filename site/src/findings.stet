@@ -18,8 +18,8 @@ pub view Findings() {
       view label(lens) { <LensLabel lens={lens}/> }
     </tabs.Tabs>
     <tabs.Panel id="lens">
-      <h2 id="headline" aria-live="polite">{headline(viewing.found, viewing.shown.grid)}</h2>
-      <p id="caption">{caption(viewing.found, viewing.shown.grid, viewing.shown.labels)}</p>
+      <h2 id="headline" aria-live="polite">{headline(viewing.diagnosis)}</h2>
+      <p id="caption">{caption(viewing.diagnosis, viewing.shown.labels)}</p>
       <TrendTable study={viewing.shown}/>
       if viewing.blamed is some(blame) {
         <CulpritList blame={blame} lens={viewing.lens} labels={viewing.shown.labels}/>

@@ -1,8 +1,6 @@
 // Finds why a trend is reversed, in the two cases where there's a plain answer.
-import ./comparison {
-  Lens, chance_is_any_reversal_without_bias, compare, is_biased, is_reversed, reversals_are_real,
-  summarize,
-}
+import ./chance { diagnose, is_biased }
+import ./comparison { Lens, is_reversed, reversals_are_real, summarize }
 import ./culprits { Blame, blame }
 import ./grid { Grid, Group, Who }
 import ./trend { Point, Sums, points_of, rise_of, sums_match_pairs }
@@ -19,12 +17,12 @@ pub fn reason_for(grid: Grid, lens: Lens) -> Reason? {
   // The harm would be to name two groups that don't differ in the way that everyone's trend goes.
   claim if result is some(:groups(left, right)) { differ_everyones_way(grid, left, right) }
 
-  found = compare(grid, lens)
+  diagnosis = diagnose(grid, lens)
+  found = diagnosis.comparison
   proof reversals_are_real(grid, lens)
-  proof chance_is_any_reversal_without_bias(grid, lens)
   if not found.verdict().is_reversal { return none }
   if lens == :selection {
-    return if found.is_by_chance(grid) { none } else { :missed(blame(grid, lens)) }
+    return if diagnosis.is_by_chance { none } else { :missed(blame(grid, lens)) }
   }
 
   direction = (try found.overall.trend).rise.sign()

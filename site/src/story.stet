@@ -1,9 +1,8 @@
 // All that a figure says in sentences, whatever its layout.
 import ./caption { caption, headline }
-import ./comparison { Comparison }
-import ./explanation { explanation }
-import ./reasons { Reason }
-import ./study { Study }
+import ./chance { Diagnosis }
+import ./study { Labels }
+import ./words { Words }
 
 const quotation_marks: List<Text> = ["\"", "“", "”", "„"]
 
@@ -17,15 +16,14 @@ pub data Story {
   credit: Text = "",
 }
 
-// `found` and `reason` are about the study's grid.
-pub fn story_of(study: Study, found: Comparison, reason: Reason?) -> Story {
-  words = study.words.trimmed()
+pub fn story_of(diagnosis: Diagnosis, explanation: Text, labels: Labels, own: Words) -> Story {
+  words = own.trimmed()
   Story {
     own_headline: words.headline,
     claim_line: claim_line(words.checked_claim),
-    headline: headline(found, study.grid),
-    caption: caption(found, study.grid, study.labels),
-    explanation: reason.map(it => explanation(study, it)) else "",
+    headline: headline(diagnosis),
+    caption: caption(diagnosis, labels),
+    explanation,
     credit: words.credit,
   }
 }

@@ -1,10 +1,9 @@
-import ./comparison { compare }
+import ./chance { diagnose }
 import ./helpers { the_pair }
-import ./words { Words }
 
 fn line_for(checked_claim: Str) -> Text {
-  study = Study { ..the_pair(), words: Words { checked_claim } }
-  story_of(study, compare(study.grid, :grouping), none).claim_line
+  study = the_pair()
+  story_of(diagnose(study.grid, :grouping), "", study.labels, Words { checked_claim }).claim_line
 }
 
 test "any double quotation marks at both ends will do, once the claim is trimmed" {

@@ -3,7 +3,7 @@ import ./grid { Grid, Index, Spot, Who, all_spots, cell_count, most_per_group, s
 
 const most_in_a_cell = 4 * most_per_group
 
-// `exact_shares` counts quarters of a person.
+// chance.stet counts quarters of a person.
 const most_at_a_point = 4 * most_in_a_cell
 
 // Some people who have the same two measures.
@@ -16,21 +16,6 @@ pub fn points_of(grid: Grid, who: Who) -> List<Point> {
   }
 
   all_spots.map(spot => Point { x: spot.column, y: spot.row, people: grid.count(spot, who) })
-}
-
-// Those who would be surveyed if no share were rounded. They're counted in quarters of a person,
-// which keeps the numbers whole and changes no slope.
-pub fn exact_shares(grid: Grid) -> List<Point> {
-  claim result.size == cell_count
-  claim every spot: Spot {
-    people = grid.at(spot).reach.quarters * grid.count(spot, :everyone)
-    result[spot.position()] == Point { x: spot.column, y: spot.row, people }
-  }
-
-  all_spots.map(spot => {
-    cell = grid.at(spot)
-    Point { x: spot.column, y: spot.row, people: cell.reach.quarters * cell.size() }
-  })
 }
 
 // All that a trend needs to know about its people. Each field is added up over them.

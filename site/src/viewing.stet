@@ -1,5 +1,6 @@
 // What the page shows of the open study: the lens that's chosen, and what's found through it.
-import ./comparison { Lens, compare, telling_lens }
+import ./chance { diagnose }
+import ./comparison { Lens, telling_lens }
 import ./culprits { Blame, blame }
 import ./saving
 import ./stroke
@@ -15,7 +16,8 @@ pub live shown = if stroke.current is some(under_way) {
   saving.finished
 }
 
-pub live found = compare(@shown.grid, @lens)
+pub live diagnosis = diagnose(@shown.grid, @lens)
+pub live found = @diagnosis.comparison
 
 // The search waits for the end of a stroke, as its answer would jump about under the brush.
 pub live blamed: Blame? = if stroke.is_under_way or not @found.verdict().is_reversal {

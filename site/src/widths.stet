@@ -1,7 +1,7 @@
 // How much room a text takes. An exported file can't measure its reader's font, so there are two
 // estimates.
-// - `likely_width` is for a short label that's shrunk to fit a space, or that a tag is drawn around.
-//   Too high a guess there would make every such label smaller than it need be.
+// - `likely_width` is for a short label that's shrunk to fit a space, or that a tag is drawn
+//   around. Too high a guess there would make every such label smaller than it need be.
 // - `most_width` is for where a text ends, when something comes after it or it might leave the
 //   figure: the breaks in a paragraph, and the rows of the key. Too low a guess there would make
 //   text overlap or cut it off.
