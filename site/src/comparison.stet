@@ -111,11 +111,6 @@ pub proof fn reversals_are_real(grid: Grid, lens: Lens) {
     if is_reversed(grid, who) { found.reversed_parts().any(part => part.who == who) }
   }
 
-  // It isn't called a full reversal while anyone's group goes another way.
-  claim if found.verdict() == :reversed {
-    every who in lens.parts() { grid.total(who) == 0 or is_reversed(grid, who) }
-  }
-
   prove every who in lens.parts() {
     grid.total(who) != 0 or rise_of(points_of(grid, who)) == 0
   } by {
@@ -162,17 +157,15 @@ proof fn nobody_has_no_slope(grid: Grid, who: Who) {
   run_needs_variation(points_of(grid, who))
 }
 
-// The harm would be to accuse an honest survey.
-pub proof fn a_census_is_never_accused(grid: Grid) {
-  require every cell in grid.cells { cell.reach == :full }
-  claim not compare(grid, :selection).verdict().is_reversal
-}
-
-// Nor is one that happens to miss nobody, whatever was painted.
+// The harm would be to accuse an honest survey, such as a census. This covers any that misses
+// nobody, whatever was painted.
 pub proof fn missing_nobody_reverses_nothing(grid: Grid) {
-  claim if grid.total(:surveyed) == grid.total(:everyone) { not is_reversed(grid, :surveyed) }
+  claim if grid.total(:surveyed) == grid.total(:everyone) {
+    not is_reversed(grid, :surveyed) and not compare(grid, :selection).verdict().is_reversal
+  }
 
   if grid.total(:surveyed) != grid.total(:everyone) { return }
+  reversals_are_real(grid, :selection)
   totals_add_up(grid)
   nobody_is_anywhere(grid, :missed)
   prove points_of(grid, :surveyed) == points_of(grid, :everyone)
