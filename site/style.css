@@ -68,5 +68,8 @@ html, body { background: var(--newsprint) }
 
 .compact :is(th, td) { background: white; height: auto; padding: 0.18rem 0.4rem; font-size: 0.82rem }
 
-/* Stet's own notice, as of a change that wasn't saved, would cover a toast in a narrow window. */
-:root:has(#notices > *) .toasts { --toasts-inset: auto 1rem 6rem auto }
+/* Stet's own notice, as of a change that wasn't saved, would cover a toast in a narrow window. The
+   height goes by a variable, since a selector that goes on after :root:has() slows every change. */
+:root { --toast-lift: 1rem }
+:root:has(#notices > *) { --toast-lift: 6rem }
+.toasts { --toasts-inset: auto 1rem var(--toast-lift) auto }
