@@ -7,10 +7,10 @@ import ./comparison {
   Comparison, Lens, Summary, compare, each_verdict_has_its_case, is_reversed,
   missing_nobody_reverses_nothing,
 }
+import ./formatting { list_text, people_text, slope_text }
 import ./grid { Grid, Reach }
 import ./study { Labels }
 import ./trend { Direction, Trend }
-import ./wording { list_text, people_text, slope_text }
 
 part caption_chance
 

@@ -4,9 +4,9 @@ import extra/data_table
 import ./comparison { Lens }
 import ./culprits { Blame, Culprit }
 import ./editor
+import ./formatting { band_text, slope_text }
 import ./frame { Frame }
 import ./study { Labels }
-import ./wording { band_text, slope_text }
 
 const most_listed = 5
 
@@ -32,7 +32,7 @@ fn rows_of(blame: Blame, labels: Labels) -> List<Row> {
   rows
 }
 
-table explanation(lens: Lens) -> Str {
+table introduction(lens: Lens) -> Str {
   :grouping  => "These pull the trends furthest apart. Each slope is everyone’s, with that cell and those above it left out."
   :selection => "Those who were missed here matter most. Each slope is the survey’s, with that cell and those above it fully surveyed."
 }
@@ -42,7 +42,7 @@ fn what_it_takes(count: Int) -> Text {
   "With {count - most_listed} more after these, the reversal ends."
 }
 
-fn remedy(count: Int, lens: Lens) -> Text {
+fn button_label(count: Int, lens: Lens) -> Text {
   cells = match count {
     1 => "this cell"
     2 => "both cells"
@@ -70,7 +70,7 @@ pub view CulpritList(blame: Blame, lens: Lens, labels: Labels) {
 
   <section class="culprits">
     <h3>"The cells most responsible"</h3>
-    <p class="muted">{explanation(lens)}</p>
+    <p class="muted">{introduction(lens)}</p>
     <data_table.Table table={@table} label="Cells most responsible" cards={false} class="compact">
       view cell(row, field) {
         if field == "rank" {
@@ -83,7 +83,7 @@ pub view CulpritList(blame: Blame, lens: Lens, labels: Labels) {
     <footer>
       <span id="remedy">{what_it_takes(@count)}</span>
       <button class="small" on.click={editor.replace_grid(blame.corrected)}>
-        {remedy(@count, lens)}
+        {button_label(@count, lens)}
       </button>
     </footer>
   </section>

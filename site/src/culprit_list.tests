@@ -95,7 +95,7 @@ test "two cells are called both" {
   tab = open_tab("/")
   open_file(tab, wealthy_pair())
   expect text_of(tab, ".culprits footer button") == "Leave out both cells"
-  expect [1, 2, 3].map(count => remedy(count, :selection))
+  expect [1, 2, 3].map(count => button_label(count, :selection))
     == ["Survey this cell", "Survey both cells", "Survey all 3 cells"]
 }
 

@@ -3,7 +3,7 @@ import icons { Icon }
 import widgets/menus
 import ./earlier_list
 import ./editor
-import ./wording { people_text }
+import ./formatting { people_text }
 
 pub view EarlierMenu() {
   <menus.Menu class="ghost">

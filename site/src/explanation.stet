@@ -2,10 +2,10 @@
 import ./averages { average_of, contrast_text }
 import ./comparison { summarize }
 import ./culprits { Blame }
+import ./formatting { people_text, slope_text }
 import ./grid { Who }
 import ./reasons { Reason, sums_of }
 import ./study { Measure, Study }
-import ./wording { people_text, slope_text }
 
 pub fn explanation(study: Study, reason: Reason) -> Text {
   claim match reason {

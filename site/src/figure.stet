@@ -5,6 +5,7 @@ import ./chance { diagnose }
 import ./comparison { Comparison, Lens, has_trend, parts_are_counted_once, trend_count }
 import ./explanation { explanation }
 import ./figure_key { Entry, key }
+import ./formatting { people_text }
 import ./frame { Frame }
 import ./grid { Grid, Group, Reach }
 import ./layout { Layout }
@@ -18,7 +19,6 @@ import ./shapes { Area, Label, Picture, Shape, point }
 import ./story { Story, story_of }
 import ./study { Study }
 import ./widths { fitted }
-import ./wording { people_text }
 
 const subhead_style = Style { size: 21.0, above: 40.0, leading: 28.0, face: :headline }
 const claim_style = Style { size: 19.0, above: 36.0, leading: 27.0, color: :soft_ink }
@@ -123,7 +123,7 @@ fn chart_of_groups(
     sample = Shape {
       name: "group {group.name}",
       outline: symbol_of(group),
-      fill: color_of(group),
+      fill: color_of(:group(group)),
       opacity: 0.8,
     }
 

@@ -1,10 +1,10 @@
 // Where a chart's grid lies in a picture, and its ruling and axes.
+import ./formatting { axis_texts }
 import ./grid { Spot, side }
 import ./names { Name }
 import ./shapes { Area, Label, Picture, Shape, point }
 import ./study { Labels, Measure }
 import ./widths { fitted, likely_width }
-import ./wording { axis_texts }
 
 // The room that the axes need, to the left of the grid and below it.
 pub const left_margin = 68.0

@@ -4,12 +4,12 @@ import editing { Draft }
 import form_state
 import widgets/dialog
 import ./editor
+import ./formatting { amount_text }
 import ./grid { Group, Who, side }
 import ./saving
 import ./study { Labels, Measure, most_decimals }
 import ./swatches { GroupSwatch }
 import ./typed_labels { TypedLabels, TypedMeasure }
-import ./wording { amount_text }
 
 pub view LabelsDialog(on.close) {
   var draft = Draft.of(TypedLabels.of(saving.finished.labels))

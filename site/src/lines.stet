@@ -2,7 +2,7 @@
 import ./comparison { Summary, trend_count }
 import ./frame { Frame }
 import ./grid { Grid, Who, all_spots, side }
-import ./marks
+import ./marks { color_of }
 import ./names { Name }
 import ./shapes { Area, Color, Label, Picture, Shape, point }
 import ./study { Study }
@@ -18,15 +18,6 @@ const tag_steps: List<Int> = List.filled_by(53, i => if i % 2 == 0 { i / 2 } els
 
 // A line's ends, in the picture.
 data Line { left: F64, left_y: F64, right: F64, right_y: F64 }
-
-pub fn color_of(who: Who) -> Color {
-  match who {
-    :everyone => :ink
-    :group(group) => marks.color_of(group)
-    :surveyed => :bronze
-    :missed => :gray
-  }
-}
 
 pub spec fn line_count(picture: Picture) -> Int {
   picture.shapes.count(shape => shape.name.starts_with("trend"))

@@ -1,6 +1,6 @@
 // Draws the people, one mark each, and the survey's paint under them.
 import ./frame { Frame }
-import ./grid { Grid, Group, Reach, Spot, all_spots }
+import ./grid { Grid, Group, Reach, Spot, Who, all_spots }
 import ./shapes { Color, Shape, point }
 
 pub const survey_color = Color.highlighter
@@ -10,11 +10,14 @@ pub const round_symbol = "m-3.3 0a3.3 3.3 0 1 0 6.6 0a3.3 3.3 0 1 0 -6.6 0z"
 pub const average_radius = 8.0
 pub const average_symbol = "m-7 0a7 7 0 1 0 14 0a7 7 0 1 0 -14 0h14m-7 -7v14"
 
-pub table color_of(group: Group) -> Color {
-  :first  => :blue
-  :second => :orange
-  :third  => :green
-  :fourth => :purple
+pub table color_of(who: Who) -> Color {
+  :everyone       => :ink
+  :group(:first)  => :blue
+  :group(:second) => :orange
+  :group(:third)  => :green
+  :group(:fourth) => :purple
+  :surveyed       => :bronze
+  :missed         => :gray
 }
 
 // Each group has its own symbol too, for readers who can't tell the colors apart. The outline goes
@@ -58,7 +61,7 @@ pub fn crowd_of(grid: Grid, frame: Frame, group: Group, symbol: Str) -> Crowd {
 // Those who were surveyed are solid, and those who were missed are hollow.
 pub fn counted_and_missed(grid: Grid, frame: Frame) -> List<Shape> {
   Group.all.flat_map(group => {
-    (crowd, color) = (crowd_of(grid, frame, group, symbol_of(group)), color_of(group))
+    (crowd, color) = (crowd_of(grid, frame, group, symbol_of(group)), color_of(:group(group)))
     [
       Shape {
         name: "missed {group.name}",

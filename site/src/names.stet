@@ -1,6 +1,6 @@
 // A name from Names and scales, as it's saved and as it's shown.
 import unicode
-import ./direction { isolated }
+import ./right_to_left { isolated }
 
 pub const longest_name = 32
 

@@ -1,6 +1,6 @@
 // Sets paragraphs one below another, and wraps them so that none runs out of its column.
 import unicode
-import ./direction { with_isolates_carried_over }
+import ./right_to_left { with_isolates_carried_over }
 import ./shapes { Color, Face, Label }
 import ./widths { most_width }
 

@@ -1,6 +1,6 @@
-import ./direction { isolated }
-import ./direction_helpers { drawn, rightly_drawn }
 import ./helpers { without_spaces }
+import ./right_to_left { isolated }
+import ./right_to_left_helpers { drawn, rightly_drawn }
 
 // At this size an x is 5.7 wide, and a space is 3.4.
 fn lines_of(text: Str, room: F64) -> List<Text> { wrapped(text, 10.0, :plain, room) }

@@ -1,8 +1,8 @@
 // The line under the board, which counts the people in one cell.
+import ./formatting { band_text, people_text }
 import ./grid { Group, Spot }
 import ./study { Study }
 import ./swatches { GroupSwatch }
-import ./wording { band_text, people_text }
 
 pub view Readout(study: Study, spot: Spot?) {
   <div id="readout" role="status">

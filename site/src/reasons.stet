@@ -25,18 +25,18 @@ pub fn reason_for(grid: Grid, lens: Lens) -> Reason? {
     return if diagnosis.is_by_chance { none } else { :missed(blame(grid, lens)) }
   }
 
-  direction = (try found.overall.trend).rise.sign()
-  if Group.all.any(group => goes(grid, group, direction)) { return none }
-  proof some_pair_pulls_everyones_way(grid, direction)
-  (left, right) = left_to_right(grid, try hardest_pair(grid, direction))
+  sign = (try found.overall.trend).rise.sign()
+  if Group.all.any(group => goes(grid, group, sign)) { return none }
+  proof some_pair_pulls_everyones_way(grid, sign)
+  (left, right) = left_to_right(grid, try hardest_pair(grid, sign))
   :groups(left, right)
 }
 
-// A direction is 1 for up, or -1 for down.
-fn goes(grid: Grid, group: Group, direction: Int) -> Bool {
-  claim result == (direction * rise_in(grid, :group(group)) > 0)
+// The sign is that of a slope: 1 for up, or -1 for down.
+fn goes(grid: Grid, group: Group, sign: Int) -> Bool {
+  claim result == (sign * rise_in(grid, :group(group)) > 0)
 
-  direction * (summarize(grid, :group(group)).trend?.rise else 0) > 0
+  sign * (summarize(grid, :group(group)).trend?.rise else 0) > 0
 }
 
 fn left_to_right(grid: Grid, pair: (Group, Group)) -> (Group, Group) {
@@ -64,25 +64,24 @@ const pairs: List<(Group, Group)> = [
   (:third, :fourth),
 ]
 
-// The pair that pulls hardest in this direction, if any does.
-fn hardest_pair(grid: Grid, direction: Int) -> (Group, Group)? {
+// The pair that pulls hardest toward a slope of this sign, if any does.
+fn hardest_pair(grid: Grid, sign: Int) -> (Group, Group)? {
   claim match result {
-    some(pair) => pulls(grid, pair, direction)
-    none => every pair in pairs { not pulls(grid, pair, direction) }
+    some(pair) => pulls(grid, pair, sign)
+    none => every pair in pairs { not pulls(grid, pair, sign) }
   }
 
   var best: (Group, Group)? = none, hardest = Pull { top: 0, bottom: 1 }
   for at, pair in pairs {
     invariant hardest.top >= 0 and hardest.bottom > 0
     invariant match best {
-      some(found) => pulls(grid, found, direction)
-      none => hardest.top == 0
-        and every earlier in pairs[..at] { not pulls(grid, earlier, direction) }
+      some(found) => pulls(grid, found, sign)
+      none => hardest.top == 0 and every earlier in pairs[..at] { not pulls(grid, earlier, sign) }
     }
 
     proof sums_give_the_rise(grid, :group(pair.0))
     proof sums_give_the_rise(grid, :group(pair.1))
-    pull = pull_of(sums_of(grid, :group(pair.0)), sums_of(grid, :group(pair.1)), direction)
+    pull = pull_of(sums_of(grid, :group(pair.0)), sums_of(grid, :group(pair.1)), sign)
     if pull.is_harder_than(hardest) { (best, hardest) = (pair, pull) }
   }
 
@@ -93,14 +92,14 @@ fn hardest_pair(grid: Grid, direction: Int) -> (Group, Group)? {
 data Pull { top: Int, bottom: Int }
 
 // Each gap has both sizes in it already, so one lot is divided out again.
-fn pull_of(one: Sums, other: Sums, direction: Int) -> Pull {
-  claim result.top == direction * pull_between(one, other)
+fn pull_of(one: Sums, other: Sums, sign: Int) -> Pull {
+  claim result.top == sign * pull_between(one, other)
   claim if are_real(one) and are_real(other) {
     result.bottom > 0 or result == Pull { top: 0, bottom: 0 }
   }
 
   Pull {
-    top: direction * gap_across(one, other) * gap_up(one, other),
+    top: sign * gap_across(one, other) * gap_up(one, other),
     bottom: one.people * other.people,
   }
 }
@@ -138,8 +137,8 @@ pub spec fn differ_everyones_way(grid: Grid, left: Group, right: Group) -> Bool 
     }
 }
 
-spec fn pulls(grid: Grid, pair: (Group, Group), direction: Int) -> Bool {
-  direction * pull_between(sums_of(grid, :group(pair.0)), sums_of(grid, :group(pair.1))) > 0
+spec fn pulls(grid: Grid, pair: (Group, Group), sign: Int) -> Bool {
+  sign * pull_between(sums_of(grid, :group(pair.0)), sums_of(grid, :group(pair.1))) > 0
 }
 
 // This has the sign of the pair's pull.
@@ -159,11 +158,11 @@ spec fn are_real(a: Sums) -> Bool {
 }
 
 // If no group goes everyone's way, then the differences between two of them must.
-proof fn some_pair_pulls_everyones_way(grid: Grid, direction: Int) {
-  require direction == 1 or direction == -1
-  require direction * rise_in(grid, :everyone) > 0
-  require every group: Group { direction * rise_in(grid, :group(group)) <= 0 }
-  claim any pair in pairs { pulls(grid, pair, direction) }
+proof fn some_pair_pulls_everyones_way(grid: Grid, sign: Int) {
+  require sign == 1 or sign == -1
+  require sign * rise_in(grid, :everyone) > 0
+  require every group: Group { sign * rise_in(grid, :group(group)) <= 0 }
+  claim any pair in pairs { pulls(grid, pair, sign) }
 
   spec a = sums_of(grid, :group(:first))
   spec b = sums_of(grid, :group(:second))
@@ -174,12 +173,12 @@ proof fn some_pair_pulls_everyones_way(grid: Grid, direction: Int) {
 
   // No group's own part of the rise goes this way, so the part between some two of them does.
   rise_splits(sums_of(grid, :everyone), a, b, c, d)
-  only_a_pull_adds_rise(a, b, direction)
-  only_a_pull_adds_rise(a, c, direction)
-  only_a_pull_adds_rise(a, d, direction)
-  only_a_pull_adds_rise(b, c, direction)
-  only_a_pull_adds_rise(b, d, direction)
-  only_a_pull_adds_rise(c, d, direction)
+  only_a_pull_adds_rise(a, b, sign)
+  only_a_pull_adds_rise(a, c, sign)
+  only_a_pull_adds_rise(a, d, sign)
+  only_a_pull_adds_rise(b, c, sign)
+  only_a_pull_adds_rise(b, d, sign)
+  only_a_pull_adds_rise(c, d, sign)
 }
 
 proof fn sums_give_the_rise(grid: Grid, who: Who) {
@@ -266,10 +265,10 @@ proof fn rise_splits(all: Sums, a: Sums, b: Sums, c: Sums, d: Sums) {
       + rise_between(c, d)
 }
 
-proof fn only_a_pull_adds_rise(a: Sums, b: Sums, direction: Int) {
-  require (direction == 1 or direction == -1) and are_real(a) and are_real(b)
-  require direction * rise_within(a) <= 0 and direction * rise_within(b) <= 0
-  claim direction * rise_between(a, b) <= 0 or direction * pull_between(a, b) > 0
+proof fn only_a_pull_adds_rise(a: Sums, b: Sums, sign: Int) {
+  require (sign == 1 or sign == -1) and are_real(a) and are_real(b)
+  require sign * rise_within(a) <= 0 and sign * rise_within(b) <= 0
+  claim sign * rise_between(a, b) <= 0 or sign * pull_between(a, b) > 0
 
   prove a.people * b.people * rise_between(a, b)
     == b.people * b.people * rise_within(a)

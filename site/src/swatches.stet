@@ -1,11 +1,10 @@
 // Small samples of what the board draws, for buttons and keys.
 import ./grid { Group, Reach, Who }
-import ./lines { color_of }
-import ./marks
+import ./marks { color_of }
 
 pub view GroupSwatch(group: Group) {
   <svg class="swatch" viewBox="-5 -5 10 10" aria-hidden="true">
-    <path d="M0 0{marks.symbol_of(group)}" fill={marks.color_of(group).hex}/>
+    <path d="M0 0{marks.symbol_of(group)}" fill={color_of(:group(group)).hex}/>
   </svg>
 }
 

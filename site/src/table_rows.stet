@@ -1,11 +1,11 @@
 // What the table of trends says, a row at a time.
 import fields
 import ./comparison { are_opposite, has_trend, is_reversed, summarize }
+import ./formatting { slope_text }
 import ./grid { Who }
 import ./names { Name }
 import ./study { Study }
 import ./trend { Direction, points_of, rise_of }
-import ./wording { slope_text }
 
 // `place` is the row's index in `everybody`.
 pub data Row {

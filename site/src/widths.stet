@@ -6,7 +6,7 @@
 //   figure: the breaks in a paragraph, and the rows of the key. Too low a guess there would make
 //   text overlap or cut it off.
 import unicode
-import ./direction { is_isolate_mark }
+import ./right_to_left { is_isolate_mark }
 import ./shapes { Face, Label }
 
 const joiner = '\u{200D}'

@@ -13,7 +13,7 @@ pub fn isolated(name: Str) -> Text {
 
   if not has_right_to_left(name) { return name }
   letters = name.chars.list()
-  start = if letters.first_where(sets_direction) is some(first) and is_right_to_left(first) {
+  start = if letters.first_where(sets_reading_order) is some(first) and is_right_to_left(first) {
     right_to_left_isolate
   } else {
     left_to_right_isolate
@@ -78,7 +78,7 @@ fn is_right_to_left(letter: Char) -> Bool {
 }
 
 // The three marks stand in for a letter of one direction or the other.
-fn sets_direction(letter: Char) -> Bool {
+fn sets_reading_order(letter: Char) -> Bool {
   unicode.is_letter(letter) or letter is '\u{200E}' | '\u{200F}' | '\u{61C}'
 }
 

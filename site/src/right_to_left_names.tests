@@ -3,11 +3,11 @@ import json
 import test_tabs { BrowserTab, css, open_tab }
 import unicode
 import ./comparison { Lens }
-import ./direction_helpers { drawn, rightly_drawn }
 import ./examples { Example }
 import ./layout { Layout }
 import ./names { Name }
 import ./page_helpers { board, download_svg_labels, open_file, rename, saved_study, text_of }
+import ./right_to_left_helpers { drawn, rightly_drawn }
 import ./study { Study }
 
 with test_tabs

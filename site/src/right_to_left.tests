@@ -1,4 +1,4 @@
-import ./direction_helpers { drawn }
+import ./right_to_left_helpers { drawn }
 
 expect ["Easy", "Μέτριο", "难", "18–24", "۱۸", "\u{202A}Easy\u{202C}"].all(
   name => isolated(name) == name
