@@ -1,6 +1,6 @@
 // A name from Names and scales, as it's saved and as it's shown.
 import unicode
-import ./right_to_left { isolated }
+import ./right_to_left { has_right_to_left, isolated }
 
 pub const longest_name = 32
 
@@ -17,13 +17,15 @@ Name is Shown {
   fn text(self) -> Text { isolated(Str(self)) }
 }
 
+// The claims on sentences write a name as the code does, so this says what that comes to.
+pub proof fn a_left_to_right_name_is_shown_as_saved(name: Name) {
+  claim has_right_to_left(Str(name)) or "{name}" == Str(name)
+}
+
 // The name as it's shown at the start of a line.
 pub fn Name.capitalized(self) -> Text { isolated(with_capital(Str(self))) }
 
 pub fn Name.trimmed(self) -> Name { Name(Str(self).trim()) }
-
-// Two names count as one if they have the same key, whatever their capitals and outer spaces.
-pub fn Name.key(self) -> Text { unicode.name_key(Str(self)) }
 
 // A capital would change what a symbol means. So a first word that has a capital of its own, such
 // as "pH", or that begins with a Greek letter, such as "µg", is left as it is.

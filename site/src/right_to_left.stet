@@ -60,7 +60,7 @@ fn follow_marks(edit open: List<Char>, letter: Char) {
   }
 }
 
-fn has_right_to_left(text: Str) -> Bool { text.chars.any(is_right_to_left) }
+pub fn has_right_to_left(text: Str) -> Bool { text.chars.any(is_right_to_left) }
 
 // Arabic's digits count, since two of its numbers in a row would swap places. Persian's wouldn't.
 fn is_right_to_left(letter: Char) -> Bool {

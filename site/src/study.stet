@@ -1,5 +1,6 @@
 // A study is a painted grid, with the words and scales that say what it's about.
 import json { Json }
+import unicode
 import ./grid { Grid, Group, Who }
 import ./names { Name }
 import ./words { Words }
@@ -55,7 +56,8 @@ pub fn Labels.name_of(self, who: Who) -> Name {
 pub spec fn Labels.tell_groups_apart(self) -> Bool {
   every group: Group {
     every other: Who {
-      other == :group(group) or @name_of(other).key() != @group(group).key()
+      other == :group(group)
+        or unicode.name_key(Str(@name_of(other))) != unicode.name_key(Str(@group(group)))
     }
   }
 }
@@ -64,13 +66,16 @@ pub spec fn Labels.tell_groups_apart(self) -> Bool {
 pub fn Labels.name_clash(self) -> (Group, Who)? {
   claim (result is none) == @tell_groups_apart()
   claim if result is some((group, other)) {
-    other != :group(group) and @name_of(other).key() == @group(group).key()
+    other != :group(group)
+      and unicode.name_key(Str(@name_of(other))) == unicode.name_key(Str(@group(group)))
   }
 
   var named: List<Who> = [:everyone, :surveyed, :missed]
   for group in Group.all {
-    key = @group(group).key()
-    if named.first_where(who => @name_of(who).key() == key) is some(other) { return (group, other) }
+    key = unicode.name_key(Str(@group(group)))
+    if named.first_where(who => unicode.name_key(Str(@name_of(who))) == key) is some(other) {
+      return (group, other)
+    }
 
     named.push(:group(group))
   }
