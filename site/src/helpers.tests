@@ -70,8 +70,7 @@ pub fn in_one_cell(people: Int) -> Study {
 
 // Two rising groups of 18 pupils, half of whom are surveyed.
 pub fn the_pair() -> Study {
-  unit_step_study(two_rising_groups()
-    .flat_map(each => List.filled(9, Person { ..each, reach: :half })))
+  unit_step_study(nine_of_each(two_rising_groups().map(each => Person { ..each, reach: :half })))
 }
 
 // The pair, as the page wrote it before studies had words.
