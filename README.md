@@ -1,156 +1,165 @@
 # Who Got Counted
-A web page, with no server, that shows how a true statistic can mislead. You spray made-up people from up to four groups onto a grid of two measures, and paint which cells a survey reaches. The page compares the trends for everyone, for each group and for those surveyed. When grouping or selection reverses the trend, it says so, marks the cells most responsible, and makes a pair of charts with a plain caption.
+This web page shows how a true statistic can mislead. It's for fact-checkers, and for anyone else who has to explain that to readers.
 
-It's written in Stet, whose pages are experimental. It has only been tried in Chromium.
+You spray made-up people from up to four groups onto a grid of two measures, such as study hours and grades. Then you paint which cells a survey reaches. The page compares the trends for everyone, for each group and for those surveyed. When grouping or selection reverses the trend, it says so, marks the cells most responsible, and makes a pair of charts with a plain caption for you to publish.
 
-    stet run --watch    # serves it at http://127.0.0.1:8080
-    stet test           # needs Node 22.15 or later, and Chromium
-    stet prove
-    stet release        # writes the site to site/dist
+## Make a figure
+You need Stet, whose pages are experimental, and Node 22.15 or later. The page needs no server of its own, and has only been tried in Chromium.
 
-## Using it
-- Start from one of the **Examples**, or **Clear grid**. **Names and scales** makes the study your own.
-- Choose a group and drag on the grid to spray it. Choose a share, from all to none, and drag to paint the survey. The arrow keys and Enter paint too, and **How it works** lists the other keys.
-- A double click that begins in a menu, a dialog or a notice doesn't paint on the grid that was beneath, whatever the tool. Two taps count as a double click if they're within half a second and 24 pixels.
-- Point at a cell to count its people. With a finger, choose **Just look** first.
+1. Run this in the project's folder, and open http://127.0.0.1:8080.
+
+       stet run --watch
+
+2. Open **Examples**, and choose **Can you flip this one?** It has 480 teenagers and a fair survey, and the page says "No group reverses the trend".
+3. Choose **None of them** and the **Broad** brush. You're now painting who the survey misses, so the **Selection** tab opens.
+4. Click the 9th cell of the bottom row. The line under the grid calls it "Screen hours 4 to 4.5, sleep hours 5 to 5.5".
+5. Click the 4th cell of the 4th row from the top, which is "Screen hours 1.5 to 2, sleep hours 9 to 9.5".
+6. Under **Show your readers**, choose **Download PNG**. In a window that's at least 600 pixels wide, you get who-got-counted-selection.png.
+
+The picture has a chart of everyone beside a chart of those surveyed. Its headline is "The survey gets the trend backwards", and this is its caption.
+
+> Among all 480 teenagers, those with higher screen hours tend to have lower sleep hours (−0.28 hours per screen hour). The survey reached 173 of them and missed 307. Yet among the surveyed, those with higher screen hours tend to have very slightly higher sleep hours (+0.0093 hours per screen hour). Both are true. The difference is who got counted.
+
+To make a study of your own, choose **Clear grid** and fill in **Names and scales**. Choose a group and drag to spray it, and then choose a share and drag to paint the survey. The arrow keys and Enter paint too, and **How it works** lists the other keys. Point at a cell to count its people, or with a finger, choose **Just look** first. **Your words** adds your own headline, and you can also download an SVG or copy the caption.
+
+## What is proved, and what is only tested
+What's marked **Proved** holds for every grid. What's marked *Only tested* has been tried on examples or on generated studies. The proofs stop at the numbers, words and shapes that the page works out, so how those look on the screen or in an export is always only tested. The code that writes and draws them isn't proved free of panics, so its proofs say what it gives whenever it gives an answer.
+
+### Counts
+- **Proved:** Surveyed and missed people add up exactly to the population in every cell, and so do each group's, and the totals. In each cell, the number surveyed is less than one person away from the painted share. Four cells side by side in a row, with the same people and share, have exactly that share between them.
+
+### Trends
+A trend is a least-squares line, with each person at the middle of their cell. The page doesn't test for significance.
+- **Proved:** There's a trend just when the people are in at least two columns, and its slope is exact. It counts as faint just when its correlation is under 0.1. The sums can't overflow, here or in the tests for chance and the search for cells.
+- **Proved:** The figure has just as many lines as there are trends to compare, counting everyone's twice, since it's on both charts. Each row of the table has its own people's name, count and slope, and says "No trend" just when there's none.
+- *Only tested:* The grid that you paint on is given the right trends to draw. Lines, marks and axes lie where they should, the table's arrows point the right way, and the caption says "very slightly" of a faint trend.
+
+### Reversals
+A group or a survey is reversed when its slope is below zero and everyone's is above, or the other way around. So a flat trend reverses nothing.
+- **Proved:** The verdict is "Nothing to compare" just when there's no overall trend, or no group has one (under Selection, the survey has none). Otherwise it's "Reversed" when the survey, or every group that has people, is reversed. It's "Partly reversed" when only some groups are, and "No reversal" when none is. A survey that misses nobody is never accused.
+- **Proved:** Just when there's a reversal, the headline ends in "against the overall trend" or "backwards", and a sentence of the caption begins with "Yet". One begins with "Both are true" just when the verdict is "Reversed". A row of the table is marked "reversed" just when it is, apart from the row for those missed, which never is.
+- *Only tested:* The rest of the caption is right, including which way it says that each trend goes, and where it puts each slope and count.
+
+### Chance
+A share that isn't whole is rounded up or down by where the cell is, and with few people that alone can reverse a survey. The *exact shares* have no rounding, and count fractions of people.
+- **Proved:** A survey's reversal is put down to chance just when the exact shares wouldn't give one, and their slope is at least as close to everyone's as to the survey's. The slopes are compared exactly, and not as they're written.
+- **Proved:** Just then does the headline begin "By chance", and the caption say "Both are true, but the difference is down to chance." It says "The difference is who got counted" of every other reversed survey, and of nothing else. Either way, the verdict and the blamed cells are those of the people who were reached, as are the table's counts and slopes.
+- **Proved:** Chance is never blamed when the painted shares made more than half of the gap between everyone's slope and the survey's. A survey that has the same share wherever there are people is never called biased.
+
+### The cells most responsible
+To correct a cell is to survey everyone in it, or under Grouping to leave its people out.
+- **Proved:** Cells are blamed just when there's a reversal, and correcting those cells alone ends it. There would still be a reversal without any one of them, or if the list stopped early. If any one cell would end it, just one is blamed.
+- **Proved:** No cell is blamed twice. Each has its true count of people (under Selection, of those missed), which is never zero. The search always ends, and never panics.
+- *Only tested:* Each step of the search takes the cell that brings the slopes closest, and cells that turn out not to be needed are then put back. The page lists the first five, each with the right slope, and shows all five columns in windows as narrow as 320 pixels.
+
+### The explanation
+The figure and the copied caption may explain a reversal by comparing averages. That isn't repeated beside the grid.
+- **Proved:** Under Grouping, there's an explanation just when some group is reversed and none goes everyone's way. It compares two groups that have people. The one that's named second is further across on average, and is higher if everyone's trend rises, and lower if it falls.
+- **Proved:** Under Selection, there's one just when the survey is reversed and not by chance. It compares those missed with those surveyed, and is about the cells that the page blames.
+- **Proved:** Its "higher", "lower" and "the same" are true of the exact averages. Those are rounded to the nearest, with halves away from zero, and get more decimals if unequal ones would look equal. So the rounded numbers are in the same order, and none is "−0.0".
+- *Only tested:* The two groups are the pair that pulls hardest in everyone's direction, and their averages are marked. A pair's pull is both sizes, times the gap between their averages across, times the gap up. A tie goes to the pair whose first group is earlier, and then to the one whose second is.
+- *Only tested:* Under Selection, every blamed cell is outlined, and the explanation gives the survey's slope if everyone in them were reached, even if that's 0.
+- *Only tested:* An average is in the measure's units, with people at their cells' middles. It starts with one more decimal than the measure's step needs, and its digits are written correctly and in the right place.
+
+### Decimals in slopes
+**Names and scales** offers Automatic, 0, 1, 2 or 3. The examples use Automatic.
+- **Proved:** A flat slope is written "0", and any other has its true sign. Everything else that's proved here holds whichever you choose.
+- **Proved:** With a number, a slope is rounded to that many decimals from its exact value in the measures' units, with halves away from zero. Trailing zeros stay, and 0 decimals means no point. A slope that would show only zeros gets the fewest further decimals at which it doesn't. So with 0 decimals, +0.381 is "+0.4" and +0.041 is "+0.04".
+- *Only tested:* Automatic writes a slope of about 10 or more as a whole number, and a smaller one with two significant digits, so only a flat one reads as zero.
+- *Only tested:* The digits are written correctly, with commas between thousands. A slope reads the same in the caption, both tables, the explanation and every export. The choice changes no average, number on an axis, count, verdict, line or blamed cell.
+
+### Earlier studies
+- **Proved:** A study that's kept goes first in the list, and is listed once. The list holds ten at most. Each of the others falls by one place at most, and not at all if that study was above it already, so it takes ten others to push one off.
+- *Only tested:* The open study is kept when an example, a file, **Clear grid** or an earlier study replaces it, unless it's an untouched example or nobody is on its grid. An example with your words or your choice of decimals is your own study. The browser stores one list for all tabs, which has the newest first and shows your headlines.
+- *Only tested:* If the browser has no room, the study is replaced all the same, and the page says that it couldn't be kept.
+
+### Names
+- **Proved:** The form never saves two groups with one name, or a group named Everyone, Surveyed or Missed, whatever their capitals and outer spaces. No other name counts as taken.
+- **Proved:** A name that all runs left to right is shown just as it's saved. What's proved of a name in a sentence covers only those names.
+- *Only tested:* An older study that has a taken name still opens, but its form can't be saved until that's changed. A measure's name gets a capital on its axis, unless its first word has one of its own or begins with a Greek letter, as "pH" and "µg" do.
+- *Only tested:* A name reads in the direction of its first letter, and the text around it stays in its left-to-right order, on the page and in every export, even where a line breaks inside the name. For that, a name that has anything right-to-left in it, even just Arabic digits, is shown between Unicode's invisible isolate marks, with a space for any tab or line break. No marks are added to other names, or to what's saved. These tests use a model of Unicode's rules, and don't measure the order in a browser.
+
+### The figure
+- **Proved:** The layout doesn't change the page's headline, caption or explanation, and your words don't change its headline or caption.
+- *Only tested:* Your words leave the explanation alone too. Both layouts draw the same people, lines and sentences, and their text is neither cut off nor overlapping, as Chromium measures it. The tags leave over half of each line showing.
+- *Only tested:* The exports match the preview. The tests decode the PNG and look for its marks, its lines, ink where each label belongs and blank margins, but don't read its letters.
+
+## The other rules
+None of these is proved.
+
+### Painting
+- The grid is 12 by 12, and a cell holds up to 25 people from each group.
 - The **Grouping** and **Selection** tabs each have a verdict. The open one decides which lines are drawn, which cells are blamed and what's exported.
-- Under **Show your readers**, download the figure as a PNG or an SVG, or copy its caption. Each says that the data is made up. [The figure](#the-figure) has its rules.
-- The study is kept in the browser, and can be saved to a file. Undo goes back 200 changes, until the page is reloaded or another tab changes the study. A tab that slept through such a change refuses its own next one, says so, and catches up.
-- If a change can't be saved, the page says so and goes on, and the next change that finds room saves everything. If another tab has saved meanwhile, that next change is refused instead, and the tab catches up. Its unsaved study is then treated like any that's replaced.
-- When an example, a file, **Clear grid** or an earlier study replaces the open one, that goes to the top of **Earlier studies**, unless nobody is on its grid or it's an untouched example. All tabs share the newest ten. If the browser has no room, the study is replaced all the same, and the page says that it couldn't be kept.
-- An earlier study that's chosen may drop off the list. That happens when it's the oldest of ten, and the study that it replaces is new to the list. It's listed again when it's next replaced.
-- If the saved study can't be read, the page opens on the first example, says so, and offers the text as a download. The notice outlasts painting and reloads, until it's dismissed. A list of earlier studies that can't be read gets one too.
-
-## Decimals in slopes
-**Names and scales** offers Automatic, 0, 1, 2 or 3. Automatic writes a slope of about 10 or more as a whole number, and a smaller one with two significant digits.
-- With a number, each slope is rounded to that many decimals from its exact value in the measures' units. Halves go away from zero, trailing zeros stay, thousands keep their commas, and 0 decimals means no point. A flat trend is still "0", and a missing one "No trend".
-- Only a flat slope reads as zero. Where your decimals would show only zeros, that slope alone gets the fewest further decimals at which it doesn't round to zero. With 0 decimals, +0.381 is "+0.4" and +0.041 is "+0.04".
-- A slope reads the same in the caption, both tables, the explanation, the copied caption, the preview, the PNG and the SVG. The choice changes no average, number on an axis, count, verdict, line or blamed cell.
-- It belongs to the study, like the other names and scales, so **Clear grid** keeps it. Examples use Automatic, and one with another choice is your own study.
-- A study that was saved before there was a choice opens with Automatic. A file with a choice that isn't offered is refused.
-
-## Names that run from right to left
-A name from **Names and scales** reads in its own direction, which is that of its first letter. The words, numbers and punctuation around it stay in their left-to-right order. That goes for the page, both layouts, the PNG, the SVG and the copied caption, also where a line breaks inside a name.
-- A name that has anything right-to-left in it, even just Arabic digits, is shown between Unicode's invisible isolate marks. A tab or a line break in such a name is shown as a space.
-- No marks are added to any other name, or to what's saved.
-
-## The figure
-The preview, the PNG and the SVG are one picture. From the top, it has your headline, the claim, the page's own headline, the charts, the caption, the explanation, the made-up data notice and your credit. **Copy caption** has the same order. The second chart shows everyone's trend too, fainter, and the selection key has a shade for each share that's painted anywhere, apart from none.
-
-**An explanation appears in just two cases.**
-- Under Grouping, some group is reversed, and no group's trend goes everyone's way. It compares the pair of groups that pulls hardest in everyone's direction, and marks their averages. A pair's pull is both sizes, times the gap between their averages across, times the gap up. A tie goes to the pair whose first group is earlier, and then to the one whose second is. The group that's lower across is named first.
-- Under Selection, the survey is reversed, and not by chance. It compares those missed with those surveyed, outlines every blamed cell, and gives the survey's slope if everyone in those cells were reached.
-- Averages put people at their cells' middles. They have one more decimal than the measure's step needs, with halves rounded away from zero, and are never "−0.0". If unequal ones would look equal, both get more decimals until they differ. "Higher", "lower" and "the same" agree with both the exact averages and the printed ones.
-
-**Your words** are three optional lines: a headline of up to 90 characters, the claim being checked (200) and a credit (80).
-- Outer spaces are trimmed, and don't count. A character is a Unicode code point, as in a name. The form refuses a longer line, and a file that has one is refused too.
-- The claim is put in quotation marks, unless it both begins and ends with a double one already. Any of " “ ” „ counts at either end, and they needn't be a pair. What you typed is kept as it is.
-- Blank lines take no room, and long ones wrap, even within a word. The page's headline is smaller when you have one.
-- They belong to the study, and saving them is one step of Undo. **Clear grid** keeps them, and **Earlier studies** shows the headline. Examples have none, and an example with your words is your own study. A study that was saved before there were words opens as it was, with none.
-
-**It's side by side or stacked,** with everyone's chart on top. Whatever you write, both layouts have the same people, lines and sentences.
-- The page starts stacked in a window under 600 pixels wide. The choice isn't saved, and isn't a step of Undo. A stacked file's name ends in "-stacked".
-- Shown 360 pixels wide, the stacked caption and explanation are at least 13 pixels in size, and other text at least 9, apart from long names and numbers that shrink to fit.
-
-## The rules, and what's proved
-These rules are proved for every grid, except where they say otherwise. They share two gaps.
-- The proofs stop at the numbers, words and shapes that the page works out. How those look on the screen or in an export is only tested.
-- In the caption and the explanation, only the words and names that are mentioned below are proved, and a name only if it all runs left to right. The rest is only tested. That includes which way the caption says each trend goes, and that each slope, average and count is put in the right place.
-
-**Surveyed and missed people add up exactly** to the population in every cell, and so do each group's, and the totals. In each cell, the number surveyed is less than one person away from the share that was painted. Four cells side by side in a row, with the same people and share, have exactly that share between them. (grid.stet)
-
-**With too little variation, no trend is drawn.**
-- There's a trend just when the people are in at least two columns. Its slope is the exact least-squares one. (trend.stet, comparison.stet)
-- The figure has just as many lines as there are trends to compare, counting everyone's twice, since it's on both charts. The grid that you paint on draws its lines in the same way, but that it's given the right trends is only tested. (lines.stet, figure.stet)
-- A row of the table says "No trend" just when there's none. (table_rows.stet)
-
-**A reversal is announced just when the slopes have opposite signs:** everyone's is above zero and a group's or the survey's is below, or the other way around.
-- The verdict is "Nothing to compare" just when there's no overall trend, or no group has one (for selection, the survey has none). Otherwise it's "Reversed" when the survey, or every group that has people, is reversed, "Partly reversed" when only some groups are, and "No reversal" when none is. A survey that misses nobody is never accused. (comparison.stet)
-- The headline ends in "against the overall trend" or "backwards", and a sentence of the caption begins with "Yet", just when there's a reversal. One begins with "Both are true" just when the verdict is "Reversed". (caption.stet)
-- A row of the table is marked "reversed" just when its slope is opposite to everyone's, apart from the row for those missed, which never is. Each row has its own people's name, count and sign. The arrow is only tested. (table_rows.stet)
-- A slope is written with its true sign. A trend counts as faint just when its correlation is under 0.1. That the caption then calls it very slight is only tested. (wording.stet, trend.stet)
-
-**With decimals chosen, a slope is rounded from its exact value** in the measures' units, to the nearest, with halves away from zero. (wording.stet, decimals.stet, table_rows.stet)
-- A flat slope is written "0". Any other has its true sign and a digit that isn't 0. It has the chosen number of decimals, or if it would round to zero there, the fewest more at which it doesn't. The rest of the writing of its digits and commas is only tested, and so is that no slope reads as zero under Automatic.
-- Each row of the table of trends has its own people's slope, written in this way. That the caption, the list of cells, the explanation and the exports agree with the table is only tested.
-- The rules here on verdicts, counts, the number of lines and blamed cells hold whichever decimals you choose. That the lines stay where they were is only tested.
-
-**A survey's reversal is put down to chance just when the exact shares wouldn't give one, and their slope is at least as close to everyone's as to the survey's.** The exact shares count each cell for just its painted share, with fractions of people. The slopes are compared exactly, and not as they're written. (comparison.stet, caption.stet)
-- Just then does the headline begin "By chance", and the caption say "Both are true, but the difference is down to chance." It says "The difference is who got counted" of every other reversed survey, and of nothing else.
-- It's never put down to chance when the painted shares made more than half of the gap between everyone's slope and the survey's.
-- A survey that has the same share wherever there are people is never called biased.
-
-**Cells are blamed just when there's a reversal,** and correcting those cells alone ends it. To correct a cell is to survey everyone in it, or under Grouping to leave its people out. (culprits.stet)
-- Each one is needed: without it, or if the list stopped early, there would still be a reversal. If any one cell would end it, just one is blamed.
-- No cell is blamed twice. Each has its true count of people (under Selection, of those missed), which is never zero. The page lists only the first five.
-- The search always ends, and never panics. That it picks the cells that matter most is only tested.
-
-**An explanation appears in just its two cases, and its "higher", "lower" and "the same" are true** of the exact averages. (reasons.stet, explanation.stet, averages.stet, figure.stet)
-- Under Grouping, there's one just when some group is reversed and none goes everyone's way. Under Selection, there's one just when the survey is reversed and not by chance, and it's about the cells that the page blames.
-- The two groups that it compares both have people. The one that's named second is further across on average, and is higher if everyone's trend rises, and lower if it falls. That they're the pair that pulls hardest, and the ties, are only tested.
-- Two averages are rounded to the nearest, with halves away from zero. The rounded numbers are in the same order as the exact ones, and are equal only if those are. A number has a minus sign only if it's below zero once it's rounded.
-- An average's value in the measure's units, how many decimals it gets, the writing of its digits, and the sentence on reaching those missed are only tested.
-
-**The layout doesn't change the page's headline, caption or explanation, and your words don't change its headline or caption.** That your words leave the explanation alone is only tested. So is that the figure draws all of these and the made-up data notice, and has the same people in both layouts. (figure.stet)
-
-**It takes ten others to push a study off the list of earlier ones.** A study that's kept goes first, and is listed once. Each of the rest falls by one place at most, and not at all if that study was above it already. Which studies are kept, the order of the rest, and that the browser stores the list, are only tested. (earlier.stet)
-
-**The form never saves two groups with one name,** or a group named Everyone, Surveyed or Missed, whatever their capitals and outer spaces. No other name counts as taken. So two names that differ only in their inner spaces, or by an invisible character, are both saved, though they read the same. An older study that has a taken name still opens, but its form can't be saved until that's changed. (study.stet, editor.stet)
-
-**The sums behind a trend can't overflow,** in a comparison, in the search, or in the tests for faintness and for chance. The code that writes and draws the results isn't proved free of panics, so the rules above say what it gives whenever it gives an answer.
-
-These are checked at run time: a study that comes from a file or from the browser's storage has 144 cells, counts from 0 to 25, and valid names, scales, decimals and words, or else it's refused. The forms check those in the same way.
-
-The rest is only tested:
-- where lines, marks, averages, outlines and axes lie, the numbers on the axes, that the tags leave over half of each line showing, the figure's key, and the size of a slope under Automatic
-- that each step of the search narrows the gap between the slopes as much as any other would, and the slope that's listed beside a cell
-- that the page shows what it's given, and the brushes, double clicks, Undo, saving, the forms, and that one tab doesn't overwrite another's work unseen
-- that while there's room, every change is saved or is refused with a message, even after a failed save
-- that the page says when a change couldn't be saved, a study couldn't be kept or a saved text couldn't be read
-- that the list of cells shows all five columns, in windows as narrow as 320 pixels
-- that studies, lists and files from before there were words or a choice of decimals still open
-- the quotation marks around a claim
-- that right-to-left names read in their own direction, and move nothing around them. The tests work out the order of each line by a model of Unicode's rules, and don't measure it in a browser.
-- the figure's order, its sizes on a phone, and that its text is neither cut off nor overlapping, as Chromium measures it
-- the exports. The tests decode the downloaded PNG, and look for its marks, its lines, ink where each label belongs, and blank margins. They don't read its letters.
-
-## What the brief left open
-- A trend is a least-squares line, with each person at the middle of their cell. Two people in different columns are enough. The page doesn't test for significance, but the caption says "very slightly" of a correlation under 0.1.
-- A flat trend reverses nothing. If only some groups run against everyone, the verdict is "Partly reversed". The trend of those who were missed is listed, but is never called a reversal.
-- A cell is responsible if correcting it brings the slopes closer. For selection that means surveying everyone in it, and for grouping, leaving its people out. A cell that ends the reversal by itself comes first. Otherwise the cells are chosen one at a time, and those that turn out not to be needed are put back.
-- The grid is 12 by 12, and a cell holds up to 25 people from each group. The verdict, counts, slopes and blamed cells are those of the people who were reached, even when a reversal is by chance.
-- A measure's name gets a capital on its axis, unless its first word has one of its own or begins with a Greek letter, as "pH" and "µg" do.
-- A line's tag may cover the end of a line, and some people's marks.
-- The explanation is part of the figure and the copied caption, and isn't repeated beside the grid. If reaching the blamed cells would leave the survey flat, it gives the slope as 0.
-- A study with your words but nobody on its grid isn't kept under **Earlier studies**, like any other empty one.
+- Undo goes back 200 changes, until the page is reloaded or another tab changes the study.
+- A double click that begins in a menu, a dialog or a notice doesn't paint on the grid that was beneath, whatever the tool.
 - The page stays light in dark mode, to match the figure that it exports.
 
+### Saving
+- The study is kept in the browser, and can be saved to a file. Its names, scales, decimals and your words belong to it, so **Clear grid** keeps them.
+- One tab never overwrites another's work unseen. A tab that slept through another's change refuses its own next one, says so, and catches up.
+- If a change can't be saved, the page says so and goes on, and the next change that finds room saves everything. If another tab has saved meanwhile, that change is refused instead, and the tab catches up. Its unsaved study is then treated like any that's replaced.
+- A study from a file or from the browser is checked each time that it's read. It's refused unless it has 144 cells, counts from 0 to 25, and valid names, scales, decimals and words. The forms check those in the same way.
+- A study from before there were words or a choice of decimals opens with no words, and with Automatic.
+- If the saved study can't be read, the page opens on the first example, says so, and offers the text as a download. The notice outlasts painting and reloads, until it's dismissed. A list of earlier studies that can't be read gets one too.
+
+### What's in the figure
+- The preview, the PNG and the SVG are one picture. From the top, it has your headline, the claim, the page's own headline, the charts, the caption, the explanation, a notice that the data is made up, and your credit. **Copy caption** has the same words in the same order, with a shorter notice.
+- The second chart shows everyone's trend too, fainter. Under Selection, its key has a shade for each share that's painted anywhere, apart from none.
+- The charts are side by side, or stacked with everyone's on top. The page starts stacked in a window under 600 pixels wide. The choice isn't saved, and isn't a step of Undo. A stacked file's name ends in "-stacked".
+- Shown 360 pixels wide, the stacked caption and explanation are at least 13 pixels in size. Other text is at least 9, apart from long names and numbers that shrink to fit.
+- An axis's numbers are shortened, as in 50k and 1.25M, only if they're all whole thousands and one is 100,000 or more in size. They all have one size, at which the widest fits. Numbers elsewhere are written in full.
+
+### Your words
+- You can add a headline of up to 90 characters, the claim being checked (200) and a credit (80). A character is a Unicode code point, as in a name. Outer spaces are trimmed, and don't count.
+- Saving them is one step of Undo. The examples have none.
+- The claim is shown in quotation marks, unless it both begins and ends with a double one already. Any of " “ ” „ counts at either end, and they needn't be a pair. What you typed is kept as it is.
+- Blank lines take no room, and long ones wrap, even within a word. The page's headline is smaller when you have one.
+
 ## Limits
-- A share that isn't whole is rounded up or down by where the cell is, and the errors can pile up. "One in four" never reaches someone who's alone in the first, third or any other odd column. With few people, rounding alone can reverse a survey. The page calls that chance if the rounding made at least half of the gap between the slopes.
-- "Most responsible" needn't mean the fewest cells. Every cell that's blamed is needed, but a different, smaller set may exist. The first example blames 30 cells, where another choice needs 24. The search favors the cells of a small, steep group, and may end a reversal by leaving that group without a trend.
-- All of an axis's numbers have one size, at which the widest fits. They're shortened, as in 50k and 1.25M, only if they're all whole thousands and one is 100,000 or more in size. Other long numbers, such as 1,000,500, still shrink and can be hard to read. So does 12.125M, though only by a quarter. Numbers elsewhere are written in full. In the list of cells, a word or a number that doesn't fit its column is broken across lines. In the table of trends, a long slope squeezes the names instead, which shows on a phone.
-- The stacked grid is narrower, so a tag shrinks there if its name is some 28 letters as wide as W. Such a name shrinks in the key of either layout.
-- An exported file can't measure its reader's fonts, so lines wrap by a generous estimate of each letter's width. They end early in a narrow font, and in scripts such as Arabic and Thai. A line that's full of a rare and very wide sign could still run over, and so could a tag whose name is mostly wide letters that aren't ASCII.
-- Your headline, claim and credit get no direction marks, so their lines are laid out from left to right in any script. A program that doesn't know Unicode's isolates may still garble a copied caption or an SVG.
-- A browser has no lock on its storage, so if two tabs replace a study within a few milliseconds, one entry of **Earlier studies** may be lost.
+**The numbers**
+- The errors in rounding shares can pile up. "One in four" never reaches someone who's alone in the first, third or any other odd column.
+- "Most responsible" needn't mean the fewest cells. The first example blames 30, where another choice needs 24. The search favors the cells of a small, steep group, and may end a reversal by leaving that group without a trend.
+- Automatic may round an exact half either way, so a slope of 1.15 is "+1.1" and one of 1.25 is "+1.3".
+
+**Your work**
+- A file of over 1,000,000 bytes is refused, even if it holds a sound study.
 - If a tab catches up and there's no room to keep its unsaved study, that study is lost, and the page says so. Undo doesn't bring it back, since that would overwrite the other tab's work.
 - Once the notice that a change couldn't be saved is dismissed, it isn't repeated while saving goes on failing.
-- A file of over 1,000,000 bytes is refused, even if it holds a sound study.
-- Automatic may round an exact half either way, so 1.15 is "+1.1" and 1.25 is "+1.3".
-- In a dark high-contrast theme, the axes' names and some of the ruling vanish, and hollow marks look solid.
-- A tag can hide most of an outlined cell's people, and half of its outline.
+- Your words and a painted survey are lost if you replace a study that has nobody on its grid, unless you undo that.
+- Choosing the oldest of ten earlier studies pushes it off the list, if the study that it replaces is new there. It's listed again when it's next replaced, but not if you leave it by Undo and then reload.
+- A browser has no lock on its storage, so if two tabs replace a study within a few milliseconds, one entry of **Earlier studies** may be lost.
+- Two taps count as a double tap only if they're within half a second and 24 pixels.
+
+**Names and text**
+- Two names that differ only in their inner spaces, or by an invisible character, are both saved, though they read the same.
 - The capital on an axis can change a unit, so "mm of rain" becomes "Mm of rain".
+- Your headline, claim and credit get no direction marks, so their lines are laid out from left to right in any script. A program that doesn't know Unicode's isolates may still garble a copied caption or an SVG.
+- An exported file can't measure its reader's fonts, so lines wrap by a generous estimate. They end early in a narrow font, and in scripts such as Arabic and Thai. A line that's full of a rare and very wide sign could still run over, and so could a tag whose name is mostly wide letters that aren't ASCII.
+
+**The picture**
+- A tag may cover the end of a line, and some people's marks. It can hide most of an outlined cell's people, and half of its outline.
+- In a dark high-contrast theme, the axes' names and some of the ruling vanish, and hollow marks look solid.
+- Long numbers on an axis, such as 1,000,500, shrink and can be hard to read. So does 12.125M, though only by a quarter.
+- A name of some 28 letters as wide as W shrinks in the key, and in its tag if the charts are stacked.
+- In the list of cells, a word or a number that doesn't fit its column is broken across lines. In the table of trends, a long slope squeezes the names instead, which shows on a phone.
 
 ## The code
-It's all in site/src, with the tests beside the code.
+    stet test       # runs the tests, and needs Chromium
+    stet prove      # proves the claims
+    stet release    # writes the site to site/dist
+
+The code is in site/src. Each claim is beside the code that it's about, and each file's tests are in a .tests file of the same name. The files whose names end in "helpers.tests" have what the tests share.
 
 | Part | Files |
 |-|-|
-| The rules | grid, trend, comparison, culprits, brush, study, words, examples, earlier, reasons |
-| The words | caption, explanation, averages, decimals, story, table_rows, wording, direction |
-| Pictures, as plain data | shapes, frame, marks, lines, paragraphs, layout, figure_key, figure |
+| A study | grid, brush, study, names, words, typed_labels, examples |
+| The rules | trend, comparison, chance, culprits, reasons, earlier |
+| Sentences | caption, caption_chance, explanation, story, table_rows, right_to_left |
+| Numbers as text | decimals, averages, formatting |
+| Pictures, as plain data | shapes, widths, frame, marks, lines, paragraphs, layout, figure_key, figure |
 | Files to download or open | svg_file, png_file, study_file |
-| The state | editor, shared_slot, commands, double_clicks |
+| What the browser keeps | shared_slot, saving, earlier_list |
+| The rest of the page's state | editor, history, painting, stroke, viewing, commands, double_clicks |
 | The views | app, and the rest |
 
 The page uses Stet's look, data table, undo, tabs, menus, dialog, toasts, tooltips, shortcuts, file button and icons. This copy of Stet has no part for charts, so they're drawn here. Its `unicode/wrapping` doesn't break within a word, so the figure's text is wrapped here too. The decimals are chosen in a plain `<select>`, since `menus.Select` is for options that need markup.

@@ -1,8 +1,8 @@
 import test_tabs { becomes_true, css, open_tab }
 import ./helpers { four_in_a_row, my_words, the_pair, unit_step_study, wealthy_pair }
 import ./page_helpers {
-  dab, download_png, download_svg_labels, open_example, open_file, paint, preview, text_of,
-  trend_rows, write_words,
+  dab, download_png, download_svg_labels, open_example, open_file, open_lens, paint, preview,
+  text_of, trend_rows, write_words,
 }
 import ./words { Words }
 
@@ -124,6 +124,27 @@ test "two holes that are painted in a fair survey aren't put down to chance" {
 
   // The second grid begins at (620, 132), and its cells are 35 wide.
   expect tab.attribute(css("#figure [data-shape=blamed]"), "d") == "M725.0 237.0h35v35h-35z"
+}
+
+test "the example in README.md goes as it says" {
+  tab = open_tab("/")
+  open_example(tab, "Can you flip this one?")
+  expect text_of(tab, "#headline") == "No group reverses the trend"
+  for button in ["None of them", "Broad"] { tab.click(button) }
+
+  expect open_lens(tab) == "Selection"
+  dab(tab, 8, 0)
+  expect text_of(tab, "#readout p").starts_with("Screen hours 4 to 4.5, sleep hours 5 to 5.5:")
+  dab(tab, 3, 8)
+  expect text_of(tab, "#readout p").starts_with("Screen hours 1.5 to 2, sleep hours 9 to 9.5:")
+  expect download_png(tab).name == "who-got-counted-selection.png"
+  expect preview(tab).contains(
+    "The survey gets the trend backwards "
+      + "Among all 480 teenagers, those with higher screen hours tend to have lower sleep hours (−0.28 hours per screen hour). "
+      + "The survey reached 173 of them and missed 307. "
+      + "Yet among the surveyed, those with higher screen hours tend to have very slightly higher sleep hours (+0.0093 hours per screen hour). "
+      + "Both are true. The difference is who got counted."
+  )
 }
 
 test "axes in the millions are shortened, on the grid and in the exports" {
